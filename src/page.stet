@@ -1,0 +1,95 @@
+// Where a story's blocks are, and which of them a screen shows. Distances are in CSS pixels, down
+// from the top of the page.
+
+pub const max_pixels = 100_000_000  // Browsers can't lay out a page of even half this height.
+
+pub type Pixels = Int where 0 <= it <= max_pixels
+pub type ScreenHeight = Int where 1 <= it <= max_pixels
+
+// A pinned block sticks `offset` below the top of the screen, until its bottom edge reaches
+// `until`.
+pub data Pin { offset: Pixels = 0, until: Int }
+
+pub data Slot {
+  top: Int,
+  height: Pixels,
+  pin: Pin? = none,
+  // Whether the blocks after this one move when its height changes. A backdrop pushes nothing.
+  pushes: Bool = true,
+}
+
+// One slot for each block, in the story's order. Where two overlap, the later one is in front.
+pub data Page { slots: List<Slot> }
+
+pub data Screen { y: Pixels, height: ScreenHeight }
+
+pub data Strip { top: Int, bottom: Int }
+
+// A block on a screen, and how many of its rows no other block covers.
+pub data Sighting { block: Size, rows: Int }
+
+// Returns the part of the page where the block is drawn, while the page is scrolled to `y`.
+pub fn Slot.drawn(self, y: Pixels) -> Strip {
+  top = match @pin {
+    some(pin) => max(@top, min(y + pin.offset, pin.until - @height))
+    none => @top
+  }
+
+  Strip { top, bottom: top + @height }
+}
+
+pub fn Screen.strip(self) -> Strip { Strip { top: @y, bottom: @y + @height } }
+
+pub fn Strip.overlap(self, other: Strip) -> Int {
+  max(min(@bottom, other.bottom) - max(@top, other.top), 0)
+}
+
+// Lists the blocks that can be seen on the screen, in the story's order.
+pub fn Page.sightings(self, screen: Screen) -> List<Sighting> {
+  var uncovered: List<Strip> = [screen.strip()], found = List<Sighting>()
+  for block, slot in reverse @slots {
+    drawn = slot.drawn(screen.y)
+    if drawn.overlap(screen.strip()) == 0 { continue }
+    rows = uncovered.sum(strip => strip.overlap(drawn))
+    if rows > 0 {
+      found.push(Sighting { block, rows })
+      uncovered = cut_out(uncovered, drawn)
+    }
+  }
+
+  found.reverse()
+  found
+}
+
+fn cut_out(strips: [Strip], hole: Strip) -> List<Strip> {
+  var rest = List<Strip>()
+  for strip in strips {
+    if strip.top < hole.top {
+      rest.push(Strip { ..strip, bottom: min(strip.bottom, hole.top) })
+    }
+
+    if strip.bottom > hole.bottom {
+      rest.push(Strip { ..strip, top: max(strip.top, hole.bottom) })
+    }
+  }
+
+  rest
+}
+
+// Gives a block a new height, as when its image arrives. The blocks after it move, and a pinned
+// section that holds it stretches.
+pub fn Page.set_height(edit self, block: Size, height: Pixels) {
+  require block < @slots.size
+
+  before = @slots[block]
+  @slots[block].height = height
+  if not before.pushes { return }
+
+  growth = height - before.height
+  for index, edit slot in @slots {
+    if index > block { slot.top += growth }
+    if edit slot.pin is some(pin) and (index >= block or pin.until > before.top) {
+      pin.until += growth
+    }
+  }
+}

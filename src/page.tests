@@ -1,0 +1,86 @@
+// A paragraph, a graphic that's pinned behind two cards, and a last paragraph.
+fn scroller() -> Page {
+  Page {
+    slots: [
+      Slot { top: 0, height: 500 },
+      Slot { top: 500, height: 800, pin: Pin { until: 3000 }, pushes: false },
+      Slot { top: 1000, height: 200 },
+      Slot { top: 2000, height: 200 },
+      Slot { top: 3000, height: 500 },
+    ],
+  }
+}
+
+fn seen(page: Page, y: Pixels) -> List<(Int, Int)> {
+  page.sightings(Screen { y, height: 800 }).map(each => (Int(each.block), each.rows))
+}
+
+test "a graphic scrolls in, stays pinned under the text, and scrolls away" {
+  expect seen(scroller(), 0) == [(0, 500), (1, 300)]
+  expect seen(scroller(), 1200) == [(1, 800)]
+  expect seen(scroller(), 1700) == [(1, 600), (3, 200)]
+  expect seen(scroller(), 2700) == [(1, 300), (4, 500)]
+  expect seen(scroller(), 3500) == []
+}
+
+test "a graphic can be pinned below a header" {
+  slot = Slot { top: 500, height: 300, pin: Pin { offset: 60, until: 3000 } }
+  expect slot.drawn(1000) == Strip { top: 1060, bottom: 1360 }
+}
+
+test "a block that grows pushes what's after it, and stretches its pinned section" {
+  var page = scroller()
+  page.set_height(2, 600)
+  expect page.slots.map(slot => slot.top) == [0, 500, 1000, 2400, 3400]
+  expect page.slots[1].pin == Pin { until: 3400 }
+
+  page.set_height(2, 200)
+  expect page == scroller()
+}
+
+test "a pinned section moves with a block above it, and not with one below" {
+  var page = scroller()
+  page.set_height(0, 100)
+  page.set_height(4, 900)
+  expect page.slots[1] == Slot { top: 100, height: 800, pin: Pin { until: 2600 }, pushes: false }
+}
+
+test "a backdrop that changes height moves nothing" {
+  var page = scroller()
+  page.set_height(1, 400)
+  expect page.slots.map(slot => slot.top) == [0, 500, 1000, 2000, 3000]
+  expect seen(page, 1200) == [(1, 400)]
+}
+
+type Small = Int where 0 <= it <= 40
+
+test "each row of the screen belongs to the last block that's drawn on it" (
+  boxes: List<(Small, Small, Small?)>,
+  y: Small,
+) {
+  page = Page {
+    slots: boxes.map(((top, height, until)) => Slot {
+      top,
+      height,
+      pin: until.map(end => Pin { until: end }),
+    }),
+  }
+
+  var rows = List.filled(boxes.size, 0)
+  for row in y..y + 12 {
+    front = boxes.find_last_where(((top, height, until)) => {
+      var start = Int(top)
+      while start < y and start + height < (until else 0) { start += 1 }
+      start <= row < start + height
+    })
+
+    if front is some(block) { rows[block] += 1 }
+  }
+
+  var expected = List<Sighting>()
+  for block, count in rows {
+    if count > 0 { expected.push(Sighting { block, rows: count }) }
+  }
+
+  expect page.sightings(Screen { y, height: 12 }) == expected
+}
