@@ -1,0 +1,98 @@
+// An article: its blocks, and where they are in each layout that it was measured in.
+import json
+import ./numbers
+import ./page { Page, Pin, Slot }
+
+const max_words = 1_000_000
+
+pub type Words = Int where 1 <= it <= max_words
+
+// A block's words measure how long it takes to take in, so a graphic counts as some too.
+pub table Kind | default_words: Words? {
+  text         | none
+  graphic      | 20
+  other        | 5
+}
+
+pub data Block { id: Text, kind: Kind, words: Words }
+
+pub data Story {
+  title: Text,
+  blocks: List<Block>,
+  positions: Map<Text, Size>,  // Where each id is in `blocks`.
+  layouts: Map<Text, Frozen<Page>>,
+}
+
+pub fn parse(source: [u8]) -> Story {
+  doc = json.parse(source)
+  doc.deny_unknown_names(["title", "blocks", "layouts"])
+
+  var blocks = List<Block>(), positions = Map<Text, Size>()
+  for node in doc.at("blocks").items() {
+    block = parse_block(node)
+    if positions.has(block.id) { fail node.at("id").error("is the id of an earlier block") }
+    positions[block.id] = blocks.size
+    blocks.push(block)
+  }
+
+  if blocks.is_empty() { fail doc.at("blocks").error("needs at least one block") }
+
+  var layouts = Map<Text, Frozen<Page>>()
+  for layout in doc.at("layouts").entries() {
+    layouts[layout.name] = Frozen.of(parse_layout(layout.value, blocks, positions))
+  }
+
+  if layouts.is_empty() { fail doc.at("layouts").error("needs at least one layout") }
+  Story { title: doc.at("title").text(), blocks, positions, layouts }
+}
+
+fn parse_block(node: json.Node) -> Block {
+  node.deny_unknown_names(["id", "kind", "words"])
+  kind = Kind.from_name(node.at("kind").text())
+    else fail node.at("kind").error("must be text, graphic or other")
+  given = node.at("words").opt_int(1, max_words)
+  words = given else kind.default_words else fail node.at("words").error("is needed for text")
+  Block { id: node.at("id").text(min: 1), kind, words }
+}
+
+fn parse_layout(layout: json.Node, blocks: [Block], positions: Map<Text, Size>) -> Page {
+  var given = List<Slot?>.filled(blocks.size, none)
+  for entry in layout.entries() {
+    block = positions.get(entry.name) else fail entry.value.error("isn't one of the blocks")
+    given[block] = parse_slot(entry.value)
+  }
+
+  var slots = List<Slot>()
+  for index, block in blocks {
+    slot = given[index] else fail layout.at(block.id).error("is needed")
+    if index > 0 {
+      edit previous = slots[index - 1]
+      if slot.top < previous.top {
+        fail layout.at(block.id).error("is above the block before it")
+      }
+
+      // Rounding can make neighbors overlap by a pixel.
+      previous.pushes = slot.top + 1 >= previous.top + previous.height
+    }
+
+    slots.push(slot)
+  }
+
+  Page { slots }
+}
+
+fn parse_slot(node: json.Node) -> Slot {
+  node.deny_unknown_names(["top", "height", "pin"])
+  slot = Slot { top: numbers.pixels(node.at("top")), height: numbers.pixels(node.at("height")) }
+  pin = node.at("pin")
+  if not pin.has_value() { return slot }
+
+  pin.deny_unknown_names(["offset", "until"])
+  offset = if pin.at("offset").has_value() { numbers.pixels(pin.at("offset")) } else { 0 }
+  until = numbers.pixels(pin.at("until"))
+  if until + 1 < slot.top + slot.height {
+    fail pin.at("until").error("is above the block's bottom edge")
+  }
+
+  Slot { ..slot, pin: Pin { offset, until } }
+}
