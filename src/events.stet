@@ -1,0 +1,145 @@
+// Reads a log of events, one JSON object on each line, and sorts it into visits.
+import json
+import ./numbers
+import ./page { Pixels, Screen, ScreenHeight, max_pixels }
+import ./story { Story }
+
+const max_time = 10_000_000_000_000  // This leaves room for a clock that counts from 1970.
+
+// Milliseconds on the visit's own clock.
+pub type Time = Int where 0 <= it <= max_time
+
+pub data Opening { at: Time, layout: Text, screen: Screen, is_visible: Bool = true }
+
+pub type Change =
+  | scroll(y: Pixels)
+  | resize(height: ScreenHeight, layout: Text?)
+  | shift(block: Size, height: Pixels)
+  | hide
+  | show
+
+pub data Event { at: Time, change: Change }
+
+// The events are in order of time, and none is before the opening.
+pub data Visit { id: Text, opening: Opening, events: List<Event> }
+
+// A visit with a bad line is left out whole, since that line may have hidden its tab.
+pub data DamagedVisit { id: Text, line_number: Int, reason: Text }
+
+// A line that can't be traced to a visit spoils the whole log, for the same reason.
+pub data DamagedLog { line_number: Int, reason: Text }
+
+pub data Visits { sound: List<Visit> = [], damaged: List<DamagedVisit> = [] }
+
+type Draft {
+  first_line: Int,
+  opening: Opening? = none,
+  events: List<Event> = [],
+  damage: DamagedVisit? = none,
+}
+
+pub type EventLog { drafts: Map<Text, Draft>, line_number: Int = 0 }
+
+pub fn EventLog.new() -> EventLog { EventLog { drafts: Map() } }
+
+pub fn EventLog.add_line(edit self, story: Story, line: [u8]) {
+  @line_number += 1
+  line_number = @line_number
+  if line.trim().is_empty() { return }
+
+  doc = json.parse(line) catch e { fail DamagedLog { line_number, reason: describe(e) } }
+  id = doc.at("visit").text() catch e { fail DamagedLog { line_number, reason: describe(e) } }
+  edit draft = @drafts.get_or_insert_by(id, () => Draft { first_line: line_number })
+  if draft.damage is not none { return }
+
+  draft.add(story, doc.root()) catch e {
+    draft.damage = DamagedVisit { id, line_number, reason: describe(e) }
+  }
+}
+
+pub fn describe(problem: json.Error) -> Text {
+  if problem.path.is_empty() { "{problem.reason}" } else { "{problem.path} {problem.reason}" }
+}
+
+fn Draft.add(edit self, story: Story, node: json.Node) {
+  at: Time = numbers.rounded(node.at("at"), 0, max_time)
+  if node.at("type").text() != "open" {
+    @events.push(Event { at, change: parse_change(story, node) })
+    return
+  }
+
+  opening = Opening {
+    at,
+    layout: layout_name(story, node.at("layout")),
+    screen: Screen {
+      y: if node.at("y").has_value() { scroll_position(node.at("y")) } else { 0 },
+      height: screen_height(node.at("height")),
+    },
+    is_visible: not (node.at("hidden").opt_bool() else false),
+  }
+
+  // An exact repeat is a beacon that was sent twice.
+  if @opening is some(first) and first != opening { fail node.error("the visit is opened twice") }
+  @opening = opening
+}
+
+fn parse_change(story: Story, node: json.Node) -> Change {
+  match node.at("type").text() {
+    "scroll" => :scroll(scroll_position(node.at("y")))
+    "resize" => {
+      named = node.at("layout")
+      layout: Text? = if named.has_value() { layout_name(story, named) } else { none }
+      :resize(screen_height(node.at("height")), layout)
+    }
+    "shift" => {
+      block = story.positions.get(node.at("block").text())
+        else fail node.at("block").error("isn't one of the story's blocks")
+      :shift(block, numbers.pixels(node.at("height")))
+    }
+    "hide" => :hide
+    "show" => :show
+    else => fail node.at("type").error("must be open, scroll, resize, shift, hide or show")
+  }
+}
+
+// Some browsers report a negative position while the page bounces at its top.
+fn scroll_position(node: json.Node) -> Pixels {
+  max(numbers.rounded(node, -max_pixels, max_pixels), 0)
+}
+
+fn screen_height(node: json.Node) -> ScreenHeight { numbers.rounded(node, 1, max_pixels) }
+
+fn layout_name(story: Story, node: json.Node) -> Text {
+  name = node.text()
+  if not story.layouts.has(name) { fail node.error("isn't one of the story's layouts") }
+  name
+}
+
+// Returns the visits in the order that the log first names them.
+pub fn EventLog.into_visits(take self) -> Visits {
+  var visits = Visits {}
+  for id, draft in take @drafts {
+    visit = draft.into_visit(id) catch damaged {
+      visits.damaged.push(damaged)
+      continue
+    }
+
+    visits.sound.push(visit)
+  }
+
+  visits
+}
+
+fn Draft.into_visit(take self, id: Str) -> Visit {
+  if @damage is some(damaged) { fail damaged }
+  opening = @opening
+    else fail DamagedVisit { id, line_number: @first_line, reason: "the visit is never opened" }
+
+  var events = take @events
+  events.sort_by_int(event => event.at)
+  if events.first() is some(first) and first.at < opening.at {
+    fail DamagedVisit { id, line_number: @first_line, reason: "an event is before the opening" }
+  }
+
+  Visit { id, opening, events }
+}

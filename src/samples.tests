@@ -1,0 +1,57 @@
+// A story and some visits that the tests share.
+import ./events { Change, Event, Opening, Visit }
+import ./page { Pixels, Screen }
+import ./story { Story }
+
+// On the phone, whose screen is 800 high:
+//
+//   p1 0, p2 400, chart 800 (600 high), p3 1400, p4 1800, ad 2200, p5 2600, photo 3000 (not yet
+//   loaded), p6 3000, map 3400 (pinned until 5800) with card1 4200 and card2 5000, p7 5800, p8 6200
+//
+// In the wide layout, everything is half as high.
+pub const story_json = """
+  \{"title": "Floods", "blocks": [
+    \{"id": "p1", "kind": "text", "words": 50}, \{"id": "p2", "kind": "text", "words": 50},
+    \{"id": "chart", "kind": "graphic"},
+    \{"id": "p3", "kind": "text", "words": 50}, \{"id": "p4", "kind": "text", "words": 50},
+    \{"id": "ad", "kind": "other"}, \{"id": "p5", "kind": "text", "words": 50},
+    \{"id": "photo", "kind": "graphic"}, \{"id": "p6", "kind": "text", "words": 50},
+    \{"id": "map", "kind": "graphic"},
+    \{"id": "card1", "kind": "text", "words": 30}, \{"id": "card2", "kind": "text", "words": 30},
+    \{"id": "p7", "kind": "text", "words": 50}, \{"id": "p8", "kind": "text", "words": 50}],
+  "layouts": \{
+    "phone": \{
+      "p1": \{"top": 0, "height": 400}, "p2": \{"top": 400, "height": 400},
+      "chart": \{"top": 800, "height": 600},
+      "p3": \{"top": 1400, "height": 400}, "p4": \{"top": 1800, "height": 400},
+      "ad": \{"top": 2200, "height": 400}, "p5": \{"top": 2600, "height": 400},
+      "photo": \{"top": 3000, "height": 0}, "p6": \{"top": 3000, "height": 400},
+      "map": \{"top": 3400, "height": 800, "pin": \{"until": 5800}},
+      "card1": \{"top": 4200, "height": 200}, "card2": \{"top": 5000, "height": 200},
+      "p7": \{"top": 5800, "height": 400}, "p8": \{"top": 6200, "height": 400}},
+    "wide": \{
+      "p1": \{"top": 0, "height": 200}, "p2": \{"top": 200, "height": 200},
+      "chart": \{"top": 400, "height": 300},
+      "p3": \{"top": 700, "height": 200}, "p4": \{"top": 900, "height": 200},
+      "ad": \{"top": 1100, "height": 200}, "p5": \{"top": 1300, "height": 200},
+      "photo": \{"top": 1500, "height": 0}, "p6": \{"top": 1500, "height": 200},
+      "map": \{"top": 1700, "height": 400, "pin": \{"until": 2900}},
+      "card1": \{"top": 2100, "height": 100}, "card2": \{"top": 2500, "height": 100},
+      "p7": \{"top": 2900, "height": 200}, "p8": \{"top": 3100, "height": 200}}}}
+  """
+
+pub fn floods() -> Story { story.parse(story_json) }
+
+pub fn block(id: Str) -> Size { floods().positions[id] }
+
+// Opens the story on a phone, at `y`. Each step waits some milliseconds, and then makes its change.
+pub fn visit(y: Pixels, steps: [(Int, Change)]) -> Visit {
+  var at = 0, timed = List<Event>()
+  for (wait, change) in steps {
+    at += wait
+    timed.push(Event { at, change })
+  }
+
+  opening = Opening { at: 0, layout: "phone", screen: Screen { y, height: 800 } }
+  Visit { id: "a", opening, events: timed }
+}
