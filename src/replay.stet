@@ -1,0 +1,54 @@
+// Replays a visit's events, to find what was on the screen at every moment.
+import ./events { Event, Opening, Time, Visit }
+import ./page { Page, Screen }
+import ./story { Story }
+
+// The state of the tab from one event until the next, which comes `ms` later.
+pub data Frame {
+  at: Time,
+  ms: Time = 0,
+  page: Frozen<Page>,
+  screen: Screen,
+  is_visible: Bool,
+  is_rearranged: Bool = false,  // It began with a shift or a resize.
+}
+
+pub fn Frame.visible_ms(self) -> Time {
+  if @is_visible { @ms } else { 0 }
+}
+
+// Returns a frame for the opening, and one for each event. The visit ends at its last event.
+pub fn frames(story: Story, visit: Visit) -> List<Frame> {
+  opening = visit.opening
+  var layout = opening.layout, done = List<Frame>()
+  var frame = Frame {
+    at: opening.at,
+    page: story.layouts[layout],
+    screen: opening.screen,
+    is_visible: opening.is_visible,
+  }
+
+  for event in visit.events {
+    done.push(Frame { ..frame, ms: event.at - frame.at })
+    frame.at = event.at
+    frame.is_rearranged = event.change is :resize(_, _) | :shift(_, _)
+    match event.change {
+      :scroll(y) => frame.screen.y = y
+      :resize(height, named) => {
+        frame.screen.height = height
+
+        // The page keeps its shifts for as long as it keeps its layout.
+        if named is some(name) and name != layout {
+          layout = name
+          frame.page = story.layouts[name]
+        }
+      }
+      :shift(block, height) => frame.page.edit_value(page => page.set_height(block, height))
+      :hide => frame.is_visible = false
+      :show => frame.is_visible = true
+    }
+  }
+
+  done.push(frame)
+  done
+}
