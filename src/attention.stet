@@ -1,0 +1,69 @@
+// Shares each frame's time among the blocks on its screen.
+import ./events { Time }
+import ./replay { Frame }
+import ./story { Story }
+
+pub data Share { block: Size, rows: Int, ms: Time }
+
+// The attention that one frame earned.
+pub data Look {
+  present_ms: Time = 0,  // How long the tab was visible, and its reader not idle.
+  milliwords: Int = 0,   // How much there was to take in, in thousandths of a word.
+  shares: List<Share> = [],
+}
+
+pub fn Look.shared_ms(self) -> Time {
+  if @shares.is_empty() { 0 } else { @present_ms }
+}
+
+// Splits `ms` in proportion to the weights. What rounding takes from one part goes to the next.
+fn split(ms: Time, weights: [Size]) -> List<Time> {
+  require every weight in weights { weight > 0 }
+
+  whole = weights.sum()
+  var parts = List<Time>(), carry: i128 = 0
+  for weight in weights {
+    due = i128(ms) * weight + carry
+    parts.push(Int(due / whole))
+    carry = due % whole
+  }
+
+  parts
+}
+
+// Time is shared by words and not by area, or a short card over a large graphic would get almost
+// none of it.
+fn look_at(story: Story, frame: Frame, present_ms: Time) -> Look {
+  if present_ms == 0 { return Look {} }
+
+  sightings = frame.page.sightings(frame.screen)
+  var weights = List<Size>()
+  for seen in sightings {
+    whole_block = story.blocks[seen.block].words * 1000
+    weights.push((whole_block * seen.rows).ceil_div(frame.page.slots[seen.block].height))
+  }
+
+  parts = split(present_ms, weights)
+  var shares = List<Share>()
+  for index, seen in sightings {
+    shares.push(Share { block: seen.block, rows: seen.rows, ms: parts[index] })
+  }
+
+  Look { present_ms, milliwords: weights.sum(), shares }
+}
+
+// Returns a look for each frame. A reader is idle from `idle_ms` after they last scrolled or showed
+// the tab. A page that moves by itself doesn't wake them.
+pub fn looks(story: Story, frames: [Frame], moves: [Int], idle_ms: Size) -> List<Look> {
+  require moves.size == frames.size
+
+  var all = List<Look>(), until_idle = idle_ms
+  for index, frame in frames {
+    if moves[index] != 0 or not frame.is_visible { until_idle = idle_ms }
+    present_ms = min(frame.visible_ms(), until_idle)
+    until_idle -= present_ms
+    all.push(look_at(story, frame, present_ms))
+  }
+
+  all
+}

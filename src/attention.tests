@@ -1,0 +1,48 @@
+import ./events { Change }
+import ./motion
+import ./page { Pixels }
+import ./replay
+import ./samples { block, floods, visit }
+
+// Readers go idle after a minute.
+fn looks_of(y: Pixels, steps: [(Int, Change)]) -> List<Look> {
+  frames = replay.frames(floods(), visit(y, steps))
+  looks(floods(), frames, motion.own_moves(frames), 60_000)
+}
+
+fn shares_at(y: Pixels, ms: Int) -> Text {
+  blocks = floods().blocks
+  looks_of(y, [(ms, :hide)])[0].shares.map(share => "{blocks[share.block].id}={share.ms}").join(" ")
+}
+
+test "time is shared by the words in view" {
+  expect shares_at(0, 9000) == "p1=4500 p2=4500"
+  expect shares_at(300, 7250) == "p1=1250 p2=5000 chart=1000"
+
+  // The card has 30 words, and covers a quarter of the map's 20.
+  expect shares_at(3900, 4500) == "map=1500 card1=3000"
+  expect shares_at(9000, 4500) == ""
+}
+
+expect split(10, [1, 1, 1]) == [3, 3, 4]
+
+expect split(10_000_000_000_000, [1_000_000_000, 1_000_000_000])
+  == [5_000_000_000_000, 5_000_000_000_000]
+
+test "a hidden tab earns nothing" {
+  expect looks_of(0, [(1000, :hide), (50_000, :show), (2000, :hide)]).map(look => look.shared_ms())
+    == [1000, 0, 2000, 0]
+}
+
+test "an idle reader is woken by their own scroll or return, and not by the page" {
+  all = looks_of(3000, [
+    (50_000, :shift(block("ad"), 300)),
+    (0, :scroll(2900)),
+    (50_000, :scroll(2910)),
+    (70_000, :hide),
+    (10, :show),
+    (5000, :hide),
+  ])
+
+  expect all.map(look => look.present_ms) == [50_000, 0, 10_000, 60_000, 0, 5000, 0]
+}
