@@ -1,0 +1,63 @@
+// Groups frames into stops, and judges the reader's pace at each.
+//
+// A stop lasts until the reader has scrolled a quarter of a screen from where it began. So a steady
+// crawl and a page at a time are judged alike, however often the page sends its events.
+import ./attention { Look }
+import ./replay { Frame }
+
+const stops_per_screen = 4
+const pause_ms = 1000
+
+pub type WordsPerMinute = Int where it >= 1, "must be at least 1"
+
+pub type Pace =
+  | passing  // It was over in less than a second.
+  | pausing
+  | reading  // It lasted long enough to read a quarter of the screen.
+
+pub data Stop {
+  first: Size,  // It has the frames `first..end`.
+  end: Size,
+  main: Size,    // The frame that earned the most attention.
+  placed: Size,  // The latest frame, up to the main one, that the reader scrolled to.
+  travel: Int,   // The sum of the reader's own moves, up to the main frame.
+  ms: Int = 0,   // Its attention.
+  pace: Pace = :passing,
+}
+
+pub fn is_time_to_read(ms: Int, milliwords: Int, speed: WordsPerMinute) -> Bool {
+  i128(ms) * speed >= i128(milliwords) * 60
+}
+
+fn pace_of(ms: Int, screen: Look, speed: WordsPerMinute) -> Pace {
+  if ms < pause_ms { return :passing }
+  if is_time_to_read(ms, screen.milliwords / stops_per_screen, speed) { :reading } else { :pausing }
+}
+
+pub fn find(frames: [Frame], moves: [Int], looks: [Look], speed: WordsPerMinute) -> List<Stop> {
+  require frames.size == moves.size == looks.size
+
+  var stops = List<Stop>(), travel = 0, began_at = 0, placed: Size = 0
+  for index, frame in frames {
+    travel += moves[index]
+    if moves[index] != 0 { placed = index }
+
+    has_left =
+      moves[index] != 0 and (travel - began_at).abs() * stops_per_screen > frame.screen.height
+    if stops.is_empty() or has_left {
+      stops.push(Stop { first: index, end: index, main: index, placed, travel })
+      began_at = travel
+    }
+
+    edit stop = stops[stops.size - 1]
+    if looks[index].shared_ms() > looks[stop.main].shared_ms() {
+      stop = Stop { ..stop, main: index, placed, travel }
+    }
+
+    stop.end = index + 1
+    stop.ms += looks[index].shared_ms()
+    stop.pace = pace_of(stop.ms, looks[stop.main], speed)
+  }
+
+  stops
+}
