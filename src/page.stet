@@ -93,3 +93,14 @@ pub fn Page.set_height(edit self, block: Size, height: Pixels) {
     }
   }
 }
+
+// Finds the place in `other` that has what this page has at `y`.
+pub fn Page.same_place(self, y: Int, other: Page) -> Int {
+  require @slots.size == other.slots.size
+
+  block = @slots.find_last_where(slot => slot.top <= y) else return y
+  (was, now) = (@slots[block].top, other.slots[block].top)
+  if block + 1 == @slots.size { return now + y - was }
+
+  now + (y - was) * (other.slots[block + 1].top - now) / (@slots[block + 1].top - was)
+}

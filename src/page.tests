@@ -84,3 +84,10 @@ test "each row of the screen belongs to the last block that's drawn on it" (
 
   expect page.sightings(Screen { y, height: 12 }) == expected
 }
+
+test "a place in the story is followed through a shift" {
+  var shifted = scroller()
+  shifted.set_height(0, 1000)
+  expect [0, 250, 500, 2100, 4000].map(y => scroller().same_place(y, shifted))
+    == [0, 500, 1000, 2600, 4500]
+}

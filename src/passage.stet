@@ -4,14 +4,16 @@ import ./events { Time, Visit }
 import ./marks { Mark }
 import ./motion
 import ./replay { Frame }
-import ./stops { WordsPerMinute }
+import ./stops { Stop, WordsPerMinute }
 import ./story { Story }
+import ./trips { Trip }
 
 pub data Settings { speed: WordsPerMinute, idle_ms: Size }
 
 pub table Activity | title: Str      | earns_attention: Bool {
   reading          | "reading"       | true
   skimming         | "skimming"      | true
+  looking_back     | "looking back"  | true
   off_story        | "off the story" | false
   idle             | "idle"          | false
   hidden           | "hidden"        | false
@@ -20,7 +22,14 @@ pub table Activity | title: Str      | earns_attention: Bool {
 // A stretch of one frame, in which the reader did one thing.
 pub data Span { ms: Time, activity: Activity, frame: Size }
 
-pub data Passage { frames: List<Frame>, looks: List<Look>, spans: List<Span>, marks: List<Mark> }
+pub data Passage {
+  frames: List<Frame>,
+  looks: List<Look>,
+  stops: List<Stop>,
+  spans: List<Span>,
+  marks: List<Mark>,
+  trips: List<Trip>,
+}
 
 pub fn Passage.ms(self, activity: Activity) -> Int {
   @spans.sum(span => if span.activity == activity { span.ms } else { 0 })
@@ -31,13 +40,29 @@ pub fn follow(story: Story, visit: Visit, settings: Settings) -> Passage {
   moves = motion.own_moves(frames)
   looks = attention.looks(story, frames, moves, settings.idle_ms)
   all_stops = stops.find(frames, moves, looks, settings.speed)
+  all_trips = trips.find(story, frames, looks, all_stops)
 
-  paces = all_stops.flat_map(stop => List.filled(stop.end - stop.first, stop.pace))
-  activities =
-    paces.map(pace => if pace is :reading { Activity.reading } else { Activity.skimming })
-  spans = divide(frames, looks, activities)
+  spans = divide(frames, looks, for_each_frame(all_stops, activities_of(all_stops, all_trips)))
+  paces = for_each_frame(all_stops, all_stops.map(stop => stop.pace))
   marked = marks.mark(story, frames, looks, paces, settings.speed)
-  Passage { frames, looks, spans, marks: marked }
+  Passage { frames, looks, stops: all_stops, spans, marks: marked, trips: all_trips }
+}
+
+fn activities_of(all_stops: [Stop], all_trips: [Trip]) -> List<Activity> {
+  var activities: List<Activity> =
+    all_stops.map(stop => if stop.pace is :reading { :reading } else { :skimming })
+  for trip in all_trips {
+    for index in trip.stops_behind(all_stops) { activities[index] = :looking_back }
+  }
+
+  activities
+}
+
+// Repeats each stop's value for each of its frames.
+fn for_each_frame<T: Plain>(all_stops: [Stop], values: [T]) -> List<T> {
+  var repeated = List<T>()
+  for index, stop in all_stops { repeated.grow_to(stop.end, values[index]) }
+  repeated
 }
 
 // `activities` says what the reader did in each frame, while they were attending to the story.

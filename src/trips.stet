@@ -1,0 +1,146 @@
+// Finds the trips that a reader makes back to an earlier part of the story.
+//
+// The reader's place is the furthest stop where they paused. A trip is a pause well behind it, and
+// lasts until they're back, or until they settle down to text that they haven't read.
+import ./attention { Look, Share }
+import ./replay { Frame }
+import ./stops { Stop }
+import ./story { Kind, Story }
+
+// A trip goes back by at least a third of the screen.
+const screen_fraction = 3
+
+pub data Trip {
+  origin: Size?,  // The paragraph that they left, if they'd come to one.
+  target: Size,   // The block that they went back to.
+  has_returned: Bool,
+  place: Size,  // The stop that they left.
+  first: Size,  // It happened within the stops `first..end`.
+  end: Size,
+}
+
+// Lists the stops that were spent looking back. That leaves out any that passed the reader's place.
+pub fn Trip.stops_behind(self, stops: [Stop]) -> List<Size> {
+  var behind = List<Size>()
+  for index in @first..@end {
+    if stops[index].travel < stops[@place].travel { behind.push(index) }
+  }
+
+  behind
+}
+
+type Place { stop: Size, paragraph: Size? }
+
+// What a reader was looking at in one pause of a trip.
+type Subject { block: Size, is_graphic: Bool, ms: Int }
+
+// A trip's target is the graphic that it paused longest on, or failing that, any such block.
+fn Subject.outranks(self, other: Subject) -> Bool {
+  (@is_graphic, @ms) > (other.is_graphic, other.ms)
+}
+
+// Returns how far a stop is behind the reader's place. They have to have scrolled that far back
+// themselves, and the story has to be that far back on the screen. A shift can fake either of
+// those, by carrying the story down the screen, or by carrying it up so that they scroll after it.
+fn distance_back(frames: [Frame], place: Stop, stop: Stop) -> Int {
+  (then, now) = (frames[place.placed], frames[stop.main])
+  in_story = then.page.same_place(then.screen.y, now.page) - now.screen.y
+  min(place.travel - stop.travel, in_story)
+}
+
+// Lists the blocks of one kind that are at least half in view, or fill half of the screen.
+fn in_clear_view(story: Story, frame: Frame, look: Look, kind: Kind) -> List<Share> {
+  look.shares.filter(share => {
+    story.blocks[share.block].kind == kind
+      and share.rows * 2 >= min(frame.page.slots[share.block].height, frame.screen.height)
+  })
+}
+
+// Returns the paragraph that's nearest to the middle of the screen.
+fn paragraph_in_view(story: Story, frame: Frame, look: Look) -> Size? {
+  middle = frame.screen.y + frame.screen.height / 2
+  in_clear_view(story, frame, look, :text)
+    .min_by(share => {
+      drawn = frame.page.slots[share.block].drawn(frame.screen.y)
+      max(drawn.top - middle, middle - drawn.bottom)
+    })?.block
+}
+
+// Returns the largest graphic that comes before the origin.
+fn graphic_in_view(story: Story, frame: Frame, look: Look, origin: Size?) -> Size? {
+  var graphics = in_clear_view(story, frame, look, :graphic)
+  if origin is some(paragraph) { graphics.retain(share => share.block < paragraph) }
+  graphics.max_by(share => share.rows)?.block
+}
+
+fn subject_of(story: Story, frame: Frame, look: Look, stop: Stop, origin: Size?) -> Subject {
+  if graphic_in_view(story, frame, look, origin) is some(block) {
+    return Subject { block, is_graphic: true, ms: stop.ms }
+  }
+
+  largest = look.shares.max_by(share => share.rows) else panic("a pause has a block in view")
+  Subject { block: largest.block, is_graphic: false, ms: stop.ms }
+}
+
+// Whether the reader is reading, and mostly text that they haven't stopped to read before.
+fn is_first_reading(story: Story, stop: Stop, look: Look, is_familiar: [Bool]) -> Bool {
+  fresh = look.shares.filter(share => {
+    story.blocks[share.block].kind is :text and not is_familiar[share.block]
+  })
+
+  stop.pace is :reading and fresh.sum(share => share.ms) * 2 > look.present_ms
+}
+
+// A trip that's under way. `from` is the first stop after the reader's last pause before it.
+type Outing { place: Place, from: Size, target: Subject }
+
+fn Outing.ending(self, end: Size, has_returned: Bool) -> Trip {
+  Trip {
+    origin: @place.paragraph,
+    target: @target.block,
+    has_returned,
+    place: @place.stop,
+    first: @from,
+    end,
+  }
+}
+
+pub fn find(story: Story, frames: [Frame], looks: [Look], stops: [Stop]) -> List<Trip> {
+  var trips = List<Trip>(), is_familiar = List.filled(story.blocks.size, false)
+  var place: Place? = none, outing: Outing? = none, after_pause: Size = 0
+  for index, stop in stops {
+    if stop.pace is :passing { continue }
+    from = replace(edit after_pause, index + 1)
+    (frame, look) = (frames[stop.main], looks[stop.main])
+    distance = if place is some(left) { distance_back(frames, stops[left.stop], stop) } else { 0 }
+    is_behind = distance * screen_fraction >= frame.screen.height
+
+    if place is some(left) and is_behind {
+      subject = subject_of(story, frame, look, stop, left.paragraph)
+
+      // Someone who skimmed past a graphic finds it among text that they haven't read.
+      finds_graphic = subject.is_graphic and not (outing?.target.is_graphic else false)
+      if finds_graphic or not is_first_reading(story, stop, look, is_familiar) {
+        var going = outing else Outing { place: left, from, target: subject }
+        if subject.outranks(going.target) { going.target = subject }
+        outing = going
+        continue
+      }
+    }
+
+    if outing.take() is some(over) { trips.push(over.ending(index, has_returned: not is_behind)) }
+
+    // A small step back leaves the place where it was, so that several can add up to a trip.
+    if distance <= 0 or is_behind {
+      paragraph = paragraph_in_view(story, frame, look) else place?.paragraph
+      place = Place { stop: index, paragraph }
+    }
+
+    if stop.pace is :reading {
+      for share in look.shares { is_familiar[share.block] = true }
+    }
+  }
+
+  if outing is some(over) { trips.push(over.ending(stops.size, has_returned: false)) }
+  trips
+}

@@ -1,0 +1,113 @@
+import ./events { Change }
+import ./page { Pixels }
+import ./passage { Passage, Settings }
+import ./samples { block, floods, visit }
+
+fn passage_of(y: Pixels, steps: [(Int, Change)]) -> Passage {
+  passage.follow(floods(), visit(y, steps), Settings { speed: 600, idle_ms: 180_000 })
+}
+
+// Describes each trip, and then gives the time spent looking back.
+fn trips_of(y: Pixels, steps: [(Int, Change)]) -> Text {
+  (blocks, followed) = (floods().blocks, passage_of(y, steps))
+  var text = ""
+  for trip in followed.trips {
+    origin = if trip.origin is some(index) { blocks[index].id } else { "none" }
+    text.add(
+      "{origin}>{blocks[trip.target].id}{if trip.has_returned { " and back" } else { "" }}, "
+    )
+  }
+
+  "{text}{followed.ms(:looking_back)}"
+}
+
+test "a trip to a graphic includes the way there and back" {
+  expect trips_of(1500, [
+    (20_000, :scroll(1100)),
+    (100, :scroll(700)),
+    (5000, :scroll(1100)),
+    (100, :scroll(1500)),
+    (9000, :hide),
+  ]) == "p4>chart and back, 5200"
+}
+
+test "a reader may make several trips, and not come back from the last" {
+  expect trips_of(1500, [
+    (20_000, :scroll(700)),
+    (2000, :scroll(4700)),
+    (9000, :scroll(700)),
+    (3000, :hide),
+  ]) == "p4>chart and back, card2>chart, 5000"
+}
+
+test "going back a step over a pinned graphic is a trip to that graphic" {
+  expect trips_of(3900, [(9000, :scroll(4700)), (9000, :scroll(3900)), (4000, :hide)])
+    == "card2>map, 4000"
+}
+
+test "with no paragraph in clear view, a trip's origin is the last that was" {
+  expect trips_of(3900, [(9000, :scroll(5150)), (2000, :scroll(700)), (4000, :hide)])
+    == "card1>chart, 4000"
+  expect trips_of(5150, [(2000, :scroll(0)), (2000, :hide)]) == "none>p1, 2000"
+}
+
+test "a graphic is the target even if the reader then rereads for longer" {
+  expect trips_of(1400, [
+    (20_000, :scroll(2700)),
+    (20_000, :scroll(700)),
+    (2000, :scroll(1400)),
+    (15_000, :hide),
+  ]) == "p6>chart, 17000"
+}
+
+test "a nudge, an overshoot or a bounce isn't a trip" {
+  expect trips_of(1700, [(20_000, :scroll(1434)), (9000, :hide)]) == "0"
+  expect trips_of(0, [(20_000, :scroll(2000)), (300, :scroll(700)), (9000, :hide)]) == "0"
+  expect trips_of(1500, [(20_000, :scroll(700)), (900, :scroll(1500)), (9000, :hide)]) == "0"
+}
+
+test "small steps back add up to a trip" {
+  expect trips_of(1700, [(20_000, :scroll(1490)), (2000, :scroll(1280)), (2000, :hide)])
+    == "p4>p3, 2000"
+}
+
+test "peeking at the end and then reading from the top isn't looking back" {
+  expect trips_of(0, [
+    (500, :scroll(5800)),
+    (2000, :scroll(0)),
+    (20_000, :scroll(1400)),
+    (20_000, :hide),
+  ]) == "0"
+}
+
+test "a trip ends where the reader takes up new text" {
+  expect trips_of(0, [
+    (20_000, :scroll(5900)),
+    (2000, :scroll(0)),
+    (3000, :scroll(1400)),
+    (20_000, :hide),
+  ]) == "p8>p1, 3000"
+}
+
+test "coming back from below the story isn't a trip" {
+  expect trips_of(5800, [(20_000, :scroll(9000)), (5000, :scroll(5800)), (5000, :hide)]) == "0"
+}
+
+test "an image that pushes an earlier graphic onto the screen isn't a trip" {
+  expect trips_of(1400, [(20_000, :shift(block("p1"), 1100)), (30_000, :hide)]) == "0"
+  expect trips_of(1400, [(20_000, :shift(block("p1"), 1400)), (500, :scroll(1700)), (9000, :hide)])
+    == "0"
+}
+
+test "nor is scrolling back to where a shift took the text, however late" {
+  wait = each(16, 400, 30_000)
+  expect trips_of(1400, [(20_000, :shift(block("p1"), 0)), (wait, :scroll(1000)), (9000, :hide)])
+    == "0"
+  expect trips_of(2600, [(20_000, :resize(800, "wide")), (wait, :scroll(1300)), (9000, :hide)])
+    == "0"
+}
+
+test "a real trip is still found if an image loads as the reader arrives" {
+  expect trips_of(2700, [(20_000, :scroll(700)), (50, :shift(block("chart"), 500)), (4000, :hide)])
+    == "p6>chart, 4050"
+}
