@@ -35,6 +35,10 @@ pub fn Passage.ms(self, activity: Activity) -> Int {
   @spans.sum(span => if span.activity == activity { span.ms } else { 0 })
 }
 
+pub fn Passage.trip_ms(self, trip: Trip) -> Int {
+  trip.stops_behind(@stops).sum(index => @stops[index].ms)
+}
+
 pub fn follow(story: Story, visit: Visit, settings: Settings) -> Passage {
   frames = replay.frames(story, visit)
   moves = motion.own_moves(frames)
