@@ -46,15 +46,17 @@ pub fn follow(story: Story, visit: Visit, settings: Settings) -> Passage {
   all_stops = stops.find(frames, moves, looks, settings.speed)
   all_trips = trips.find(story, frames, looks, all_stops)
 
-  spans = divide(frames, looks, for_each_frame(all_stops, activities_of(all_stops, all_trips)))
+  spans =
+    divide(frames, looks, for_each_frame(all_stops, activities_of(frames, all_stops, all_trips)))
   paces = for_each_frame(all_stops, all_stops.map(stop => stop.pace))
   marked = marks.mark(story, frames, looks, paces, settings.speed)
   Passage { frames, looks, stops: all_stops, spans, marks: marked, trips: all_trips }
 }
 
-fn activities_of(all_stops: [Stop], all_trips: [Trip]) -> List<Activity> {
+fn activities_of(frames: [Frame], all_stops: [Stop], all_trips: [Trip]) -> List<Activity> {
   var activities: List<Activity> =
     all_stops.map(stop => if stop.pace is :reading { :reading } else { :skimming })
+  for index in stops.page_turns(frames, all_stops) { activities[index] = :reading }
   for trip in all_trips {
     for index in trip.stops_behind(all_stops) { activities[index] = :looking_back }
   }

@@ -74,3 +74,16 @@ test "cards and the graphic that's pinned behind them are all read" {
   passage = passage_of(3900, [(8000, :scroll(4700)), (8000, :hide)])
   expect passage.blocks(:read) == "map card1 card2"
 }
+
+test "turning to the next screen is a part of reading, but flying past one isn't" {
+  turn =
+    passage_of(0, [(9000, :scroll(300)), (50, :scroll(600)), (50, :scroll(800)), (9000, :hide)])
+  expect turn.ms(:skimming) == 0
+
+  flight =
+    passage_of(0, [(9000, :scroll(300)), (50, :scroll(600)), (50, :scroll(801)), (9000, :hide)])
+  expect flight.ms(:skimming) == 100
+
+  detour = passage_of(0, [(9000, :scroll(2000)), (50, :scroll(600)), (9000, :hide)])
+  expect detour.ms(:skimming) == 50
+}

@@ -61,3 +61,20 @@ pub fn find(frames: [Frame], moves: [Int], looks: [Look], speed: WordsPerMinute)
 
   stops
 }
+
+// Lists the passing stops that only carry a reader from one screen that they read to the next.
+pub fn page_turns(frames: [Frame], stops: [Stop]) -> List<Size> {
+  var turns = List<Size>(), last_pause: Size? = none
+  for index, stop in stops {
+    if stop.pace is :passing { continue }
+    before = replace(edit last_pause, index) else continue
+    if stops[before].pace is not :reading or stop.pace is not :reading { continue }
+
+    height = frames[stop.main].screen.height
+    if stops[before..=index].all(each => (each.travel - stops[before].travel).abs() <= height) {
+      for turn in before + 1..index { turns.push(turn) }
+    }
+  }
+
+  turns
+}
