@@ -31,6 +31,11 @@ pub data DamagedLog { line_number: Int, reason: Text }
 
 pub data Visits { sound: List<Visit> = [], damaged: List<DamagedVisit> = [] }
 
+pub fn Visits.keep_only(edit self, id: Str) {
+  @sound.retain(visit => visit.id == id)
+  @damaged.retain(visit => visit.id == id)
+}
+
 type Draft {
   first_line: Int,
   opening: Opening? = none,

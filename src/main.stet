@@ -8,6 +8,7 @@ import ./report
 import ./stops { WordsPerMinute }
 import ./story { Story }
 import ./summary { Summary }
+import ./timeline { Scene }
 
 type IdleTime = Duration where 1s <= it <= 24h, "must be from 1s to 24h"
 
@@ -15,12 +16,17 @@ type IdleTime = Duration where 1s <= it <= 24h, "must be from 1s to 24h"
 data Options {
   story: cli.File,              // the story's blocks and layouts, as JSON
   events: cli.FileOrDash,       // the events, one JSON object on each line, or - for standard input
+  visit: Text?,                 // report on just this visit, and add its timeline
   speed: WordsPerMinute = 600,  // anything faster than this many words a minute is skimming
   idle: IdleTime = 3m,          // a reader is idle after this long without scrolling
 }
 
 Options is cli.Cli {
-  story as "STORY", events as "EVENTS", speed as "--speed WPM", idle as "--idle TIME"
+  story as "STORY",
+  events as "EVENTS",
+  visit as "--visit ID",
+  speed as "--speed WPM",
+  idle as "--idle TIME"
 }
 
 // The run can't make a report.
@@ -53,14 +59,17 @@ fn read_visits(article: Story, file: cli.FileOrDash) -> Visits {
 
 fn report_on(article: Story, visits: Visits, options: Options) -> Text {
   settings = Settings { speed: options.speed, idle_ms: options.idle.ms() }
-  var totals = Summary.new(article)
+  var totals = Summary.new(article), scenes: List<Scene>? = none
   for visit in visits.sound {
-    totals.add(passage.follow(article, visit, settings)) catch _ {
+    followed = passage.follow(article, visit, settings)
+    if options.visit is not none { scenes = timeline.scenes(article, followed) }
+    totals.add(followed) catch _ {
       fail Refusal { message: "the visits' times are too long to add up" }
     }
   }
 
-  report.overview(totals, visits.damaged.size)
+  overview = report.overview(totals, visits.damaged.size)
+  if scenes is some(told) { overview + report.timeline_section(told) } else { overview }
 }
 
 // Prints the message on standard error, with any control characters escaped, and returns the code.
@@ -70,7 +79,13 @@ fn complain(exit_code: u8, message: Str) -> u8 {
 
 fn run(options: Options) -> u8 {
   article = read_story(options.story)
-  visits = read_visits(article, options.events)
+  var visits = read_visits(article, options.events)
+  if options.visit is some(id) {
+    visits.keep_only(id)
+    if visits == Visits {} {
+      fail Refusal { message: "{options.events.text()} has no visit {id}" }
+    }
+  }
 
   var exit_code: u8 = 0
   for damaged in visits.damaged {

@@ -93,6 +93,25 @@ test "input that can't be used gives no report" with scenarios {
   })
 }
 
+test "one visit can be followed from start to end" with scenarios {
+  with_tool(() => {
+    output = run_command("story log --visit a").stdout
+    expect output.starts_with("Floods: 1 visit\n")
+    expect output.cut_text("TIMELINE\n").1 == """
+         at     for  activity      on screen
+       0.0s   12.0s  reading       intro
+      12.0s    4.0s  reading       chart
+      16.0s   10.0s  reading       why
+      26.0s    6.0s  looking back  chart
+      32.0s    6.0s  reading       why
+      38.0s  1m 00s  hidden
+
+      """
+
+    expect run_command("story log --visit c") == refused("log has no visit c")
+  })
+}
+
 test "a reader that goes away ends the tool with 141" with scenarios {
   with_tool(() => {
     process = start_command("story log")

@@ -3,6 +3,7 @@ import printf
 import unicode { Align }
 import ./passage { Activity }
 import ./summary { BlockTotals, Sender, Summary }
+import ./timeline { Scene }
 
 const bar_width = 20
 
@@ -124,4 +125,18 @@ fn targets(sender: Sender) -> Text {
     .sorted_by(entry => (-entry.value, entry.key[..]))
     .map(entry => "{entry.key} ({entry.value})")
     .join(", ")
+}
+
+pub fn timeline_section(scenes: [Scene]) -> Text {
+  var rows: List<List<Text>> = [["at", "for", "activity", "on screen"]]
+  for scene in scenes {
+    rows.push([
+      duration(scene.at_ms),
+      duration(scene.ms),
+      scene.activity.title,
+      scene.blocks.join(" "),
+    ])
+  }
+
+  section("TIMELINE", rows, [:right, :right])
 }
