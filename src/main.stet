@@ -3,6 +3,7 @@ import cli
 import io
 import system
 import ./events { DamagedLog, EventLog, Visits }
+import ./export
 import ./passage { Settings }
 import ./report
 import ./stops { WordsPerMinute }
@@ -17,6 +18,7 @@ data Options {
   story: cli.File,              // the story's blocks and layouts, as JSON
   events: cli.FileOrDash,       // the events, one JSON object on each line, or - for standard input
   visit: Text?,                 // report on just this visit, and add its timeline
+  is_json: Bool,                // print JSON, with times in milliseconds
   speed: WordsPerMinute = 600,  // anything faster than this many words a minute is skimming
   idle: IdleTime = 3m,          // a reader is idle after this long without scrolling
 }
@@ -25,6 +27,7 @@ Options is cli.Cli {
   story as "STORY",
   events as "EVENTS",
   visit as "--visit ID",
+  is_json as "--json",
   speed as "--speed WPM",
   idle as "--idle TIME"
 }
@@ -68,6 +71,7 @@ fn report_on(article: Story, visits: Visits, options: Options) -> Text {
     }
   }
 
+  if options.is_json { return export.to_json(totals, visits.damaged.size, scenes) }
   overview = report.overview(totals, visits.damaged.size)
   if scenes is some(told) { overview + report.timeline_section(told) } else { overview }
 }

@@ -1,4 +1,5 @@
 // These tests run the real main on a simulated machine.
+import json
 import server/scenarios { CommandResult, run_command, start_command }
 
 const story_file = """
@@ -109,6 +110,25 @@ test "one visit can be followed from start to end" with scenarios {
       """
 
     expect run_command("story log --visit c") == refused("log has no visit c")
+  })
+}
+
+test "the same report comes as JSON" with scenarios {
+  with_tool(() => {
+    expect run_command("story log --json").stdout.words().list().join("")
+      == """
+        \{"title":"Floods","visits":2,"left_out":0,
+        "activity_ms":\{"reading":32000,"skimming":2000,"looking_back":6000,"off_story":0,"idle":0,"hidden":60000},
+        "blocks":[
+        \{"id":"intro","kind":"text","words":50,"attention_ms":13000,"read":1,"skimmed":1,"jumped":0,"unreached":0,"trips_to":0},
+        \{"id":"chart","kind":"graphic","words":20,"attention_ms":10000,"read":1,"skimmed":0,"jumped":1,"unreached":0,"trips_to":1},
+        \{"id":"why","kind":"text","words":50,"attention_ms":17000,"read":1,"skimmed":1,"jumped":0,"unreached":0,"trips_to":0}],
+        "senders":[\{"paragraph":"why","readers":1,"trips":1,"returned":1,"ms":6000,"targets":\{"chart":1}}]}
+        """.replace("\n", "")
+
+    one = json.parse(run_command("story log --json --visit a").stdout)
+    expect one.at("timeline").item(3).json()
+      == `{"at_ms":26000,"ms":6000,"activity":"looking_back","blocks":["chart"]}`
   })
 }
 
