@@ -77,11 +77,11 @@ test "cards and the graphic that's pinned behind them are all read" {
 
 test "turning to the next screen is a part of reading, but flying past one isn't" {
   turn =
-    passage_of(0, [(9000, :scroll(300)), (50, :scroll(600)), (50, :scroll(800)), (9000, :hide)])
+    passage_of(0, [(10_000, :scroll(300)), (50, :scroll(600)), (50, :scroll(800)), (9000, :hide)])
   expect turn.ms(:skimming) == 0
 
   flight =
-    passage_of(0, [(9000, :scroll(300)), (50, :scroll(600)), (50, :scroll(801)), (9000, :hide)])
+    passage_of(0, [(10_000, :scroll(300)), (50, :scroll(600)), (50, :scroll(801)), (9000, :hide)])
   expect flight.ms(:skimming) == 100
 
   detour = passage_of(0, [(9000, :scroll(2000)), (50, :scroll(600)), (9000, :hide)])

@@ -3,6 +3,7 @@
 // A stop lasts until the reader has scrolled a quarter of a screen from where it began. So a steady
 // crawl and a page at a time are judged alike, however often the page sends its events.
 import ./attention { Look }
+import ./page { Screen }
 import ./replay { Frame }
 
 const stops_per_screen = 4
@@ -13,7 +14,7 @@ pub type WordsPerMinute = Int where it >= 1, "must be at least 1"
 pub type Pace =
   | passing  // It was over in less than a second.
   | pausing
-  | reading  // It lasted long enough to read a quarter of the screen.
+  | reading  // It lasted long enough to read what the reader then scrolled past.
 
 pub data Stop {
   first: Size,  // It has the frames `first..end`.
@@ -29,12 +30,28 @@ pub fn is_time_to_read(ms: Int, milliwords: Int, speed: WordsPerMinute) -> Bool 
   i128(ms) * speed >= i128(milliwords) * 60
 }
 
-fn pace_of(ms: Int, screen: Look, speed: WordsPerMinute) -> Pace {
-  if ms < pause_ms { return :passing }
-  if is_time_to_read(ms, screen.milliwords / stops_per_screen, speed) { :reading } else { :pausing }
+// `advance` is how far on the reader next paused. To be reading, they need time for the part of the
+// screen that they then left behind, and for at least a quarter of it.
+fn pace_of(stop: Stop, advance: Int, screen: Screen, look: Look, speed: WordsPerMinute) -> Pace {
+  if stop.ms < pause_ms { return :passing }
+
+  passed = Int(i128(look.milliwords) * advance.clamp(0, screen.height) / screen.height)
+  milliwords = max(passed, look.milliwords / stops_per_screen)
+  if is_time_to_read(stop.ms, milliwords, speed) { :reading } else { :pausing }
 }
 
 pub fn find(frames: [Frame], moves: [Int], looks: [Look], speed: WordsPerMinute) -> List<Stop> {
+  var stops = group(frames, moves, looks), next_pause: Int? = none
+  for edit stop in reverse stops {
+    advance = (next_pause else stop.travel) - stop.travel
+    stop.pace = pace_of(stop, advance, frames[stop.main].screen, looks[stop.main], speed)
+    if stop.pace is not :passing { next_pause = stop.travel }
+  }
+
+  stops
+}
+
+fn group(frames: [Frame], moves: [Int], looks: [Look]) -> List<Stop> {
   require frames.size == moves.size == looks.size
 
   var stops = List<Stop>(), travel = 0, began_at = 0, placed: Size = 0
@@ -56,7 +73,6 @@ pub fn find(frames: [Frame], moves: [Int], looks: [Look], speed: WordsPerMinute)
 
     stop.end = index + 1
     stop.ms += looks[index].shared_ms()
-    stop.pace = pace_of(stop.ms, looks[stop.main], speed)
   }
 
   stops

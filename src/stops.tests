@@ -19,6 +19,14 @@ test "a stop's pace depends on how long it lasts" {
   expect paces([(2500, :hide)]) == [:reading]
 }
 
+test "the further a reader then moves, the longer they need" {
+  expect paces([(4999, :scroll(1800)), (1000, :hide)])[0] == :pausing
+  expect paces([(5000, :scroll(1800)), (1000, :hide)])[0] == :reading
+  expect paces([(9999, :scroll(5000)), (1000, :hide)])[0] == :pausing
+  expect paces([(10_000, :scroll(5000)), (1000, :hide)])[0] == :reading
+  expect paces([(2500, :scroll(0)), (1000, :hide)])[0] == :reading
+}
+
 test "hidden time doesn't lengthen a stop, or end it" {
   expect paces([(400, :hide), (60_000, :show), (400, :hide)]) == [:passing]
   expect paces([(2000, :hide), (60_000, :show), (2000, :hide)]) == [:reading]
