@@ -1,5 +1,6 @@
 // These tests run the real main on a simulated machine.
 import json
+import random
 import server/scenarios { CommandResult, run_command, start_command }
 
 const story_file = """
@@ -129,6 +130,30 @@ test "the same report comes as JSON" with scenarios {
     one = json.parse(run_command("story log --json --visit a").stdout)
     expect one.at("timeline").item(3).json()
       == `{"at_ms":26000,"ms":6000,"activity":"looking_back","blocks":["chart"]}`
+  })
+}
+
+test "the order of the log's lines doesn't change the report" (seed: u64) with scenarios {
+  var lines = event_file.lines(), rng = random.new(seed)
+  rng.shuffle(edit lines)
+  with_tool(() => {
+    expect run_command("story -", input: lines.join("\n")) == CommandResult { stdout: overview }
+  })
+}
+
+test "a damaged byte in either file never crashes the tool" (
+  is_in_story: Bool,
+  position: u16,
+  byte: u8,
+) with scenarios {
+  var damaged = copy (if is_in_story { story_file } else { event_file }).bytes
+  damaged[Int(position) % damaged.size] = byte
+  with_tool(() => {
+    scenarios.write_file(if is_in_story { "story" } else { "log" }, damaged)
+    result = run_command("story log")
+    expect result.exit_code <= 2
+    expect result.stderr.is_empty() == (result.exit_code == 0)
+    expect result.stdout.is_empty() == (result.exit_code == 2)
   })
 }
 

@@ -87,3 +87,102 @@ test "turning to the next screen is a part of reading, but flying past one isn't
   detour = passage_of(0, [(9000, :scroll(2000)), (50, :scroll(600)), (9000, :hide)])
   expect detour.ms(:skimming) == 50
 }
+
+// Generated visits. Their waits fall on both sides of each threshold.
+table Wait | ms: Int {
+  instant  | 0
+  frame    | 16
+  beat     | 300
+  pause    | 1500
+  long     | 12_000
+  away     | 200_000
+}
+
+type Hundreds = Int where 0 <= it <= 70
+type Height = Int where 0 <= it <= 12
+type BlockIndex = Int where 0 <= it <= 13
+
+type Action =
+  | scroll(Hundreds)
+  | resize(Height, is_wide: Bool)
+  | shift(BlockIndex, Height)
+  | hide
+  | show
+
+fn change_of(action: Action) -> Change {
+  match action {
+    :scroll(y) => :scroll(y * 100)
+    :resize(height, is_wide) => :resize(height * 100 + 1, if is_wide { "wide" } else { "phone" })
+    :shift(index, height) => :shift(index, height * 100)
+    :hide => :hide
+    :show => :show
+  }
+}
+
+fn steps_of(actions: [(Wait, Action)]) -> List<(Int, Change)> {
+  actions.map(((wait, action)) => (wait.ms, change_of(action)))
+}
+
+test "the times agree with a stopwatch" (actions: List<(Wait, Action)>) {
+  var visible_ms = 0, hidden_ms = 0, is_visible = true
+  for (wait, action) in actions {
+    if is_visible { visible_ms += wait.ms } else { hidden_ms += wait.ms }
+    if action is :hide | :show { is_visible = action is :show }
+  }
+
+  passage = passage_of(0, steps_of(actions))
+  attention_ms = passage.ms(:reading) + passage.ms(:skimming) + passage.ms(:looking_back)
+  expect passage.marks.sum(mark => mark.ms) == attention_ms
+  expect attention_ms + passage.ms(:idle) + passage.ms(:off_story) == visible_ms
+  expect passage.ms(:hidden) == hidden_ms
+  expect passage.trips.sum(trip => passage.trip_ms(trip)) == passage.ms(:looking_back)
+}
+
+test "how long a tab stays hidden makes no difference to its blocks or trips" (
+  actions: List<(Wait, Action)>,
+) {
+  var shortened = steps_of(actions), is_visible = true
+  for edit step in shortened {
+    if not is_visible { step.0 = 0 }
+    if step.1 is :hide | :show { is_visible = step.1 is :show }
+  }
+
+  (long, short) = (passage_of(0, steps_of(actions)), passage_of(0, shortened))
+  expect long.marks == short.marks
+  expect long.trips == short.trips
+}
+
+// What a browser does when a block above the screen changes height.
+type Anchoring = stays_put | scrolls_after | scrolls_before
+type Hop = forward(Height) | shift(BlockIndex, Height, Anchoring, lag: u8)
+
+test "a reader who only goes forward makes no trip, however the page and the browser move" (
+  hops: List<(Wait, Hop)>,
+) {
+  var layout = floods().layouts["phone"].into_owned(), y = 2600, steps = List<(Int, Change)>()
+  for (wait, hop) in hops {
+    match hop {
+      :forward(distance) => {
+        y += distance * 100
+        steps.push((wait.ms, :scroll(y)))
+      }
+      :shift(index, height, anchoring, lag) => {
+        was = layout.slots[index]
+        layout.set_height(index, height * 100)
+        if anchoring is not :stays_put and was.pushes and was.top + was.height <= y {
+          y += height * 100 - was.height
+        }
+
+        var pair: List<Change> = [:shift(index, height * 100), :scroll(y)]
+        if anchoring is :scrolls_before { pair.reverse() }
+        steps.push((wait.ms, pair[0]))
+        steps.push((min(Int(lag), 250), pair[1]))
+      }
+    }
+  }
+
+  steps.push((5000, :hide))
+  passage = passage_of(2600, steps)
+  expect passage.trips == []
+  expect passage.ms(:looking_back) == 0
+}
