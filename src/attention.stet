@@ -16,13 +16,20 @@ pub fn Look.shared_ms(self) -> Time {
   if @shares.is_empty() { 0 } else { @present_ms }
 }
 
+pub spec fn Look.adds_up(self) -> Bool { @shares.sum(share => share.ms) == @shared_ms() }
+
 // Splits `ms` in proportion to the weights. What rounding takes from one part goes to the next.
 fn split(ms: Time, weights: [Size]) -> List<Time> {
   require every weight in weights { weight > 0 }
+  claim result.size == weights.size
+  claim result.sum() == if weights.is_empty() { 0 } else { ms }
 
   whole = weights.sum()
   var parts = List<Time>(), carry: i128 = 0
-  for weight in weights {
+  for index, weight in weights {
+    invariant parts.size == index and 0 <= carry and (weights.is_empty() or carry < whole)
+    invariant parts.sum() * whole + carry == ms * weights[..index].sum()
+
     due = i128(ms) * weight + carry
     parts.push(Int(due / whole))
     carry = due % whole
@@ -34,6 +41,8 @@ fn split(ms: Time, weights: [Size]) -> List<Time> {
 // Time is shared by words and not by area, or a short card over a large graphic would get almost
 // none of it.
 fn look_at(story: Story, frame: Frame, present_ms: Time) -> Look {
+  claim result.present_ms == present_ms and result.adds_up()
+
   if present_ms == 0 { return Look {} }
 
   sightings = frame.page.sightings(frame.screen)
@@ -56,6 +65,10 @@ fn look_at(story: Story, frame: Frame, present_ms: Time) -> Look {
 // the tab. A page that moves by itself doesn't wake them.
 pub fn looks(story: Story, frames: [Frame], moves: [Int], idle_ms: Size) -> List<Look> {
   require moves.size == frames.size
+  claim result.size == frames.size
+  claim every index, look in result {
+    look.adds_up() and look.present_ms <= frames[index].visible_ms()
+  }
 
   var all = List<Look>(), until_idle = idle_ms
   for index, frame in frames {

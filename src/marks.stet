@@ -14,10 +14,10 @@ const slices_to_read = 8
 
 pub type Outcome = read | skimmed | jumped | unreached
 
-pub data Mark { ms: Int, outcome: Outcome }
+pub data Mark { ms: Size, outcome: Outcome }
 
 type Tally {
-  ms: Int = 0,
+  ms: Size = 0,
   shown_ms: Int = 0,              // Its time on the screen, whatever shared the screen with it.
   reading_ms: Int = 0,            // The part of `ms` that it earned at a reading pace.
   slice_ms: [Int; 10] = [0; 10],  // Each slice's time on the screen at a reading pace.
@@ -37,6 +37,8 @@ fn Tally.is_read(self, block: Block, speed: WordsPerMinute) -> Bool {
 
 fn tally(block_count: Size, frames: [Frame], looks: [Look], paces: [Pace]) -> List<Tally> {
   require frames.size == looks.size == paces.size
+  claim result.size == block_count
+  claim result.sum(earned => earned.ms) == looks.sum(look => look.shares.sum(share => share.ms))
 
   var tallies = List.filled(block_count, Tally {})
   for index, look in looks {
@@ -64,6 +66,9 @@ pub fn mark(
   paces: [Pace],
   speed: WordsPerMinute,
 ) -> List<Mark> {
+  claim result.size == story.blocks.size
+  claim result.sum(mark => mark.ms) == looks.sum(look => look.shares.sum(share => share.ms))
+
   tallies = tally(story.blocks.size, frames, looks, paces)
   furthest = tallies.find_last_where(earned => earned.shown_ms >= glance_ms)
   var marks = List<Mark>()

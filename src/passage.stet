@@ -1,6 +1,7 @@
 // One reader's way through the story.
 import ./attention { Look }
 import ./events { Time, Visit }
+import ./facts
 import ./marks { Mark }
 import ./motion
 import ./replay { Frame }
@@ -40,6 +41,12 @@ pub fn Passage.trip_ms(self, trip: Trip) -> Int {
 }
 
 pub fn follow(story: Story, visit: Visit, settings: Settings) -> Passage {
+  // The blocks never get more attention than the tab had visible time.
+  claim result.marks.sum(mark => mark.ms) <= facts.visible_ms(visit.opening, visit.events)
+
+  // Every moment is counted once.
+  claim result.spans.sum(span => span.ms) == facts.total_ms(visit)
+
   frames = replay.frames(story, visit)
   moves = motion.own_moves(frames)
   looks = attention.looks(story, frames, moves, settings.idle_ms)
@@ -74,6 +81,8 @@ fn for_each_frame<T: Plain>(all_stops: [Stop], values: [T]) -> List<T> {
 // `activities` says what the reader did in each frame, while they were attending to the story.
 fn divide(frames: [Frame], looks: [Look], activities: [Activity]) -> List<Span> {
   require frames.size == looks.size == activities.size
+  require every index, look in looks { look.present_ms <= frames[index].visible_ms() }
+  claim result.sum(span => span.ms) == frames.sum(frame => frame.ms)
 
   var spans = List<Span>()
   for index, frame in frames {

@@ -1,5 +1,6 @@
 // Replays a visit's events, to find what was on the screen at every moment.
 import ./events { Event, Opening, Time, Visit }
+import ./facts
 import ./page { Page, Screen }
 import ./story { Story }
 
@@ -19,6 +20,9 @@ pub fn Frame.visible_ms(self) -> Time {
 
 // Returns a frame for the opening, and one for each event. The visit ends at its last event.
 pub fn frames(story: Story, visit: Visit) -> List<Frame> {
+  claim result.sum(frame => frame.ms) == facts.total_ms(visit)
+  claim result.sum(frame => frame.visible_ms()) == facts.visible_ms(visit.opening, visit.events)
+
   opening = visit.opening
   var layout = opening.layout, done = List<Frame>()
   var frame = Frame {
@@ -28,7 +32,13 @@ pub fn frames(story: Story, visit: Visit) -> List<Frame> {
     is_visible: opening.is_visible,
   }
 
-  for event in visit.events {
+  for index, event in visit.events {
+    invariant frame.ms == 0 and frame.at == facts.time_after(opening, visit.events[..index])
+    invariant frame.is_visible == facts.is_visible_after(opening, visit.events[..index])
+    invariant done.sum(each => each.ms) == frame.at - opening.at
+    invariant done.sum(each => each.visible_ms())
+      == facts.visible_ms(opening, visit.events[..index])
+
     done.push(Frame { ..frame, ms: event.at - frame.at })
     frame.at = event.at
     frame.is_rearranged = event.change is :resize(_, _) | :shift(_, _)
