@@ -1,5 +1,6 @@
 // Shares each frame's time among the blocks on its screen.
 import ./events { Time }
+import ./facts
 import ./replay { Frame }
 import ./story { Story }
 
@@ -16,7 +17,12 @@ pub fn Look.shared_ms(self) -> Time {
   if @shares.is_empty() { 0 } else { @present_ms }
 }
 
-pub spec fn Look.adds_up(self) -> Bool { @shares.sum(share => share.ms) == @shared_ms() }
+// The look shares out only the frame's visible time, and only to blocks on its screen.
+pub spec fn Look.is_fair_to(self, frame: Frame) -> Bool {
+  @present_ms <= frame.visible_ms()
+    and @shares.sum(share => share.ms) == @shared_ms()
+    and every share in @shares { facts.is_on_screen(frame.page, frame.screen, share.block) }
+}
 
 // Splits `ms` in proportion to the weights. What rounding takes from one part goes to the next.
 fn split(ms: Time, weights: [Size]) -> List<Time> {
@@ -41,7 +47,8 @@ fn split(ms: Time, weights: [Size]) -> List<Time> {
 // Time is shared by words and not by area, or a short card over a large graphic would get almost
 // none of it.
 fn look_at(story: Story, frame: Frame, present_ms: Time) -> Look {
-  claim result.present_ms == present_ms and result.adds_up()
+  require present_ms <= frame.visible_ms()
+  claim result.present_ms == present_ms and result.is_fair_to(frame)
 
   if present_ms == 0 { return Look {} }
 
@@ -66,9 +73,7 @@ fn look_at(story: Story, frame: Frame, present_ms: Time) -> Look {
 pub fn looks(story: Story, frames: [Frame], moves: [Int], idle_ms: Size) -> List<Look> {
   require moves.size == frames.size
   claim result.size == frames.size
-  claim every index, look in result {
-    look.adds_up() and look.present_ms <= frames[index].visible_ms()
-  }
+  claim every index, look in result { look.is_fair_to(frames[index]) }
 
   var all = List<Look>(), until_idle = idle_ms
   for index, frame in frames {

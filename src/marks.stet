@@ -1,5 +1,6 @@
 // Adds up what each block earned in one visit, and decides whether it was read.
 import ./attention { Look }
+import ./facts
 import ./page { Strip }
 import ./replay { Frame }
 import ./stops { Pace, WordsPerMinute }
@@ -15,6 +16,12 @@ const slices_to_read = 8
 pub type Outcome = read | skimmed | jumped | unreached
 
 pub data Mark { ms: Size, outcome: Outcome }
+
+// A block gets no more attention than its time on the screen. It's only read if that attention was
+// enough for all of its words.
+pub spec fn Mark.is_earned(self, block: Block, on_screen_ms: Int, speed: Int) -> Bool {
+  @ms <= on_screen_ms and if @outcome is :read { @ms * speed >= block.words * 60_000 }
+}
 
 type Tally {
   ms: Size = 0,
@@ -37,13 +44,35 @@ fn Tally.is_read(self, block: Block, speed: WordsPerMinute) -> Bool {
 
 fn tally(block_count: Size, frames: [Frame], looks: [Look], paces: [Pace]) -> List<Tally> {
   require frames.size == looks.size == paces.size
+  proved require every index, look in looks { look.is_fair_to(frames[index]) }
   claim result.size == block_count
+  claim every block, earned in result {
+    earned.reading_ms <= earned.ms <= facts.on_screen_ms(frames, block)
+  }
+
   claim result.sum(earned => earned.ms) == looks.sum(look => look.shares.sum(share => share.ms))
 
   var tallies = List.filled(block_count, Tally {})
   for index, look in looks {
+    invariant tallies.size == block_count
+    invariant every block, earned in tallies {
+      earned.reading_ms <= earned.ms <= facts.on_screen_ms(frames[..index], block)
+    }
+
     frame = frames[index]
-    for share in look.shares {
+    for done, share in look.shares {
+      invariant tallies.size == block_count
+      invariant every block, earned in tallies {
+        earned.reading_ms
+          <= earned.ms
+          <= facts.on_screen_ms(frames[..index], block)
+            + if facts.is_on_screen(frame.page, frame.screen, block) {
+              look.shares[..done].sum(each => each.ms)
+            } else {
+              0
+            }
+      }
+
       edit earned = tallies[share.block]
       earned.ms += share.ms
       earned.shown_ms += look.present_ms
@@ -66,7 +95,13 @@ pub fn mark(
   paces: [Pace],
   speed: WordsPerMinute,
 ) -> List<Mark> {
+  proved require frames.size == looks.size
+  proved require every index, look in looks { look.is_fair_to(frames[index]) }
   claim result.size == story.blocks.size
+  claim every block, mark in result {
+    mark.is_earned(story.blocks[block], facts.on_screen_ms(frames, block), speed)
+  }
+
   claim result.sum(mark => mark.ms) == looks.sum(look => look.shares.sum(share => share.ms))
 
   tallies = tally(story.blocks.size, frames, looks, paces)

@@ -1,5 +1,6 @@
 // Where a story's blocks are, and which of them a screen shows. Distances are in CSS pixels, down
 // from the top of the page.
+import ./facts
 
 pub const max_pixels = 100_000_000  // Browsers can't lay out a page of even half this height.
 
@@ -46,6 +47,8 @@ pub fn Strip.overlap(self, other: Strip) -> Int {
 
 // Lists the blocks that can be seen on the screen, in the story's order.
 pub fn Page.sightings(self, screen: Screen) -> List<Sighting> {
+  claim every seen in result { facts.is_on_screen(self, screen, seen.block) }
+
   var uncovered: List<Strip> = [screen.strip()], found = List<Sighting>()
   for block, slot in reverse @slots {
     drawn = slot.drawn(screen.y)

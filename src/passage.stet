@@ -44,6 +44,18 @@ pub fn follow(story: Story, visit: Visit, settings: Settings) -> Passage {
   // The blocks never get more attention than the tab had visible time.
   claim result.marks.sum(mark => mark.ms) <= facts.visible_ms(visit.opening, visit.events)
 
+  // A block earns nothing while it's off the screen or the tab is hidden.
+  claim result.frames.size == visit.events.size + 1 and facts.follows_events(result.frames, visit)
+  claim result.marks.size == story.blocks.size
+  claim every block, mark in result.marks {
+    mark.is_earned(story.blocks[block], facts.on_screen_ms(result.frames, block), settings.speed)
+  }
+
+  // So one that was jumped over isn't read.
+  claim every block, mark in result.marks {
+    if facts.on_screen_ms(result.frames, block) == 0 { mark.outcome is not :read }
+  }
+
   // Every moment is counted once.
   claim result.spans.sum(span => span.ms) == facts.total_ms(visit)
 
