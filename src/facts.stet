@@ -58,3 +58,10 @@ pub spec fn frame_on_screen_ms(frame: Frame, block: Int) -> Int {
 pub spec fn on_screen_ms(frames: [Frame], block: Int) -> Int {
   frames.sum(frame => frame_on_screen_ms(frame, block))
 }
+
+// No scroll event goes up the page. Any shifts and resizes are allowed.
+pub spec fn never_scrolls_up(visit: Visit) -> Bool {
+  every n, event in visit.events {
+    if event.change is :scroll(y) { y >= y_after(visit.opening, visit.events[..n]) }
+  }
+}

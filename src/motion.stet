@@ -53,6 +53,13 @@ fn reach(before: Frame, after: Frame) -> (Size, Size) {
 
 // Returns how far the reader scrolled to begin each frame. Backward is negative.
 pub fn own_moves(frames: [Frame]) -> List<Int> {
+  claim result.size == frames.size
+  claim every index, move in result {
+    if move < 0 {
+      index > 0 and frames[index].screen.y < frames[index - 1].screen.y
+    }
+  }
+
   var up = Slack {}, down = Slack {}, clocks = List<Int>(), clock = 0
   for index, frame in frames {
     if index > 0 and frame.is_rearranged {

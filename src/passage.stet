@@ -56,6 +56,11 @@ pub fn follow(story: Story, visit: Visit, settings: Settings) -> Passage {
     if facts.on_screen_ms(result.frames, block) == 0 { mark.outcome is not :read }
   }
 
+  // Shifts and resizes alone never make a reader look back.
+  claim if facts.never_scrolls_up(visit) {
+    result.trips.is_empty() and every span in result.spans { span.activity is not :looking_back }
+  }
+
   // Every moment is counted once.
   claim result.spans.sum(span => span.ms) == facts.total_ms(visit)
 
@@ -65,14 +70,16 @@ pub fn follow(story: Story, visit: Visit, settings: Settings) -> Passage {
   all_stops = stops.find(frames, moves, looks, settings.speed)
   all_trips = trips.find(story, frames, looks, all_stops)
 
-  spans =
-    divide(frames, looks, for_each_frame(all_stops, activities_of(frames, all_stops, all_trips)))
+  activities = for_each_frame(all_stops, activities_of(frames, all_stops, all_trips))
+  spans = divide(frames, looks, activities)
   paces = for_each_frame(all_stops, all_stops.map(stop => stop.pace))
   marked = marks.mark(story, frames, looks, paces, settings.speed)
   Passage { frames, looks, stops: all_stops, spans, marks: marked, trips: all_trips }
 }
 
 fn activities_of(frames: [Frame], all_stops: [Stop], all_trips: [Trip]) -> List<Activity> {
+  claim if all_trips.is_empty() { not result.has(:looking_back) }
+
   var activities: List<Activity> =
     all_stops.map(stop => if stop.pace is :reading { :reading } else { :skimming })
   for index in stops.page_turns(frames, all_stops) { activities[index] = :reading }
@@ -84,7 +91,9 @@ fn activities_of(frames: [Frame], all_stops: [Stop], all_trips: [Trip]) -> List<
 }
 
 // Repeats each stop's value for each of its frames.
-fn for_each_frame<T: Plain>(all_stops: [Stop], values: [T]) -> List<T> {
+fn for_each_frame<T: Plain + Equal>(all_stops: [Stop], values: [T]) -> List<T> {
+  claim every value in result { values.has(value) }
+
   var repeated = List<T>()
   for index, stop in all_stops { repeated.grow_to(stop.end, values[index]) }
   repeated
@@ -95,6 +104,9 @@ fn divide(frames: [Frame], looks: [Look], activities: [Activity]) -> List<Span> 
   require frames.size == looks.size == activities.size
   require every index, look in looks { look.present_ms <= frames[index].visible_ms() }
   claim result.sum(span => span.ms) == frames.sum(frame => frame.ms)
+  claim every span in result {
+    if span.activity is :looking_back { activities.has(:looking_back) }
+  }
 
   var spans = List<Span>()
   for index, frame in frames {

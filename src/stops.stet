@@ -26,6 +26,12 @@ pub data Stop {
   pace: Pace = :passing,
 }
 
+pub spec fn only_go_forward(stops: [Stop]) -> Bool {
+  every later in 0..stops.size {
+    every earlier in 0..later { stops[earlier].travel <= stops[later].travel }
+  }
+}
+
 pub fn is_time_to_read(ms: Int, milliwords: Int, speed: WordsPerMinute) -> Bool {
   i128(ms) * speed >= i128(milliwords) * 60
 }
@@ -41,6 +47,8 @@ fn pace_of(stop: Stop, advance: Int, screen: Screen, look: Look, speed: WordsPer
 }
 
 pub fn find(frames: [Frame], moves: [Int], looks: [Look], speed: WordsPerMinute) -> List<Stop> {
+  claim if moves.all(move => move >= 0) { only_go_forward(result) }
+
   var stops = group(frames, moves, looks), next_pause: Int? = none
   for edit stop in reverse stops {
     advance = (next_pause else stop.travel) - stop.travel
@@ -53,9 +61,14 @@ pub fn find(frames: [Frame], moves: [Int], looks: [Look], speed: WordsPerMinute)
 
 fn group(frames: [Frame], moves: [Int], looks: [Look]) -> List<Stop> {
   require frames.size == moves.size == looks.size
+  claim if moves.all(move => move >= 0) { only_go_forward(result) }
 
   var stops = List<Stop>(), travel = 0, began_at = 0, placed: Size = 0
   for index, frame in frames {
+    invariant if moves.all(move => move >= 0) {
+      only_go_forward(stops) and every stop in stops { stop.travel <= travel }
+    }
+
     travel += moves[index]
     if moves[index] != 0 { placed = index }
 

@@ -53,7 +53,7 @@ pub fn Summary.add(edit self, passage: Passage) {
   // Every other sum of times is a part of this one.
   @total_ms = @total_ms.checked_add(passage.spans.sum(span => span.ms)) else fail TooMuchTime {}
   @visits += 1
-  for span in passage.spans { @activity_ms[Int(span.activity)] += span.ms }
+  for activity in Activity.all { @activity_ms[Int(activity)] += passage.ms(activity) }
 
   for block, mark in passage.marks {
     edit totals = @blocks[block]

@@ -4,7 +4,7 @@
 // lasts until they're back, or until they settle down to text that they haven't read.
 import ./attention { Look, Share }
 import ./replay { Frame }
-import ./stops { Stop }
+import ./stops { Stop, only_go_forward }
 import ./story { Kind, Story }
 
 // A trip goes back by at least a third of the screen.
@@ -106,9 +106,14 @@ fn Outing.ending(self, end: Size, has_returned: Bool) -> Trip {
 }
 
 pub fn find(story: Story, frames: [Frame], looks: [Look], stops: [Stop]) -> List<Trip> {
+  claim if only_go_forward(stops) { result.is_empty() }
+
   var trips = List<Trip>(), is_familiar = List.filled(story.blocks.size, false)
   var place: Place? = none, outing: Outing? = none, after_pause: Size = 0
   for index, stop in stops {
+    invariant if place is some(left) { left.stop < index }
+    invariant if only_go_forward(stops) { trips.is_empty() and outing is none }
+
     if stop.pace is :passing { continue }
     from = replace(edit after_pause, index + 1)
     (frame, look) = (frames[stop.main], looks[stop.main])
