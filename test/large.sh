@@ -1,0 +1,58 @@
+#!/bin/sh
+# Runs a large log, one very long visit and the largest numbers through the built program.
+set -eu
+
+expect_text() {
+  grep -qF -- "$2" "$1" || { echo "expected '$2' in $1, but got: $(head -40 "$1")"; exit 1; }
+}
+
+# 200 blocks that each fill the screen. Every tenth is a graphic.
+awk 'BEGIN {
+  printf "{\"title\": \"Long\", \"blocks\": ["
+  for (b = 0; b < 200; b++)
+    printf "%s{\"id\": \"b%d\", \"kind\": \"%s\", \"words\": 50}", b ? "," : "", b, b % 10 ? "text" : "graphic"
+  printf "], \"layouts\": {\"phone\": {"
+  for (b = 0; b < 200; b++) printf "%s\"b%d\": {\"top\": %d, \"height\": 800}", b ? "," : "", b, b * 800
+  print "}}}"
+}' > story.json
+
+# 5,000 interleaved visits read every block for 10 s, and then go back to b190: a million events.
+awk 'BEGIN {
+  for (step = 0; step <= 201; step++) for (v = 0; v < 5000; v++) {
+    if (step == 0) event = "\"open\", \"layout\": \"phone\", \"height\": 800"
+    else if (step == 201) event = "\"hide\""
+    else event = "\"scroll\", \"y\": " (step == 200 ? 190 : step) * 800
+    printf "{\"visit\": \"v%d\", \"at\": %d, \"type\": %s}\n", v, step * 10000, event
+  }
+}' | "$PROGRAM" story.json - --json > out
+expect_text out '"reading": 10000000000,'
+expect_text out '"looking_back": 50000000,'
+expect_text out '"paragraph": "b199",'
+expect_text out '"b190": 5000'
+
+# One visit in which a block above the screen changes 20,000 times, and the browser follows it.
+awk 'BEGIN {
+  print "{\"visit\": \"a\", \"at\": 0, \"type\": \"open\", \"layout\": \"phone\", \"height\": 800, \"y\": 8800}"
+  for (n = 1; n <= 20000; n++) {
+    height = n % 2 ? 0 : 800
+    printf "{\"visit\": \"a\", \"at\": %d, \"type\": \"scroll\", \"y\": %d}\n", n * 2000, 8000 + height
+    printf "{\"visit\": \"a\", \"at\": %d, \"type\": \"shift\", \"block\": \"b1\", \"height\": %d}\n", n * 2000 + 16, height
+  }
+}' | "$PROGRAM" story.json - --visit a --idle 24h > out
+expect_text out 'Nobody looked back.'
+
+cat > story.json <<'END'
+{"title": "Huge",
+ "blocks": [{"id": "a", "kind": "graphic", "words": 1000000}, {"id": "b", "kind": "text", "words": 1000000}],
+ "layouts": {"tall": {"a": {"top": 0, "height": 100000000, "pin": {"offset": 100000000, "until": 100000000}},
+                      "b": {"top": 100000000, "height": 100000000}}}}
+END
+cat > events.jsonl <<'END'
+{"visit": "a", "at": 0, "type": "open", "layout": "tall", "height": 100000000, "y": 100000000}
+{"visit": "a", "at": 5000000000000, "type": "scroll", "y": -100000000}
+{"visit": "a", "at": 10000000000000, "type": "hide"}
+END
+"$PROGRAM" story.json events.jsonl --idle 24h --speed 9223372036854775807 --json > out
+expect_text out '"reading": 86400000,'
+expect_text out '"looking_back": 86400000,'
+expect_text out '"idle": 9999827200000,'
