@@ -3,6 +3,11 @@
 ## Open questions about the spec
 - SPEC.md gives no input format and no line between reading and skimming. Both are our own, and
   the thresholds haven't been compared with real readers.
+- Which paragraph sent a reader back, when several were on the screen? Scrolling can't tell, so we
+  take the one nearest the middle. On a wide screen that can be a neighbor of the true one.
+- Should a reader who leaves the tab in view and walks away keep earning attention? We stop at three
+  minutes, which `--idle` changes.
+- Layouts have no horizontal positions, so text beside a pinned graphic counts as covering its rows.
 
 ## Rules that must always hold
 1. A layout shift never counts as the reader scrolling back, even if the browser scrolls to make up
@@ -12,3 +17,41 @@
 4. The attention shared among blocks never exceeds the visit's visible time.
 5. Every moment of a visit is counted once.
 6. One reader's events never change another reader's visit, however the log mixes them.
+
+## Other rules
+### Input
+- Fractions of a pixel or a millisecond are rounded, and a negative scroll position counts as 0.
+  Pixels go up to 100 million, times up to 10^13, and a block's words up to a million.
+- An unknown field is refused in the story, and ignored in an event.
+- Events at the same time keep the log's order. An exact repeat of `open` is ignored.
+- A visit is left out whole if it has a bad line, no `open`, two different ones, or an event before
+  its `open`. A line that names no visit stops the run, since it may have hidden anyone's tab.
+- With `--visit`, other visits' damage isn't reported.
+- A block that the next one overlaps in its layout is a backdrop, and its shifts move nothing.
+
+### Who scrolled
+- Scrolling within 250 ms of visible time before or after a shift or a resize is the browser's, up
+  to the distance that the change could explain. So is any scrolling in a hidden tab.
+- Only the reader's own scroll, or showing the tab again, ends or puts off idleness.
+
+### Pace
+- A stop lasts until the reader has scrolled a quarter of a screen, and is a pause if it earns a
+  second of attention. To be reading, a pause needs time for at least a quarter of the screen's
+  words, and at most all of them.
+- Scrolling between two reading pauses is reading too, if it stays within a screen of the first.
+- A block with no height, such as an image that never loaded, counts as jumped or unreached.
+
+### Trips
+- A trip is measured from the furthest pause, so correcting an overshoot isn't one. A pause with no
+  block on the screen doesn't count.
+- The reader has to have scrolled back, and the story has to be behind where they last put it. So
+  chasing text that a shift carried away isn't a trip, unless they scrolled on and paused first.
+- A trip includes the scrolling there and back. It ends when the reader pauses within a third of a
+  screen of their place or beyond it, which counts as coming back, or when they settle to read text
+  that they hadn't stopped to read before. The first graphic that they reach counts even among such
+  text.
+- A trip's target is the earlier graphic, at least half in view, of its longest pause with one. If
+  there's none, it's the largest block of its longest pause.
+- An origin has to be at least half in view. If no paragraph was, it's the last that was at a pause,
+  and failing that, `(none)`, which in JSON is a sender with no `paragraph`.
+- Time spent looking back earns attention, and can make a block read.
