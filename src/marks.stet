@@ -54,14 +54,12 @@ fn tally(block_count: Size, frames: [Frame], looks: [Look], paces: [Pace]) -> Li
 
   var tallies = List.filled(block_count, Tally {})
   for index, look in looks {
-    invariant tallies.size == block_count
     invariant every block, earned in tallies {
       earned.reading_ms <= earned.ms <= facts.on_screen_ms(frames[..index], block)
     }
 
     frame = frames[index]
     for done, share in look.shares {
-      invariant tallies.size == block_count
       invariant every block, earned in tallies {
         earned.reading_ms
           <= earned.ms

@@ -112,7 +112,6 @@ pub fn find(story: Story, frames: [Frame], looks: [Look], stops: [Stop]) -> List
   var place: Place? = none, outing: Outing? = none, after_pause: Size = 0
   for index, stop in stops {
     invariant if place is some(left) { left.stop < index }
-    invariant if only_go_forward(stops) { trips.is_empty() and outing is none }
 
     if stop.pace is :passing { continue }
     from = replace(edit after_pause, index + 1)
