@@ -33,11 +33,13 @@ pub spec fn y_after(opening: Opening, events: [Event]) -> Int {
   if last.change is :scroll(y) { y } else { y_after(opening, events[..events.size - 1]) }
 }
 
-// Frame n has the time, the scroll position and the visibility that the first n events leave.
+// Frame n has the time, the scroll position and the visibility that the first n events leave, and
+// lasts until the next one.
 pub spec fn follows_events(frames: [Frame], visit: Visit) -> Bool {
   every n, frame in frames {
     n <= visit.events.size
       and frame.at == time_after(visit.opening, visit.events[..n])
+      and frame.ms == if n < visit.events.size { visit.events[n].at - frame.at } else { 0 }
       and frame.screen.y == y_after(visit.opening, visit.events[..n])
       and frame.is_visible == is_visible_after(visit.opening, visit.events[..n])
   }
