@@ -43,9 +43,12 @@
 
 ### Trips
 - A trip is measured from the furthest pause, so correcting an overshoot isn't one. A pause with no
-  block on the screen doesn't count.
+  block on the screen doesn't count. Moving about within one stop isn't a trip, though that can be
+  up to half a screen back. A pause's position is where the screen stayed longest in it.
 - The reader has to have scrolled back, and the story has to be behind where they last put it. So
-  chasing text that a shift carried away isn't a trip, unless they scrolled on and paused first.
+  chasing text that a shift carried away isn't a trip, in any number of scrolls and pauses, unless
+  they first scrolled on and left the screen still for a second. Only scrolling beyond that text
+  counts as going back, or as going on.
 - A trip includes the scrolling there and back. It ends when the reader pauses within a third of a
   screen of their place or beyond it, which counts as coming back, or when they settle to read text
   that they hadn't stopped to read before. The first graphic that they reach counts even among such

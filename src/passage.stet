@@ -4,6 +4,7 @@ import ./events { Time, Visit }
 import ./facts
 import ./marks { Mark }
 import ./motion
+import ./progress
 import ./replay { Frame }
 import ./stops { Stop, WordsPerMinute }
 import ./story { Story }
@@ -67,7 +68,8 @@ pub fn follow(story: Story, visit: Visit, settings: Settings) -> Passage {
   frames = replay.frames(story, visit)
   moves = motion.own_moves(frames)
   looks = attention.looks(story, frames, moves, settings.idle_ms)
-  all_stops = stops.find(frames, moves, looks, settings.speed)
+  steps = progress.steps(frames, moves)
+  all_stops = stops.find(frames, moves, steps, looks, settings.speed)
   all_trips = trips.find(story, frames, looks, all_stops)
 
   activities = for_each_frame(all_stops, activities_of(frames, all_stops, all_trips))

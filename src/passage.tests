@@ -186,3 +186,39 @@ test "a reader who only goes forward makes no trip, however the page and the bro
   expect passage.trips == []
   expect passage.ms(:looking_back) == 0
 }
+
+// The blocks above p6. This model keeps their heights itself, so it shares no geometry with the
+// code.
+type BlockAbove = Int where 0 <= it <= 7
+
+const heights_above: List<Int> = [400, 400, 600, 400, 400, 400, 400, 0]
+
+// A block changes height, and the reader then covers half of the way back after each of `scrolls`.
+data Upset { wait: Wait, block: BlockAbove, height: Height, scrolls: List<Wait>, last_scroll: Wait }
+
+test "a reader who keeps regaining their place makes no trip, until they really go back" (
+  upsets: List<Upset>,
+) {
+  var heights = copy heights_above, y = 3000, steps = List<(Int, Change)>()
+  for upset in upsets {
+    heights[upset.block] = upset.height * 100
+    steps.push((upset.wait.ms, :shift(upset.block, upset.height * 100)))
+    for wait in upset.scrolls {
+      y = (y + heights.sum()) / 2
+      steps.push((wait.ms, :scroll(y)))
+    }
+
+    y = heights.sum()
+    steps.push((upset.last_scroll.ms, :scroll(y)))
+  }
+
+  steps.push((20_000, :show))
+  regained = passage_of(3000, steps)
+  expect regained.trips == [] and regained.ms(:looking_back) == 0
+  expect regained.stops.all(stop => stop.travel == 0)
+
+  // They read on to a new stop, which is then their place, and go back by a third of the screen.
+  steps.extend([(0, :scroll(y + 500)), (20_000, :scroll(y + 500 - 267)), (1000, :hide)])
+  slow_reader = Settings { ..settings, speed: 1 }  // So that the pause isn't a first reading.
+  expect follow(floods(), visit(3000, steps), slow_reader).ms(:looking_back) == 1000
+}

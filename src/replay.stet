@@ -18,6 +18,11 @@ pub fn Frame.visible_ms(self) -> Time {
   if @is_visible { @ms } else { 0 }
 }
 
+// Returns how far this screen is above the text that was at the top of an earlier one.
+pub fn Frame.distance_behind(self, then: Frame) -> Int {
+  then.page.same_place(then.screen.y, @page) - @screen.y
+}
+
 // Returns a frame for the opening, and one for each event. The visit ends at its last event.
 pub fn frames(story: Story, visit: Visit) -> List<Frame> {
   claim result.size == visit.events.size + 1 and facts.follows_events(result, visit)

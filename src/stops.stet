@@ -7,7 +7,7 @@ import ./page { Screen }
 import ./replay { Frame }
 
 const stops_per_screen = 4
-const pause_ms = 1000
+pub const pause_ms = 1000
 
 pub type WordsPerMinute = Int where it >= 1, "must be at least 1"
 
@@ -21,7 +21,7 @@ pub data Stop {
   end: Size,
   main: Size,    // The frame that earned the most attention.
   placed: Size,  // The latest frame, up to the main one, that the reader scrolled to.
-  travel: Int,   // The sum of the reader's own moves, up to the main frame.
+  travel: Int,   // The sum of the reader's steps through the story, up to the main frame.
   ms: Int = 0,   // Its attention.
   pace: Pace = :passing,
 }
@@ -46,10 +46,16 @@ fn pace_of(stop: Stop, advance: Int, screen: Screen, look: Look, speed: WordsPer
   if is_time_to_read(stop.ms, milliwords, speed) { :reading } else { :pausing }
 }
 
-pub fn find(frames: [Frame], moves: [Int], looks: [Look], speed: WordsPerMinute) -> List<Stop> {
-  claim if moves.all(move => move >= 0) { only_go_forward(result) }
+pub fn find(
+  frames: [Frame],
+  moves: [Int],
+  steps: [Int],
+  looks: [Look],
+  speed: WordsPerMinute,
+) -> List<Stop> {
+  claim if steps.all(step => step >= 0) { only_go_forward(result) }
 
-  var stops = group(frames, moves, looks), next_pause: Int? = none
+  var stops = group(frames, moves, steps, looks), next_pause: Int? = none
   for edit stop in reverse stops {
     advance = (next_pause else stop.travel) - stop.travel
     stop.pace = pace_of(stop, advance, frames[stop.main].screen, looks[stop.main], speed)
@@ -59,24 +65,24 @@ pub fn find(frames: [Frame], moves: [Int], looks: [Look], speed: WordsPerMinute)
   stops
 }
 
-fn group(frames: [Frame], moves: [Int], looks: [Look]) -> List<Stop> {
-  require frames.size == moves.size == looks.size
-  claim if moves.all(move => move >= 0) { only_go_forward(result) }
+fn group(frames: [Frame], moves: [Int], steps: [Int], looks: [Look]) -> List<Stop> {
+  require frames.size == moves.size == steps.size == looks.size
+  claim if steps.all(step => step >= 0) { only_go_forward(result) }
 
-  var stops = List<Stop>(), travel = 0, began_at = 0, placed: Size = 0
+  var stops = List<Stop>(), travel = 0, scrolled = 0, placed: Size = 0
   for index, frame in frames {
-    invariant if moves.all(move => move >= 0) {
+    invariant if steps.all(step => step >= 0) {
       only_go_forward(stops) and every stop in stops { stop.travel <= travel }
     }
 
-    travel += moves[index]
+    travel += steps[index]
+    scrolled += moves[index]
     if moves[index] != 0 { placed = index }
 
-    has_left =
-      moves[index] != 0 and (travel - began_at).abs() * stops_per_screen > frame.screen.height
+    has_left = moves[index] != 0 and scrolled.abs() * stops_per_screen > frame.screen.height
     if stops.is_empty() or has_left {
       stops.push(Stop { first: index, end: index, main: index, placed, travel })
-      began_at = travel
+      scrolled = 0
     }
 
     edit stop = stops[stops.size - 1]

@@ -1,6 +1,7 @@
 import ./attention
 import ./events { Change }
 import ./motion
+import ./progress
 import ./replay
 import ./samples { block, floods, visit }
 
@@ -8,7 +9,8 @@ import ./samples { block, floods, visit }
 fn stops_of(steps: [(Int, Change)]) -> List<Stop> {
   frames = replay.frames(floods(), visit(1400, steps))
   moves = motion.own_moves(frames)
-  find(frames, moves, attention.looks(floods(), frames, moves, 60_000), 600)
+  looks = attention.looks(floods(), frames, moves, 60_000)
+  find(frames, moves, progress.steps(frames, moves), looks, 600)
 }
 
 fn paces(steps: [(Int, Change)]) -> List<Pace> { stops_of(steps).map(stop => stop.pace) }

@@ -43,8 +43,7 @@ fn Subject.outranks(self, other: Subject) -> Bool {
 // themselves, and the story has to be that far back on the screen. A shift can fake either of
 // those, by carrying the story down the screen, or by carrying it up so that they scroll after it.
 fn distance_back(frames: [Frame], place: Stop, stop: Stop) -> Int {
-  (then, now) = (frames[place.placed], frames[stop.main])
-  in_story = then.page.same_place(then.screen.y, now.page) - now.screen.y
+  in_story = frames[stop.main].distance_behind(frames[place.placed])
   min(place.travel - stop.travel, in_story)
 }
 

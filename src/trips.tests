@@ -66,6 +66,11 @@ test "a nudge, an overshoot or a bounce isn't a trip" {
   expect trips_of(1500, [(20_000, :scroll(700)), (900, :scroll(1500)), (9000, :hide)]) == "0"
 }
 
+test "moving about within one stop isn't a trip" {
+  (y, expected) = each((1500, "0"), (1499, "p4>p4, 2000"))
+  expect trips_of(1700, [(2000, :scroll(1900)), (20_000, :scroll(y)), (2000, :hide)]) == expected
+}
+
 test "small steps back add up to a trip" {
   expect trips_of(1700, [(20_000, :scroll(1490)), (2000, :scroll(1280)), (2000, :hide)])
     == "p4>p3, 2000"
@@ -110,4 +115,93 @@ test "nor is scrolling back to where a shift took the text, however late" {
 test "a real trip is still found if an image loads as the reader arrives" {
   expect trips_of(2700, [(20_000, :scroll(700)), (50, :shift(block("chart"), 500)), (4000, :hide)])
     == "p6>chart, 4050"
+}
+
+const river_story: [u8] = embed "../examples/story.json"
+
+test "regaining a place in two scrolls, with a pause between, isn't a trip" {
+  river = story.parse(river_story)
+  regained = visit(6000, [
+    (20_000, :shift(river.positions["ad"], 0)),
+    (0, :shift(river.positions["rain-chart"], 220)),
+    (1500, :scroll(5700)),
+    (1500, :scroll(5400)),
+    (9000, :hide),
+  ])
+
+  followed = passage.follow(river, regained, Settings { speed: 600, idle_ms: 180_000 })
+  expect followed.trips == []
+  expect followed.ms(:looking_back) == 0
+}
+
+// This takes the text at 2600 up to 2000.
+fn close_chart() -> Change { :shift(block("chart"), 0) }
+
+test "nor is it if the first scroll is a nudge, or the reader had only just arrived" {
+  expect trips_of(each(0, 2600), [
+    (each(0, 2000), :scroll(2600)),
+    (each(300, 2000), close_chart()),
+    (400, :scroll(each(2500, 2300))),
+    (3000, :scroll(2000)),
+    (2000, :hide),
+  ]) == "0"
+}
+
+test "nor if the reader scrolled on for a moment before they noticed" {
+  expect trips_of(2600, [
+    (20_000, close_chart()),
+    (300, :scroll(2650)),
+    (999, :scroll(2300)),
+    (1500, :scroll(2000)),
+    (2000, :hide),
+  ]) == "0"
+}
+
+test "nor if a second shift then pushes earlier text onto the screen" {
+  expect trips_of(2600, [
+    (20_000, close_chart()),
+    (1500, :scroll(2000)),
+    (500, :shift(block("chart"), 600)),
+    (600, :hide),
+  ]) == "0"
+}
+
+test "a reader who scrolls on and pauses after a shift has a new place to go back from" {
+  expect trips_of(2600, [
+    (500, close_chart()),
+    (300, :scroll(2650)),
+    (1000, :scroll(2000)),
+    (2000, :hide),
+  ]) == "none>p5, 2000"
+}
+
+test "scrolling a third of a screen beyond the regained place is a trip" {
+  (y, expected) = each((1734, "0"), (1733, "p6>p5, 1200"))
+  expect trips_of(2600, [
+    (20_000, close_chart()),
+    (1500, :scroll(2300)),
+    (1500, :scroll(y)),
+    (1200, :hide),
+  ]) == expected
+}
+
+test "following text up and down the page doesn't hide a real trip" {
+  var steps = List<(Int, Change)>()
+  for _ in 0..10 {
+    steps.extend([(5000, :shift(block("ad"), 300)), (1500, :scroll(2600))])
+    steps.extend([(2000, :shift(block("ad"), 400)), (1500, :scroll(2700))])
+  }
+
+  expect trips_of(2700, steps + [(2000, :scroll(2300)), (1200, :hide)]) == "p6>p5, 1200"
+}
+
+test "a reader's place is where they stayed longest in a stop" {
+  (y, expected) = each((2700, "0"), (2683, "p6>photo, 1000"))
+  expect trips_of(2950, [
+    (60_000, :scroll(3000)),
+    (2000, :shift(block("photo"), 500)),
+    (0, :scroll(3500)),
+    (2000, :scroll(y)),
+    (1000, :hide),
+  ]) == expected
 }
