@@ -1,7 +1,8 @@
 // What a visit's events say, worked out slowly and plainly. Only claims use these.
-import ./events { Event, Opening, Visit }
-import ./page { Page, Screen }
+import ./events { Change, Event, Opening, Visit }
+import ./page { Page, Screen, Slot }
 import ./replay { Frame }
+import ./story { Story }
 
 pub spec fn time_after(opening: Opening, events: [Event]) -> Int {
   last = events.last() else return opening.at
@@ -33,16 +34,102 @@ pub spec fn y_after(opening: Opening, events: [Event]) -> Int {
   if last.change is :scroll(y) { y } else { y_after(opening, events[..events.size - 1]) }
 }
 
-// Frame n has the time, the scroll position and the visibility that the first n events leave, and
-// lasts until the next one.
-pub spec fn follows_events(frames: [Frame], visit: Visit) -> Bool {
-  every n, frame in frames {
-    n <= visit.events.size
-      and frame.at == time_after(visit.opening, visit.events[..n])
-      and frame.ms == if n < visit.events.size { visit.events[n].at - frame.at } else { 0 }
-      and frame.screen.y == y_after(visit.opening, visit.events[..n])
-      and frame.is_visible == is_visible_after(visit.opening, visit.events[..n])
+pub spec fn height_after(opening: Opening, events: [Event]) -> Int {
+  last = events.last() else return opening.screen.height
+  if last.change is :resize(height, _) { return height }
+  height_after(opening, events[..events.size - 1])
+}
+
+pub spec fn layout_after(opening: Opening, events: [Event]) -> Text {
+  last = events.last() else return opening.layout
+  if last.change is :resize(_, some(name)) { return name }
+  layout_after(opening, events[..events.size - 1])
+}
+
+// When a block gets a new height, the blocks after it move by its growth, unless it's a backdrop.
+// So does the end of each pinned section that isn't wholly above it. Nothing else changes.
+pub spec fn is_shifted(before: Page, block: Int, height: Int, after: Page) -> Bool {
+  shifted = before.slots.get(block) else return false
+  growth = if shifted.pushes { height - shifted.height } else { 0 }
+  after.slots.size == before.slots.size and every index, was in before.slots {
+    is_moved(
+      was,
+      after.slots[index],
+      top_by: if index > block { growth } else { 0 },
+      end_by: if index < block and was.pin is some(pin) and pin.until <= shifted.top {
+        0
+      } else {
+        growth
+      },
+    ) and after.slots[index].height == if index == block { height } else { was.height }
   }
+}
+
+spec fn is_moved(was: Slot, now: Slot, top_by: Int, end_by: Int) -> Bool {
+  now.top == was.top + top_by and now.pushes == was.pushes and match was.pin {
+    some(pin) =>
+      now.pin is some(moved) and moved.offset == pin.offset and moved.until == pin.until + end_by
+    none => now.pin is none
+  }
+}
+
+// The change turns one page into the other, where the first was in this layout.
+pub spec fn is_next_page(
+  story: Story,
+  layout: Text,
+  before: Page,
+  change: Change,
+  after: Page,
+) -> Bool {
+  match change {
+    :shift(block, height) => is_shifted(before, block, height, after)
+    :resize(_, some(name)) if name != layout => is_measured(story, name, after)
+    else => after == before
+  }
+}
+
+pub spec fn is_measured(story: Story, layout: Text, page: Page) -> Bool {
+  story.layouts.get(layout) is some(measured) and measured.slots == page.slots
+}
+
+// The frame has the time, the screen and the visibility that these events leave.
+pub spec fn is_left_by(frame: Frame, opening: Opening, events: [Event]) -> Bool {
+  frame.at == time_after(opening, events)
+    and frame.screen.y == y_after(opening, events)
+    and frame.screen.height == height_after(opening, events)
+    and frame.is_visible == is_visible_after(opening, events)
+    and frame.is_rearranged
+      == (events.last() is some(last) and last.change is :resize(_, _) | :shift(_, _))
+}
+
+// Frame n is what the first n events leave, and lasts until the next one. This fixes every field,
+// so a visit has only one list of frames.
+pub spec fn are_frames_of(frames: [Frame], story: Story, visit: Visit) -> Bool {
+  are_frames_after(frames, story, visit.opening, visit.events, visit.events.size)
+}
+
+pub spec fn are_frames_after(
+  frames: [Frame],
+  story: Story,
+  opening: Opening,
+  events: [Event],
+  count: Int,
+) -> Bool {
+  0 <= count <= events.size
+    and frames.size == count + 1
+    and is_measured(story, opening.layout, frames[0].page)
+    and frames[count].ms == 0
+    and every n, frame in frames { is_left_by(frame, opening, events[..n]) }
+    and every n in 0..count {
+      frames[n].ms == events[n].at - frames[n].at
+        and is_next_page(
+          story,
+          layout_after(opening, events[..n]),
+          frames[n].page,
+          events[n].change,
+          frames[n + 1].page,
+        )
+    }
 }
 
 // Some of the block is on the screen, or if it's pinned, some of the section that it's pinned for.

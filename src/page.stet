@@ -83,6 +83,7 @@ fn cut_out(strips: [Strip], hole: Strip) -> List<Strip> {
 // section that holds it stretches.
 pub fn Page.set_height(edit self, block: Size, height: Pixels) {
   require block < @slots.size
+  claim facts.is_shifted(old self, block, height, self)
 
   before = @slots[block]
   @slots[block].height = height

@@ -46,7 +46,7 @@ pub fn follow(story: Story, visit: Visit, settings: Settings) -> Passage {
   claim result.marks.sum(mark => mark.ms) <= facts.visible_ms(visit.opening, visit.events)
 
   // A block earns nothing while it's off the screen or the tab is hidden.
-  claim result.frames.size == visit.events.size + 1 and facts.follows_events(result.frames, visit)
+  claim facts.are_frames_of(result.frames, story, visit)
   claim result.marks.size == story.blocks.size
   claim every block, mark in result.marks {
     mark.is_earned(story.blocks[block], facts.on_screen_ms(result.frames, block), settings.speed)

@@ -25,7 +25,7 @@ pub fn Frame.distance_behind(self, then: Frame) -> Int {
 
 // Returns a frame for the opening, and one for each event. The visit ends at its last event.
 pub fn frames(story: Story, visit: Visit) -> List<Frame> {
-  claim result.size == visit.events.size + 1 and facts.follows_events(result, visit)
+  claim facts.are_frames_of(result, story, visit)
   claim result.sum(frame => frame.ms) == facts.total_ms(visit)
   claim result.sum(frame => frame.visible_ms()) == facts.visible_ms(visit.opening, visit.events)
 
@@ -39,10 +39,8 @@ pub fn frames(story: Story, visit: Visit) -> List<Frame> {
   }
 
   for index, event in visit.events {
-    invariant frame.ms == 0 and frame.at == facts.time_after(opening, visit.events[..index])
-    invariant frame.is_visible == facts.is_visible_after(opening, visit.events[..index])
-    invariant frame.screen.y == facts.y_after(opening, visit.events[..index])
-    invariant done.size == index and facts.follows_events(done, visit)
+    invariant done.size == index and layout == facts.layout_after(opening, visit.events[..index])
+    invariant facts.are_frames_after(done + [frame], story, opening, visit.events, index)
     invariant done.sum(each => each.ms) == frame.at - opening.at
     invariant done.sum(each => each.visible_ms())
       == facts.visible_ms(opening, visit.events[..index])
