@@ -132,11 +132,39 @@ pub spec fn are_frames_after(
     }
 }
 
-// Some of the block is on the screen, or if it's pinned, some of the section that it's pinned for.
-pub spec fn is_on_screen(page: Page, screen: Screen, block: Int) -> Bool {
+// Where a block's top edge is while the page is scrolled to `y`. A pinned one scrolls in, sticks,
+// and then leaves with the end of its section.
+pub spec fn top_at(slot: Slot, y: Int) -> Int {
+  pin = slot.pin else return slot.top
+  room = max(pin.until - slot.height - slot.top, 0)
+  slot.top + min(max(y + pin.offset - slot.top, 0), room)
+}
+
+pub spec fn is_drawn_on(slot: Slot, y: Int, row: Int) -> Bool {
+  top_at(slot, y) <= row < top_at(slot, y) + slot.height
+}
+
+// No block from `first` on is drawn on this row of the page.
+pub spec fn is_clear(page: Page, y: Int, first: Int, row: Int) -> Bool {
+  every block, slot in page.slots { block < first or not is_drawn_on(slot, y, row) }
+}
+
+pub spec fn is_in_front(page: Page, y: Int, block: Int, row: Int) -> Bool {
   slot = page.slots.get(block) else return false
-  bottom = max(slot.top + slot.height, if slot.pin is some(pin) { pin.until } else { slot.top })
-  slot.height > 0 and slot.top < screen.y + screen.height and bottom > screen.y
+  is_drawn_on(slot, y, row) and is_clear(page, y, block + 1, row)
+}
+
+// Counts the rows of pixels on a screen that show this block.
+pub spec fn rows_in_view(page: Page, y: Int, height: Int, block: Int) -> Int {
+  claim result >= 0
+
+  if height <= 0 { return 0 }
+  rows_in_view(page, y, height - 1, block)
+    + if is_in_front(page, y, block, y + height - 1) { 1 } else { 0 }
+}
+
+pub spec fn is_on_screen(page: Page, screen: Screen, block: Int) -> Bool {
+  rows_in_view(page, screen.y, screen.height, block) > 0
 }
 
 pub spec fn frame_on_screen_ms(frame: Frame, block: Int) -> Int {

@@ -1,5 +1,7 @@
 // Where a story's blocks are, and which of them a screen shows. Distances are in CSS pixels, down
 // from the top of the page.
+part proofs/page
+
 import ./facts
 
 pub const max_pixels = 100_000_000  // Browsers can't lay out a page of even half this height.
@@ -47,13 +49,40 @@ pub fn Strip.overlap(self, other: Strip) -> Int {
 
 // Lists the blocks that can be seen on the screen, in the story's order.
 pub fn Page.sightings(self, screen: Screen) -> List<Sighting> {
-  claim every seen in result { facts.is_on_screen(self, screen, seen.block) }
+  claim every seen in result {
+    seen.block < @slots.size
+      and seen.rows > 0
+      and seen.rows == facts.rows_in_view(self, screen.y, screen.height, seen.block)
+  }
+
+  claim every block in 0..@slots.size {
+    result.count(seen => seen.block == block)
+      == if facts.is_on_screen(self, screen, block) { 1 } else { 0 }
+  }
 
   var uncovered: List<Strip> = [screen.strip()], found = List<Sighting>()
   for block, slot in reverse @slots {
+    invariant are_clear_rows(uncovered, self, screen, block)
+    invariant every seen in found {
+      block <= seen.block < @slots.size
+        and seen.rows > 0
+        and seen.rows == facts.rows_in_view(self, screen.y, screen.height, seen.block)
+    }
+
+    invariant every later in 0..@slots.size {
+      found.count(seen => seen.block == later)
+        == if later >= block and facts.is_on_screen(self, screen, later) { 1 } else { 0 }
+    }
+
     drawn = slot.drawn(screen.y)
+    proof overlaps_are_rows_in_view(uncovered, self, screen, block, screen.height)
+    proof unseen_block_covers_nothing(self, screen.y, screen.height, block)
     if drawn.overlap(screen.strip()) == 0 { continue }
     rows = uncovered.sum(strip => strip.overlap(drawn))
+    prove rows == uncovered.sum(
+      strip => rows_between(strip, drawn.top, min(drawn.bottom, screen.y + screen.height))
+    )
+    prove rows == facts.rows_in_view(self, screen.y, screen.height, block)
     if rows > 0 {
       found.push(Sighting { block, rows })
       uncovered = cut_out(uncovered, drawn)
@@ -65,8 +94,22 @@ pub fn Page.sightings(self, screen: Screen) -> List<Sighting> {
 }
 
 fn cut_out(strips: [Strip], hole: Strip) -> List<Strip> {
+  proved require hole.top <= hole.bottom
+  claim every piece in result {
+    any strip in strips { strip.top <= piece.top and piece.bottom <= strip.bottom }
+  }
+
+  claim every row: Int {
+    strips_on(result, row) == if hole.top <= row < hole.bottom { 0 } else { strips_on(strips, row) }
+  }
+
   var rest = List<Strip>()
-  for strip in strips {
+  for index, strip in strips {
+    invariant every row: Int {
+      strips_on(rest, row)
+        == if hole.top <= row < hole.bottom { 0 } else { strips_on(strips[..index], row) }
+    }
+
     if strip.top < hole.top {
       rest.push(Strip { ..strip, bottom: min(strip.bottom, hole.top) })
     }
