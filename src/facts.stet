@@ -1,4 +1,6 @@
 // What a visit's events say, worked out slowly and plainly. Only claims use these.
+part facts/scrolls
+
 import ./events { Change, Event, Opening, Visit }
 import ./page { Page, Screen, Slot }
 import ./replay { Frame }
@@ -174,11 +176,4 @@ pub spec fn frame_on_screen_ms(frame: Frame, block: Int) -> Int {
 // How long the block was on the screen of a visible tab.
 pub spec fn on_screen_ms(frames: [Frame], block: Int) -> Int {
   frames.sum(frame => frame_on_screen_ms(frame, block))
-}
-
-// No scroll event goes up the page. Any shifts and resizes are allowed.
-pub spec fn never_scrolls_up(visit: Visit) -> Bool {
-  every n, event in visit.events {
-    if event.change is :scroll(y) { y >= y_after(visit.opening, visit.events[..n]) }
-  }
 }

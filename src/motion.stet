@@ -3,40 +3,18 @@
 // When the layout changes, many browsers scroll to keep the same words on the screen, and that
 // looks like any other scroll event. It can come before the report of the change, or after it. So a
 // change excuses as much of the scrolling around it as it could have caused.
+import ./facts
 import ./replay { Frame }
-
-// How far apart, in visible time, a change and the browser's scroll may be.
-const settle_ms = 250
-
-// At this much visible time into the visit, a change could have scrolled the page by `pixels`.
-type Allowance { clock: Int, pixels: Size }
-
-// The allowances for one direction, oldest first.
-type Slack { allowances: Deque<Allowance> = Deque() }
-
-// Returns what's left of a scroll's distance, once the allowances near it have been spent on it.
-fn Slack.unexplained(edit self, clock: Int, distance: Size) -> Size {
-  var left = distance
-  while left > 0 and not @allowances.is_empty() {
-    edit oldest = @allowances[0]
-    if oldest.clock > clock + settle_ms { break }
-    if oldest.clock >= clock - settle_ms {
-      spent = min(left, oldest.pixels)
-      left -= spent
-      oldest.pixels -= spent
-      if oldest.pixels > 0 { break }
-    }
-
-    _ = @allowances.pop_front()
-  }
-
-  left
-}
+import ./slack
 
 // Returns how far up and how far down a browser might scroll because of a change.
 fn reach(before: Frame, after: Frame) -> (Size, Size) {
+  claim result.0 == facts.pull(before, after)
+
   var up = 0, down = 0
   for block, was in before.page.slots {
+    invariant up == facts.greatest_rise(before.page, after.page, block)
+
     now = after.page.slots[block]
     top_moved = now.top - was.top
     bottom_moved = top_moved + now.height - was.height
@@ -56,34 +34,61 @@ pub fn own_moves(frames: [Frame]) -> List<Int> {
   claim result.size == frames.size
   claim every index, move in result {
     if move < 0 {
-      index > 0 and frames[index].screen.y < frames[index - 1].screen.y
+      facts.scroll_to(frames, index) < 0 and not facts.is_browsers_scroll(frames, index)
     }
   }
 
-  var up = Slack {}, down = Slack {}, clocks = List<Int>(), clock = 0
+  claim every index, move in result {
+    if move > 0 { facts.scroll_to(frames, index) > 0 }
+  }
+
+  claim every index, move in result {
+    if facts.is_readers_scroll(frames, index) { move == facts.scroll_to(frames, index) }
+  }
+
+  var clocks = List<Int>(), clock = 0
+  var may_rise = List<Size>(), may_fall = List<Size>(), rises = List<Size>(), falls = List<Size>()
   for index, frame in frames {
-    if index > 0 and frame.is_rearranged {
-      (upward, downward) = reach(frames[index - 1], frame)
-      up.allowances.push_back(Allowance { clock, pixels: upward })
-      down.allowances.push_back(Allowance { clock, pixels: downward })
+    invariant clock == facts.clock(frames, index)
+      and clocks.size == may_rise.size == rises.size == index
+    invariant every n in 0..index {
+      clocks[n] == facts.clock(frames, n) and rises[n] == max(-facts.scroll_to(frames, n), 0)
     }
+
+    invariant may_fall.size == index
+      and every n in 0..index { frames[n].is_rearranged or may_rise[n] == may_fall[n] == 0 }
+    invariant falls.size == index
+      and every n in 0..index { falls[n] == max(facts.scroll_to(frames, n), 0) }
+    invariant every n in 0..=index { may_rise[..n].sum() == facts.pulled_up(frames, n) }
+    invariant every n in 0..=index { rises[..n].sum() == facts.scrolled_up(frames, n) }
+    invariant every later in 0..index {
+      clocks[later] <= clock and every earlier in 0..later { clocks[earlier] <= clocks[later] }
+    }
+
+    (upward, downward) = if index > 0 and frame.is_rearranged {
+      reach(frames[index - 1], frame)
+    } else {
+      (0, 0)
+    }
+
+    may_rise.push(upward)
+    may_fall.push(downward)
+
+    scrolled = if index > 0 { frame.screen.y - frames[index - 1].screen.y } else { 0 }
+    rises.push(max(-scrolled, 0))
+    falls.push(max(scrolled, 0))
 
     clocks.push(clock)
     clock += frame.visible_ms()
   }
 
-  var moves = List<Int>()
-  for index, frame in frames {
-    scrolled = if index > 0 { frame.screen.y - frames[index - 1].screen.y } else { 0 }
-    own = if scrolled < 0 {
-      -up.unexplained(clocks[index], -scrolled)
-    } else {
-      down.unexplained(clocks[index], scrolled)
-    }
+  (up, down) =
+    (slack.unexplained(clocks, may_rise, rises), slack.unexplained(clocks, may_fall, falls))
 
-    // Nobody can scroll a tab that they can't see.
-    moves.push(if frame.is_visible { own } else { 0 })
-  }
-
-  moves
+  // Nobody can scroll a tab that they can't see.
+  List.filled_by(frames.size, index => if frames[index].is_visible {
+    down[index] - up[index]
+  } else {
+    0
+  })
 }

@@ -62,6 +62,11 @@ pub fn follow(story: Story, visit: Visit, settings: Settings) -> Passage {
     result.trips.is_empty() and every span in result.spans { span.activity is not :looking_back }
   }
 
+  // Nor do the scrolls that make up for them.
+  claim if facts.never_goes_back(result.frames) {
+    result.trips.is_empty() and every span in result.spans { span.activity is not :looking_back }
+  }
+
   // Every moment is counted once.
   claim result.spans.sum(span => span.ms) == facts.total_ms(visit)
 
