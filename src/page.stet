@@ -144,6 +144,7 @@ pub fn Page.set_height(edit self, block: Size, height: Pixels) {
 // Finds the place in `other` that has what this page has at `y`.
 pub fn Page.same_place(self, y: Int, other: Page) -> Int {
   require @slots.size == other.slots.size
+  claim result == facts.place_in(self, y, other)
 
   block = @slots.find_last_where(slot => slot.top <= y) else return y
   (was, now) = (@slots[block].top, other.slots[block].top)

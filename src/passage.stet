@@ -62,7 +62,7 @@ pub fn follow(story: Story, visit: Visit, settings: Settings) -> Passage {
     result.trips.is_empty() and every span in result.spans { span.activity is not :looking_back }
   }
 
-  // Nor do the scrolls that make up for them.
+  // Nor do the scrolls that make up for them, whether they're the browser's or the reader's.
   claim if facts.never_goes_back(result.frames) {
     result.trips.is_empty() and every span in result.spans { span.activity is not :looking_back }
   }

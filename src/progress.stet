@@ -2,6 +2,7 @@
 //
 // If the browser doesn't make up for a shift, the reader has to scroll after their text. They may
 // do that in any number of scrolls, and none of them takes them back or on.
+import ./facts
 import ./replay { Frame }
 import ./stops { pause_ms }
 
@@ -13,27 +14,47 @@ fn Bookmark.travel_at(self, frames: [Frame], now: Frame) -> Int {
   @travel - now.distance_behind(frames[@frame])
 }
 
+pub spec fn go_on_or_regain(frames: [Frame], moves: [Int]) -> Bool {
+  every index, move in moves {
+    if move < 0 {
+      index > 0 and facts.keeps_its_place(frames, index)
+    } else {
+      move == 0 or facts.scroll_to(frames, index) > 0
+    }
+  }
+}
+
 // Returns each of the reader's moves, less any part of it that only regained their place.
 pub fn steps(frames: [Frame], moves: [Int]) -> List<Int> {
   require moves.size == frames.size
   claim result.size == moves.size
   claim every index, step in result { min(moves[index], 0) <= step <= max(moves[index], 0) }
+  claim if go_on_or_regain(frames, moves) { result.all(step => step >= 0) }
 
-  var all = List<Int>(), travel = 0
+  var all = List<Int>(), travel = 0, is_regaining = false
+
+  // A reader may scroll on before they notice that their text has gone. So until they pause, the
+  // place where they last rested counts too.
   var latest = Bookmark { frame: 0, travel: 0 }, rested = latest
   for index, frame in frames {
-    move = moves[index]
-
-    // A reader may scroll on for a moment before they notice that their text has gone.
-    if move < 0 and rested.travel_at(frames, frame) > latest.travel_at(frames, frame) {
-      latest = rested
+    invariant latest.travel == travel
+    invariant if go_on_or_regain(frames, moves) {
+      all.all(step => step >= 0) and every kept in [latest.frame, rested.frame] {
+        kept == 0 or (kept < index and facts.scroll_to(frames, kept) > 0)
+      }
     }
 
-    beyond = if move == 0 { 0 } else { latest.travel_at(frames, frame) - travel }
-    step = beyond.clamp(min(move, 0), max(move, 0))
-    travel += step
-    if step != 0 { latest = Bookmark { frame: index, travel } }
-    if frame.visible_ms() >= pause_ms { rested = latest }
+    move = moves[index]
+    var step = 0
+    if move != 0 {
+      reached = max(latest.travel_at(frames, frame), rested.travel_at(frames, frame))
+      step = (reached - travel).clamp(min(move, 0), max(move, 0))
+      travel += step
+      is_regaining = step == 0
+      if not is_regaining { latest = Bookmark { frame: index, travel } }
+    }
+
+    if frame.visible_ms() >= pause_ms and not is_regaining { rested = latest }
     all.push(step)
   }
 

@@ -205,3 +205,16 @@ test "a reader's place is where they stayed longest in a stop" {
     (1000, :hide),
   ]) == expected
 }
+
+test "a second shift, while the reader is regaining their place, isn't a trip" {
+  expect trips_of(1400, [
+    (20_000, :shift(block("p1"), 300)),
+    (300, :scroll(2900)),
+    (300, :shift(block("p2"), 0)),
+    (300, :scroll(2800)),
+    (1500, :shift(block("p4"), 0)),
+    (0, :shift(block("ad"), 0)),
+    (300, :scroll(1700)),
+    (1200, :hide),
+  ]) == "0"
+}

@@ -68,9 +68,67 @@ pub spec fn is_browsers_scroll(frames: [Frame], n: Int) -> Bool {
   }
 }
 
-// Every upward scroll is the browser's.
+// That covers the usual case: on a still screen, a block shrinks and the browser scrolls up by as
+// much, in either order.
+pub proof fn anchoring_is_the_browsers(
+  frames: [Frame],
+  scroll: Int,
+  shift: Int,
+  block: Int,
+  height: Int,
+) {
+  require 0 < scroll < frames.size and 0 < shift < frames.size and (scroll - shift).abs() == 1
+  require frames[min(scroll, shift) - 1].visible_ms() > 500 and frames[min(scroll, shift)].ms <= 250
+  require frames[shift].is_rearranged and scroll_to(frames, shift) == 0
+  require is_shifted(frames[shift - 1].page, block, height, frames[shift].page)
+  require scroll_to(frames, scroll) >= height - frames[shift - 1].page.slots[block].height
+
+  claim is_browsers_scroll(frames, scroll)
+
+  (before, after) = (frames[shift - 1].page, frames[shift].page)
+  prove every count in block + 1..=before.slots.size {
+    greatest_rise(before, after, count) >= before.slots[block].height - height
+  }
+
+  prove pulled_up(frames, max(scroll, shift) + 1) - pulled_up(frames, min(scroll, shift))
+    >= -scroll_to(frames, scroll)
+  prove is_explained(frames, scroll, scroll) and is_explained(frames, min(scroll, shift), scroll)
+}
+
+// Where `after` has the text that `before` has at `y`. That's the same part of the way from one
+// block's top to the next's.
+pub spec fn place_in(before: Page, y: Int, after: Page) -> Int {
+  block = before.slots.find_last_where(slot => slot.top <= y) else return y
+  now = after.slots.get(block) else return y
+  was = before.slots[block]
+  (some(next_was), some(next_now)) =
+    (before.slots.get(block + 1), after.slots.get(block + 1)) else return now.top + y - was.top
+  now.top + (y - was.top) * (next_now.top - now.top) / (next_was.top - was.top)
+}
+
+// A place below a block moves by just as much as that block grows.
+pub proof fn a_place_follows_its_text(before: Page, block: Int, height: Int, after: Page, y: Int) {
+  require is_shifted(before, block, height, after) and before.slots[block].pushes
+  require block + 1 < before.slots.size and before.slots[block + 1].top <= y
+
+  claim place_in(before, y, after) == y + height - before.slots[block].height
+}
+
+// Frame n isn't above the text that the visit opened on, or any that it has scrolled down to.
+pub spec fn keeps_its_place(frames: [Frame], n: Int) -> Bool {
+  now = frames.get(n) else return false
+  every earlier in 0..n {
+    if earlier == 0 or scroll_to(frames, earlier) > 0 {
+      now.screen.y >= place_in(frames[earlier].page, frames[earlier].screen.y, now.page)
+    }
+  }
+}
+
+// Every upward scroll is the browser's, or only regains the reader's place.
 pub spec fn never_goes_back(frames: [Frame]) -> Bool {
-  every n in 0..frames.size { scroll_to(frames, n) >= 0 or is_browsers_scroll(frames, n) }
+  every n in 0..frames.size {
+    scroll_to(frames, n) >= 0 or is_browsers_scroll(frames, n) or keeps_its_place(frames, n)
+  }
 }
 
 // The reader scrolled to frame n, since the tab was visible and nothing changed within 250 ms.
