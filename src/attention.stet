@@ -20,6 +20,7 @@ pub fn Look.shared_ms(self) -> Time {
 // The look shares out only the frame's visible time, and only to blocks on its screen.
 pub spec fn Look.is_fair_to(self, frame: Frame) -> Bool {
   @present_ms <= frame.visible_ms()
+    and (@present_ms > 0 or @shares.is_empty())
     and @shares.sum(share => share.ms) == @shared_ms()
     and every share in @shares { facts.is_on_screen(frame.page, frame.screen, share.block) }
 }

@@ -177,3 +177,18 @@ pub spec fn frame_on_screen_ms(frame: Frame, block: Int) -> Int {
 pub spec fn on_screen_ms(frames: [Frame], block: Int) -> Int {
   frames.sum(frame => frame_on_screen_ms(frame, block))
 }
+
+// How much visible time the block has had on the screen without leaving it, when frame n begins.
+pub spec fn stay_ms(frames: [Frame], n: Int, block: Int) -> Int {
+  claim result >= 0
+
+  if not (0 < n <= frames.size) { return 0 }
+  frame = frames[n - 1]
+  if frame.is_visible and frame.ms > frame_on_screen_ms(frame, block) { return 0 }
+  stay_ms(frames, n - 1, block) + frame_on_screen_ms(frame, block)
+}
+
+// Before frame n, the block stayed on the screen for half a second at a time.
+pub spec fn has_stayed(frames: [Frame], n: Int, block: Int) -> Bool {
+  n > 0 and (stay_ms(frames, n, block) >= 500 or has_stayed(frames, n - 1, block))
+}

@@ -49,12 +49,17 @@ pub fn follow(story: Story, visit: Visit, settings: Settings) -> Passage {
   claim facts.are_frames_of(result.frames, story, visit)
   claim result.marks.size == story.blocks.size
   claim every block, mark in result.marks {
-    mark.is_earned(story.blocks[block], facts.on_screen_ms(result.frames, block), settings.speed)
+    mark.is_earned(result.frames, block, story.blocks[block].words, settings.speed)
   }
 
   // So one that was jumped over isn't read.
   claim every block, mark in result.marks {
     if facts.on_screen_ms(result.frames, block) == 0 { mark.outcome is not :read }
+  }
+
+  // Nor is one that only ever flashes by, however often and in whichever direction.
+  claim every block, mark in result.marks {
+    facts.has_stayed(result.frames, result.frames.size, block) or mark.outcome is not :read
   }
 
   // Shifts and resizes alone never make a reader look back.
