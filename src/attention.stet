@@ -1,4 +1,6 @@
 // Shares each frame's time among the blocks on its screen.
+part proofs/attention
+
 import ./events { Time }
 import ./facts
 import ./replay { Frame }
@@ -25,17 +27,46 @@ pub spec fn Look.is_fair_to(self, frame: Frame) -> Bool {
     and every share in @shares { facts.is_on_screen(frame.page, frame.screen, share.block) }
 }
 
+pub spec fn Look.ms_for(self, block: Int) -> Int {
+  @shares.sum(share => if share.block == block { share.ms } else { 0 })
+}
+
+// Each block on the screen has one share, which is no less than its words in view deserve.
+pub spec fn Look.is_complete(self, story: Story, frame: Frame) -> Bool {
+  if @present_ms == 0 { return true }
+  @milliwords == facts.milliwords_on(story, frame)
+    and every share in @shares {
+      share.ms >= facts.share_ms(story, frame, share.block, @present_ms)
+    }
+    and every block in 0..frame.page.slots.size {
+      if facts.is_on_screen(frame.page, frame.screen, block) {
+        @shares.count(share => share.block == block) == 1
+      }
+    }
+}
+
+// Each frame has a look, which shares out all of the reader's time awake and no more than is fair.
+pub spec fn are_looks_at(all: [Look], story: Story, frames: [Frame], idle_ms: Int) -> Bool {
+  all.size == frames.size and every n, look in all {
+    look.is_fair_to(frames[n])
+      and look.is_complete(story, frames[n])
+      and look.present_ms >= facts.awake_ms(frames, n, idle_ms)
+  }
+}
+
 // Splits `ms` in proportion to the weights. What rounding takes from one part goes to the next.
 fn split(ms: Time, weights: [Size]) -> List<Time> {
   require every weight in weights { weight > 0 }
   claim result.size == weights.size
   claim result.sum() == if weights.is_empty() { 0 } else { ms }
+  claim every index, part in result { part >= ms * weights[index] / weights.sum() }
 
   whole = weights.sum()
   var parts = List<Time>(), carry: i128 = 0
   for index, weight in weights {
     invariant parts.size == index and 0 <= carry and (weights.is_empty() or carry < whole)
     invariant parts.sum() * whole + carry == ms * weights[..index].sum()
+    invariant every done, part in parts { part >= ms * weights[done] / whole }
 
     due = i128(ms) * weight + carry
     parts.push(Int(due / whole))
@@ -50,19 +81,39 @@ fn split(ms: Time, weights: [Size]) -> List<Time> {
 fn look_at(story: Story, frame: Frame, present_ms: Time) -> Look {
   require present_ms <= frame.visible_ms()
   claim result.present_ms == present_ms and result.is_fair_to(frame)
+  claim result.is_complete(story, frame)
 
   if present_ms == 0 { return Look {} }
 
   sightings = frame.page.sightings(frame.screen)
   var weights = List<Size>()
-  for seen in sightings {
+  for index, seen in sightings {
+    invariant weights.size == index and every done, weight in weights {
+      weight == facts.milliwords_of(story, frame, sightings[done].block)
+    }
+
+    invariant weights.sum()
+      == sightings[..index].sum(each => facts.milliwords_of(story, frame, each.block))
+
     whole_block = story.blocks[seen.block].words * 1000
     weights.push((whole_block * seen.rows).ceil_div(frame.page.slots[seen.block].height))
   }
 
+  prove weights.sum() == facts.blocks_on(frame.page, frame.screen, 0)
+    .sum(block => facts.milliwords_of(story, frame, block))
+  prove weights.sum() == facts.milliwords_on(story, frame)
   parts = split(present_ms, weights)
   var shares = List<Share>()
   for index, seen in sightings {
+    invariant every share in shares {
+      share.ms >= facts.share_ms(story, frame, share.block, present_ms)
+    }
+
+    invariant every block in 0..frame.page.slots.size {
+      shares.count(share => share.block == block)
+        == sightings[..index].count(each => each.block == block)
+    }
+
     shares.push(Share { block: seen.block, rows: seen.rows, ms: parts[index] })
   }
 
@@ -73,11 +124,28 @@ fn look_at(story: Story, frame: Frame, present_ms: Time) -> Look {
 // the tab. A page that moves by itself doesn't wake them.
 pub fn looks(story: Story, frames: [Frame], moves: [Int], idle_ms: Size) -> List<Look> {
   require moves.size == frames.size
-  claim result.size == frames.size
-  claim every index, look in result { look.is_fair_to(frames[index]) }
+  proved require every n in 0..moves.size {
+    if facts.is_readers_scroll(frames, n) { moves[n] != 0 }
+  }
+
+  claim are_looks_at(result, story, frames, idle_ms)
 
   var all = List<Look>(), until_idle = idle_ms
   for index, frame in frames {
+    invariant until_idle
+      >= idle_ms
+        - if index == 0 {
+          0
+        } else {
+          facts.quiet_ms(frames, index - 1) + frames[index - 1].visible_ms()
+        }
+
+    invariant all.size == index and every n, look in all {
+      look.is_fair_to(frames[n])
+        and look.is_complete(story, frames[n])
+        and look.present_ms >= facts.awake_ms(frames, n, idle_ms)
+    }
+
     if moves[index] != 0 or not frame.is_visible { until_idle = idle_ms }
     present_ms = min(frame.visible_ms(), until_idle)
     until_idle -= present_ms

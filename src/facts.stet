@@ -1,5 +1,5 @@
 // What a visit's events say, worked out slowly and plainly. Only claims use these.
-part facts/scrolls
+part facts/dues, facts/scrolls
 
 import ./events { Change, Event, Opening, Visit }
 import ./page { Page, Screen, Slot }
@@ -167,6 +167,11 @@ pub spec fn rows_in_view(page: Page, y: Int, height: Int, block: Int) -> Int {
 
 pub spec fn is_on_screen(page: Page, screen: Screen, block: Int) -> Bool {
   rows_in_view(page, screen.y, screen.height, block) > 0
+}
+
+// Lists the blocks from `first` on that are on the screen.
+pub spec fn blocks_on(page: Page, screen: Screen, first: Int) -> [Int] {
+  range_list(first, page.slots.size).filter(block => is_on_screen(page, screen, block))
 }
 
 pub spec fn frame_on_screen_ms(frame: Frame, block: Int) -> Int {

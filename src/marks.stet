@@ -76,10 +76,15 @@ fn tally(block_count: Size, frames: [Frame], looks: [Look], paces: [Pace]) -> Li
   }
 
   claim every block, earned in result { earned.has_real_stays(frames, frames.size, block) }
+  claim every block, earned in result { earned.ms == looks.sum(look => look.ms_for(block)) }
   claim result.sum(earned => earned.ms) == looks.sum(look => look.shares.sum(share => share.ms))
 
   var tallies = List.filled(block_count, Tally {}), clock = 0
   for index, look in looks {
+    invariant every block, earned in tallies {
+      earned.ms == looks[..index].sum(each => each.ms_for(block))
+    }
+
     invariant clock == facts.clock(frames, index)
     invariant every block, earned in tallies { earned.has_real_stays(frames, index, block) }
     invariant every block, earned in tallies {
@@ -88,6 +93,12 @@ fn tally(block_count: Size, frames: [Frame], looks: [Look], paces: [Pace]) -> Li
 
     frame = frames[index]
     for done, share in look.shares {
+      invariant every block, earned in tallies {
+        earned.ms
+          == looks[..index].sum(each => each.ms_for(block))
+            + look.shares[..done].sum(each => if each.block == block { each.ms } else { 0 })
+      }
+
       invariant every block, earned in tallies {
         earned.reading_ms
           <= earned.ms
@@ -145,6 +156,7 @@ pub fn mark(
     mark.is_earned(frames, block, story.blocks[block].words, speed)
   }
 
+  claim every block, mark in result { mark.ms == looks.sum(look => look.ms_for(block)) }
   claim result.sum(mark => mark.ms) == looks.sum(look => look.shares.sum(share => share.ms))
 
   tallies = tally(story.blocks.size, frames, looks, paces)

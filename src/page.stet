@@ -60,9 +60,12 @@ pub fn Page.sightings(self, screen: Screen) -> List<Sighting> {
       == if facts.is_on_screen(self, screen, block) { 1 } else { 0 }
   }
 
+  claim result.map(seen => Int(seen.block)) == facts.blocks_on(self, screen, 0)
+
   var uncovered: List<Strip> = [screen.strip()], found = List<Sighting>()
   for block, slot in reverse @slots {
     invariant are_clear_rows(uncovered, self, screen, block)
+    invariant found.reversed().map(seen => Int(seen.block)) == facts.blocks_on(self, screen, block)
     invariant every seen in found {
       block <= seen.block < @slots.size
         and seen.rows > 0
@@ -76,6 +79,7 @@ pub fn Page.sightings(self, screen: Screen) -> List<Sighting> {
 
     drawn = slot.drawn(screen.y)
     proof overlaps_are_rows_in_view(uncovered, self, screen, block, screen.height)
+    proof one_more_block(self, screen, block)
     proof unseen_block_covers_nothing(self, screen.y, screen.height, block)
     if drawn.overlap(screen.strip()) == 0 { continue }
     rows = uncovered.sum(strip => strip.overlap(drawn))
@@ -84,6 +88,8 @@ pub fn Page.sightings(self, screen: Screen) -> List<Sighting> {
     )
     prove rows == facts.rows_in_view(self, screen.y, screen.height, block)
     if rows > 0 {
+      prove (found + [Sighting { block, rows }]).reversed()
+        == [Sighting { block, rows }] + found.reversed()
       found.push(Sighting { block, rows })
       uncovered = cut_out(uncovered, drawn)
     }

@@ -52,7 +52,15 @@ pub fn follow(story: Story, visit: Visit, settings: Settings) -> Passage {
     mark.is_earned(result.frames, block, story.blocks[block].words, settings.speed)
   }
 
-  // So one that was jumped over isn't read.
+  // The blocks get all of the time that the reader is awake with the story on the screen, and each
+  // gets its part by the words that it has in view.
+  claim result.marks.sum(mark => mark.ms)
+    >= facts.story_ms(result.frames, result.frames.size, settings.idle_ms)
+  claim every block, mark in result.marks {
+    mark.ms >= facts.due_ms(story, result.frames, result.frames.size, block, settings.idle_ms)
+  }
+
+  // A block that was jumped over isn't read.
   claim every block, mark in result.marks {
     if facts.on_screen_ms(result.frames, block) == 0 { mark.outcome is not :read }
   }
@@ -86,6 +94,13 @@ pub fn follow(story: Story, visit: Visit, settings: Settings) -> Passage {
   spans = divide(frames, looks, activities)
   paces = for_each_frame(all_stops, all_stops.map(stop => stop.pace))
   marked = marks.mark(story, frames, looks, paces, settings.speed)
+  proof attention.no_time_is_lost(looks, story, frames, frames.size, settings.idle_ms)
+  prove every block, mark in marked {
+    mark.ms >= facts.due_ms(story, frames, frames.size, block, settings.idle_ms)
+  } by {
+    attention.a_block_gets_its_due(looks, story, frames, frames.size, block, settings.idle_ms)
+  }
+
   Passage { frames, looks, stops: all_stops, spans, marks: marked, trips: all_trips }
 }
 

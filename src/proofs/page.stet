@@ -49,3 +49,13 @@ proof fn unseen_block_covers_nothing(page: Page, y: Int, height: Int, block: Int
   claim (facts.rows_in_view(page, y, height, block) == 0)
     == every row in y..y + height { not facts.is_in_front(page, y, block, row) }
 }
+
+proof fn one_more_block(page: Page, screen: Screen, block: Int) {
+  require 0 <= block < page.slots.size
+
+  spec later = facts.blocks_on(page, screen, block + 1)
+  claim facts.blocks_on(page, screen, block)
+    == if facts.is_on_screen(page, screen, block) { [block] + later } else { later }
+
+  prove range_list(block, page.slots.size) == [block] + range_list(block + 1, page.slots.size)
+}

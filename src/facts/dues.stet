@@ -1,0 +1,62 @@
+// The least attention that a reader's time has to earn.
+part of facts
+
+// The visible time before frame n since the reader opened the tab, showed it, or surely scrolled.
+pub spec fn quiet_ms(frames: [Frame], n: Int) -> Int {
+  claim result >= 0
+
+  if not (0 < n < frames.size) or not frames[n].is_visible or is_readers_scroll(frames, n) {
+    return 0
+  }
+
+  quiet_ms(frames, n - 1) + if frames[n - 1].is_visible { frames[n - 1].ms } else { 0 }
+}
+
+// How much of frame n is visible, and comes before the reader can be idle.
+pub spec fn awake_ms(frames: [Frame], n: Int, idle_ms: Int) -> Int {
+  claim result >= 0
+
+  frame = frames.get(n) else return 0
+  if frame.is_visible { max(min(frame.ms, idle_ms - quiet_ms(frames, n)), 0) } else { 0 }
+}
+
+// A block's words are spread evenly over its rows. This counts thousandths of a word.
+pub spec fn milliwords_of(story: Story, frame: Frame, block: Int) -> Int {
+  claim result >= 0
+
+  (some(written), some(slot)) = (story.blocks.get(block), frame.page.slots.get(block)) else return 0
+  rows = rows_in_view(frame.page, frame.screen.y, frame.screen.height, block)
+  if rows == 0 or slot.height == 0 {
+    0
+  } else {
+    (written.words * 1000 * rows).ceil_div(slot.height)
+  }
+}
+
+pub spec fn milliwords_on(story: Story, frame: Frame) -> Int {
+  range_list(0, frame.page.slots.size).sum(block => milliwords_of(story, frame, block))
+}
+
+// The block's part of `ms` on this frame's screen, rounded down.
+pub spec fn share_ms(story: Story, frame: Frame, block: Int, ms: Int) -> Int {
+  whole = milliwords_on(story, frame)
+  if whole <= 0 { 0 } else { ms * milliwords_of(story, frame, block) / whole }
+}
+
+// The block's part of the reader's time awake, before frame n.
+pub spec fn due_ms(story: Story, frames: [Frame], n: Int, block: Int, idle_ms: Int) -> Int {
+  if not (0 < n <= frames.size) { return 0 }
+  due_ms(story, frames, n - 1, block, idle_ms)
+    + share_ms(story, frames[n - 1], block, awake_ms(frames, n - 1, idle_ms))
+}
+
+pub spec fn shows_story(frame: Frame) -> Bool {
+  any block in 0..frame.page.slots.size { is_on_screen(frame.page, frame.screen, block) }
+}
+
+// The reader's time awake with some block on the screen, before frame n.
+pub spec fn story_ms(frames: [Frame], n: Int, idle_ms: Int) -> Int {
+  if not (0 < n <= frames.size) { return 0 }
+  story_ms(frames, n - 1, idle_ms)
+    + if shows_story(frames[n - 1]) { awake_ms(frames, n - 1, idle_ms) } else { 0 }
+}
