@@ -33,7 +33,7 @@ pub spec fn Look.ms_for(self, block: Int) -> Int {
 
 // Each block on the screen has one share, which is no less than its words in view deserve.
 pub spec fn Look.is_complete(self, story: Story, frame: Frame) -> Bool {
-  if @present_ms == 0 { return true }
+  if @present_ms == 0 { return @milliwords == 0 }
   @milliwords == facts.milliwords_on(story, frame)
     and every share in @shares {
       share.ms >= facts.share_ms(story, frame, share.block, @present_ms)

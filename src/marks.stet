@@ -1,7 +1,10 @@
 // Adds up what each block earned in one visit, and decides whether it was read.
-import ./attention { Look }
+part proofs/marks
+
+import ./attention { Look, Share }
 import ./facts
 import ./page { Strip }
+import ./passage { Settings }
 import ./replay { Frame }
 import ./stops { Pace, WordsPerMinute }
 import ./story { Block, Story }
@@ -26,6 +29,25 @@ pub spec fn Mark.is_earned(self, frames: [Frame], block: Int, words: Int, speed:
     }
 }
 
+pub spec fn Mark.is_seen(self) -> Bool { @outcome is :read | :skimmed }
+
+// A block is seen if it had half a second on the screen. One that wasn't is jumped if a later one
+// was.
+pub spec fn are_sorted_by_sight(all: [Mark], frames: [Frame], idle_ms: Int) -> Bool {
+  every block, each in all {
+    if each.is_seen() {
+      facts.on_screen_ms(frames, block) >= 500
+    } else {
+      facts.seen_ms(frames, frames.size, block, idle_ms) < 500
+        and (each.outcome is :jumped) == any later in block + 1..all.size { all[later].is_seen() }
+    }
+  }
+}
+
+pub spec fn is_good_look(frame: Frame, look: Look, pace: Pace, block: Int) -> Bool {
+  pace is :reading and look.present_ms >= glance_ms and facts.is_wholly_on_screen(frame, block)
+}
+
 // A stretch of the visit's visible time.
 type Stay { from: Int = 0, until: Int = 0 }
 
@@ -46,15 +68,14 @@ fn Tally.add_stay(edit self, clock: Int, ms: Int) {
   if @stay.until - @stay.from >= glance_ms { @has_stayed = true }
 }
 
-// The tally's stays are no longer than the block's real ones, before frame n.
-spec fn Tally.has_real_stays(self, frames: [Frame], n: Int, block: Int) -> Bool {
-  now = facts.clock(frames, n)
-  @stay.until <= now
-    and (@stay.until < now or now - @stay.from <= facts.stay_ms(frames, n, block))
-    and (not @has_stayed or facts.has_stayed(frames, n, block))
-}
+fn Tally.add_slices(edit self, drawn: Strip, screen: Strip, ms: Size) {
+  claim self == Tally { ..old self, slice_ms: @slice_ms }
+  claim every slice in 0..10 {
+    @slice_ms[slice]
+      >= (old @slice_ms)[slice]
+        + if screen.top <= drawn.top < drawn.bottom <= screen.bottom { ms } else { 0 }
+  }
 
-fn Tally.add_slices(edit self, drawn: Strip, screen: Strip, ms: Int) {
   for slice in 0..10 {
     middle = drawn.top + (drawn.bottom - drawn.top) * (2 * slice + 1) / 20
     if screen.top <= middle < screen.bottom { @slice_ms[slice] += ms }
@@ -67,78 +88,31 @@ fn Tally.is_read(self, block: Block, speed: WordsPerMinute) -> Bool {
     and stops.is_time_to_read(@reading_ms, block.words * 1000, speed)
 }
 
-fn tally(block_count: Size, frames: [Frame], looks: [Look], paces: [Pace]) -> List<Tally> {
-  require frames.size == looks.size == paces.size
-  proved require every index, look in looks { look.is_fair_to(frames[index]) }
-  claim result.size == block_count
-  claim every block, earned in result {
-    earned.reading_ms <= earned.ms <= facts.on_screen_ms(frames, block)
+// The frame begins `clock` into the visit's visible time.
+fn add_look(edit tallies: List<Tally>, frame: Frame, look: Look, pace: Pace, clock: Int) {
+  claim tallies.size == (old tallies).size
+  claim every block, earned in tallies {
+    earned.is_after((old tallies)[block], frame, look, look.shares, block, pace, clock)
   }
 
-  claim every block, earned in result { earned.has_real_stays(frames, frames.size, block) }
-  claim every block, earned in result { earned.ms == looks.sum(look => look.ms_for(block)) }
-  claim result.sum(earned => earned.ms) == looks.sum(look => look.shares.sum(share => share.ms))
+  claim tallies.sum(earned => earned.ms)
+    == (old tallies).sum(earned => earned.ms) + look.shares.sum(share => share.ms)
 
-  var tallies = List.filled(block_count, Tally {}), clock = 0
-  for index, look in looks {
+  for done, share in look.shares {
     invariant every block, earned in tallies {
-      earned.ms == looks[..index].sum(each => each.ms_for(block))
+      earned.is_after((old tallies)[block], frame, look, look.shares[..done], block, pace, clock)
     }
 
-    invariant clock == facts.clock(frames, index)
-    invariant every block, earned in tallies { earned.has_real_stays(frames, index, block) }
-    invariant every block, earned in tallies {
-      earned.reading_ms <= earned.ms <= facts.on_screen_ms(frames[..index], block)
+    edit earned = tallies[share.block]
+    earned.ms += share.ms
+    earned.shown_ms += look.present_ms
+    if pace is :reading {
+      earned.reading_ms += share.ms
+      drawn = frame.page.slots[share.block].drawn(frame.screen.y)
+      earned.add_slices(drawn, frame.screen.strip(), look.present_ms)
+      earned.add_stay(clock, look.present_ms)
     }
-
-    frame = frames[index]
-    for done, share in look.shares {
-      invariant every block, earned in tallies {
-        earned.ms
-          == looks[..index].sum(each => each.ms_for(block))
-            + look.shares[..done].sum(each => if each.block == block { each.ms } else { 0 })
-      }
-
-      invariant every block, earned in tallies {
-        earned.reading_ms
-          <= earned.ms
-          <= facts.on_screen_ms(frames[..index], block)
-            + if facts.is_on_screen(frame.page, frame.screen, block) {
-              look.shares[..done].sum(each => each.ms)
-            } else {
-              0
-            }
-      }
-
-      invariant every block, earned in tallies {
-        earned.has_real_stays(
-          frames,
-          if earned.stay.until > clock { index + 1 } else { index },
-          block,
-        )
-      }
-
-      prove facts.stay_ms(frames, index + 1, share.block)
-        == facts.stay_ms(frames, index, share.block) + frame.visible_ms()
-      prove facts.has_stayed(frames, index + 1, share.block)
-        == (facts.has_stayed(frames, index, share.block)
-          or facts.stay_ms(frames, index + 1, share.block) >= 500)
-      prove facts.clock(frames, index + 1) == clock + frame.visible_ms()
-      edit earned = tallies[share.block]
-      earned.ms += share.ms
-      earned.shown_ms += look.present_ms
-      if paces[index] is :reading {
-        earned.reading_ms += share.ms
-        drawn = frame.page.slots[share.block].drawn(frame.screen.y)
-        earned.add_slices(drawn, frame.screen.strip(), look.present_ms)
-        earned.add_stay(clock, look.present_ms)
-      }
-    }
-
-    clock += frame.visible_ms()
   }
-
-  tallies
 }
 
 // Returns a mark for each block. There's a look and a pace for each frame.
@@ -147,22 +121,62 @@ pub fn mark(
   frames: [Frame],
   looks: [Look],
   paces: [Pace],
-  speed: WordsPerMinute,
+  settings: Settings,
 ) -> List<Mark> {
-  proved require frames.size == looks.size
-  proved require every index, look in looks { look.is_fair_to(frames[index]) }
+  require frames.size == looks.size == paces.size
+  proved require attention.are_looks_at(looks, story, frames, settings.idle_ms)
   claim result.size == story.blocks.size
   claim every block, mark in result {
-    mark.is_earned(frames, block, story.blocks[block].words, speed)
+    mark.is_earned(frames, block, story.blocks[block].words, settings.speed)
   }
 
   claim every block, mark in result { mark.ms == looks.sum(look => look.ms_for(block)) }
   claim result.sum(mark => mark.ms) == looks.sum(look => look.shares.sum(share => share.ms))
+  claim are_sorted_by_sight(result, frames, settings.idle_ms)
+  claim every block, mark in result {
+    every n, look in looks {
+      if is_good_look(frames[n], look, paces[n], block)
+          and look.ms_for(block) * settings.speed >= story.blocks[block].words * 60_000 {
+        mark.outcome is :read
+      }
+    }
+  }
 
-  tallies = tally(story.blocks.size, frames, looks, paces)
+  var tallies = List.filled(story.blocks.size, Tally {}), clock = 0
+  for n, frame in frames {
+    invariant clock == facts.clock(frames, n)
+    invariant tallies.sum(earned => earned.ms)
+      == looks[..n].sum(look => look.shares.sum(share => share.ms))
+    invariant every block, earned in tallies {
+      earned.is_modest(frames, n, block)
+        and earned.is_full(frames, looks, paces, n, block, settings.idle_ms)
+    }
+
+    spec before = tallies
+    add_look(edit tallies, frame, looks[n], paces[n], clock)
+    clock += frame.visible_ms()
+    prove every block, earned in tallies {
+      earned.is_modest(frames, n + 1, block)
+        and earned.is_full(frames, looks, paces, n + 1, block, settings.idle_ms)
+    } by {
+      one_more_frame(before[block], earned, story, frames, looks, paces, n, block, settings.idle_ms)
+    }
+  }
+
+  judge(story, tallies, settings.speed)
+}
+
+fn judge(story: Story, tallies: [Tally], speed: WordsPerMinute) -> List<Mark> {
+  claim result.size == tallies.size
+  claim result.sum(each => each.ms) == tallies.sum(earned => earned.ms)
+  claim every block, each in result { each.is_verdict_on(story, tallies, block, speed) }
+
   furthest = tallies.find_last_where(earned => earned.shown_ms >= glance_ms)
   var marks = List<Mark>()
   for block, earned in tallies {
+    invariant marks.size == block
+      and every done, each in marks { each.is_verdict_on(story, tallies, done, speed) }
+
     outcome: Outcome = if earned.is_read(story.blocks[block], speed) {
       :read
     } else if earned.shown_ms >= glance_ms {

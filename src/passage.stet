@@ -1,4 +1,6 @@
 // One reader's way through the story.
+part proofs/passage
+
 import ./attention { Look }
 import ./events { Time, Visit }
 import ./facts
@@ -6,7 +8,7 @@ import ./marks { Mark }
 import ./motion
 import ./progress
 import ./replay { Frame }
-import ./stops { Stop, WordsPerMinute }
+import ./stops { Pace, Stop, WordsPerMinute }
 import ./story { Story }
 import ./trips { Trip }
 
@@ -70,6 +72,17 @@ pub fn follow(story: Story, visit: Visit, settings: Settings) -> Passage {
     facts.has_stayed(result.frames, result.frames.size, block) or mark.outcome is not :read
   }
 
+  // A block that the reader stops to read is read, and any other that they saw is skimmed.
+  claim every block, mark in result.marks {
+    every n in 0..result.frames.size {
+      if facts.stops_to_read(story, result.frames, n, block, settings.speed, settings.idle_ms) {
+        mark.outcome is :read
+      }
+    }
+  }
+
+  claim marks.are_sorted_by_sight(result.marks, result.frames, settings.idle_ms)
+
   // Shifts and resizes alone never make a reader look back.
   claim if facts.never_scrolls_up(visit) {
     result.trips.is_empty() and every span in result.spans { span.activity is not :looking_back }
@@ -92,8 +105,8 @@ pub fn follow(story: Story, visit: Visit, settings: Settings) -> Passage {
 
   activities = for_each_frame(all_stops, activities_of(frames, all_stops, all_trips))
   spans = divide(frames, looks, activities)
-  paces = for_each_frame(all_stops, all_stops.map(stop => stop.pace))
-  marked = marks.mark(story, frames, looks, paces, settings.speed)
+  paces = paces_of(all_stops)
+  marked = marks.mark(story, frames, looks, paces, settings)
   proof attention.no_time_is_lost(looks, story, frames, frames.size, settings.idle_ms)
   prove every block, mark in marked {
     mark.ms >= facts.due_ms(story, frames, frames.size, block, settings.idle_ms)
@@ -101,6 +114,7 @@ pub fn follow(story: Story, visit: Visit, settings: Settings) -> Passage {
     attention.a_block_gets_its_due(looks, story, frames, frames.size, block, settings.idle_ms)
   }
 
+  proof every_long_stop_is_reading(story, frames, looks, all_stops, paces, settings)
   Passage { frames, looks, stops: all_stops, spans, marks: marked, trips: all_trips }
 }
 
@@ -117,12 +131,34 @@ fn activities_of(frames: [Frame], all_stops: [Stop], all_trips: [Trip]) -> List<
   activities
 }
 
+fn paces_of(all_stops: [Stop]) -> List<Pace> {
+  claim are_paces_of(result, all_stops)
+
+  for_each_frame(all_stops, all_stops.map(stop => stop.pace))
+}
+
 // Repeats each stop's value for each of its frames.
 fn for_each_frame<T: Plain + Equal>(all_stops: [Stop], values: [T]) -> List<T> {
-  claim every value in result { values.has(value) }
+  claim every n, value in result {
+    any index, stop in all_stops {
+      values.get(index) == value and n < stop.end and (index == 0 or all_stops[index - 1].end <= n)
+    }
+  }
 
   var repeated = List<T>()
-  for index, stop in all_stops { repeated.grow_to(stop.end, values[index]) }
+  for index, stop in all_stops {
+    invariant index == 0 or all_stops[index - 1].end <= repeated.size
+    invariant every n, value in repeated {
+      any done in 0..index {
+        values.get(done) == value
+          and n < all_stops[done].end
+          and (done == 0 or all_stops[done - 1].end <= n)
+      }
+    }
+
+    repeated.grow_to(stop.end, values[index])
+  }
+
   repeated
 }
 

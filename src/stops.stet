@@ -32,6 +32,23 @@ pub spec fn only_go_forward(stops: [Stop]) -> Bool {
   }
 }
 
+// Each stop begins where the last one ended, and has the attention of each of its frames.
+pub spec fn hold_their_looks(stops: [Stop], looks: [Look]) -> Bool {
+  every index, stop in stops {
+    stop.first == (if index == 0 { 0 } else { stops[index - 1].end })
+      and stop.end <= looks.size
+      and stop.main < looks.size
+      and stop.ms >= 0
+      and every n in stop.first..stop.end { stop.ms >= looks[n].shared_ms() }
+  }
+}
+
+// A pause with time for all of its screen's words is reading.
+pub spec fn Stop.is_fairly_paced(self, looks: [Look], speed: Int) -> Bool {
+  look = looks.get(@main) else return false
+  @pace is :reading or @ms < 1000 or @ms * speed < look.milliwords * 60
+}
+
 pub fn is_time_to_read(ms: Int, milliwords: Int, speed: WordsPerMinute) -> Bool {
   i128(ms) * speed >= i128(milliwords) * 60
 }
@@ -39,6 +56,8 @@ pub fn is_time_to_read(ms: Int, milliwords: Int, speed: WordsPerMinute) -> Bool 
 // `advance` is how far on the reader next paused. To be reading, they need time for the part of the
 // screen that they then left behind, and for at least a quarter of it.
 fn pace_of(stop: Stop, advance: Int, screen: Screen, look: Look, speed: WordsPerMinute) -> Pace {
+  claim if stop.ms >= pause_ms and stop.ms * speed >= look.milliwords * 60 { result is :reading }
+
   if stop.ms < pause_ms { return :passing }
 
   passed = Int(i128(look.milliwords) * advance.clamp(0, screen.height) / screen.height)
@@ -54,6 +73,8 @@ pub fn find(
   speed: WordsPerMinute,
 ) -> List<Stop> {
   claim if steps.all(step => step >= 0) { only_go_forward(result) }
+  claim hold_their_looks(result, looks)
+  claim every stop in result { stop.is_fairly_paced(looks, speed) }
 
   var stops = group(frames, moves, steps, looks), next_pause: Int? = none
   for edit stop in reverse stops {
@@ -68,9 +89,11 @@ pub fn find(
 fn group(frames: [Frame], moves: [Int], steps: [Int], looks: [Look]) -> List<Stop> {
   require frames.size == moves.size == steps.size == looks.size
   claim if steps.all(step => step >= 0) { only_go_forward(result) }
+  claim hold_their_looks(result, looks)
 
   var stops = List<Stop>(), travel = 0, scrolled = 0, placed: Size = 0
   for index, frame in frames {
+    invariant hold_their_looks(stops, looks) and (stops.last()?.end else 0) == index
     invariant if steps.all(step => step >= 0) {
       only_go_forward(stops) and every stop in stops { stop.travel <= travel }
     }

@@ -60,3 +60,38 @@ pub spec fn story_ms(frames: [Frame], n: Int, idle_ms: Int) -> Int {
   story_ms(frames, n - 1, idle_ms)
     + if shows_story(frames[n - 1]) { awake_ms(frames, n - 1, idle_ms) } else { 0 }
 }
+
+// The reader's time awake with this block on the screen, before frame n.
+pub spec fn seen_ms(frames: [Frame], n: Int, block: Int, idle_ms: Int) -> Int {
+  if not (0 < n <= frames.size) { return 0 }
+  is_shown = is_on_screen(frames[n - 1].page, frames[n - 1].screen, block)
+  seen_ms(frames, n - 1, block, idle_ms)
+    + if is_shown { awake_ms(frames, n - 1, idle_ms) } else { 0 }
+}
+
+// The screen cuts off none of the block, though other blocks may cover a part of it.
+pub spec fn is_wholly_on_screen(frame: Frame, block: Int) -> Bool {
+  slot = frame.page.slots.get(block) else return false
+  top = top_at(slot, frame.screen.y) - frame.screen.y
+  is_on_screen(frame.page, frame.screen, block)
+    and top >= 0
+    and top + slot.height <= frame.screen.height
+}
+
+// In frame n the reader stops on the whole block for a second or more. That's long enough to read
+// the visit's wordiest screen, and the block's own part of it is enough for its words.
+pub spec fn stops_to_read(
+  story: Story,
+  frames: [Frame],
+  n: Int,
+  block: Int,
+  speed: Int,
+  idle_ms: Int,
+) -> Bool {
+  (some(frame), some(written)) = (frames.get(n), story.blocks.get(block)) else return false
+  ms = awake_ms(frames, n, idle_ms)
+  ms >= 1000
+    and is_wholly_on_screen(frame, block)
+    and share_ms(story, frame, block, ms) * speed >= written.words * 60_000
+    and every other in frames { ms * speed >= milliwords_on(story, other) * 60 }
+}
