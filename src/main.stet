@@ -8,7 +8,7 @@ import ./passage { Settings }
 import ./report
 import ./stops { WordsPerMinute }
 import ./story { Story }
-import ./summary { Summary }
+import ./summary
 import ./timeline { Scene }
 
 type IdleTime = Duration where 1s <= it <= 24h, "must be from 1s to 24h"
@@ -31,6 +31,8 @@ Options is cli.Cli {
   speed as "--speed WPM",
   idle as "--idle TIME"
 }
+
+fn Options.settings(self) -> Settings { Settings { speed: @speed, idle_ms: @idle.ms() } }
 
 // The run can't make a report.
 type Refusal { message: Text }
@@ -61,14 +63,20 @@ fn read_visits(article: Story, file: cli.FileOrDash) -> Visits {
 }
 
 fn report_on(article: Story, visits: Visits, options: Options) -> Text {
-  settings = Settings { speed: options.speed, idle_ms: options.idle.ms() }
-  var totals = Summary.new(article), scenes: List<Scene>? = none
-  for visit in visits.sound {
-    followed = passage.follow(article, visit, settings)
+  // Both reports are made from totals that keep the bounds on each visit, added up.
+  claim before report.overview(totals, _) {
+    totals.is_true_to(article, visits.sound, options.settings())
+  }
+
+  claim before export.to_json(totals, _, _) {
+    totals.is_true_to(article, visits.sound, options.settings())
+  }
+
+  var scenes: List<Scene>? = none
+  totals = summary.summarize(article, visits.sound, options.settings(), followed => {
     if options.visit is not none { scenes = timeline.scenes(article, followed) }
-    totals.add(followed) catch _ {
-      fail Refusal { message: "the visits' times are too long to add up" }
-    }
+  }) catch _ {
+    fail Refusal { message: "the visits' times are too long to add up" }
   }
 
   if options.is_json { return export.to_json(totals, visits.damaged.size, scenes) }

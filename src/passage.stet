@@ -35,7 +35,17 @@ pub data Passage {
   trips: List<Trip>,
 }
 
+pub spec fn time_in(spans: [Span], activity: Activity) -> Int {
+  spans.sum(span => if span.activity == activity { span.ms } else { 0 })
+}
+
+pub spec fn attended_ms(spans: [Span]) -> Int {
+  time_in(spans, :reading) + time_in(spans, :skimming) + time_in(spans, :looking_back)
+}
+
 pub fn Passage.ms(self, activity: Activity) -> Int {
+  claim result == time_in(@spans, activity)
+
   @spans.sum(span => if span.activity == activity { span.ms } else { 0 })
 }
 
@@ -95,6 +105,9 @@ pub fn follow(story: Story, visit: Visit, settings: Settings) -> Passage {
 
   // Every moment is counted once.
   claim result.spans.sum(span => span.ms) == facts.total_ms(visit)
+  claim time_in(result.spans, :hidden)
+    == facts.total_ms(visit) - facts.visible_ms(visit.opening, visit.events)
+  claim result.marks.sum(mark => mark.ms) == attended_ms(result.spans)
 
   frames = replay.frames(story, visit)
   moves = motion.own_moves(frames)
@@ -120,6 +133,7 @@ pub fn follow(story: Story, visit: Visit, settings: Settings) -> Passage {
 
 fn activities_of(frames: [Frame], all_stops: [Stop], all_trips: [Trip]) -> List<Activity> {
   claim if all_trips.is_empty() { not result.has(:looking_back) }
+  claim every activity in result { activity.earns_attention }
 
   var activities: List<Activity> =
     all_stops.map(stop => if stop.pace is :reading { :reading } else { :skimming })
@@ -166,13 +180,22 @@ fn for_each_frame<T: Plain + Equal>(all_stops: [Stop], values: [T]) -> List<T> {
 fn divide(frames: [Frame], looks: [Look], activities: [Activity]) -> List<Span> {
   require frames.size == looks.size == activities.size
   require every index, look in looks { look.present_ms <= frames[index].visible_ms() }
+  proved require every activity in activities { activity.earns_attention }
   claim result.sum(span => span.ms) == frames.sum(frame => frame.ms)
+  claim time_in(result, :hidden)
+    == frames.sum(frame => frame.ms) - frames.sum(frame => frame.visible_ms())
+  claim attended_ms(result) == looks.sum(look => look.shared_ms())
   claim every span in result {
     if span.activity is :looking_back { activities.has(:looking_back) }
   }
 
   var spans = List<Span>()
   for index, frame in frames {
+    invariant spans.sum(span => span.ms) == frames[..index].sum(each => each.ms)
+    invariant time_in(spans, :hidden)
+      == frames[..index].sum(each => each.ms) - frames[..index].sum(each => each.visible_ms())
+    invariant attended_ms(spans) == looks[..index].sum(look => look.shared_ms())
+
     present_ms = looks[index].present_ms
     if present_ms > 0 {
       activity = if looks[index].shares.is_empty() { Activity.off_story } else { activities[index] }

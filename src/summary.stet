@@ -1,5 +1,11 @@
 // Adds up many visits, into what an editor wants to know.
-import ./passage { Activity, Passage }
+part proofs/summary
+
+import ./events { Visit }
+import ./facts
+import ./marks { Mark }
+import ./passage { Activity, Passage, Settings, Span, time_in }
+import ./replay { Frame }
 import ./story { Kind, Story }
 import ./trips { Trip }
 
@@ -33,11 +39,109 @@ pub data Summary {
   activity_ms: List<Int>,  // In the order of `Activity.all`.
   blocks: List<BlockTotals>,
   senders: Map<Size?, Sender> = Map(),
+  replays: ProofOnly<List<List<Frame>>> = proof_only([]),  // Each visit's frames.
 }
 
 pub data TooMuchTime {}
 
-pub fn Summary.new(story: Story) -> Summary {
+// The visits' time is all counted once, and the blocks' attention is a part of the visible time.
+pub spec fn Summary.divides_time_of(self, visits: [Visit]) -> Bool {
+  [reading, skimming, looking_back, off_story, idle, hidden] = @activity_ms else return false
+  visible_ms = visits.sum(visit => facts.visible_ms(visit.opening, visit.events))
+  attention_ms = @blocks.sum(block => block.attention_ms)
+  @visits == visits.size
+    and @total_ms == visits.sum(visit => facts.total_ms(visit))
+    and @total_ms == visible_ms + hidden
+    and visible_ms == attention_ms + off_story + idle
+    and attention_ms == reading + skimming + looking_back
+    and attention_ms <= visible_ms
+}
+
+// `replays` has each visit's frames.
+pub spec fn BlockTotals.is_earned_in(
+  self,
+  story: Story,
+  replays: [List<Frame>],
+  block: Int,
+  settings: Settings,
+) -> Bool {
+  @read + @skimmed + @jumped + @unreached == replays.size
+    and @attention_ms <= replays.sum(frames => facts.on_screen_ms(frames, block))
+    and @attention_ms
+      >= replays.sum(frames => facts.due_ms(story, frames, frames.size, block, settings.idle_ms))
+    and @read <= replays.count(frames => facts.has_stayed(frames, frames.size, block))
+    and @read >= replays.count(
+      frames => facts.ever_stops_to_read(story, frames, block, settings.speed, settings.idle_ms)
+    )
+}
+
+// No paragraph sends back more readers than really went back.
+pub spec fn Summary.has_real_trips(self, replays: [List<Frame>]) -> Bool {
+  went_back = replays.count(frames => not facts.never_goes_back(frames))
+  every _, sender in @senders { sender.readers <= went_back }
+    and if went_back == 0 {
+      @senders.is_empty() and @activity_ms.get(Int(Activity.looking_back)) == 0
+    }
+}
+
+pub spec fn Summary.is_true_to(self, story: Story, visits: [Visit], settings: Settings) -> Bool {
+  @replays.size == visits.size
+    and every index, visit in visits { facts.are_frames_of(@replays[index], story, visit) }
+    and @divides_time_of(visits)
+    and @has_real_trips(@replays)
+    and @blocks.size == story.blocks.size
+    and every block, totals in @blocks {
+      totals.id == story.blocks[block].id and totals.is_earned_in(story, @replays, block, settings)
+    }
+}
+
+// Follows each visit, shows its passage to `inspect`, and adds it up.
+pub fn summarize(
+  story: Story,
+  visits: [Visit],
+  settings: Settings,
+  inspect: fn(Passage),
+) -> Summary {
+  claim if succeeds { result.is_true_to(story, visits, settings) }
+  claim if fails {
+    any count in 0..=visits.size {
+      visits[..count].sum(visit => facts.total_ms(visit)) > Int.max_value()
+    }
+  }
+
+  var summary = Summary.new(story)
+  for index, visit in visits {
+    invariant summary.is_true_to(story, visits[..index], settings)
+
+    followed = passage.follow(story, visit, settings)
+    inspect(followed)
+    prove visits[..index + 1].sum(each => facts.total_ms(each))
+      == summary.total_ms + followed.spans.sum(span => span.ms)
+    spec was = summary
+    summary.add(followed)
+    prove visits[..index + 1] == visits[..index] + [visit]
+    proof time_adds_up(was, summary, followed, visits[..index], visit)
+    proof trips_add_up(was, summary, followed)
+    prove every block, totals in summary.blocks {
+      totals.is_earned_in(story, summary.replays, block, settings)
+    } by {
+      marks_add_up(
+        was.blocks[block],
+        totals,
+        followed.marks[block],
+        story,
+        was.replays,
+        followed.frames,
+        block,
+        settings,
+      )
+    }
+  }
+
+  summary
+}
+
+fn Summary.new(story: Story) -> Summary {
   Summary {
     title: story.title,
     activity_ms: List.filled(Activity.all.size, 0),
@@ -49,14 +153,62 @@ pub fn Summary.new(story: Story) -> Summary {
   }
 }
 
-pub fn Summary.add(edit self, passage: Passage) {
+fn Summary.add(edit self, passage: Passage) {
+  proved require @activity_ms.size == Activity.all.size and @blocks.size == passage.marks.size
+  claim fails == (old @total_ms + passage.spans.sum(span => span.ms) > Int.max_value())
+  claim if succeeds { @is_after(old self, passage) }
+
   // Every other sum of times is a part of this one.
   @total_ms = @total_ms.checked_add(passage.spans.sum(span => span.ms)) else fail TooMuchTime {}
   @visits += 1
-  for activity in Activity.all { @activity_ms[Int(activity)] += passage.ms(activity) }
+  @replays = proof_only(@replays + [passage.frames])
+  add_time(edit @activity_ms, passage)
+  add_marks(edit @blocks, passage.marks)
 
-  for block, mark in passage.marks {
-    edit totals = @blocks[block]
+  spec marked = @blocks
+  var origins = Set<Size?>()
+  for trip in passage.trips {
+    invariant differ_only_in_trips(@blocks, marked)
+    invariant every origin: Size? {
+      readers_of(@senders, origin)
+        <= readers_of(old @senders, origin) + if origins.has(origin) { 1 } else { 0 }
+    }
+
+    @add_trip(trip, passage.trip_ms(trip), is_new_reader: not origins.has(trip.origin))
+    origins.add(trip.origin)
+  }
+}
+
+fn add_time(edit activity_ms: List<Int>, passage: Passage) {
+  require activity_ms.size == Activity.all.size
+  claim activity_ms.size == Activity.all.size
+  claim every index, activity in Activity.all {
+    activity_ms[index] == (old activity_ms)[index] + time_in(passage.spans, activity)
+  }
+
+  for index, edit ms in activity_ms { ms += passage.ms(Activity.all[index]) }
+}
+
+fn add_marks(edit blocks: List<BlockTotals>, earned: [Mark]) {
+  require blocks.size == earned.size
+  claim blocks.size == earned.size
+  claim every block, totals in blocks { totals.is_after((old blocks)[block], earned[block]) }
+  claim blocks.sum(totals => totals.attention_ms)
+    == (old blocks).sum(totals => totals.attention_ms) + earned.sum(mark => mark.ms)
+
+  for block, mark in earned {
+    invariant every each, totals in blocks {
+      if each < block {
+        totals.is_after((old blocks)[each], earned[each])
+      } else {
+        totals == (old blocks)[each]
+      }
+    }
+
+    invariant blocks.sum(totals => totals.attention_ms)
+      == (old blocks).sum(totals => totals.attention_ms) + earned[..block].sum(each => each.ms)
+
+    edit totals = blocks[block]
     totals.attention_ms += mark.ms
     match mark.outcome {
       :read => totals.read += 1
@@ -65,15 +217,16 @@ pub fn Summary.add(edit self, passage: Passage) {
       :unreached => totals.unreached += 1
     }
   }
-
-  var origins = Set<Size?>()
-  for trip in passage.trips {
-    @add_trip(trip, passage.trip_ms(trip), is_new_reader: not origins.has(trip.origin))
-    origins.add(trip.origin)
-  }
 }
 
 fn Summary.add_trip(edit self, trip: Trip, ms: Int, is_new_reader: Bool) {
+  claim differ_only_in_trips(@blocks, old @blocks)
+  claim every origin: Size? {
+    readers_of(@senders, origin)
+      == readers_of(old @senders, origin)
+        + if is_new_reader and origin == trip.origin { 1 } else { 0 }
+  }
+
   @blocks[trip.target].trips_to += 1
   paragraph: Text? = if trip.origin is some(block) { @blocks[block].id } else { none }
   edit sender = @senders.get_or_insert(trip.origin, Sender { paragraph })

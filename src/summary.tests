@@ -3,12 +3,7 @@ import ./passage { Settings }
 import ./samples { block, floods, visit }
 
 fn summary_of(visits: [Visit]) -> Summary {
-  var summary = Summary.new(floods())
-  for each in visits {
-    summary.add(passage.follow(floods(), each, Settings { speed: 600, idle_ms: 180_000 }))
-  }
-
-  summary
+  summarize(floods(), visits, Settings { speed: 600, idle_ms: 180_000 }, _ => {})
 }
 
 test "a paragraph is ranked by its readers, so one restless reader counts once" {

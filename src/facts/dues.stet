@@ -95,3 +95,13 @@ pub spec fn stops_to_read(
     and share_ms(story, frame, block, ms) * speed >= written.words * 60_000
     and every other in frames { ms * speed >= milliwords_on(story, other) * 60 }
 }
+
+pub spec fn ever_stops_to_read(
+  story: Story,
+  frames: [Frame],
+  block: Int,
+  speed: Int,
+  idle_ms: Int,
+) -> Bool {
+  any n in 0..frames.size { stops_to_read(story, frames, n, block, speed, idle_ms) }
+}
