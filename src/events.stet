@@ -48,6 +48,13 @@ pub type EventLog { drafts: Map<Text, Draft>, line_number: Int = 0 }
 pub fn EventLog.new() -> EventLog { EventLog { drafts: Map() } }
 
 pub fn EventLog.add_line(edit self, story: Story, line: [u8]) {
+  // A line changes only the visit that it names.
+  claim if json.parse(line) returns doc and doc.at("visit").text() returns id {
+    every other: Text {
+      other == id or identical(@drafts.get(other), (old @drafts).get(other))
+    }
+  }
+
   @line_number += 1
   line_number = @line_number
   if line.trim().is_empty() { return }

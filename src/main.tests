@@ -164,3 +164,107 @@ test "a reader that goes away ends the tool with 141" with scenarios {
     expect process.wait_for_exit(1m) == 141
   })
 }
+
+type Reader = a | b | c
+type Hundreds = Int where 0 <= it <= 26
+type Action = scroll(Hundreds) | resize(Hundreds) | shift(Hundreds) | hide | show
+
+table Wait | ms: Int {
+  instant  | 0
+  beat     | 240
+  pause    | 1500
+  long     | 12_345
+  away     | 200_000
+}
+
+data Step { reader: Reader, wait: Wait, action: Action }
+
+// All of the readers share one clock, so that their events are mixed in the log.
+fn log_of(steps: [Step], readers: [Reader]) -> Text {
+  var log = "", at = 0
+  for reader in readers {
+    log.add(log_line(reader, 0, `"open", "layout": "phone", "height": 800`))
+  }
+
+  for step in steps {
+    at += step.wait.ms
+    event: Text = match step.action {
+      :scroll(y) => "\"scroll\", \"y\": {y * 100}"
+      :resize(height) => "\"resize\", \"height\": {height * 100 + 1}"
+      :shift(height) => "\"shift\", \"block\": \"chart\", \"height\": {height * 100}"
+      :hide => `"hide"`
+      :show => `"show"`
+    }
+
+    if readers.has(step.reader) { log.add(log_line(step.reader, at, event)) }
+  }
+
+  log
+}
+
+fn log_line(reader: Reader, at: Int, event: Str) -> Text {
+  "\{\"visit\": \"{reader.name}\", \"at\": {at}, \"type\": {event}}\n"
+}
+
+fn stopwatch_ms(steps: [Step], reader: Reader) -> Int {
+  var visible_ms = 0, waited = 0, is_visible = true
+  for step in steps {
+    waited += step.wait.ms
+    if step.reader != reader { continue }
+    if is_visible { visible_ms += waited }
+    if step.action is :hide | :show { is_visible = step.action is :show }
+    waited = 0
+  }
+
+  visible_ms
+}
+
+const block_ids: List<Text> = ["intro", "chart", "why"]
+
+// Returns the JSON report's numbers, by names such as "idle" and "chart read".
+fn printed_totals(log: Str) -> Map<Text, Int> {
+  printed = json.parse(run_command("story - --json", input: log).stdout)
+  var totals = Map<Text, Int>()
+  for entry in printed.at("activity_ms").entries() { totals[entry.name] = entry.value.int() }
+  for block in printed.at("blocks").items() {
+    for field in ["attention_ms", "read", "skimmed", "jumped", "unreached", "trips_to"] {
+      totals["{block.at("id").text()} {field}"] = block.at(field).int()
+    }
+  }
+
+  totals
+}
+
+test "a mixed log's totals are the sums of each reader's alone" (steps: List<Step>) with scenarios {
+  with_tool(() => {
+    var sums = Map<Text, Int>()
+    for reader in Reader.all {
+      for name, number in printed_totals(log_of(steps, [reader])) {
+        sums.get_or_insert(name, 0) += number
+      }
+    }
+
+    expect printed_totals(log_of(steps, Reader.all)) == sums
+  })
+}
+
+test "both reports print the attention that a stopwatch allows" (steps: List<Step>) with scenarios {
+  with_tool(() => {
+    log = log_of(steps, Reader.all)
+    totals = printed_totals(log)
+    expect totals.all((_, number) => number >= 0)
+    expect block_ids.sum(id => totals["{id} attention_ms"]) + totals["idle"] + totals["off_story"]
+      == Reader.all.sum(reader => stopwatch_ms(steps, reader))
+
+    text = run_command("story -", input: log).stdout.words().list().join(" ")
+    thirds = ["0%", "33%", "67%", "100%"]
+    for id in block_ids {
+      ms = totals["{id} attention_ms"]
+      kind = if id == "chart" { "graphic" } else { "text" }
+      outcomes = ["read", "skimmed", "jumped"].map(outcome => thirds[totals["{id} {outcome}"]])
+      expect text.contains(
+        "{id} {kind} {report.duration(ms)} {report.duration(ms / 3)} {outcomes.join(" ")}"
+      )
+    }
+  })
+}

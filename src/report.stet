@@ -8,7 +8,7 @@ import ./timeline { Scene }
 const bar_width = 20
 
 // Shows tenths of a second below a minute, and never rounds up.
-fn duration(ms: Int) -> Text {
+pub fn duration(ms: Int) -> Text {
   seconds = ms / 1000
   if seconds < 60 { return "{seconds}.{ms % 1000 / 100}s" }
   if seconds < 3600 { return "{seconds / 60}m {(seconds % 60).zero_pad(2)}s" }
