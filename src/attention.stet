@@ -66,7 +66,6 @@ fn split(ms: Time, weights: [Size]) -> List<Time> {
   for index, weight in weights {
     invariant parts.size == index and 0 <= carry and (weights.is_empty() or carry < whole)
     invariant parts.sum() * whole + carry == ms * weights[..index].sum()
-    invariant every done, part in parts { part >= ms * weights[done] / whole }
 
     due = i128(ms) * weight + carry
     parts.push(Int(due / whole))

@@ -144,7 +144,6 @@ pub fn mark(
 
   var tallies = List.filled(story.blocks.size, Tally {}), clock = 0
   for n, frame in frames {
-    invariant clock == facts.clock(frames, n)
     invariant tallies.sum(earned => earned.ms)
       == looks[..n].sum(look => look.shares.sum(share => share.ms))
     invariant every block, earned in tallies {

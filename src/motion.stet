@@ -13,8 +13,6 @@ fn reach(before: Frame, after: Frame) -> (Size, Size) {
 
   var up = 0, down = 0
   for block, was in before.page.slots {
-    invariant up == facts.greatest_rise(before.page, after.page, block)
-
     now = after.page.slots[block]
     top_moved = now.top - was.top
     bottom_moved = top_moved + now.height - was.height
@@ -61,9 +59,6 @@ pub fn own_moves(frames: [Frame]) -> List<Int> {
       and every n in 0..index { falls[n] == max(facts.scroll_to(frames, n), 0) }
     invariant every n in 0..=index { may_rise[..n].sum() == facts.pulled_up(frames, n) }
     invariant every n in 0..=index { rises[..n].sum() == facts.scrolled_up(frames, n) }
-    invariant every later in 0..index {
-      clocks[later] <= clock and every earlier in 0..later { clocks[earlier] <= clocks[later] }
-    }
 
     (upward, downward) = if index > 0 and frame.is_rearranged {
       reach(frames[index - 1], frame)

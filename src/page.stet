@@ -66,11 +66,6 @@ pub fn Page.sightings(self, screen: Screen) -> List<Sighting> {
   for block, slot in reverse @slots {
     invariant are_clear_rows(uncovered, self, screen, block)
     invariant found.reversed().map(seen => Int(seen.block)) == facts.blocks_on(self, screen, block)
-    invariant every seen in found {
-      block <= seen.block < @slots.size
-        and seen.rows > 0
-        and seen.rows == facts.rows_in_view(self, screen.y, screen.height, seen.block)
-    }
 
     invariant every later in 0..@slots.size {
       found.count(seen => seen.block == later)

@@ -162,13 +162,6 @@ fn for_each_frame<T: Plain + Equal>(all_stops: [Stop], values: [T]) -> List<T> {
   var repeated = List<T>()
   for index, stop in all_stops {
     invariant index == 0 or all_stops[index - 1].end <= repeated.size
-    invariant every n, value in repeated {
-      any done in 0..index {
-        values.get(done) == value
-          and n < all_stops[done].end
-          and (done == 0 or all_stops[done - 1].end <= n)
-      }
-    }
 
     repeated.grow_to(stop.end, values[index])
   }

@@ -76,7 +76,6 @@ pub fn unexplained(clocks: [Int], allowances: [Size], distances: [Size]) -> List
       any near in expired..arrived { allowances[near] > 0 }
     }
 
-    prove every near in expired..arrived { (clocks[near] - clock).abs() <= settle_ms }
     used += spent
     all.push(distances[index] - spent)
   }

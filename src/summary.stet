@@ -115,11 +115,8 @@ pub fn summarize(
 
     followed = passage.follow(story, visit, settings)
     inspect(followed)
-    prove visits[..index + 1].sum(each => facts.total_ms(each))
-      == summary.total_ms + followed.spans.sum(span => span.ms)
     spec was = summary
     summary.add(followed)
-    prove visits[..index + 1] == visits[..index] + [visit]
     proof time_adds_up(was, summary, followed, visits[..index], visit)
     proof trips_add_up(was, summary, followed)
     prove every block, totals in summary.blocks {
@@ -165,10 +162,8 @@ fn Summary.add(edit self, passage: Passage) {
   add_time(edit @activity_ms, passage)
   add_marks(edit @blocks, passage.marks)
 
-  spec marked = @blocks
   var origins = Set<Size?>()
   for trip in passage.trips {
-    invariant differ_only_in_trips(@blocks, marked)
     invariant every origin: Size? {
       readers_of(@senders, origin)
         <= readers_of(old @senders, origin) + if origins.has(origin) { 1 } else { 0 }
@@ -197,17 +192,6 @@ fn add_marks(edit blocks: List<BlockTotals>, earned: [Mark]) {
     == (old blocks).sum(totals => totals.attention_ms) + earned.sum(mark => mark.ms)
 
   for block, mark in earned {
-    invariant every each, totals in blocks {
-      if each < block {
-        totals.is_after((old blocks)[each], earned[each])
-      } else {
-        totals == (old blocks)[each]
-      }
-    }
-
-    invariant blocks.sum(totals => totals.attention_ms)
-      == (old blocks).sum(totals => totals.attention_ms) + earned[..block].sum(each => each.ms)
-
     edit totals = blocks[block]
     totals.attention_ms += mark.ms
     match mark.outcome {

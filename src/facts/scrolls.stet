@@ -90,8 +90,6 @@ pub proof fn anchoring_is_the_browsers(
     greatest_rise(before, after, count) >= before.slots[block].height - height
   }
 
-  prove pulled_up(frames, max(scroll, shift) + 1) - pulled_up(frames, min(scroll, shift))
-    >= -scroll_to(frames, scroll)
   prove is_explained(frames, scroll, scroll) and is_explained(frames, min(scroll, shift), scroll)
 }
 

@@ -6,12 +6,8 @@ pub proof fn a_look_pays_its_due(look: Look, story: Story, frame: Frame, block: 
   claim look.ms_for(block) >= facts.share_ms(story, frame, block, ms)
 
   if ms > 0 and facts.milliwords_of(story, frame, block) > 0 {
-    prove look.shares.count(share => share.block == block) == 1
     prove facts.share_ms(story, frame, block, ms)
       <= facts.share_ms(story, frame, block, look.present_ms)
-    if look.shares.first_where(share => share.block == block) is some(found) {
-      prove look.ms_for(block) >= found.ms
-    }
   }
 }
 

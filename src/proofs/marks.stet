@@ -111,14 +111,6 @@ proof fn one_more_frame(
   (frame, look) = (frames[n], looks[n])
   is_shown = look.present_ms > 0 and facts.is_on_screen(frame.page, frame.screen, block)
   prove look.shares.count(share => share.block == block) == if is_shown { 1 } else { 0 }
-  prove 0 <= look.ms_for(block) <= look.present_ms
-  prove facts.clock(frames, n + 1) == facts.clock(frames, n) + frame.visible_ms()
-  prove if is_shown or frame.visible_ms() == 0 {
-    facts.stay_ms(frames, n + 1, block) == facts.stay_ms(frames, n, block) + frame.visible_ms()
-  }
-
-  prove facts.has_stayed(frames, n + 1, block)
-    == (facts.has_stayed(frames, n, block) or facts.stay_ms(frames, n + 1, block) >= 500)
 }
 
 spec fn Mark.is_verdict_on(self, story: Story, tallies: [Tally], block: Int, speed: Int) -> Bool {

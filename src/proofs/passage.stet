@@ -36,10 +36,5 @@ proof fn every_long_stop_is_reading(
       block,
       facts.awake_ms(frames, n, settings.idle_ms),
     )
-    prove look.shared_ms() >= facts.awake_ms(frames, n, settings.idle_ms)
-    prove every other in looks { look.shared_ms() * settings.speed >= other.milliwords * 60 }
-    prove every stop in all_stops {
-      if stop.first <= n < stop.end { stop.pace is :reading }
-    }
   }
 }

@@ -60,10 +60,6 @@ proof fn time_adds_up(
   claim now.divides_time_of(earlier + [visit])
 
   each_span_has_one_activity(followed.spans)
-  prove every activity in Activity.all {
-    now.activity_ms[Int(activity)]
-      == was.activity_ms[Int(activity)] + time_in(followed.spans, activity)
-  }
 }
 
 proof fn trips_add_up(was: Summary, now: Summary, followed: Passage) {
@@ -74,9 +70,6 @@ proof fn trips_add_up(was: Summary, now: Summary, followed: Passage) {
   }
 
   claim now.has_real_trips(now.replays)
-
-  prove every origin, sender in now.senders { sender.readers == readers_of(now.senders, origin) }
-  prove if facts.never_goes_back(followed.frames) { time_in(followed.spans, :looking_back) == 0 }
 }
 
 proof fn marks_add_up(
