@@ -47,7 +47,13 @@ pub fn steps(frames: [Frame], moves: [Int]) -> List<Int> {
     move = moves[index]
     var step = 0
     if move != 0 {
-      reached = max(latest.travel_at(frames, frame), rested.travel_at(frames, frame))
+      // Most scrolls go straight on from the last, and need no search of the page.
+      reached = if move > 0 and latest.frame == index - 1 {
+        travel + move
+      } else {
+        max(latest.travel_at(frames, frame), rested.travel_at(frames, frame))
+      }
+
       step = (reached - travel).clamp(min(move, 0), max(move, 0))
       travel += step
       is_regaining = step == 0
