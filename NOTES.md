@@ -7,6 +7,8 @@
   take the one nearest the middle. On a wide screen that can be a neighbor of the true one.
 - Should a reader who leaves the tab in view and walks away keep earning attention? We stop at three
   minutes, which `--idle` changes.
+- A reader who scrolls on after a shift, rests for a second and only then goes back to their text
+  makes a trip. Should that be put down to the shift too? We can't tell it from a real trip.
 - Layouts have no horizontal positions, so text beside a pinned graphic counts as covering its rows.
 
 ## Rules that must always hold
