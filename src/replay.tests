@@ -30,3 +30,19 @@ test "each frame lasts until the next event" {
   expect replayed.map(frame => frame.ms) == [10, 20, 30, 40, 0]
   expect replayed.map(frame => frame.visible_ms()) == [10, 0, 0, 40, 0]
 }
+
+// The ad is the last block in the map's pinned section.
+const ends_in_an_ad = """
+  \{"title": "", "blocks": [
+    \{"id": "map", "kind": "graphic"}, \{"id": "ad", "kind": "other"},
+    \{"id": "after", "kind": "text", "words": 50}],
+  "layouts": \{"phone": \{
+    "map": \{"top": 0, "height": 800, "pin": \{"until": 2400}},
+    "ad": \{"top": 2100, "height": 300}, "after": \{"top": 2400, "height": 800}}}}
+  """
+
+test "a pinned section stretches back when its last block collapses and grows again" {
+  refilled = visit(1600, [(10, :shift(1, 0)), (10, :shift(1, 300))])
+  frame = frames(story.parse(ends_in_an_ad), refilled)[2]
+  expect frame.page.slots[0].drawn(frame.screen.y).top == frame.screen.y
+}
