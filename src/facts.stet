@@ -67,6 +67,20 @@ pub spec fn is_shifted(before: Page, block: Int, height: Int, after: Page) -> Bo
   }
 }
 
+// A block that goes back to its old height leaves the page as it was.
+pub proof fn a_shift_can_be_undone(
+  before: Page,
+  block: Int,
+  height: Int,
+  during: Page,
+  after: Page,
+) {
+  require is_shifted(before, block, height, during)
+  require is_shifted(during, block, before.slots[block].height, after)
+
+  claim every index, slot in after.slots { slot == before.slots[index] }
+}
+
 spec fn is_moved(was: Slot, now: Slot, top_by: Int, end_by: Int) -> Bool {
   now.top == was.top + top_by and now.pushes == was.pushes and match was.pin {
     some(pin) =>

@@ -37,3 +37,50 @@ test "a mistake in a story is refused, with its place" {
 }
 
 expect parse(`{"title": "", "blocks": [], "layouts": {}}`) fails json.Error { path: "blocks", .. }
+
+type Few = Int where 0 <= it <= 3
+
+// A block and the gap above it. A pinned one sticks until the end of the block `pinned_for` later.
+data Box { gap: Few, height: Few, pinned_for: Few? }
+
+// Stacks the blocks as a browser would, and returns each one's top and the end of its section.
+fn stack(boxes: [Box]) -> List<(Int, Int?)> {
+  bottoms = List.filled_by(boxes.size, n => boxes[..n + 1].sum(box => 100 * (box.gap + box.height)))
+  List.filled_by(
+    boxes.size,
+    n => (
+      bottoms[n] - 100 * boxes[n].height,
+      boxes[n].pinned_for.map(count => bottoms[min(n + count, boxes.size - 1)]),
+    ),
+  )
+}
+
+fn measured(boxes: [Box]) -> Page {
+  var blocks = List<Text>(), slots = List<Text>()
+  for n, (top, until) in stack(boxes) {
+    pin: Text = if until is some(end) { ", \"pin\": \{\"until\": {end}}" } else { "" }
+    blocks.push("\{\"id\": \"b{n}\", \"kind\": \"graphic\"}")
+    slots.push("\"b{n}\": \{\"top\": {top}, \"height\": {100 * boxes[n].height}{pin}}")
+  }
+
+  layouts = "\{\"phone\": \{{slots.join(",")}}}"
+  parse(
+    "\{\"title\": \"\", \"blocks\": [{blocks.join(",")}], \"layouts\": {layouts}}"
+  ).layouts["phone"].into_owned()
+}
+
+test "after any shifts, the page is as a browser would stack it" (
+  first: Box,
+  rest: List<Box>,
+  shifts: List<(u8, Few)>,
+) {
+  // Measurements can't say if a block with no height, at the very end of a section, is in it.
+  var boxes = ([first] + rest).map(box => Box { ..box, height: max(box.height, 1) })
+  var shifted = measured(boxes)
+  for (pick, height) in shifts {
+    block = Int(pick) % boxes.size
+    boxes[block].height = height
+    shifted.set_height(block, 100 * height)
+    expect shifted.slots.map(slot => (slot.top, slot.pin?.until)) == stack(boxes)
+  }
+}
