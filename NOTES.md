@@ -30,6 +30,8 @@
   its `open`. A line that names no visit stops the run, since it may have hidden anyone's tab.
 - With `--visit`, other visits' damage isn't reported.
 - A block that the next one overlaps in its layout is a backdrop, and its shifts move nothing.
+- A pinned section has the blocks that begin above its `until` in the layout, and stretches with
+  them. So a block with no height that's exactly at `until` comes after the section.
 
 ### Who scrolled
 - Scrolling within 250 ms of visible time before or after a shift or a resize is the browser's, up

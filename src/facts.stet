@@ -58,11 +58,7 @@ pub spec fn is_shifted(before: Page, block: Int, height: Int, after: Page) -> Bo
       was,
       after.slots[index],
       top_by: if index > block { growth } else { 0 },
-      end_by: if index < block and was.pin is some(pin) and pin.until <= shifted.top {
-        0
-      } else {
-        growth
-      },
+      end_by: if was.pin is some(pin) and pin.last < block { 0 } else { growth },
     ) and after.slots[index].height == if index == block { height } else { was.height }
   }
 }
@@ -83,8 +79,9 @@ pub proof fn a_shift_can_be_undone(
 
 spec fn is_moved(was: Slot, now: Slot, top_by: Int, end_by: Int) -> Bool {
   now.top == was.top + top_by and now.pushes == was.pushes and match was.pin {
-    some(pin) =>
-      now.pin is some(moved) and moved.offset == pin.offset and moved.until == pin.until + end_by
+    some(pin) => now.pin is some(moved)
+      and (moved.offset, moved.last) == (pin.offset, pin.last)
+      and moved.until == pin.until + end_by
     none => now.pin is none
   }
 }

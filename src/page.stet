@@ -10,8 +10,8 @@ pub type Pixels = Int where 0 <= it <= max_pixels
 pub type ScreenHeight = Int where 1 <= it <= max_pixels
 
 // A pinned block sticks `offset` below the top of the screen, until its bottom edge reaches
-// `until`.
-pub data Pin { offset: Pixels = 0, until: Int }
+// `until`. That's the end of its section, which has the blocks up to `last` however they shift.
+pub data Pin { offset: Pixels = 0, until: Int, last: Size }
 
 pub data Slot {
   top: Int,
@@ -136,9 +136,7 @@ pub fn Page.set_height(edit self, block: Size, height: Pixels) {
   growth = height - before.height
   for index, edit slot in @slots {
     if index > block { slot.top += growth }
-    if edit slot.pin is some(pin) and (index >= block or pin.until > before.top) {
-      pin.until += growth
-    }
+    if edit slot.pin is some(pin) and block <= pin.last { pin.until += growth }
   }
 }
 

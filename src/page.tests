@@ -3,7 +3,7 @@ fn scroller() -> Page {
   Page {
     slots: [
       Slot { top: 0, height: 500 },
-      Slot { top: 500, height: 800, pin: Pin { until: 3000 }, pushes: false },
+      Slot { top: 500, height: 800, pin: Pin { until: 3000, last: 3 }, pushes: false },
       Slot { top: 1000, height: 200 },
       Slot { top: 2000, height: 200 },
       Slot { top: 3000, height: 500 },
@@ -24,7 +24,7 @@ test "a graphic scrolls in, stays pinned under the text, and scrolls away" {
 }
 
 test "a graphic can be pinned below a header" {
-  slot = Slot { top: 500, height: 300, pin: Pin { offset: 60, until: 3000 } }
+  slot = Slot { top: 500, height: 300, pin: Pin { offset: 60, until: 3000, last: 0 } }
   expect slot.drawn(1000) == Strip { top: 1060, bottom: 1360 }
 }
 
@@ -32,7 +32,7 @@ test "a block that grows pushes what's after it, and stretches its pinned sectio
   var page = scroller()
   page.set_height(2, 600)
   expect page.slots.map(slot => slot.top) == [0, 500, 1000, 2400, 3400]
-  expect page.slots[1].pin == Pin { until: 3400 }
+  expect page.slots[1].pin == Pin { until: 3400, last: 3 }
 
   page.set_height(2, 200)
   expect page == scroller()
@@ -42,7 +42,8 @@ test "a pinned section moves with a block above it, and not with one below" {
   var page = scroller()
   page.set_height(0, 100)
   page.set_height(4, 900)
-  expect page.slots[1] == Slot { top: 100, height: 800, pin: Pin { until: 2600 }, pushes: false }
+  expect page.slots[1]
+    == Slot { top: 100, height: 800, pin: Pin { until: 2600, last: 3 }, pushes: false }
 }
 
 test "a backdrop that changes height moves nothing" {
@@ -62,7 +63,7 @@ test "each row of the screen belongs to the last block that's drawn on it" (
     slots: boxes.map(((top, height, until)) => Slot {
       top,
       height,
-      pin: until.map(end => Pin { until: end }),
+      pin: until.map(end => Pin { until: end, last: 0 }),
     }),
   }
 

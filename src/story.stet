@@ -59,7 +59,7 @@ fn parse_layout(layout: json.Node, blocks: [Block], positions: Map<Text, Size>) 
   var given = List<Slot?>.filled(blocks.size, none)
   for entry in layout.entries() {
     block = positions.get(entry.name) else fail entry.value.error("isn't one of the blocks")
-    given[block] = parse_slot(entry.value)
+    given[block] = parse_slot(entry.value, block)
   }
 
   var slots = List<Slot>()
@@ -78,10 +78,18 @@ fn parse_layout(layout: json.Node, blocks: [Block], positions: Map<Text, Size>) 
     slots.push(slot)
   }
 
+  // A pinned section has the later blocks that begin above its end.
+  tops = slots.map(slot => slot.top)
+  for edit slot in slots {
+    if edit slot.pin is some(pin) {
+      pin.last = max(pin.last, tops.partition_point(top => top < pin.until) - 1)
+    }
+  }
+
   Page { slots }
 }
 
-fn parse_slot(node: json.Node) -> Slot {
+fn parse_slot(node: json.Node, block: Size) -> Slot {
   node.deny_unknown_names(["top", "height", "pin"])
   slot = Slot { top: numbers.pixels(node.at("top")), height: numbers.pixels(node.at("height")) }
   pin = node.at("pin")
@@ -94,5 +102,5 @@ fn parse_slot(node: json.Node) -> Slot {
     fail pin.at("until").error("is above the block's bottom edge")
   }
 
-  Slot { ..slot, pin: Pin { offset, until } }
+  Slot { ..slot, pin: Pin { offset, until, last: block } }
 }

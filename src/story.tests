@@ -12,7 +12,7 @@ test "a story is read with its defaults, and its measurements are rounded" {
   expect story.title == "Floods"
   expect story.blocks.map(block => block.words) == [20, 40, 5]
   expect story.layouts["phone"].slots == [
-    Slot { top: 0, height: 800, pin: Pin { offset: 50, until: 2000 }, pushes: false },
+    Slot { top: 0, height: 800, pin: Pin { offset: 50, until: 2000, last: 2 }, pushes: false },
     Slot { top: 601, height: 200 },
     Slot { top: 800, height: 0 },
   ]
