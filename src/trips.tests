@@ -218,3 +218,9 @@ test "a second shift, while the reader is regaining their place, isn't a trip" {
     (1200, :hide),
   ]) == "0"
 }
+
+test "scrolling after text that was below a collapsed block on the screen isn't a trip" {
+  // p3 is 500 down the screen, and the chart's collapse takes its first lines off the top.
+  expect trips_of(900, [(20_000, close_chart()), (1500, :scroll(each(500, 300))), (2000, :hide)])
+    == "0"
+}
