@@ -222,3 +222,27 @@ test "a reader who keeps regaining their place makes no trip, until they really 
   slow_reader = Settings { ..settings, speed: 1 }  // So that the pause isn't a first reading.
   expect follow(floods(), visit(3000, steps), slow_reader).ms(:looking_back) == 1000
 }
+
+type Row = Int where 0 <= it < 800
+
+test "nor does one who keeps their text on any other row of the screen" (
+  row: Row,
+  upsets: List<Upset>,
+) {
+  var heights = copy heights_above, y = 3000 - row, steps = List<(Int, Change)>()
+  for upset in upsets {
+    heights[upset.block] = upset.height * 100
+    steps.push((upset.wait.ms, :shift(upset.block, upset.height * 100)))
+    goal = max(heights.sum() - row, 0)
+    for wait in upset.scrolls {
+      y = (y + goal) / 2
+      steps.push((wait.ms, :scroll(y)))
+    }
+
+    y = goal
+    steps.push((upset.last_scroll.ms, :scroll(y)))
+  }
+
+  steps.push((2000, :hide))
+  expect passage_of(3000 - row, steps).trips == []
+}

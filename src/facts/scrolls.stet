@@ -112,13 +112,22 @@ pub proof fn a_place_follows_its_text(before: Page, block: Int, height: Int, aft
   claim place_in(before, y, after) == y + height - before.slots[block].height
 }
 
+// Something that was on the earlier screen is no lower on this one: its top row, or the start of a
+// block. The reader may have been looking at any of them.
+pub spec fn is_level_with(now: Frame, then: Frame) -> Bool {
+  now.screen.y >= place_in(then.page, then.screen.y, now.page)
+    or any block, was in then.page.slots {
+      0 <= was.top - then.screen.y < then.screen.height
+        and now.page.slots.get(block) is some(slot)
+        and slot.top - now.screen.y <= was.top - then.screen.y
+    }
+}
+
 // Frame n isn't above the text that the visit opened on, or any that it has scrolled down to.
 pub spec fn keeps_its_place(frames: [Frame], n: Int) -> Bool {
   now = frames.get(n) else return false
   every earlier in 0..n {
-    if earlier == 0 or scroll_to(frames, earlier) > 0 {
-      now.screen.y >= place_in(frames[earlier].page, frames[earlier].screen.y, now.page)
-    }
+    if earlier == 0 or scroll_to(frames, earlier) > 0 { is_level_with(now, frames[earlier]) }
   }
 }
 
