@@ -54,7 +54,8 @@
 - The reader has to have scrolled back, and the story has to be behind where they last put it. So
   chasing text that a shift carried away isn't a trip, in any number of scrolls and pauses, unless
   they first scrolled on and left the screen still for a second. Only scrolling beyond that text
-  counts as going back, or as going on.
+  counts as going back, or as going on. If a block on the screen shrank, their text is whatever
+  moved up furthest, so a real trip has to be that much longer.
 - A trip includes the scrolling there and back. It ends when the reader pauses within a third of a
   screen of their place or beyond it, which counts as coming back, or when they settle to read text
   that they hadn't stopped to read before. The first graphic that they reach counts even among such

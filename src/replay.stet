@@ -18,9 +18,20 @@ pub fn Frame.visible_ms(self) -> Time {
   if @is_visible { @ms } else { 0 }
 }
 
-// Returns how far this screen is above the text that was at the top of an earlier one.
+// Returns how far this screen is above the text that was on an earlier one. If a shift parted that
+// text, the reader may be following any of it, so it's the least distance that counts.
 pub fn Frame.distance_behind(self, then: Frame) -> Int {
-  then.page.same_place(then.screen.y, @page) - @screen.y
+  claim (result <= 0) == facts.is_level_with(self, then)
+
+  var place = then.page.same_place(then.screen.y, @page)
+  for block, was in then.page.slots {
+    row = was.top - then.screen.y
+    if was.height > 0 and 0 <= row < then.screen.height {
+      place = min(place, @page.slots[block].top - row)
+    }
+  }
+
+  place - @screen.y
 }
 
 // Returns a frame for the opening, and one for each event. The visit ends at its last event.

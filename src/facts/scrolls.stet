@@ -117,7 +117,8 @@ pub proof fn a_place_follows_its_text(before: Page, block: Int, height: Int, aft
 pub spec fn is_level_with(now: Frame, then: Frame) -> Bool {
   now.screen.y >= place_in(then.page, then.screen.y, now.page)
     or any block, was in then.page.slots {
-      0 <= was.top - then.screen.y < then.screen.height
+      was.height > 0
+        and 0 <= was.top - then.screen.y < then.screen.height
         and now.page.slots.get(block) is some(slot)
         and slot.top - now.screen.y <= was.top - then.screen.y
     }
