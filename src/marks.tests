@@ -16,14 +16,16 @@ const far_apart = """
   """
 
 // The reader reads one graphic and jumps to the other, `count` times. Each jump is reported as a
-// scroll of `pixels` every `ms`.
+// scroll of `pixels` every `ms`. The outer blocks reach `peek` rows onto the graphics' screens.
 fn outcomes_of_jumps(
   is_backward: Bool,
   count: Int,
   pixels: Int,
   ms: Int,
   speed: WordsPerMinute,
+  peek: Int = 0,
 ) -> List<Outcome> {
+  source = far_apart.replace(`"top": 800`, "\"top\": {800 - peek}").replace("5970", "{5970 + peek}")
   start = if is_backward { 6000 } else { 0 }
   var steps = List<(Int, Change)>(), y = start
   for _ in 0..count {
@@ -36,10 +38,8 @@ fn outcomes_of_jumps(
   }
 
   steps.push((20_000, :hide))
-  followed = passage.follow(story.parse(far_apart), visit(start, steps), Settings {
-    speed,
-    idle_ms: 180_000,
-  })
+  followed =
+    passage.follow(story.parse(source), visit(start, steps), Settings { speed, idle_ms: 180_000 })
 
   followed.marks.map(each => each.outcome)
 }
@@ -47,6 +47,11 @@ fn outcomes_of_jumps(
 test "the first and last moments of many jumps don't add up to reading" {
   expect outcomes_of_jumps(each(false, true), count: 30, pixels: 200, ms: 200, speed: 600)
     == [:read, :skimmed, :skimmed, :skimmed, :read]
+}
+
+test "nor do they if the block's first row was on the screen all along" {
+  expect outcomes_of_jumps(false, count: 6, pixels: 200, ms: 200, speed: 1_000_000, peek: 1)[1]
+    == :skimmed
 }
 
 test "a block in a jump is skimmed once it has had half a second on the screen" {
