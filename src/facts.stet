@@ -194,17 +194,30 @@ pub spec fn on_screen_ms(frames: [Frame], block: Int) -> Int {
   frames.sum(frame => frame_on_screen_ms(frame, block))
 }
 
-// How much visible time the block has had on the screen without leaving it, when frame n begins.
-pub spec fn stay_ms(frames: [Frame], n: Int, block: Int) -> Int {
+// The block is on the screen, and the screen doesn't cut off the middle of this tenth of it.
+pub spec fn shows_tenth(frame: Frame, block: Int, tenth: Int) -> Bool {
+  slot = frame.page.slots.get(block) else return false
+  row = top_at(slot, frame.screen.y) + slot.height * (2 * tenth + 1) / 20 - frame.screen.y
+  is_on_screen(frame.page, frame.screen, block) and 0 <= row < frame.screen.height
+}
+
+// How much visible time the tenth has had on the screen without leaving it, when frame n begins.
+pub spec fn stay_ms(frames: [Frame], n: Int, block: Int, tenth: Int) -> Int {
   claim result >= 0
 
   if not (0 < n <= frames.size) { return 0 }
   frame = frames[n - 1]
-  if frame.is_visible and frame.ms > frame_on_screen_ms(frame, block) { return 0 }
-  stay_ms(frames, n - 1, block) + frame_on_screen_ms(frame, block)
+  if not frame.is_visible or frame.ms == 0 { return stay_ms(frames, n - 1, block, tenth) }
+  if shows_tenth(frame, block, tenth) { stay_ms(frames, n - 1, block, tenth) + frame.ms } else { 0 }
 }
 
-// Before frame n, the block stayed on the screen for half a second at a time.
+// Before frame n, the tenth stayed on the screen for half a second at a time.
+pub spec fn tenth_has_stayed(frames: [Frame], n: Int, block: Int, tenth: Int) -> Bool {
+  n > 0
+    and (stay_ms(frames, n, block, tenth) >= 500 or tenth_has_stayed(frames, n - 1, block, tenth))
+}
+
+// So did four fifths of the block, though not always together.
 pub spec fn has_stayed(frames: [Frame], n: Int, block: Int) -> Bool {
-  n > 0 and (stay_ms(frames, n, block) >= 500 or has_stayed(frames, n - 1, block))
+  range_list(0, 10).count(tenth => tenth_has_stayed(frames, n, block, tenth)) >= 8
 }

@@ -63,6 +63,7 @@ test "a block in a jump is skimmed once it has had half a second on the screen" 
 
 type JumpCount = Int where 1 <= it <= 6
 type ReportMs = Int where 8 <= it <= 250
+type Peek = Int where 0 <= it <= 21  // Up to seven tenths of a block.
 type PixelsPerMs = Int where 1 <= it <= 50
 
 test "blocks in an animated jump aren't read, at any speed, in either direction" (
@@ -70,8 +71,9 @@ test "blocks in an animated jump aren't read, at any speed, in either direction"
   count: JumpCount,
   ms: ReportMs,
   rate: PixelsPerMs,
+  peek: Peek,
 ) {
-  outcomes = outcomes_of_jumps(is_backward, count, ms * rate, ms, each(600, 1_000_000))
+  outcomes = outcomes_of_jumps(is_backward, count, ms * rate, ms, each(600, 1_000_000), peek)
   expect outcomes.map(outcome => outcome is :read) == [true, false, false, false, true]
 }
 

@@ -77,7 +77,7 @@ pub fn follow(story: Story, visit: Visit, settings: Settings) -> Passage {
     if facts.on_screen_ms(result.frames, block) == 0 { mark.outcome is not :read }
   }
 
-  // Nor is one that only ever flashes by, however often and in whichever direction.
+  // Nor is one that only ever flashes by, however often, and even if an edge of it stays in view.
   claim every block, mark in result.marks {
     facts.has_stayed(result.frames, result.frames.size, block) or mark.outcome is not :read
   }

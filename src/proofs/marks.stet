@@ -49,7 +49,8 @@ spec fn Tally.is_modest(self, frames: [Frame], n: Int, block: Int) -> Bool {
     and 0 <= @reading_ms <= @ms <= @shown_ms <= facts.on_screen_ms(frames[..n], block)
     and @stay.from <= @stay.until <= now
     and @stay.until - @stay.from <= @shown_ms
-    and (@stay.until < now or now - @stay.from <= facts.stay_ms(frames, n, block))
+    and (@stay.until < now
+      or any tenth in 0..10 { now - @stay.from <= facts.stay_ms(frames, n, block, tenth) })
     and (not @has_stayed or (@shown_ms >= glance_ms and facts.has_stayed(frames, n, block)))
     and every slice in 0..10 { @slice_ms[slice] >= 0 }
 }
