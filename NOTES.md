@@ -43,8 +43,8 @@
   second of attention. To be reading, a pause needs time for at least a quarter of the screen's
   words, and at most all of them.
 - Scrolling between two reading pauses is reading too, if it stays within a screen of the first.
-- To be read, a block has to stay on the screen for half a second at a time, at a reading pace.
-  Shorter glimpses, as in repeated jumps, only add up to skimming it.
+- To count toward reading a block, each tenth of it has to stay on the screen for half a second at a
+  time, at a reading pace. Shorter glimpses, as in repeated jumps, only add up to skimming it.
 - A block with no height, such as an image that never loaded, counts as jumped or unreached.
 
 ### Trips

@@ -12,9 +12,9 @@ import ./story { Block, Story }
 // A block that's on the screen for less than this, as in an animated jump, wasn't seen.
 const glance_ms = 500
 
-// To be read, this many of a block's ten slices have to be seen. Otherwise a long wait with its
+// To be read, this many of a block's tenths have to be seen. Otherwise a long wait with its
 // first line in view would do.
-const slices_to_read = 8
+const tenths_to_read = 8
 
 pub type Outcome = read | skimmed | jumped | unreached
 
@@ -48,48 +48,49 @@ pub spec fn is_good_look(frame: Frame, look: Look, pace: Pace, block: Int) -> Bo
   pace is :reading and look.present_ms >= glance_ms and facts.is_wholly_on_screen(frame, block)
 }
 
-// A stretch of the visit's visible time.
-type Stay { from: Int = 0, until: Int = 0 }
+// A tenth of a block. `from..until` is its latest unbroken time on the screen at a reading pace, on
+// a clock of the visit's visible time.
+type Tenth { from: Int = 0, until: Int = 0, has_stayed: Bool = false }
+
+// A jump's first and last moments are part of the stops at its ends, and have their pace. So only
+// unbroken time counts, or many jumps would add up to reading a block that's just off the screen.
+fn Tenth.add_stay(edit self, clock: Int, ms: Int) {
+  if @until != clock { @from = clock }
+  @until = clock + ms
+  if @until - @from >= glance_ms { @has_stayed = true }
+}
 
 type Tally {
   ms: Size = 0,
-  shown_ms: Int = 0,              // Its time on the screen, whatever shared the screen with it.
-  reading_ms: Int = 0,            // The part of `ms` that it earned at a reading pace.
-  slice_ms: [Int; 10] = [0; 10],  // Each slice's time on the screen at a reading pace.
-  stay: Stay = Stay {},           // Its latest unbroken time on the screen at a reading pace.
-  has_stayed: Bool = false,       // One of those lasted for a glance.
+  shown_ms: Int = 0,    // Its time on the screen, whatever shared the screen with it.
+  reading_ms: Int = 0,  // The part of `ms` that it earned at a reading pace.
+  tenths: [Tenth; 10] = [Tenth {}; 10],
 }
 
-// A jump's first and last moments are part of the stops at its ends, and have their pace. Without
-// this, many jumps would add up to reading a block that's just off the screen there.
-fn Tally.add_stay(edit self, clock: Int, ms: Int) {
-  if @stay.until != clock { @stay.from = clock }
-  @stay.until = clock + ms
-  if @stay.until - @stay.from >= glance_ms { @has_stayed = true }
-}
-
-fn Tally.add_slices(edit self, drawn: Strip, screen: Strip, ms: Size) {
-  claim self == Tally { ..old self, slice_ms: @slice_ms }
-  claim every slice in 0..10 {
-    @slice_ms[slice]
-      >= (old @slice_ms)[slice]
-        + if screen.top <= drawn.top < drawn.bottom <= screen.bottom { ms } else { 0 }
+fn Tally.add_stays(edit self, drawn: Strip, screen: Strip, clock: Int, ms: Int) {
+  claim self == Tally { ..old self, tenths: @tenths }
+  claim every index in 0..10 {
+    if screen.top <= drawn.top + (drawn.bottom - drawn.top) * (2 * index + 1) / 20 < screen.bottom {
+      @tenths[index].is_after((old @tenths)[index], clock, ms)
+    } else {
+      @tenths[index] == (old @tenths)[index]
+    }
   }
 
-  for slice in 0..10 {
-    middle = drawn.top + (drawn.bottom - drawn.top) * (2 * slice + 1) / 20
-    if screen.top <= middle < screen.bottom { @slice_ms[slice] += ms }
+  for index in 0..10 {
+    middle = drawn.top + (drawn.bottom - drawn.top) * (2 * index + 1) / 20
+    if screen.top <= middle < screen.bottom { @tenths[index].add_stay(clock, ms) }
   }
 }
 
 fn Tally.is_read(self, block: Block, speed: WordsPerMinute) -> Bool {
-  @has_stayed
-    and @slice_ms.count(ms => ms >= glance_ms) >= slices_to_read
+  @tenths.count(tenth => tenth.has_stayed) >= tenths_to_read
     and stops.is_time_to_read(@reading_ms, block.words * 1000, speed)
 }
 
 // The frame begins `clock` into the visit's visible time.
 fn add_look(edit tallies: List<Tally>, frame: Frame, look: Look, pace: Pace, clock: Int) {
+  proved require look.is_fair_to(frame)
   claim tallies.size == (old tallies).size
   claim every block, earned in tallies {
     earned.is_after((old tallies)[block], frame, look, look.shares, block, pace, clock)
@@ -109,8 +110,7 @@ fn add_look(edit tallies: List<Tally>, frame: Frame, look: Look, pace: Pace, clo
     if pace is :reading {
       earned.reading_ms += share.ms
       drawn = frame.page.slots[share.block].drawn(frame.screen.y)
-      earned.add_slices(drawn, frame.screen.strip(), look.present_ms)
-      earned.add_stay(clock, look.present_ms)
+      earned.add_stays(drawn, frame.screen.strip(), clock, look.present_ms)
     }
   }
 }
@@ -160,6 +160,14 @@ pub fn mark(
     } by {
       one_more_frame(before[block], earned, story, frames, looks, paces, n, block, settings.idle_ms)
     }
+  }
+
+  prove every block, earned in tallies {
+    if earned.tenths.count(tenth => tenth.has_stayed) >= 8 {
+      earned.shown_ms >= glance_ms and facts.has_stayed(frames, frames.size, block)
+    }
+  } by {
+    enough_tenths_have_stayed(earned, frames, block)
   }
 
   judge(story, tallies, settings.speed)

@@ -1,6 +1,13 @@
 // What a tally holds after each frame.
 part of marks
 
+// This is `was`, after `ms` more on the screen from `clock`.
+spec fn Tenth.is_after(self, was: Tenth, clock: Int, ms: Int) -> Bool {
+  @until == clock + ms
+    and @from == (if was.until == clock { was.from } else { clock })
+    and @has_stayed == (was.has_stayed or @until - @from >= glance_ms)
+}
+
 // This is `was`, after a frame in which the block was on the screen and earned `ms`.
 spec fn Tally.is_credited(
   self,
@@ -15,12 +22,13 @@ spec fn Tally.is_credited(
   if @ms != was.ms + ms or @shown_ms != was.shown_ms + look.present_ms { return false }
   if pace is not :reading { return self == Tally { ..was, ms: @ms, shown_ms: @shown_ms } }
 
-  gain = if facts.is_wholly_on_screen(frame, block) { look.present_ms } else { 0 }
-  @reading_ms == was.reading_ms + ms
-    and @stay.until == clock + look.present_ms
-    and @stay.from == (if was.stay.until == clock { was.stay.from } else { clock })
-    and @has_stayed == (was.has_stayed or @stay.until - @stay.from >= glance_ms)
-    and every slice in 0..10 { @slice_ms[slice] >= was.slice_ms[slice] + gain }
+  @reading_ms == was.reading_ms + ms and every index in 0..10 {
+    if facts.shows_tenth(frame, block, index) {
+      @tenths[index].is_after(was.tenths[index], clock, look.present_ms)
+    } else {
+      @tenths[index] == was.tenths[index]
+    }
+  }
 }
 
 // This is `was`, after these of a look's shares.
@@ -42,24 +50,34 @@ spec fn Tally.is_after(
   }
 }
 
-// The tally has no more than the block's time on the screen before frame n allows.
-spec fn Tally.is_modest(self, frames: [Frame], n: Int, block: Int) -> Bool {
+// The tenth has no more than its time on the screen before frame n allows.
+spec fn Tenth.is_modest(
+  self,
+  frames: [Frame],
+  n: Int,
+  block: Int,
+  index: Int,
+  shown_ms: Int,
+) -> Bool {
   now = facts.clock(frames, n)
+  @from <= @until <= now
+    and @until - @from <= shown_ms
+    and (@until < now or now - @from <= facts.stay_ms(frames, n, block, index))
+    and if @has_stayed {
+      shown_ms >= glance_ms and facts.tenth_has_stayed(frames, n, block, index)
+    }
+}
+
+// Nor has the whole tally.
+spec fn Tally.is_modest(self, frames: [Frame], n: Int, block: Int) -> Bool {
   0 <= n <= frames.size
     and 0 <= @reading_ms <= @ms <= @shown_ms <= facts.on_screen_ms(frames[..n], block)
-    and @stay.from <= @stay.until <= now
-    and @stay.until - @stay.from <= @shown_ms
-    and (@stay.until < now
-      or any tenth in 0..10 { now - @stay.from <= facts.stay_ms(frames, n, block, tenth) })
-    and (not @has_stayed or (@shown_ms >= glance_ms and facts.has_stayed(frames, n, block)))
-    and every slice in 0..10 { @slice_ms[slice] >= 0 }
+    and every index in 0..10 { @tenths[index].is_modest(frames, n, block, index, @shown_ms) }
 }
 
 // The tally has all that a look at the whole block, at a reading pace, gave it.
 spec fn Tally.includes(self, look: Look, block: Int) -> Bool {
-  @has_stayed
-    and @reading_ms >= look.ms_for(block)
-    and every slice in 0..10 { @slice_ms[slice] >= glance_ms }
+  @reading_ms >= look.ms_for(block) and every index in 0..10 { @tenths[index].has_stayed }
 }
 
 // The tally has all that the block earned before frame n.
@@ -112,14 +130,32 @@ proof fn one_more_frame(
   (frame, look) = (frames[n], looks[n])
   is_shown = look.present_ms > 0 and facts.is_on_screen(frame.page, frame.screen, block)
   prove look.shares.count(share => share.block == block) == if is_shown { 1 } else { 0 }
+  prove every index in 0..10 {
+    if facts.is_wholly_on_screen(frame, block) { facts.shows_tenth(frame, block, index) }
+  } by {
+    cases index
+  }
+
+  prove every index in 0..10 {
+    if was.tenths[index].has_stayed { now.tenths[index].has_stayed }
+  }
+}
+
+proof fn enough_tenths_have_stayed(earned: Tally, frames: [Frame], block: Int) {
+  require earned.is_modest(frames, frames.size, block)
+  claim if earned.tenths.count(tenth => tenth.has_stayed) >= 8 {
+    earned.shown_ms >= glance_ms and facts.has_stayed(frames, frames.size, block)
+  }
+
+  prove range_list(0, 10) == [0, 1, 2, 3, 4, 5, 6, 7, 8, 9]
 }
 
 spec fn Mark.is_verdict_on(self, story: Story, tallies: [Tally], block: Int, speed: Int) -> Bool {
   (some(earned), some(written)) = (tallies.get(block), story.blocks.get(block)) else return false
-  has_time = earned.has_stayed and earned.reading_ms * speed >= written.words * 60_000
-  if @ms != earned.ms { return false }
-  if @outcome is :read { return has_time }
-  if has_time and every slice in 0..10 { earned.slice_ms[slice] >= glance_ms } { return false }
+  is_read = earned.tenths.count(tenth => tenth.has_stayed) >= 8
+    and earned.reading_ms * speed >= written.words * 60_000
+  if @ms != earned.ms or (@outcome is :read) != is_read { return false }
+  if is_read { return true }
   if @outcome is :skimmed { return earned.shown_ms >= glance_ms }
 
   earned.shown_ms < glance_ms
