@@ -82,3 +82,13 @@ test "a line that names no visit spoils the log" {
     each(`{"visit": "a", "at"`, `{"at": 1, "type": "hide"}`, "[]"),
   ]) fails DamagedLog { line_number: 2, .. }
 }
+
+test "events that are less than a millisecond apart are still put in order" {
+  visits = read([
+    open_a,
+    `{"visit": "a", "at": 1000.4, "type": "hide"}`,
+    `{"visit": "a", "at": 1000.1, "type": "show"}`,
+  ])
+
+  expect visits.sound == [samples.visit(0, [(1000, :show), (0, :hide)])]
+}
