@@ -1,3 +1,4 @@
+import random
 import ./samples
 
 const open_a = `{"visit": "a", "at": 0, "type": "open", "layout": "phone", "height": 800}`
@@ -91,4 +92,24 @@ test "events that are less than a millisecond apart are still put in order" {
   ])
 
   expect visits.sound == [samples.visit(0, [(1000, :show), (0, :hide)])]
+}
+
+// The time between two events, in thousandths of a millisecond.
+type Micros = Int where 1 <= it <= 1500
+
+test "events come in the order that they happened, however the log has them" (
+  gaps: List<Micros>,
+  seed: u64,
+) {
+  var lines: List<Text> = [open_a], micros = each(0, 1_800_000_000_000_000)
+  for n, gap in gaps {
+    micros += gap
+    at = "{micros / 1000}.{(micros % 1000).zero_pad(3)}"
+    lines.push("\{\"visit\": \"a\", \"at\": {at}, \"type\": \"scroll\", \"y\": {n}}")
+  }
+
+  var rng = random.new(seed)
+  rng.shuffle(edit lines)
+  expect read(lines.map(line => line[..])).sound[0].events.map(event => event.change)
+    == List.filled_by(gaps.size, n => Change.scroll(n))
 }
