@@ -25,7 +25,8 @@
 - Fractions of a pixel or a millisecond are rounded, and a negative scroll position counts as 0.
   Pixels go up to 100 million, times up to 10^13, and a block's words up to a million.
 - An unknown field is refused in the story, and ignored in an event.
-- Events at the same time keep the log's order. An exact repeat of `open` is ignored.
+- Events are sorted before their times are rounded, and those at the very same time keep the log's
+  order. An exact repeat of `open` is ignored.
 - A visit is left out whole if it has a bad line, no `open`, two different ones, or an event before
   its `open`. A line that names no visit stops the run, since it may have hidden anyone's tab.
 - With `--visit`, other visits' damage isn't reported.

@@ -39,7 +39,7 @@ pub fn Visits.keep_only(edit self, id: Str) {
 type Draft {
   first_line: Int,
   opening: Opening? = none,
-  events: List<Event> = [],
+  events: List<(F64, Event)> = [],  // Each has its time before rounding, to sort it by.
   damage: DamagedVisit? = none,
 }
 
@@ -76,7 +76,7 @@ pub fn describe(problem: json.Error) -> Text {
 fn Draft.add(edit self, story: Story, node: json.Node) {
   at: Time = numbers.rounded(node.at("at"), 0, max_time)
   if node.at("type").text() != "open" {
-    @events.push(Event { at, change: parse_change(story, node) })
+    @events.push((node.at("at").float(), Event { at, change: parse_change(story, node) }))
     return
   }
 
@@ -147,8 +147,9 @@ fn Draft.into_visit(take self, id: Str) -> Visit {
   opening = @opening
     else fail DamagedVisit { id, line_number: @first_line, reason: "the visit is never opened" }
 
-  var events = take @events
-  events.sort_by_int(event => event.at)
+  var timed = take @events
+  timed.sort_by(((exact_ms, _)) => exact_ms)
+  events = timed.map(((_, event)) => event)
   if events.first() is some(first) and first.at < opening.at {
     fail DamagedVisit { id, line_number: @first_line, reason: "an event is before the opening" }
   }
