@@ -224,3 +224,23 @@ test "scrolling after text that was below a collapsed block on the screen isn't 
   expect trips_of(900, [(20_000, close_chart()), (1500, :scroll(each(500, 300))), (2000, :hide)])
     == "0"
 }
+
+test "a glance at another tab doesn't move the reader's place" {
+  expect trips_of(1700, [
+    (10_000, :hide),
+    (5000, :show),
+    (10_000, :scroll(1500)),
+    (12_000, :scroll(1290)),
+    (2000, :hide),
+  ]) == "p4>p3, 2000"
+}
+
+test "a shift far below the screen doesn't break the reader's rest" {
+  expect trips_of(2600, [
+    (500, close_chart()),
+    (300, :scroll(2650)),
+    (900, :shift(block("p8"), 500)),
+    (900, :scroll(2000)),
+    (2000, :hide),
+  ]) == "none>p5, 2000"
+}
