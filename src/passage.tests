@@ -246,3 +246,33 @@ test "nor does one who keeps their text on any other row of the screen" (
   steps.push((2000, :hide))
   expect passage_of(3000 - row, steps).trips == []
 }
+
+// Short scrolls, so that a stop has several places, and its reader often goes back.
+type Nudge = Int where -5 <= it <= 5
+type Fidget = scroll(Nudge) | shift(BlockAbove, Height)
+type Beats = Int where 1 <= it <= 20
+
+test "events that change nothing make no difference to trips or activities" (
+  fidgets: List<(Wait, Beats, Fidget)>,
+) {
+  var y = 1800, quiet = List<(Int, Change)>(), chatty = List<(Int, Change)>()
+  for (wait, beats, fidget) in fidgets {
+    nothing: List<Change> = [:scroll(y), :show, :resize(800, "phone"), :shift(block("p8"), 400)]
+    for beat in 1..beats { chatty.push((wait.ms / beats, nothing[beat % nothing.size])) }
+
+    change: Change = match fidget {
+      :scroll(hundreds) => {
+        y = max(y + hundreds * 100, 0)
+        :scroll(y)
+      }
+      :shift(index, height) => :shift(index, height * 100)
+    }
+
+    quiet.push((wait.ms, change))
+    chatty.push((wait.ms / beats + wait.ms % beats, change))
+  }
+
+  (plain, padded) = (passage_of(1800, quiet), passage_of(1800, chatty))
+  expect padded.trips == plain.trips
+  expect Activity.all.map(each => padded.ms(each)) == Activity.all.map(each => plain.ms(each))
+}
