@@ -51,7 +51,8 @@
 ### Trips
 - A trip is measured from the furthest pause, so correcting an overshoot isn't one. A pause with no
   block on the screen doesn't count. Moving about within one stop isn't a trip, though that can be
-  up to half a screen back. A pause's position is where the screen stayed longest in it.
+  up to half a screen back. A pause's position is where the screen stayed longest in it,
+  counting through hidden spells and events that left it as it was.
 - The reader has to have scrolled back, and the story has to be behind where they last put it. So
   chasing text that a shift carried away isn't a trip, in any number of scrolls and pauses, unless
   they first scrolled on and left the screen still for a second. Only scrolling beyond that text

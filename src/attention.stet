@@ -6,7 +6,7 @@ import ./facts
 import ./replay { Frame }
 import ./story { Story }
 
-pub data Share { block: Size, rows: Int, ms: Time }
+pub data Share { block: Size, rows: Int, milliwords: Size, ms: Time }
 
 // The attention that one frame earned.
 pub data Look {
@@ -113,7 +113,12 @@ fn look_at(story: Story, frame: Frame, present_ms: Time) -> Look {
         == sightings[..index].count(each => each.block == block)
     }
 
-    shares.push(Share { block: seen.block, rows: seen.rows, ms: parts[index] })
+    shares.push(Share {
+      block: seen.block,
+      rows: seen.rows,
+      milliwords: weights[index],
+      ms: parts[index],
+    })
   }
 
   Look { present_ms, milliwords: weights.sum(), shares }

@@ -31,7 +31,7 @@ pub fn steps(frames: [Frame], moves: [Int]) -> List<Int> {
   claim every index, step in result { min(moves[index], 0) <= step <= max(moves[index], 0) }
   claim if go_on_or_regain(frames, moves) { result.all(step => step >= 0) }
 
-  var all = List<Int>(), travel = 0, is_regaining = false
+  var all = List<Int>(), travel = 0, is_regaining = false, still_ms = 0
 
   // A reader may scroll on before they notice that their text has gone. So until they pause, the
   // place where they last rested counts too.
@@ -60,7 +60,9 @@ pub fn steps(frames: [Frame], moves: [Int]) -> List<Int> {
       if not is_regaining { latest = Bookmark { frame: index, travel } }
     }
 
-    if frame.visible_ms() >= pause_ms and not is_regaining { rested = latest }
+    if not replay.is_still(frames, index) { still_ms = 0 }
+    still_ms += frame.visible_ms()
+    if still_ms >= pause_ms and not is_regaining { rested = latest }
     all.push(step)
   }
 

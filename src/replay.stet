@@ -34,6 +34,14 @@ pub fn Frame.distance_behind(self, then: Frame) -> Int {
   place - @screen.y
 }
 
+// Whether frame n began with an event that left the screen as it was, such as a shift far below it.
+pub fn is_still(frames: [Frame], n: Size) -> Bool {
+  if n == 0 { return false }
+  (was, now) = (frames[n - 1], frames[n])
+  now.screen == was.screen
+    and (not now.is_rearranged or now.page.sightings(now.screen) == was.page.sightings(was.screen))
+}
+
 // Returns a frame for the opening, and one for each event. The visit ends at its last event.
 pub fn frames(story: Story, visit: Visit) -> List<Frame> {
   claim facts.are_frames_of(result, story, visit)

@@ -19,7 +19,7 @@ pub type Pace =
 pub data Stop {
   first: Size,  // It has the frames `first..end`.
   end: Size,
-  main: Size,    // The frame that earned the most attention.
+  main: Size,    // A frame of its still screen that earned the most attention.
   placed: Size,  // The latest frame, up to the main one, that the reader scrolled to.
   travel: Int,   // The sum of the reader's steps through the story, up to the main frame.
   ms: Int = 0,   // Its attention.
@@ -92,6 +92,7 @@ fn group(frames: [Frame], moves: [Int], steps: [Int], looks: [Look]) -> List<Sto
   claim hold_their_looks(result, looks)
 
   var stops = List<Stop>(), travel = 0, scrolled = 0, placed: Size = 0
+  var still_ms = 0, main_ms = 0  // The attention of the latest still screen, and of the main one.
   for index, frame in frames {
     invariant hold_their_looks(stops, looks) and (stops.last()?.end else 0) == index
     invariant if steps.all(step => step >= 0) {
@@ -106,10 +107,15 @@ fn group(frames: [Frame], moves: [Int], steps: [Int], looks: [Look]) -> List<Sto
     if stops.is_empty() or has_left {
       stops.push(Stop { first: index, end: index, main: index, placed, travel })
       scrolled = 0
+      main_ms = 0
     }
 
+    if not replay.is_still(frames, index) { still_ms = 0 }
+    still_ms += looks[index].shared_ms()
+
     edit stop = stops[stops.size - 1]
-    if looks[index].shared_ms() > looks[stop.main].shared_ms() {
+    if still_ms > main_ms {
+      main_ms = still_ms
       stop = Stop { ..stop, main: index, placed, travel }
     }
 

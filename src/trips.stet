@@ -87,7 +87,7 @@ fn is_first_reading(story: Story, stop: Stop, look: Look, is_familiar: [Bool]) -
     story.blocks[share.block].kind is :text and not is_familiar[share.block]
   })
 
-  stop.pace is :reading and fresh.sum(share => share.ms) * 2 > look.present_ms
+  stop.pace is :reading and fresh.sum(share => share.milliwords) * 2 > look.milliwords
 }
 
 // A trip that's under way. `from` is the first stop after the reader's last pause before it.
