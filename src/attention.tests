@@ -46,3 +46,17 @@ test "an idle reader is woken by their own scroll or return, and not by the page
 
   expect all.map(look => look.present_ms) == [50_000, 0, 10_000, 60_000, 0, 5000, 0]
 }
+
+// What each block earns while the screen stays at `y`, and the page reports that every `ms`.
+fn earned_at(y: Pixels, count: Int, ms: Int) -> List<Int> {
+  var earned = List.filled(floods().blocks.size, 0)
+  for look in looks_of(y, List.filled(count, (ms, Change.scroll(y)))) {
+    for share in look.shares { earned[share.block] += share.ms }
+  }
+
+  earned
+}
+
+test "a pinned graphic gets its third when the page reports 125 times a second" {
+  expect 7990 <= earned_at(3900, count: 3000, ms: 8)[block("map")] <= 8010
+}
