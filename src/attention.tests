@@ -60,3 +60,16 @@ fn earned_at(y: Pixels, count: Int, ms: Int) -> List<Int> {
 test "a pinned graphic gets its third when the page reports 125 times a second" {
   expect 7990 <= earned_at(3900, count: 3000, ms: 8)[block("map")] <= 8010
 }
+
+type Place = Int where 0 <= it <= 6600
+type ReportMs = Int where 1 <= it <= 30
+type Reports = Int where 1 <= it <= 2000
+
+test "rounding doesn't add up, however often the page reports" (
+  y: Place,
+  count: Reports,
+  ms: ReportMs,
+) {
+  at_once = earned_at(y, 1, count * ms)
+  for index, earned in earned_at(y, count, ms) { expect (earned - at_once[index]).abs() <= 10 }
+}
