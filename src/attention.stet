@@ -55,17 +55,22 @@ pub spec fn are_looks_at(all: [Look], story: Story, frames: [Frame], idle_ms: In
 }
 
 // Splits `ms` in proportion to the weights. What rounding takes from one part goes to the next.
-fn split(ms: Time, weights: [Size]) -> List<Time> {
+//
+// Frames can be a few milliseconds long, so the same parts mustn't lose every time. Each `turn`
+// begins with a different carry, and steps of the golden ratio spread those evenly.
+fn split(ms: Time, weights: [Size], turn: Size) -> List<Time> {
   require every weight in weights { weight > 0 }
   claim result.size == weights.size
   claim result.sum() == if weights.is_empty() { 0 } else { ms }
   claim every index, part in result { part >= ms * weights[index] / weights.sum() }
 
   whole = weights.sum()
-  var parts = List<Time>(), carry: i128 = 0
+  millionths = i128(turn) * 618_034 % 1_000_000
+  first_carry = whole * millionths / 1_000_000
+  var parts = List<Time>(), carry = first_carry
   for index, weight in weights {
     invariant parts.size == index and 0 <= carry and (weights.is_empty() or carry < whole)
-    invariant parts.sum() * whole + carry == ms * weights[..index].sum()
+    invariant parts.sum() * whole + carry == ms * weights[..index].sum() + first_carry
 
     due = i128(ms) * weight + carry
     parts.push(Int(due / whole))
@@ -77,7 +82,7 @@ fn split(ms: Time, weights: [Size]) -> List<Time> {
 
 // Time is shared by words and not by area, or a short card over a large graphic would get almost
 // none of it.
-fn look_at(story: Story, frame: Frame, present_ms: Time) -> Look {
+fn look_at(story: Story, frame: Frame, present_ms: Time, turn: Size) -> Look {
   require present_ms <= frame.visible_ms()
   claim result.present_ms == present_ms and result.is_fair_to(frame)
   claim result.is_complete(story, frame)
@@ -101,7 +106,7 @@ fn look_at(story: Story, frame: Frame, present_ms: Time) -> Look {
   prove weights.sum() == facts.blocks_on(frame.page, frame.screen, 0)
     .sum(block => facts.milliwords_of(story, frame, block))
   prove weights.sum() == facts.milliwords_on(story, frame)
-  parts = split(present_ms, weights)
+  parts = split(present_ms, weights, turn)
   var shares = List<Share>()
   for index, seen in sightings {
     invariant every share in shares {
@@ -153,7 +158,7 @@ pub fn looks(story: Story, frames: [Frame], moves: [Int], idle_ms: Size) -> List
     if moves[index] != 0 or not frame.is_visible { until_idle = idle_ms }
     present_ms = min(frame.visible_ms(), until_idle)
     until_idle -= present_ms
-    all.push(look_at(story, frame, present_ms))
+    all.push(look_at(story, frame, present_ms, turn: index))
   }
 
   all

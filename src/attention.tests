@@ -24,9 +24,9 @@ test "time is shared by the words in view" {
   expect shares_at(9000, 4500) == ""
 }
 
-expect split(10, [1, 1, 1]) == [3, 3, 4]
+expect [0, 1, 3].map(turn => split(10, [1, 1, 1], turn)) == [[3, 3, 4], [3, 4, 3], [4, 3, 3]]
 
-expect split(10_000_000_000_000, [1_000_000_000, 1_000_000_000])
+expect split(10_000_000_000_000, [1_000_000_000, 1_000_000_000], turn: each(0, 1))
   == [5_000_000_000_000, 5_000_000_000_000]
 
 test "a hidden tab earns nothing" {
