@@ -1,7 +1,7 @@
 import ./events { Change }
 import ./marks { Outcome }
 import ./page { Pixels }
-import ./samples { block, floods, visit }
+import ./samples { Action, BlockIndex, Height, Wait, block, floods, steps_of, visit }
 
 const settings = Settings { speed: 600, idle_ms: 180_000 }
 
@@ -86,41 +86,6 @@ test "turning to the next screen is a part of reading, but flying past one isn't
 
   detour = passage_of(0, [(9000, :scroll(2000)), (50, :scroll(600)), (9000, :hide)])
   expect detour.ms(:skimming) == 50
-}
-
-// Generated visits. Their waits fall on both sides of each threshold.
-table Wait | ms: Int {
-  instant  | 0
-  frame    | 16
-  beat     | 300
-  pause    | 1500
-  long     | 12_000
-  away     | 200_000
-}
-
-type Hundreds = Int where 0 <= it <= 70
-type Height = Int where 0 <= it <= 12
-type BlockIndex = Int where 0 <= it <= 13
-
-type Action =
-  | scroll(Hundreds)
-  | resize(Height, is_wide: Bool)
-  | shift(BlockIndex, Height)
-  | hide
-  | show
-
-fn change_of(action: Action) -> Change {
-  match action {
-    :scroll(y) => :scroll(y * 100)
-    :resize(height, is_wide) => :resize(height * 100 + 1, if is_wide { "wide" } else { "phone" })
-    :shift(index, height) => :shift(index, height * 100)
-    :hide => :hide
-    :show => :show
-  }
-}
-
-fn steps_of(actions: [(Wait, Action)]) -> List<(Int, Change)> {
-  actions.map(((wait, action)) => (wait.ms, change_of(action)))
 }
 
 test "the times agree with a stopwatch" (actions: List<(Wait, Action)>) {

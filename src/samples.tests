@@ -55,3 +55,38 @@ pub fn visit(y: Pixels, steps: [(Int, Change)]) -> Visit {
   opening = Opening { at: 0, layout: "phone", screen: Screen { y, height: 800 } }
   Visit { id: "a", opening, events: timed }
 }
+
+// Generated visits. Their waits fall on both sides of each threshold.
+pub table Wait | ms: Int {
+  instant      | 0
+  frame        | 16
+  beat         | 300
+  pause        | 1500
+  long         | 12_000
+  away         | 200_000
+}
+
+pub type Hundreds = Int where 0 <= it <= 70
+pub type Height = Int where 0 <= it <= 12
+pub type BlockIndex = Int where 0 <= it <= 13
+
+pub type Action =
+  | scroll(Hundreds)
+  | resize(Height, is_wide: Bool)
+  | shift(BlockIndex, Height)
+  | hide
+  | show
+
+fn change_of(action: Action) -> Change {
+  match action {
+    :scroll(y) => :scroll(y * 100)
+    :resize(height, is_wide) => :resize(height * 100 + 1, if is_wide { "wide" } else { "phone" })
+    :shift(index, height) => :shift(index, height * 100)
+    :hide => :hide
+    :show => :show
+  }
+}
+
+pub fn steps_of(actions: [(Wait, Action)]) -> List<(Int, Change)> {
+  actions.map(((wait, action)) => (wait.ms, change_of(action)))
+}
