@@ -1,8 +1,16 @@
+import ./events { Change }
+import ./page { Pixels }
 import ./passage { Settings }
-import ./samples { floods, visit }
+import ./samples { block, floods, visit }
+
+const settings = Settings { speed: 600, idle_ms: 60_000 }
+
+fn scenes_of(y: Pixels, steps: [(Int, Change)]) -> List<Scene> {
+  scenes(floods(), passage.follow(floods(), visit(y, steps), settings))
+}
 
 test "a pause shows its screen, and a flight shows what went by" {
-  steps = visit(0, [
+  told = scenes_of(0, [
     (9000, :scroll(300)),
     (100, :scroll(600)),
     (9000, :scroll(1400)),
@@ -13,12 +21,25 @@ test "a pause shows its screen, and a flight shows what went by" {
     (5000, :show),
   ])
 
-  told = scenes(floods(), passage.follow(floods(), steps, Settings { speed: 600, idle_ms: 60_000 }))
   expect told == [
     Scene { at_ms: 0, ms: 9100, activity: :reading, blocks: ["p1", "p2"] },
     Scene { at_ms: 9100, ms: 9000, activity: :reading, blocks: ["p2", "chart"] },
     Scene { at_ms: 18_100, ms: 200, activity: :skimming, blocks: ["p3", "p4", "ad", "p5"] },
     Scene { at_ms: 18_300, ms: 2000, activity: :skimming, blocks: ["p5", "p6"] },
     Scene { at_ms: 20_300, ms: 10_000, activity: :hidden, blocks: [] },
+  ]
+}
+
+test "a late image that changes the screen begins a new scene" {
+  expect scenes_of(1400, [(20_000, :shift(block("p1"), 1400)), (30_000, :hide)]) == [
+    Scene { at_ms: 0, ms: 20_000, activity: :reading, blocks: ["p3", "p4"] },
+    Scene { at_ms: 20_000, ms: 30_000, activity: :reading, blocks: ["p2", "chart"] },
+  ]
+}
+
+test "skimming on from a pause shows what went by" {
+  expect scenes_of(0, [(1500, :scroll(800)), (700, :scroll(1400)), (700, :hide)]) == [
+    Scene { at_ms: 0, ms: 1500, activity: :skimming, blocks: ["p1", "p2"] },
+    Scene { at_ms: 1500, ms: 1400, activity: :skimming, blocks: ["chart", "p3", "p4"] },
   ]
 }
