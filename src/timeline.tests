@@ -1,7 +1,7 @@
 import ./events { Change }
 import ./page { Pixels }
 import ./passage { Settings }
-import ./samples { block, floods, visit }
+import ./samples { Action, Wait, block, floods, steps_of, visit }
 
 const settings = Settings { speed: 600, idle_ms: 60_000 }
 
@@ -42,4 +42,39 @@ test "skimming on from a pause shows what went by" {
     Scene { at_ms: 0, ms: 1500, activity: :skimming, blocks: ["p1", "p2"] },
     Scene { at_ms: 1500, ms: 1400, activity: :skimming, blocks: ["chart", "p3", "p4"] },
   ]
+}
+
+// The block's longest unbroken time on the screen during the scene.
+fn longest_stay(followed: Passage, scene: Scene, index: Size) -> Int {
+  var longest = 0, stay = 0
+  for frame in followed.frames {
+    ms = min(frame.at + frame.ms, scene.at_ms + scene.ms) - max(frame.at, scene.at_ms)
+    if ms <= 0 { continue }
+    is_shown = frame.page.sightings(frame.screen).any(seen => seen.block == index)
+    stay = if is_shown { stay + ms } else { 0 }
+    longest = max(longest, stay)
+  }
+
+  longest
+}
+
+test "a scene names only blocks that were on its screen, and all that stayed for half a second" (
+  actions: List<(Wait, Action)>,
+) {
+  article = floods()
+  followed = passage.follow(article, visit(0, steps_of(actions)), settings)
+  var at_ms = 0
+  for scene in scenes(article, followed) {
+    expect scene.at_ms == at_ms
+    at_ms += scene.ms
+    for index, each in article.blocks {
+      stay = if scene.activity.earns_attention { longest_stay(followed, scene, index) } else { 0 }
+      expect if scene.blocks.has(each.id) { stay > 0 } else { stay < 500 }
+    }
+  }
+
+  for activity in Activity.all {
+    told = scenes(article, followed).filter(scene => scene.activity == activity)
+    expect told.sum(scene => scene.ms) == followed.ms(activity)
+  }
 }
