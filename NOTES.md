@@ -48,6 +48,11 @@
   time, at a reading pace. Shorter glimpses, as in repeated jumps, only add up to skimming it.
 - A block with no height, such as an image that never loaded, counts as jumped or unreached.
 
+### Timeline
+- A screen whose blocks stay the same for a second has a line of its own. Quicker ones share a line,
+  which lists all that went by. Under half a second of those is added to the line before, unlisted,
+  if that has the same activity.
+
 ### Trips
 - A trip is measured from the furthest pause, so correcting an overshoot isn't one. A pause with no
   block on the screen doesn't count. Moving about within one stop isn't a trip, though that can be

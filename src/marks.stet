@@ -10,7 +10,7 @@ import ./stops { Pace, WordsPerMinute }
 import ./story { Block, Story }
 
 // A block that's on the screen for less than this, as in an animated jump, wasn't seen.
-const glance_ms = 500
+pub const glance_ms = 500
 
 // To be read, this many of a block's tenths have to be seen. Otherwise a long wait with its
 // first line in view would do.
