@@ -62,6 +62,21 @@ test "the overview, from a file or standard input" with scenarios {
   })
 }
 
+const river_story: [u8] = embed "../examples/story.json"
+const river_events: [u8] = embed "../examples/events.jsonl"
+
+test "the README's example prints what it says" with scenarios {
+  with_tool(() => {
+    scenarios.write_file("story", river_story)
+    scenarios.write_file("log", river_events)
+    expect run_command("story log").stdout.cut_text("READERS BACK\n").1 == """
+      paragraph  readers  of visits  trips  came back  per trip  went to
+      compared         2        40%      2          2      6.6s  rain-chart (2)
+
+      """
+  })
+}
+
 test "the options move the thresholds" with scenarios {
   with_tool(() => {
     expect run_command("story log --speed 3000").stdout.contains("skimming         0.0s")

@@ -75,6 +75,11 @@ test "cards and the graphic that's pinned behind them are all read" {
   expect passage.blocks(:read) == "map card1 card2"
 }
 
+test "a pinned graphic can be read while a card covers most of it" {
+  passage = passage_of(4120, [(0, :shift(block("card1"), 720)), (40_000, :hide)])
+  expect passage.blocks(:read) == "map card1"
+}
+
 test "turning to the next screen is a part of reading, but flying past one isn't" {
   turn =
     passage_of(0, [(10_000, :scroll(300)), (50, :scroll(600)), (50, :scroll(800)), (9000, :hide)])

@@ -244,3 +244,16 @@ test "a shift far below the screen doesn't break the reader's rest" {
     (2000, :hide),
   ]) == "none>p5, 2000"
 }
+
+test "a reader who never rests after a shift has that much further to go back, however late" {
+  (change, expected) = each((close_chart(), "0"), (Change.show, "card2>map, 2000"))
+  var steps: List<(Int, Change)> = [(20_000, change)]
+  for y in 2610..5000 by 10 { steps.push((300, :scroll(y))) }
+  expect trips_of(2600, steps + [(300, :scroll(4200)), (2000, :hide)]) == expected
+}
+
+test "a trip is measured against the screen that the reader pauses on" {
+  (height, expected) = each((800, "0"), (400, "p4>p3, 4400"))
+  expect trips_of(1700, [(20_000, :scroll(1490)), (2000, :resize(height, none)), (2400, :hide)])
+    == expected
+}
