@@ -9,7 +9,19 @@
   minutes, which `--idle` changes.
 - A reader who scrolls on after a shift, rests for a second and only then goes back to their text
   makes a trip. Should that be put down to the shift too? We can't tell it from a real trip.
+  The same rule errs the other way for a reader who scrolls steadily and never rests: minutes later,
+  the first part of a real trip is still put down to the shift, so a short one is missed.
+- Should a graphic be read if a card covered most of it the whole time? We say yes, once its
+  uncovered part has earned the time. If covered rows didn't count, a graphic would never be read by
+  someone who stops with each card over the same third of it.
+- Should a short trip count if it stays within one stop, or if the reader had only just scrolled to
+  where they left from? We miss those, at worst up to five sixths of a screen. Measuring from the
+  furthest point would find them, but would count some corrected overshoots too.
+- Should a visit with very many shifts be left out as damaged? We follow it, and each shift costs a
+  copy of the page, so one reader who sends a million can use up the memory of the whole run.
 - Layouts have no horizontal positions, so text beside a pinned graphic counts as covering its rows.
+  A graphic beside an unbroken column of text earns nothing. Should layouts say which are side by
+  side?
 
 ## Rules that must always hold
 1. A layout shift never counts as the reader scrolling back, even if the browser scrolls to make up
@@ -63,6 +75,8 @@
   they first scrolled on and left the screen still for a second. Only scrolling beyond that text
   counts as going back, or as going on. If a block on the screen shrank, their text is whatever
   moved up furthest, so a real trip has to be that much longer.
+- A trip is measured against the screen that they pause on, so a resize can make or unmake a short
+  one.
 - A trip includes the scrolling there and back. It ends when the reader pauses within a third of a
   screen of their place or beyond it, which counts as coming back, or when they settle to read text
   that they hadn't stopped to read before. The first graphic that they reach counts even among such
