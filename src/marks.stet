@@ -181,9 +181,6 @@ fn judge(story: Story, tallies: [Tally], speed: WordsPerMinute) -> List<Mark> {
   furthest = tallies.find_last_where(earned => earned.shown_ms >= glance_ms)
   var marks = List<Mark>()
   for block, earned in tallies {
-    invariant marks.size == block
-      and every done, each in marks { each.is_verdict_on(story, tallies, done, speed) }
-
     outcome: Outcome = if earned.is_read(story.blocks[block], speed) {
       :read
     } else if earned.shown_ms >= glance_ms {

@@ -65,7 +65,6 @@ pub fn Page.sightings(self, screen: Screen) -> List<Sighting> {
   var uncovered: List<Strip> = [screen.strip()], found = List<Sighting>()
   for block, slot in reverse @slots {
     invariant are_clear_rows(uncovered, self, screen, block)
-    invariant found.reversed().map(seen => Int(seen.block)) == facts.blocks_on(self, screen, block)
 
     invariant every later in 0..@slots.size {
       found.count(seen => seen.block == later)

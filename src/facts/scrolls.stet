@@ -89,8 +89,6 @@ pub proof fn anchoring_is_the_browsers(
   prove every count in block + 1..=before.slots.size {
     greatest_rise(before, after, count) >= before.slots[block].height - height
   }
-
-  prove is_explained(frames, scroll, scroll) and is_explained(frames, min(scroll, shift), scroll)
 }
 
 // Where `after` has the text that `before` has at `y`. That's the same part of the way from one

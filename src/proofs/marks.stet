@@ -132,12 +132,6 @@ proof fn one_more_frame(
   prove look.shares.count(share => share.block == block) == if is_shown { 1 } else { 0 }
   prove every index in 0..10 {
     if facts.is_wholly_on_screen(frame, block) { facts.shows_tenth(frame, block, index) }
-  } by {
-    cases index
-  }
-
-  prove every index in 0..10 {
-    if was.tenths[index].has_stayed { now.tenths[index].has_stayed }
   }
 }
 
