@@ -3,7 +3,7 @@
 //   p1 0, p2 400, ad 800 (600 high), p3 1400, p4 1800, and so on to p12 5000
 import ./events { Change }
 import ./passage { Passage, Settings }
-import ./samples
+import ./samples { Wait }
 import ./story { Story }
 
 const ad = 2
@@ -51,4 +51,44 @@ test "regaining a place in the middle of a trip doesn't make a second one" {
     (1000, :scroll(2200)),
     (1500, :scroll(1900)),
   ]) == (1, 4200)
+}
+
+type Hundreds = Int where 0 <= it <= 6
+type Stay = Int where 20 <= it <= 44  // In hundreds of pixels, well below the ad.
+
+// The reader scrolls to each of these places, and pauses there. They then read on by 500.
+fn wander(stays: [Stay]) -> (List<(Int, Change)>, Int) {
+  places = stays.map(stay => stay * 100)
+  y = (places.last() else 3000) + 500
+  ((places + [y]).map(place => (2000, Change.scroll(place))), y)
+}
+
+// The ad changes height, and the reader covers half of the way to their text after each wait.
+data Chase { height: Hundreds, drift: Wait?, waits: List<Wait>, last_wait: Wait }
+
+test "a reader who keeps regaining their place adds no trip to the ones that they've made" (
+  stays: List<Stay>,
+  chases: List<Chase>,
+) {
+  (earlier, start) = wander(stays)
+  var steps = copy earlier, y = start
+  for chase in chases {
+    steps.push((20_000, :shift(ad, chase.height * 100)))
+    goal = start - 600 + chase.height * 100
+    if chase.drift is some(wait) and goal < y {
+      steps.extend([(wait.ms, :scroll(y + 50)), (500, :scroll(goal))])
+      y = goal
+    }
+
+    for wait in chase.waits {
+      y = (y + goal) / 2
+      steps.push((wait.ms, :scroll(y)))
+    }
+
+    y = goal
+    steps.push((chase.last_wait.ms, :scroll(y)))
+  }
+
+  // At this speed no pause is a first reading, which would hide a trip.
+  expect passage_of(steps, speed: 1).trips.size == passage_of(earlier, speed: 1).trips.size
 }
