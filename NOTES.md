@@ -81,6 +81,8 @@
   screen of their place or beyond it, which counts as coming back, or when they settle to read text
   that they hadn't stopped to read before. The first graphic that they reach counts even among such
   text.
+- A shift that brings the reader's place back onto the screen can end a trip, as coming back. If they
+  then scroll after the text that it carried away, that isn't a second trip.
 - A trip's target is the earlier graphic, at least half in view, of its longest pause with one. If
   there's none, it's the largest block of its longest pause.
 - An origin has to be at least half in view. If no paragraph was, it's the last that was at a pause,

@@ -29,7 +29,8 @@ pub fn Trip.stops_behind(self, stops: [Stop]) -> List<Size> {
   behind
 }
 
-type Place { stop: Size, paragraph: Size? }
+// `travel` is the stop's, less any going back that a shift undid on a trip that's over.
+type Place { stop: Size, travel: Int, paragraph: Size? }
 
 // What a reader was looking at in one pause of a trip.
 type Subject { block: Size, is_graphic: Bool, ms: Int }
@@ -42,8 +43,8 @@ fn Subject.outranks(self, other: Subject) -> Bool {
 // Returns how far a stop is behind the reader's place. They have to have scrolled that far back
 // themselves, and the story has to be that far back on the screen. A shift can fake either of
 // those, by carrying the story down the screen, or by carrying it up so that they scroll after it.
-fn distance_back(frames: [Frame], place: Stop, stop: Stop) -> Int {
-  in_story = frames[stop.main].distance_behind(frames[place.placed])
+fn distance_back(frames: [Frame], stops: [Stop], place: Place, stop: Stop) -> Int {
+  in_story = frames[stop.main].distance_behind(frames[stops[place.stop].placed])
   min(place.travel - stop.travel, in_story)
 }
 
@@ -109,13 +110,18 @@ pub fn find(story: Story, frames: [Frame], looks: [Look], stops: [Stop]) -> List
 
   var trips = List<Trip>(), is_familiar = List.filled(story.blocks.size, false)
   var place: Place? = none, outing: Outing? = none, after_pause: Size = 0
+  first_change = frames.find_where(frame => frame.is_rearranged) else frames.size
   for index, stop in stops {
-    invariant if place is some(left) { left.stop < index }
+    invariant if place is some(left) {
+      left.stop < index and left.travel <= stops[left.stop].travel
+    }
+
+    invariant if outing is some(going) { going.place == place }
 
     if stop.pace is :passing { continue }
     from = replace(edit after_pause, index + 1)
     (frame, look) = (frames[stop.main], looks[stop.main])
-    distance = if place is some(left) { distance_back(frames, stops[left.stop], stop) } else { 0 }
+    distance = if place is some(left) { distance_back(frames, stops, left, stop) } else { 0 }
     is_behind = distance * screen_fraction >= frame.screen.height
 
     if place is some(left) and is_behind {
@@ -131,12 +137,20 @@ pub fn find(story: Story, frames: [Frame], looks: [Look], stops: [Stop]) -> List
       }
     }
 
-    if outing.take() is some(over) { trips.push(over.ending(index, has_returned: not is_behind)) }
+    if outing.take() is some(over) {
+      trips.push(over.ending(index, has_returned: not is_behind))
+
+      // A shift may have carried the reader back to their place. If they then scroll after their
+      // text, the scrolling that made this trip mustn't make another.
+      if first_change <= stop.main {
+        place = Place { ..over.place, travel: stop.travel + distance }
+      }
+    }
 
     // A small step back leaves the place where it was, so that several can add up to a trip.
     if distance <= 0 or is_behind {
       paragraph = paragraph_in_view(story, frame, look) else place?.paragraph
-      place = Place { stop: index, paragraph }
+      place = Place { stop: index, travel: stop.travel, paragraph }
     }
 
     if stop.pace is :reading {
