@@ -42,6 +42,27 @@ fn trips_of(steps: [(Int, Change)]) -> (Int, Int) {
 
 fn close_ad() -> Change { :shift(ad, 0) }
 
+test "regaining a place after a real trip isn't another, however late" {
+  expect trips_of([
+    (20_000, :scroll(1400)),
+    (2000, :scroll(3000)),
+    (20_000, close_ad()),
+    (each(1500, 30_000), :scroll(2700)),
+    (1500, :scroll(2400)),
+  ]) == (1, 2000)
+}
+
+test "nor if the reader scrolled on for a moment first" {
+  expect trips_of([
+    (20_000, :scroll(1400)),
+    (2000, :scroll(3000)),
+    (20_000, close_ad()),
+    (each(1500, 30_000), :scroll(3050)),
+    (500, :scroll(2700)),
+    (1500, :scroll(2400)),
+  ]) == (1, 2000)
+}
+
 test "regaining a place in the middle of a trip doesn't make a second one" {
   // The shift puts the text that they left on the screen, so the trip ends at their next pause.
   expect trips_of([
