@@ -27,19 +27,21 @@ fn reach(before: Frame, after: Frame) -> (Size, Size) {
   (up + max(after.screen.height - before.screen.height, 0), down)
 }
 
+// Each move goes the way that the page scrolled, and none that goes up can be the browser's.
+pub spec fn are_the_readers(moves: [Int], frames: [Frame]) -> Bool {
+  every index, move in moves {
+    if move < 0 {
+      facts.scroll_to(frames, index) < 0 and not facts.is_browsers_scroll(frames, index)
+    } else {
+      move == 0 or facts.scroll_to(frames, index) > 0
+    }
+  }
+}
+
 // Returns how far the reader scrolled to begin each frame. Backward is negative.
 pub fn own_moves(frames: [Frame]) -> List<Int> {
   claim result.size == frames.size
-  claim every index, move in result {
-    if move < 0 {
-      facts.scroll_to(frames, index) < 0 and not facts.is_browsers_scroll(frames, index)
-    }
-  }
-
-  claim every index, move in result {
-    if move > 0 { facts.scroll_to(frames, index) > 0 }
-  }
-
+  claim are_the_readers(result, frames)
   claim every index, move in result {
     if facts.is_readers_scroll(frames, index) { move == facts.scroll_to(frames, index) }
   }

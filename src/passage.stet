@@ -43,6 +43,14 @@ pub spec fn attended_ms(spans: [Span]) -> Int {
   time_in(spans, :reading) + time_in(spans, :skimming) + time_in(spans, :looking_back)
 }
 
+// The reader went back, after the main frame of the stop that the trip left and before its end.
+pub spec fn is_real(trip: Trip, all_stops: [Stop], frames: [Frame]) -> Bool {
+  trip.place < trip.end <= all_stops.size
+    and any n in all_stops[trip.place].main + 1..all_stops[trip.end - 1].end {
+      facts.loses_its_place(frames, n)
+    }
+}
+
 pub fn Passage.ms(self, activity: Activity) -> Int {
   claim result == time_in(@spans, activity)
 
@@ -103,6 +111,9 @@ pub fn follow(story: Story, visit: Visit, settings: Settings) -> Passage {
     result.trips.is_empty() and every span in result.spans { span.activity is not :looking_back }
   }
 
+  // That holds after a real trip too: each trip has a scroll back since the pause that it left.
+  claim every trip in result.trips { is_real(trip, result.stops, result.frames) }
+
   // Every moment is counted once.
   claim result.spans.sum(span => span.ms) == facts.total_ms(visit)
   claim time_in(result.spans, :hidden)
@@ -115,6 +126,12 @@ pub fn follow(story: Story, visit: Visit, settings: Settings) -> Passage {
   steps = progress.steps(frames, moves)
   all_stops = stops.find(frames, moves, steps, looks, settings.speed)
   all_trips = trips.find(story, frames, looks, all_stops)
+  prove every trip in all_trips { is_real(trip, all_stops, frames) } by {
+    a_trip_has_a_step_back(trip, all_stops, steps, frames)
+  }
+
+  prove if facts.never_scrolls_up(visit) { facts.never_goes_back(frames) }
+  prove if not all_trips.is_empty() { is_real(all_trips[0], all_stops, frames) }
 
   activities = for_each_frame(all_stops, activities_of(frames, all_stops, all_trips))
   spans = divide(frames, looks, activities)

@@ -3,6 +3,7 @@
 // If the browser doesn't make up for a shift, the reader has to scroll after their text. They may
 // do that in any number of scrolls, and none of them takes them back or on.
 import ./facts
+import ./motion
 import ./replay { Frame }
 import ./stops { pause_ms }
 
@@ -14,22 +15,32 @@ fn Bookmark.travel_at(self, frames: [Frame], now: Frame) -> Int {
   @travel - now.distance_behind(frames[@frame])
 }
 
-pub spec fn go_on_or_regain(frames: [Frame], moves: [Int]) -> Bool {
-  every index, move in moves {
-    if move < 0 {
-      index > 0 and facts.keeps_its_place(frames, index)
-    } else {
-      move == 0 or facts.scroll_to(frames, index) > 0
-    }
-  }
+// Frame `placed` is the last before frame n in which the reader took a step, or else the first.
+spec fn is_last_step(steps: [Int], placed: Int, n: Int) -> Bool {
+  0 <= placed < n <= steps.size
+    and (placed == 0 or steps[placed] != 0)
+    and every between in placed + 1..n { steps[between] == 0 }
 }
 
 // Returns each of the reader's moves, less any part of it that only regained their place.
 pub fn steps(frames: [Frame], moves: [Int]) -> List<Int> {
   require moves.size == frames.size
+  proved require motion.are_the_readers(moves, frames)
   claim result.size == moves.size
   claim every index, step in result { min(moves[index], 0) <= step <= max(moves[index], 0) }
-  claim if go_on_or_regain(frames, moves) { result.all(step => step >= 0) }
+  claim every index, step in result {
+    if step < 0 { facts.loses_its_place(frames, index) }
+  }
+
+  // Wherever the reader's last step put the story, regaining that is no step back.
+  claim every index, step in result {
+    every placed in 0..index {
+      if is_last_step(result, placed, index)
+          and facts.is_level_with(frames[index], frames[placed]) {
+        step >= 0
+      }
+    }
+  }
 
   var all = List<Int>(), travel = 0, is_regaining = false, still_ms = 0
 
@@ -38,11 +49,7 @@ pub fn steps(frames: [Frame], moves: [Int]) -> List<Int> {
   var latest = Bookmark { frame: 0, travel: 0 }, rested = latest
   for index, frame in frames {
     invariant latest.travel == travel
-    invariant if go_on_or_regain(frames, moves) {
-      all.all(step => step >= 0) and every kept in [latest.frame, rested.frame] {
-        kept == 0 or (kept < index and facts.scroll_to(frames, kept) > 0)
-      }
-    }
+    invariant if index == 0 { latest.frame == 0 } else { is_last_step(all, latest.frame, index) }
 
     move = moves[index]
     var step = 0

@@ -26,10 +26,21 @@ pub data Stop {
   pace: Pace = :passing,
 }
 
-pub spec fn only_go_forward(stops: [Stop]) -> Bool {
-  every later in 0..stops.size {
-    every earlier in 0..later { stops[earlier].travel <= stops[later].travel }
+// The stops are in order, and one is only behind an earlier one if the reader stepped back between
+// their main frames.
+pub spec fn follow_their_steps(stops: [Stop], steps: [Int]) -> Bool {
+  every later, stop in stops {
+    stop.main < stop.end and every earlier in 0..later {
+      stops[earlier].end <= stop.end
+        and if stop.travel < stops[earlier].travel {
+          steps_back(steps, stops[earlier].main, stop.main)
+        }
+    }
   }
+}
+
+pub spec fn steps_back(steps: [Int], from: Int, to: Int) -> Bool {
+  any n, step in steps { from < n <= to and step < 0 }
 }
 
 // Each stop begins where the last one ended, and has the attention of each of its frames.
@@ -72,7 +83,7 @@ pub fn find(
   looks: [Look],
   speed: WordsPerMinute,
 ) -> List<Stop> {
-  claim if steps.all(step => step >= 0) { only_go_forward(result) }
+  claim follow_their_steps(result, steps)
   claim hold_their_looks(result, looks)
   claim every stop in result { stop.is_fairly_paced(looks, speed) }
 
@@ -88,15 +99,15 @@ pub fn find(
 
 fn group(frames: [Frame], moves: [Int], steps: [Int], looks: [Look]) -> List<Stop> {
   require frames.size == moves.size == steps.size == looks.size
-  claim if steps.all(step => step >= 0) { only_go_forward(result) }
+  claim follow_their_steps(result, steps)
   claim hold_their_looks(result, looks)
 
   var stops = List<Stop>(), travel = 0, scrolled = 0, placed: Size = 0
   var still_ms = 0, main_ms = 0  // The attention of the latest still screen, and of the main one.
   for index, frame in frames {
     invariant hold_their_looks(stops, looks) and (stops.last()?.end else 0) == index
-    invariant if steps.all(step => step >= 0) {
-      only_go_forward(stops) and every stop in stops { stop.travel <= travel }
+    invariant follow_their_steps(stops, steps) and every stop in stops {
+      stop.end <= index and (stop.travel <= travel or steps_back(steps, stop.main, index - 1))
     }
 
     travel += steps[index]

@@ -4,7 +4,7 @@
 // lasts until they're back, or until they settle down to text that they haven't read.
 import ./attention { Look, Share }
 import ./replay { Frame }
-import ./stops { Stop, only_go_forward }
+import ./stops { Stop }
 import ./story { Kind, Story }
 
 // A trip goes back by at least a third of the screen.
@@ -27,6 +27,12 @@ pub fn Trip.stops_behind(self, stops: [Stop]) -> List<Size> {
   }
 
   behind
+}
+
+// One of the trip's stops is behind the one that it left.
+pub spec fn Trip.gets_behind(self, stops: [Stop]) -> Bool {
+  @place < @end <= stops.size
+    and any index in @place + 1..@end { stops[index].travel < stops[@place].travel }
 }
 
 // `travel` is the stop's, less any going back that a shift undid on a trip that's over.
@@ -106,7 +112,7 @@ fn Outing.ending(self, end: Size, has_returned: Bool) -> Trip {
 }
 
 pub fn find(story: Story, frames: [Frame], looks: [Look], stops: [Stop]) -> List<Trip> {
-  claim if only_go_forward(stops) { result.is_empty() }
+  claim every trip in result { trip.gets_behind(stops) }
 
   var trips = List<Trip>(), is_familiar = List.filled(story.blocks.size, false)
   var place: Place? = none, outing: Outing? = none, after_pause: Size = 0
@@ -116,7 +122,13 @@ pub fn find(story: Story, frames: [Frame], looks: [Look], stops: [Stop]) -> List
       left.stop < index and left.travel <= stops[left.stop].travel
     }
 
-    invariant if outing is some(going) { going.place == place }
+    invariant if outing is some(going) {
+      going.place == place and any behind in going.place.stop + 1..index {
+        stops[behind].travel < stops[going.place.stop].travel
+      }
+    }
+
+    invariant every trip in trips { trip.gets_behind(stops) }
 
     if stop.pace is :passing { continue }
     from = replace(edit after_pause, index + 1)

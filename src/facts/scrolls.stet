@@ -122,19 +122,23 @@ pub spec fn is_level_with(now: Frame, then: Frame) -> Bool {
     }
 }
 
-// Frame n isn't above the text that the visit opened on, or any that it has scrolled down to.
-pub spec fn keeps_its_place(frames: [Frame], n: Int) -> Bool {
-  now = frames.get(n) else return false
-  every earlier in 0..n {
-    if earlier == 0 or scroll_to(frames, earlier) > 0 { is_level_with(now, frames[earlier]) }
-  }
+// The reader scrolled up to frame n, and it's above the text that the visit opened on, or some that
+// it has scrolled down or back to. So the scroll did more than regain their place.
+pub spec fn loses_its_place(frames: [Frame], n: Int) -> Bool {
+  decreases max(n, 0)
+
+  0 < n < frames.size
+    and scroll_to(frames, n) < 0
+    and not is_browsers_scroll(frames, n)
+    and any earlier in 0..n {
+      (earlier == 0 or scroll_to(frames, earlier) > 0 or loses_its_place(frames, earlier))
+        and not is_level_with(frames[n], frames[earlier])
+    }
 }
 
 // Every upward scroll is the browser's, or only regains the reader's place.
 pub spec fn never_goes_back(frames: [Frame]) -> Bool {
-  every n in 0..frames.size {
-    scroll_to(frames, n) >= 0 or is_browsers_scroll(frames, n) or keeps_its_place(frames, n)
-  }
+  every n in 0..frames.size { not loses_its_place(frames, n) }
 }
 
 // The reader scrolled to frame n, since the tab was visible and nothing changed within 250 ms.

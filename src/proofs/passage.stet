@@ -1,4 +1,5 @@
-// Why a reader who stops to read a block has given it all that it needs to be read.
+// Why a reader who stops to read a block has given it all that it needs to be read, and why
+// every trip is real.
 part of passage
 
 spec fn are_paces_of(paces: [Pace], all_stops: [Stop]) -> Bool {
@@ -37,4 +38,13 @@ proof fn every_long_stop_is_reading(
       facts.awake_ms(frames, n, settings.idle_ms),
     )
   }
+}
+
+proof fn a_trip_has_a_step_back(trip: Trip, all_stops: [Stop], steps: [Int], frames: [Frame]) {
+  require trip.gets_behind(all_stops) and stops.follow_their_steps(all_stops, steps)
+  require every n, step in steps {
+    if step < 0 { facts.loses_its_place(frames, n) }
+  }
+
+  claim is_real(trip, all_stops, frames)
 }
