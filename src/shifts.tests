@@ -2,7 +2,7 @@
 //
 //   p1 0, p2 400, ad 800 (600 high), p3 1400, p4 1800, and so on to p12 5000
 import ./events { Change }
-import ./passage { Passage, Settings }
+import ./passage { Activity, Passage, Settings }
 import ./samples { Wait }
 import ./story { Story }
 
@@ -112,4 +112,43 @@ test "a reader who keeps regaining their place adds no trip to the ones that the
 
   // At this speed no pause is a first reading, which would hide a trip.
   expect passage_of(steps, speed: 1).trips.size == passage_of(earlier, speed: 1).trips.size
+}
+
+// The ad closes while the reader is scrolling on, 16 ms before the last of these.
+fn swipe() -> List<(Int, Change)> {
+  [(20_000, :scroll(3250)), (16, close_ad()), (16, :scroll(3260))]
+}
+
+test "turning back after an ad closed in mid-swipe isn't a trip" {
+  followed = passage_of(swipe() + [(1500, :scroll(2660))])
+  expect followed.trips == []
+  expect [Activity.reading, :skimming, :looking_back].map(each => followed.ms(each))
+    == [20_000, 3532, 0]
+}
+
+test "the reader has ten seconds from the shift to turn back" {
+  (wait, expected) = each((9984, (0, 0)), (9985, (1, 2000)))
+  expect trips_of(swipe() + [(wait, :scroll(2660))]) == expected
+}
+
+test "those are seconds of visible time" {
+  expect trips_of(swipe() + [(1968, :hide), (60_000, :show), (8016, :scroll(2660))]) == (0, 0)
+}
+
+test "only the first scroll back has to be in time" {
+  expect trips_of(swipe() + [(8968, :scroll(2960)), (2000, :scroll(2660))]) == (0, 0)
+}
+
+test "only scrolling further than the story was carried counts toward a trip" {
+  (y, expected) = each((2394, (0, 0)), (2393, (1, 2000)))
+  expect trips_of(swipe() + [(1500, :scroll(y))]) == expected
+}
+
+test "there's nothing to regain if the browser made up for the shift" {
+  expect trips_of([
+    (20_000, :scroll(3250)),
+    (16, close_ad()),
+    (16, :scroll(2650)),
+    (1500, :scroll(2050)),
+  ]) == (1, 2000)
 }
