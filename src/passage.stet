@@ -47,7 +47,7 @@ pub spec fn attended_ms(spans: [Span]) -> Int {
 pub spec fn is_real(trip: Trip, all_stops: [Stop], frames: [Frame]) -> Bool {
   trip.place < trip.end <= all_stops.size
     and any n in all_stops[trip.place].main + 1..all_stops[trip.end - 1].end {
-      facts.loses_its_place(frames, n)
+      facts.goes_back(frames, n)
     }
 }
 

@@ -152,3 +152,35 @@ test "there's nothing to regain if the browser made up for the shift" {
     (1500, :scroll(2050)),
   ]) == (1, 2000)
 }
+
+type Tenths = Int where 0 <= it <= 10
+type Onward = Int where 0 <= it <= 300
+
+test "whatever came first, turning back in time for what a shift carried off adds no trip" (
+  stays: List<Stay>,
+  height: Hundreds,
+  onward: List<(Wait, Onward)>,
+  backward: List<(Wait, Tenths)>,
+) {
+  (earlier, start) = wander(stays)
+  var steps = earlier + [(20_000, :shift(ad, height * 100))], y = start, left_ms = 10_000
+  for (wait, pixels) in onward {
+    if wait.ms > left_ms { break }
+    left_ms -= wait.ms
+    y += pixels
+    steps.push((wait.ms, :scroll(y)))
+  }
+
+  stayed = passage_of(steps + [(left_ms, :show)], speed: 1)
+  var left = 600 - height * 100, has_turned = false
+  for (wait, tenths) in backward {
+    pixels = left * tenths / 10
+    if pixels == 0 { continue }
+    left -= pixels
+    y -= pixels
+    steps.push((if has_turned { wait.ms } else { left_ms }, :scroll(y)))
+    has_turned = true
+  }
+
+  expect passage_of(steps, speed: 1).trips.size == stayed.trips.size
+}

@@ -110,20 +110,22 @@ pub proof fn a_place_follows_its_text(before: Page, block: Int, height: Int, aft
   claim place_in(before, y, after) == y + height - before.slots[block].height
 }
 
-// Something that was on the earlier screen is no lower on this one: its top row, or the start of a
-// block. The reader may have been looking at any of them.
-pub spec fn is_level_with(now: Frame, then: Frame) -> Bool {
-  now.screen.y >= place_in(then.page, then.screen.y, now.page)
+// Something that was on the earlier screen is at least `pixels` higher on this one: its top row, or
+// the start of a block. The reader may have been looking at any of them.
+pub spec fn has_risen(now: Frame, then: Frame, pixels: Int) -> Bool {
+  now.screen.y - pixels >= place_in(then.page, then.screen.y, now.page)
     or any block, was in then.page.slots {
       was.height > 0
         and 0 <= was.top - then.screen.y < then.screen.height
         and now.page.slots.get(block) is some(slot)
-        and slot.top - now.screen.y <= was.top - then.screen.y
+        and slot.top - now.screen.y + pixels <= was.top - then.screen.y
     }
 }
 
+pub spec fn is_level_with(now: Frame, then: Frame) -> Bool { has_risen(now, then, 0) }
+
 // The reader scrolled up to frame n, and it's above the text that the visit opened on, or some that
-// it has scrolled down or back to. So the scroll did more than regain their place.
+// it has scrolled down or back to. The scroll can still be excused by turning back in time.
 pub spec fn loses_its_place(frames: [Frame], n: Int) -> Bool {
   decreases max(n, 0)
 
@@ -136,9 +138,44 @@ pub spec fn loses_its_place(frames: [Frame], n: Int) -> Bool {
     }
 }
 
+// The change that began this frame carried the story up the screen by as much as the page has
+// scrolled up since, as far as frame n. No scroll within 250 ms made up for it.
+pub spec fn has_carried(frames: [Frame], change: Int, n: Int) -> Bool {
+  0 < change < frames.size
+    and frames[change].is_rearranged
+    and has_risen(
+      frames[change],
+      frames[change - 1],
+      scrolled_up(frames, n + 1) - scrolled_up(frames, change),
+    )
+    and every near in 0..frames.size {
+      scroll_to(frames, near) >= 0 or (clock(frames, near) - clock(frames, change)).abs() > 250
+    }
+}
+
+// The reader turned back with their scroll to frame `turn`, and hasn't scrolled on as of frame n.
+pub spec fn keeps_going_back(frames: [Frame], turn: Int, n: Int) -> Bool {
+  is_readers_scroll(frames, turn) and every since in turn..n + 1 { scroll_to(frames, since) <= 0 }
+}
+
+// The scroll to frame n goes no further back than a change carried the story, and the reader turned
+// back within ten seconds of that.
+pub spec fn turns_back_in_time(frames: [Frame], n: Int) -> Bool {
+  any change in 0..n {
+    has_carried(frames, change, n) and any turn in change + 1..n + 1 {
+      clock(frames, turn) - clock(frames, change) <= 10_000
+        and (turn == n or keeps_going_back(frames, turn, n))
+    }
+  }
+}
+
+pub spec fn goes_back(frames: [Frame], n: Int) -> Bool {
+  loses_its_place(frames, n) and not turns_back_in_time(frames, n)
+}
+
 // Every upward scroll is the browser's, or only regains the reader's place.
 pub spec fn never_goes_back(frames: [Frame]) -> Bool {
-  every n in 0..frames.size { not loses_its_place(frames, n) }
+  every n in 0..frames.size { not goes_back(frames, n) }
 }
 
 // The reader scrolled to frame n, since the tab was visible and nothing changed within 250 ms.

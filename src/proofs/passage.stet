@@ -43,7 +43,7 @@ proof fn every_long_stop_is_reading(
 proof fn a_trip_has_a_step_back(trip: Trip, all_stops: [Stop], steps: [Int], frames: [Frame]) {
   require trip.gets_behind(all_stops) and stops.follow_their_steps(all_stops, steps)
   require every n, step in steps {
-    if step < 0 { facts.loses_its_place(frames, n) }
+    if step < 0 { facts.goes_back(frames, n) }
   }
 
   claim is_real(trip, all_stops, frames)
