@@ -7,10 +7,11 @@
   take the one nearest the middle. On a wide screen that can be a neighbor of the true one.
 - Should a reader who leaves the tab in view and walks away keep earning attention? We stop at three
   minutes, which `--idle` changes.
-- A reader who scrolls on after a shift, rests for a second and only then goes back to their text
-  makes a trip. Should that be put down to the shift too? We can't tell it from a real trip.
-  The same rule errs the other way for a reader who scrolls steadily and never rests: minutes later,
-  the first part of a real trip is still put down to the shift, so a short one is missed.
+- How long does the rest of a shift's distance last, once a reader has turned back in time for a
+  part of it? The ticket gives no end. We keep it until they've scrolled on to the point where they
+  turned, or one nudge back would hide a real trip many screens later.
+- How far has the story been carried, if a later shift pushed it back down? We take that off, or an
+  animated ad would hide trips of any length. But the reader still gets the whole of any one shift.
 - Should a graphic be read if a card covered most of it the whole time? We say yes, once its
   uncovered part has earned the time. If covered rows didn't count, a graphic would never be read by
   someone who stops with each card over the same third of it.
@@ -31,6 +32,8 @@
 4. The attention shared among blocks never exceeds the visit's visible time.
 5. Every moment of a visit is counted once.
 6. One reader's events never change another reader's visit, however the log mixes them.
+7. A reader who turns back within ten seconds of a shift, and no further than it carried the story,
+   makes no trip by that, whatever they did earlier in the visit.
 
 ## Other rules
 ### Input
@@ -72,9 +75,11 @@
   counting through hidden spells and events that left it as it was.
 - The reader has to have scrolled back, and the story has to be behind where they last put it. So
   chasing text that a shift carried away isn't a trip, in any number of scrolls and pauses, unless
-  they first scrolled on and left the screen still for a second. Only scrolling beyond that text
-  counts as going back, or as going on. If a block on the screen shrank, their text is whatever
-  moved up furthest, so a real trip has to be that much longer.
+  they first scrolled on, left the screen still for a second and missed the ten seconds for turning
+  back. Only scrolling beyond that text counts as going back, or as going on. If a block on the
+  screen shrank, their text is whatever moved up furthest, so a real trip has to be that much longer.
+- Each shift or resize has its own ten seconds, and the distances of those that are in time add up.
+  Whatever the browser made up for is taken off, and each pixel excuses scrolling back only once.
 - A trip is measured against the screen that they pause on, so a resize can make or unmake a short
   one.
 - A trip includes the scrolling there and back. It ends when the reader pauses within a third of a

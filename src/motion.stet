@@ -46,21 +46,11 @@ pub fn own_moves(frames: [Frame]) -> List<Int> {
     if facts.is_readers_scroll(frames, index) { move == facts.scroll_to(frames, index) }
   }
 
-  var clocks = List<Int>(), clock = 0
-  var may_rise = List<Size>(), may_fall = List<Size>(), rises = List<Size>(), falls = List<Size>()
+  var may_rise = List<Size>(), may_fall = List<Size>()
   for index, frame in frames {
-    invariant clock == facts.clock(frames, index)
-      and clocks.size == may_rise.size == rises.size == index
-    invariant every n in 0..index {
-      clocks[n] == facts.clock(frames, n) and rises[n] == max(-facts.scroll_to(frames, n), 0)
-    }
-
-    invariant may_fall.size == index
+    invariant may_rise.size == may_fall.size == index
       and every n in 0..index { frames[n].is_rearranged or may_rise[n] == may_fall[n] == 0 }
-    invariant falls.size == index
-      and every n in 0..index { falls[n] == max(facts.scroll_to(frames, n), 0) }
     invariant every n in 0..=index { may_rise[..n].sum() == facts.pulled_up(frames, n) }
-    invariant every n in 0..=index { rises[..n].sum() == facts.scrolled_up(frames, n) }
 
     (upward, downward) = if index > 0 and frame.is_rearranged {
       reach(frames[index - 1], frame)
@@ -70,15 +60,10 @@ pub fn own_moves(frames: [Frame]) -> List<Int> {
 
     may_rise.push(upward)
     may_fall.push(downward)
-
-    scrolled = if index > 0 { frame.screen.y - frames[index - 1].screen.y } else { 0 }
-    rises.push(max(-scrolled, 0))
-    falls.push(max(scrolled, 0))
-
-    clocks.push(clock)
-    clock += frame.visible_ms()
   }
 
+  clocks = replay.clocks(frames)
+  (rises, falls) = replay.scrolls(frames)
   (up, down) =
     (slack.unexplained(clocks, may_rise, rises), slack.unexplained(clocks, may_fall, falls))
 

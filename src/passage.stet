@@ -4,6 +4,7 @@ part proofs/passage
 import ./attention { Look }
 import ./events { Time, Visit }
 import ./facts
+import ./leeway
 import ./marks { Mark }
 import ./motion
 import ./progress
@@ -123,7 +124,7 @@ pub fn follow(story: Story, visit: Visit, settings: Settings) -> Passage {
   frames = replay.frames(story, visit)
   moves = motion.own_moves(frames)
   looks = attention.looks(story, frames, moves, settings.idle_ms)
-  steps = progress.steps(frames, moves)
+  steps = leeway.excuse(frames, progress.steps(frames, moves))
   all_stops = stops.find(frames, moves, steps, looks, settings.speed)
   all_trips = trips.find(story, frames, looks, all_stops)
   prove every trip in all_trips { is_real(trip, all_stops, frames) } by {

@@ -22,6 +22,7 @@ pub fn Frame.visible_ms(self) -> Time {
 // text, the reader may be following any of it, so it's the least distance that counts.
 pub fn Frame.distance_behind(self, then: Frame) -> Int {
   claim (result <= 0) == facts.is_level_with(self, then)
+  claim every pixels: Int { (result <= -pixels) == facts.has_risen(self, then, pixels) }
 
   var place = then.page.same_place(then.screen.y, @page)
   for block, was in then.page.slots {
@@ -40,6 +41,40 @@ pub fn is_still(frames: [Frame], n: Size) -> Bool {
   (was, now) = (frames[n - 1], frames[n])
   now.screen == was.screen
     and (not now.is_rearranged or now.page.sightings(now.screen) == was.page.sightings(was.screen))
+}
+
+// Returns how much visible time had passed when each frame began.
+pub fn clocks(frames: [Frame]) -> List<Int> {
+  claim result.size == frames.size and every n, clock in result { clock == facts.clock(frames, n) }
+
+  var all = List<Int>(), clock = 0
+  for index, frame in frames {
+    invariant clock == facts.clock(frames, index)
+
+    all.push(clock)
+    clock += frame.visible_ms()
+  }
+
+  all
+}
+
+// Returns how far the page scrolled up to begin each frame, and how far down.
+pub fn scrolls(frames: [Frame]) -> (List<Size>, List<Size>) {
+  claim result.0.size == result.1.size == frames.size
+  claim every n, rise in result.0 { rise == max(-facts.scroll_to(frames, n), 0) }
+  claim every n, fall in result.1 { fall == max(facts.scroll_to(frames, n), 0) }
+  claim every n in 0..=frames.size { result.0[..n].sum() == facts.scrolled_up(frames, n) }
+
+  var rises = List<Size>(), falls = List<Size>()
+  for index, frame in frames {
+    invariant every n in 0..=index { rises[..n].sum() == facts.scrolled_up(frames, n) }
+
+    scrolled = if index > 0 { frame.screen.y - frames[index - 1].screen.y } else { 0 }
+    rises.push(max(-scrolled, 0))
+    falls.push(max(scrolled, 0))
+  }
+
+  (rises, falls)
 }
 
 // Returns a frame for the opening, and one for each event. The visit ends at its last event.

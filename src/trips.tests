@@ -150,7 +150,7 @@ test "nor is it if the first scroll is a nudge, or the reader had only just arri
 test "nor if the reader scrolled on for a moment before they noticed" {
   expect trips_of(2600, [
     (20_000, close_chart()),
-    (300, :scroll(2650)),
+    (each(300, 30_000), :scroll(2650)),
     (999, :scroll(2300)),
     (1500, :scroll(2000)),
     (2000, :hide),
@@ -166,13 +166,14 @@ test "nor if a second shift then pushes earlier text onto the screen" {
   ]) == "0"
 }
 
-test "a reader who scrolls on and pauses after a shift has a new place to go back from" {
+test "a reader who scrolls on, pauses and turns back late has a new place to go back from" {
+  (wait, expected) = each((300, "0"), (9000, "0"), (9001, "p6>p5, 2000"))
   expect trips_of(2600, [
     (500, close_chart()),
-    (300, :scroll(2650)),
+    (wait, :scroll(2850)),
     (1000, :scroll(2000)),
     (2000, :hide),
-  ]) == "none>p5, 2000"
+  ]) == expected
 }
 
 test "scrolling a third of a screen beyond the regained place is a trip" {
@@ -238,11 +239,11 @@ test "a glance at another tab doesn't move the reader's place" {
 test "a shift far below the screen doesn't break the reader's rest" {
   expect trips_of(2600, [
     (500, close_chart()),
-    (300, :scroll(2650)),
+    (9000, :scroll(2850)),
     (900, :shift(block("p8"), 500)),
     (900, :scroll(2000)),
     (2000, :hide),
-  ]) == "none>p5, 2000"
+  ]) == "p6>p5, 2000"
 }
 
 test "a reader who never rests after a shift has that much further to go back, however late" {
