@@ -184,3 +184,69 @@ test "whatever came first, turning back in time for what a shift carried off add
 
   expect passage_of(steps, speed: 1).trips.size == stayed.trips.size
 }
+
+// The reader scrolls on from `y` and rests. After `wait` they go back by `pixels`.
+fn turn_back(y: Int, wait: Int, pixels: Int) -> List<(Int, Change)> {
+  [(300, :scroll(y + 300)), (wait - 300, :scroll(y + 300 - pixels))]
+}
+
+// Checks that the leeway is just `pixels`, `wait` after the steps have left the reader at `y`.
+fn expect_leeway(steps: [(Int, Change)], y: Int, wait: Int, pixels: Int) {
+  (beyond, trips) = each((266, 0), (267, 1))
+  expect passage_of(steps + turn_back(y, wait, pixels + beyond), speed: 1).trips.size == trips
+}
+
+test "shifts add up, and each has its own ten seconds" {
+  (wait, pixels) = each((6000, 900), (6001, 300), (10_000, 300), (10_001, 0))
+  expect_leeway([(500, close_ad()), (4000, :shift(0, 100))], 3000, wait, pixels)
+}
+
+test "what the browser makes up for is taken off, whichever is reported first" {
+  var pair: List<Change> = [close_ad(), :scroll(2800)]
+  if each(false, true) { pair.reverse() }
+  expect_leeway([(500, pair[0]), (16, pair[1])], 2800, 9000, 400)
+}
+
+test "making up for a later shift doesn't change an earlier one's distance or time" {
+  (wait, pixels) = each((6000, 600), (6001, 0))
+  later = each(100, 700)
+  steps: List<(Int, Change)> = [
+    (500, close_ad()),
+    (4000, :shift(0, later)),
+    (0, :scroll(2600 + later)),
+  ]
+  expect_leeway(steps, 2600 + later, wait, pixels)
+}
+
+test "a shift that carries nothing up the screen gives no leeway" {
+  expect_leeway([(500, each(Change.shift(12, 0), :shift(ad, 900)))], 3000, 5000, 0)
+}
+
+test "an ad that opens again leaves the reader its distance" {
+  expect_leeway([(500, close_ad()), (500, :shift(ad, 600))], 3000, 5000, 600)
+}
+
+test "an animated ad doesn't add up, or keep an earlier shift in time" {
+  var steps: List<(Int, Change)> = [(100, :shift(0, 0))]
+  for n in 0..20 {
+    steps.push((16, :shift(ad, if n % 2 == 0 { 500 } else { 600 })))
+  }
+
+  (wait, pixels) = each((9000, 400), (9700, 100))
+  expect_leeway(steps, 3000, wait, pixels)
+}
+
+test "a shift's distance is only excused once" {
+  expect_leeway([(500, close_ad()), (300, :scroll(2600))], 2600, 5000, 200)
+}
+
+test "the rest of the distance lasts until the reader is back where they turned" {
+  (y, expected) = each((3259, (0, 0)), (3260, (1, 2000)))
+  steps = swipe() + [(1500, :scroll(2960)), (20_000, :scroll(y)), (20_000, :scroll(y - 300))]
+  expect trips_of(steps) == expected
+}
+
+test "a scroll in a hidden tab isn't turning back" {
+  hidden: List<(Int, Change)> = [(1500, :hide), (0, :scroll(3250)), (0, :show)]
+  expect trips_of(swipe() + hidden + [(10_000, :scroll(2660))]) == (1, 2000)
+}

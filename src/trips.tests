@@ -258,3 +258,14 @@ test "a trip is measured against the screen that the reader pauses on" {
   expect trips_of(1700, [(20_000, :scroll(1490)), (2000, :resize(height, none)), (2400, :hide)])
     == expected
 }
+
+test "a resize in mid-swipe gives ten seconds to turn back too" {
+  (wait, expected) = each((9984, "0"), (9985, "p8>map, 2000"))
+  expect trips_of(2600, [
+    (20_000, :scroll(2850)),
+    (16, :resize(800, "wide")),
+    (16, :scroll(2860)),
+    (wait, :scroll(1300)),
+    (2000, :hide),
+  ]) == expected
+}
