@@ -113,3 +113,17 @@ test "events come in the order that they happened, however the log has them" (
   expect read(lines.map(line => line[..])).sound[0].events.map(event => event.change)
     == List.filled_by(gaps.size, n => Change.scroll(n))
 }
+
+test "only a visit's own shifts count toward its limit" {
+  var lines: List<Text> = [open_a, open_b]
+  shift = `"shift", "block": "ad", "height": 0`
+  for id in ["a", "b"] {
+    lines.grow_by(20_000, "\{\"visit\": \"{id}\", \"at\": 9, \"type\": {shift}}")
+  }
+
+  for event in [`"scroll", "y": 1`, `"resize", "height": 9`, `"hide"`, `"show"`] {
+    lines.push("\{\"visit\": \"a\", \"at\": 9, \"type\": {event}}")
+  }
+
+  expect read(lines.map(line => line[..])).sound.map(visit => visit.events.size) == [20_004, 20_000]
+}

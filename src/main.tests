@@ -96,6 +96,27 @@ test "a damaged visit is named and left out, and the rest are reported" with sce
   })
 }
 
+test "a visit with more than 20,000 shifts is left out, and changes nobody else's figures"
+    with scenarios {
+  opening = `"open", "layout": "phone", "height": 800`
+  closing = `"shift", "block": "chart", "height": 0`
+  quiet = log_line(:a, 0, opening) + log_line(:a, 2000, `"hide"`)
+  var log = quiet + log_line(:b, 0, opening)
+  for at in 1..=20_000 { log.add(log_line(:b, at, closing)) }
+
+  with_tool(() => {
+    allowed = run_command("story -", input: log)
+    expect allowed.exit_code == 0 and allowed.stdout.starts_with("Floods: 2 visits\n")
+
+    alone = run_command("story -", input: quiet).stdout
+    expect run_command("story -", input: log + log_line(:b, 20_001, closing)) == CommandResult {
+      exit_code: 1,
+      stdout: alone.replace("1 visit", "1 visit, and 1 left out as damaged"),
+      stderr: "scrollstory: -:20004: the visit has more than 20000 shifts, so visit b is left out\n",
+    }
+  })
+}
+
 fn refused(message: Str) -> CommandResult {
   CommandResult { exit_code: 2, stderr: "scrollstory: {message}\n" }
 }

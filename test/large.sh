@@ -41,6 +41,18 @@ awk 'BEGIN {
 }' | "$PROGRAM" story.json - --visit a --idle 24h > out
 expect_text out 'Nobody looked back.'
 
+# An ad changes sixty times a second for an hour. That visit is left out, and the other is reported.
+awk 'BEGIN {
+  print "{\"visit\": \"x\", \"at\": 0, \"type\": \"open\", \"layout\": \"phone\", \"height\": 800}"
+  print "{\"visit\": \"v\", \"at\": 0, \"type\": \"open\", \"layout\": \"phone\", \"height\": 800}"
+  for (n = 1; n <= 216000; n++)
+    printf "{\"visit\": \"x\", \"at\": %d, \"type\": \"shift\", \"block\": \"b1\", \"height\": %d}\n", n * 50 / 3, n % 800
+  print "{\"visit\": \"v\", \"at\": 2000, \"type\": \"hide\"}"
+}' | { code=0; "$PROGRAM" story.json - > out 2> err || code=$?; echo "exit $code" >> err; }
+expect_text out '1 visit, and 1 left out'
+expect_text err 'more than 20000 shifts, so visit x is left out'
+expect_text err 'exit 1'
+
 cat > story.json <<'END'
 {"title": "Huge",
  "blocks": [{"id": "a", "kind": "graphic", "words": 1000000}, {"id": "b", "kind": "text", "words": 1000000}],
