@@ -20,6 +20,8 @@ pub type Change =
 
 pub data Event { at: Time, change: Change }
 
+fn Event.is_shift(self) -> Bool { @change is :shift(_, _) }
+
 // The events are in order of time, and none is before the opening.
 pub data Visit { id: Text, opening: Opening, events: List<Event> }
 
@@ -129,6 +131,9 @@ fn layout_name(story: Story, node: json.Node) -> Text {
 
 // Returns the visits in the order that the log first names them.
 pub fn EventLog.into_visits(take self) -> Visits {
+  // Following a visit takes a copy of the page for each shift, so none may have a flood of them.
+  claim every visit in result.sound { visit.events.count(event => event.is_shift()) <= 20_000 }
+
   var visits = Visits {}
   for id, draft in take @drafts {
     visit = draft.into_visit(id) catch damaged {
