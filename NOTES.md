@@ -18,8 +18,6 @@
 - Should a short trip count if it stays within one stop, or if the reader had only just scrolled to
   where they left from? We miss those, at worst up to five sixths of a screen. Measuring from the
   furthest point would find them, but would count some corrected overshoots too.
-- Should a visit with very many shifts be left out as damaged? We follow it, and each shift costs a
-  copy of the page, so one reader who sends a million can use up the memory of the whole run.
 - Layouts have no horizontal positions, so text beside a pinned graphic counts as covering its rows.
   A graphic beside an unbroken column of text earns nothing. Should layouts say which are side by
   side?
@@ -34,6 +32,7 @@
 6. One reader's events never change another reader's visit, however the log mixes them.
 7. A reader who turns back within ten seconds of a shift, and no further than it carried the story,
    makes no trip by that, whatever they did earlier in the visit.
+8. One reader's flood of shifts never changes what's reported of another reader.
 
 ## Other rules
 ### Input
@@ -44,6 +43,8 @@
   order. An exact repeat of `open` is ignored.
 - A visit is left out whole if it has a bad line, no `open`, two different ones, or an event before
   its `open`. A line that names no visit stops the run, since it may have hidden anyone's tab.
+- Every shift counts toward the limit of 20,000, even a repeat or one that changes nothing. The
+  message gives the line of the first that's too many.
 - With `--visit`, other visits' damage isn't reported.
 - A block that the next one overlaps in its layout is a backdrop, and its shifts move nothing.
 - A pinned section has the blocks that begin above its `until` in the layout, and stretches with

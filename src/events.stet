@@ -5,6 +5,7 @@ import ./page { Pixels, Screen, ScreenHeight, max_pixels }
 import ./story { Story }
 
 const max_time = 10_000_000_000_000  // This leaves room for a clock that counts from 1970.
+const max_shifts = 20_000
 
 // Milliseconds on the visit's own clock.
 pub type Time = Int where 0 <= it <= max_time
@@ -42,8 +43,10 @@ type Draft {
   first_line: Int,
   opening: Opening? = none,
   events: List<(F64, Event)> = [],  // Each has its time before rounding, to sort it by.
+  shifts: Size = 0,
   damage: DamagedVisit? = none,
 }
+  claim @shifts == @events.count(((_, event)) => event.is_shift()) and @shifts <= max_shifts
 
 pub type EventLog { drafts: Map<Text, Draft>, line_number: Int = 0 }
 
@@ -78,7 +81,16 @@ pub fn describe(problem: json.Error) -> Text {
 fn Draft.add(edit self, story: Story, node: json.Node) {
   at: Time = numbers.rounded(node.at("at"), 0, max_time)
   if node.at("type").text() != "open" {
-    @events.push((node.at("at").float(), Event { at, change: parse_change(story, node) }))
+    (exact_ms, event) = (node.at("at").float(), Event { at, change: parse_change(story, node) })
+    if event.is_shift() {
+      if @shifts == max_shifts {
+        fail node.error("the visit has more than {max_shifts} shifts")
+      }
+
+      @shifts += 1
+    }
+
+    @events.push((exact_ms, event))
     return
   }
 
