@@ -70,7 +70,6 @@ fn spend(
   for index, frame in frames {
     invariant leeway.is_fair(frames, carried, index)
 
-    spec was = leeway
     leeway.fresh = min(leeway.fresh + carried[index], limits[index])
     left = leeway.go_back(backs[index], frame.is_visible)
     leeway.go_on(max(steps[index], 0))
