@@ -1,26 +1,17 @@
 # Notes
 
 ## Open questions about the spec
-- SPEC.md gives no input format and no line between reading and skimming. Both are our own, and
-  the thresholds haven't been compared with real readers.
-- Which paragraph sent a reader back, when several were on the screen? Scrolling can't tell, so we
-  take the one nearest the middle. On a wide screen that can be a neighbor of the true one.
-- Should a reader who leaves the tab in view and walks away keep earning attention? We stop at three
-  minutes, which `--idle` changes.
 - How long does the rest of a shift's distance last, once a reader has turned back in time for a
   part of it? The ticket gives no end. We keep it until they've scrolled on to the point where they
   turned, or one nudge back would hide a real trip many screens later.
 - How far has the story been carried, if a later shift pushed it back down? We take that off, or an
   animated ad would hide trips of any length. But the reader still gets the whole of any one shift.
-- Should a graphic be read if a card covered most of it the whole time? We say yes, once its
-  uncovered part has earned the time. If covered rows didn't count, a graphic would never be read by
-  someone who stops with each card over the same third of it.
-- Should a short trip count if it stays within one stop, or if the reader had only just scrolled to
-  where they left from? We miss those, at worst up to five sixths of a screen. Measuring from the
-  furthest point would find them, but would count some corrected overshoots too.
-- Layouts have no horizontal positions, so text beside a pinned graphic counts as covering its rows.
-  A graphic beside an unbroken column of text earns nothing. Should layouts say which are side by
-  side?
+- A reader really goes back, a shift at once brings their place onto the screen again, and they
+  scroll after their text. Is that a trip? We say yes, as before, and put it down to the first
+  scroll and not to turning back (rule 7). Without the second scroll, none would have been reported.
+- If a hidden tab scrolls down in the middle of a trip, and the reader scrolls up again, one trip can
+  count as two. Should that be mended in visits with no shift or resize? They had to stay as they
+  were, so it's only mended after a visit's first shift or resize.
 
 ## Rules that must always hold
 1. A layout shift never counts as the reader scrolling back, even if the browser scrolls to make up
@@ -62,6 +53,7 @@
 - Scrolling between two reading pauses is reading too, if it stays within a screen of the first.
 - To count toward reading a block, each tenth of it has to stay on the screen for half a second at a
   time, at a reading pace. Shorter glimpses, as in repeated jumps, only add up to skimming it.
+- A graphic can be read while a card covers most of it, once its uncovered part has earned the time.
 - A block with no height, such as an image that never loaded, counts as jumped or unreached.
 
 ### Timeline
@@ -81,8 +73,6 @@
   screen shrank, their text is whatever moved up furthest, so a real trip has to be that much longer.
 - Each shift or resize has its own ten seconds, and the distances of those that are in time add up.
   Whatever the browser made up for is taken off, and each pixel excuses scrolling back only once.
-- A trip is measured against the screen that they pause on, so a resize can make or unmake a short
-  one.
 - A trip includes the scrolling there and back. It ends when the reader pauses within a third of a
   screen of their place or beyond it, which counts as coming back, or when they settle to read text
   that they hadn't stopped to read before. The first graphic that they reach counts even among such
