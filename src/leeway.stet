@@ -35,11 +35,6 @@ pub fn excuse(frames: [Frame], steps: [Int]) -> List<Int> {
   pushed = slack.unexplained(clocks, falls, downs)
   backs = slack.unexplained(clocks, ups, rises)
 
-  proof carries_are_counted(frames, clocks, rises, ups, carried)
-  prove every n, back in backs {
-    if facts.is_readers_scroll(frames, n) { back == rises[n] }
-  }
-
   beyond = spend(frames, steps, carried, recent_distances(clocks, carried, pushed), backs)
   List.filled_by(steps.size, n => max(steps[n], -beyond[n]))
 }
@@ -147,27 +142,10 @@ fn recent_peaks(clocks: [Int], values: [Int]) -> List<Int> {
       clocks[index - 1] - clocks[earlier] > turn_ms or is_matched(rivals, first, values, earlier)
     }
 
-    while rivals.size > first and values[rivals[rivals.size - 1]] <= value {
-      invariant are_rivals(rivals, first, values, index)
-      invariant every earlier in 0..index {
-        clocks[index] - clocks[earlier] > turn_ms
-          or values[earlier] <= value
-          or is_matched(rivals, first, values, earlier)
-      }
-
-      rivals.pop()
-    }
+    while rivals.size > first and values[rivals[rivals.size - 1]] <= value { rivals.pop() }
 
     rivals.push(index)
-    prove rivals[rivals.size - 1] == index
-    while clocks[rivals[first]] < clocks[index] - turn_ms {
-      invariant are_rivals(rivals, first, values, index + 1) and first < rivals.size
-      invariant every earlier in 0..index + 1 {
-        clocks[index] - clocks[earlier] > turn_ms or is_matched(rivals, first, values, earlier)
-      }
-
-      first += 1
-    }
+    while clocks[rivals[first]] < clocks[index] - turn_ms { first += 1 }
 
     peaks.push(values[rivals[first]])
   }

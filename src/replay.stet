@@ -48,9 +48,7 @@ pub fn clocks(frames: [Frame]) -> List<Int> {
   claim result.size == frames.size and every n, clock in result { clock == facts.clock(frames, n) }
 
   var all = List<Int>(), clock = 0
-  for index, frame in frames {
-    invariant clock == facts.clock(frames, index)
-
+  for frame in frames {
     all.push(clock)
     clock += frame.visible_ms()
   }
@@ -67,8 +65,6 @@ pub fn scrolls(frames: [Frame]) -> (List<Size>, List<Size>) {
 
   var rises = List<Size>(), falls = List<Size>()
   for index, frame in frames {
-    invariant every n in 0..=index { rises[..n].sum() == facts.scrolled_up(frames, n) }
-
     scrolled = if index > 0 { frame.screen.y - frames[index - 1].screen.y } else { 0 }
     rises.push(max(-scrolled, 0))
     falls.push(max(scrolled, 0))

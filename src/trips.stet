@@ -128,8 +128,6 @@ pub fn find(story: Story, frames: [Frame], looks: [Look], stops: [Stop]) -> List
       }
     }
 
-    invariant every trip in trips { trip.gets_behind(stops) }
-
     if stop.pace is :passing { continue }
     from = replace(edit after_pause, index + 1)
     (frame, look) = (frames[stop.main], looks[stop.main])

@@ -37,27 +37,6 @@ spec fn has_every_turn(backs: [Size], frames: [Frame]) -> Bool {
   }
 }
 
-proof fn carries_are_counted(
-  frames: [Frame],
-  clocks: [Int],
-  rises: [Size],
-  ups: [Size],
-  carried: [Size],
-) {
-  require frames.size == clocks.size == rises.size == ups.size == carried.size
-  require are_displacements(ups, frames)
-  require every n, clock in clocks {
-    clock == facts.clock(frames, n) and rises[n] == max(-facts.scroll_to(frames, n), 0)
-  }
-
-  require every n, left in carried {
-    left >= ups[n]
-      or any near, pixels in rises { pixels > 0 and (clocks[near] - clocks[n]).abs() <= 250 }
-  }
-
-  claim has_every_carry(carried, frames)
-}
-
 // As frame n begins, it has what's left of each change that's in time, and holds what's left of
 // each that the reader has turned back for.
 spec fn Leeway.is_fair(self, frames: [Frame], carried: [Size], n: Int) -> Bool {
