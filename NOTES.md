@@ -1,21 +1,19 @@
 # Notes
 
 ## Open questions about the spec
-- How long does the rest of a shift's distance last, once a reader has turned back in time for a
-  part of it? The ticket gives no end. We keep it until they've scrolled on to the point where they
-  turned, or one nudge back would hide a real trip many screens later.
-- How far has the story been carried, if a later shift pushed it back down? We take that off, or an
-  animated ad would hide trips of any length. But the reader still gets the whole of any one shift.
-- A reader really goes back, a shift at once brings their place onto the screen again, and they
-  scroll after their text. Is that a trip? We say yes, as before, and put it down to the first
-  scroll and not to turning back (rule 7). Without the second scroll, none would have been reported.
-- If a hidden tab scrolls down in the middle of a trip, and the reader scrolls up again, one trip can
-  count as two. Should that be mended in visits with no shift or resize? They had to stay as they
-  were, so it's only mended after a visit's first shift or resize.
+- An aside may be listed anywhere, so is it "earlier" or "later" by the list, or by the block that
+  it's beside? We go by the list, as for any block. So one that's listed too early is jumped by
+  readers who never got that far, and one that's listed too late isn't a trip's "earlier graphic".
+- A map is stuck beside the text, a resize puts it far above that text, and the reader scrolls up to
+  it. Is that regaining a place? We say it's a trip: as with any pinned block, the text that's going
+  by holds their place.
+- Is a block still a backdrop if the next one shares its rows but none of its columns? We say yes,
+  or its shifts would push its neighbor down.
 
 ## Rules that must always hold
-1. A layout shift never counts as the reader scrolling back, even if the browser scrolls to make up
-   for it.
+1. A layout shift or a resize never counts as the reader scrolling back, even if the browser scrolls
+   to make up for it, and even between layouts with different asides and absent blocks. Nor does
+   regaining a place after one.
 2. A hidden tab earns no attention.
 3. A block that was jumped over is never marked as read.
 4. The attention shared among blocks never exceeds the visit's visible time.
@@ -24,6 +22,9 @@
 7. A reader who turns back within ten seconds of a shift, and no further than it carried the story,
    makes no trip by that, whatever they did earlier in the visit.
 8. One reader's flood of shifts never changes what's reported of another reader.
+9. Blocks that share no columns never hide each other.
+10. A block earns nothing while its layout lacks it.
+11. Giving all of a layout's blocks the same `left` and `width` changes nothing.
 
 ## Other rules
 ### Input
@@ -34,16 +35,20 @@
   order. An exact repeat of `open` is ignored.
 - A visit is left out whole if it has a bad line, no `open`, two different ones, or an event before
   its `open`. A line that names no visit stops the run, since it may have hidden anyone's tab.
-- Every shift counts toward the limit of 20,000, even a repeat or one that changes nothing. The
-  message gives the line of the first that's too many.
+- Every shift counts toward the limit of 20,000, even a repeat, one that changes nothing or one of a
+  block that the layout lacks. The message gives the line of the first that's too many.
 - With `--visit`, other visits' damage isn't reported.
-- A block that the next one overlaps in its layout is a backdrop, and its shifts move nothing.
+- A block whose rows the next one overlaps in its layout is a backdrop, and its shifts move nothing.
+  That rule, and the one that tops are in order, pass over asides and absent blocks.
 - A pinned section has the blocks that begin above its `until` in the layout, and stretches with
-  them. So a block with no height that's exactly at `until` comes after the section.
+  them. So a block with no height that's exactly at `until` comes after the section. Asides
+  stretch no section, and a pinned aside takes its own along when it moves.
+- A visit's layouts are all that it opens in or resizes to, however briefly, and even while hidden.
 
 ### Who scrolled
 - Scrolling within 250 ms of visible time before or after a shift or a resize is the browser's, up
-  to the distance that the change could explain. So is any scrolling in a hidden tab.
+  to the distance that the change could explain. So is any scrolling in a hidden tab. A block that a
+  new layout lacks explains scrolling up by as far as it reached below that layout's end.
 - Only the reader's own scroll, or showing the tab again, ends or puts off idleness.
 
 ### Pace
@@ -54,7 +59,9 @@
 - To count toward reading a block, each tenth of it has to stay on the screen for half a second at a
   time, at a reading pace. Shorter glimpses, as in repeated jumps, only add up to skimming it.
 - A graphic can be read while a card covers most of it, once its uncovered part has earned the time.
-- A block with no height, such as an image that never loaded, counts as jumped or unreached.
+- A block with no height, such as an image that never loaded, counts as jumped or unreached, and not
+  as absent.
+- A block that's an aside in any of a visit's layouts makes no other block jumped.
 
 ### Timeline
 - A screen whose blocks stay the same for a second has a line of its own. Quicker ones share a line,
@@ -71,16 +78,28 @@
   they first scrolled on, left the screen still for a second and missed the ten seconds for turning
   back. Only scrolling beyond that text counts as going back, or as going on. If a block on the
   screen shrank, their text is whatever moved up furthest, so a real trip has to be that much longer.
+- A reader's text can be an aside, or either of two blocks that are side by side, unless it's pinned
+  and its start has gone by. If a new layout lacks their text, their place is the start of the next
+  block that isn't an aside, or else the story's end.
 - Each shift or resize has its own ten seconds, and the distances of those that are in time add up.
   Whatever the browser made up for is taken off, and each pixel excuses scrolling back only once.
+- What a later shift pushes back down is taken off too, so an animated ad doesn't add up. But the
+  reader always gets the whole of any one shift.
+- Once a reader has turned back in time for a part of the distance, the rest lasts until they've
+  scrolled on to the point where they turned.
 - A trip includes the scrolling there and back. It ends when the reader pauses within a third of a
   screen of their place or beyond it, which counts as coming back, or when they settle to read text
   that they hadn't stopped to read before. The first graphic that they reach counts even among such
   text.
 - A shift that brings the reader's place back onto the screen can end a trip, as coming back. If they
-  then scroll after the text that it carried away, that isn't a second trip.
+  then scroll after the text that it carried away, that isn't a second trip. The first still
+  counts, even if the shift came at once, and is put down to their first scroll and not to turning
+  back (rule 7).
 - A trip's target is the earlier graphic, at least half in view, of its longest pause with one. If
-  there's none, it's the largest block of its longest pause.
+  there's none, it's the largest block of its longest pause. Both go by uncovered area on the screen.
+- An aside that was half in view on the screen that the reader left is the target only if the trip's
+  pauses show nothing else. Nor is it a graphic that they reach among new text.
 - An origin has to be at least half in view. If no paragraph was, it's the last that was at a pause,
-  and failing that, `(none)`, which in JSON is a sender with no `paragraph`.
+  and failing that, `(none)`, which in JSON is a sender with no `paragraph`. It's never an aside.
+  Here and for a target, that goes by the layout of the pause where the block was in view.
 - Time spent looking back earns attention, and can make a block read.
