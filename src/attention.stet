@@ -6,7 +6,7 @@ import ./facts
 import ./replay { Frame }
 import ./story { Story }
 
-pub data Share { block: Size, rows: Int, milliwords: Size, ms: Time }
+pub data Share { block: Size, area: Int, milliwords: Size, ms: Time }
 
 // The attention that one frame earned.
 pub data Look {
@@ -99,8 +99,10 @@ fn look_at(story: Story, frame: Frame, present_ms: Time, turn: Size) -> Look {
     invariant weights.sum()
       == sightings[..index].sum(each => facts.milliwords_of(story, frame, each.block))
 
-    whole_block = story.blocks[seen.block].words * 1000
-    weights.push((whole_block * seen.rows).ceil_div(frame.page.slots[seen.block].height))
+    slot = frame.page.slots[seen.block]
+    whole_area = slot.height * slot.width()
+    in_view = i128(story.blocks[seen.block].words * 1000) * seen.area
+    weights.push(Int((in_view + whole_area - 1) / whole_area))
   }
 
   prove weights.sum() == facts.blocks_on(frame.page, frame.screen, 0)
@@ -120,7 +122,7 @@ fn look_at(story: Story, frame: Frame, present_ms: Time, turn: Size) -> Look {
 
     shares.push(Share {
       block: seen.block,
-      rows: seen.rows,
+      area: seen.area,
       milliwords: weights[index],
       ms: parts[index],
     })

@@ -2,7 +2,7 @@
 part facts/dues, facts/scrolls
 
 import ./events { Change, Event, Opening, Visit }
-import ./page { Page, Screen, Slot }
+import ./page { Page, Screen, Slot, end_column, first_column }
 import ./replay { Frame }
 import ./story { Story }
 
@@ -78,7 +78,8 @@ pub proof fn a_shift_can_be_undone(
 }
 
 spec fn is_moved(was: Slot, now: Slot, top_by: Int, end_by: Int) -> Bool {
-  now.top == was.top + top_by and now.pushes == was.pushes and match was.pin {
+  is_same_block = (now.left, now.right, now.pushes) == (was.left, was.right, was.pushes)
+  is_same_block and now.top == was.top + top_by and match was.pin {
     some(pin) => now.pin is some(moved)
       and (moved.offset, moved.last) == (pin.offset, pin.last)
       and moved.until == pin.until + end_by
@@ -153,31 +154,40 @@ pub spec fn top_at(slot: Slot, y: Int) -> Int {
   slot.top + min(max(y + pin.offset - slot.top, 0), room)
 }
 
-pub spec fn is_drawn_on(slot: Slot, y: Int, row: Int) -> Bool {
-  top_at(slot, y) <= row < top_at(slot, y) + slot.height
+pub spec fn is_drawn_on(slot: Slot, y: Int, row: Int, column: Int) -> Bool {
+  top_at(slot, y) <= row < top_at(slot, y) + slot.height and slot.left <= column < slot.right
 }
 
-// No block from `first` on is drawn on this row of the page.
-pub spec fn is_clear(page: Page, y: Int, first: Int, row: Int) -> Bool {
-  every block, slot in page.slots { block < first or not is_drawn_on(slot, y, row) }
+// No block from `first` on is drawn on this pixel of the page.
+pub spec fn is_clear(page: Page, y: Int, first: Int, row: Int, column: Int) -> Bool {
+  every block, slot in page.slots { block < first or not is_drawn_on(slot, y, row, column) }
 }
 
-pub spec fn is_in_front(page: Page, y: Int, block: Int, row: Int) -> Bool {
+pub spec fn is_in_front(page: Page, y: Int, block: Int, row: Int, column: Int) -> Bool {
   slot = page.slots.get(block) else return false
-  is_drawn_on(slot, y, row) and is_clear(page, y, block + 1, row)
+  is_drawn_on(slot, y, row, column) and is_clear(page, y, block + 1, row, column)
 }
 
-// Counts the rows of pixels on a screen that show this block.
-pub spec fn rows_in_view(page: Page, y: Int, height: Int, block: Int) -> Int {
+// Counts the pixels of one row, left of `end`, that show this block.
+pub spec fn pixels_in_view(page: Page, y: Int, block: Int, row: Int, end: Int) -> Int {
+  claim result >= 0
+
+  if end <= first_column { return 0 }
+  pixels_in_view(page, y, block, row, end - 1)
+    + if is_in_front(page, y, block, row, end - 1) { 1 } else { 0 }
+}
+
+// Counts the pixels on a screen that show this block.
+pub spec fn area_in_view(page: Page, y: Int, height: Int, block: Int) -> Int {
   claim result >= 0
 
   if height <= 0 { return 0 }
-  rows_in_view(page, y, height - 1, block)
-    + if is_in_front(page, y, block, y + height - 1) { 1 } else { 0 }
+  area_in_view(page, y, height - 1, block)
+    + pixels_in_view(page, y, block, y + height - 1, end_column)
 }
 
 pub spec fn is_on_screen(page: Page, screen: Screen, block: Int) -> Bool {
-  rows_in_view(page, screen.y, screen.height, block) > 0
+  area_in_view(page, screen.y, screen.height, block) > 0
 }
 
 // Lists the blocks from `first` on that are on the screen.

@@ -1,5 +1,5 @@
 // Where a story's blocks are, and which of them a screen shows. Distances are in CSS pixels, down
-// from the top of the page.
+// from the top of the page and across from its left.
 part proofs/page
 
 import ./facts
@@ -9,6 +9,11 @@ pub const max_pixels = 100_000_000  // Browsers can't lay out a page of even hal
 pub type Pixels = Int where 0 <= it <= max_pixels
 pub type ScreenHeight = Int where 1 <= it <= max_pixels
 
+// A screen shows all of these. They're small, since each shift copies the page.
+pub const first_column = -100_000_000
+pub const end_column = 200_000_000
+pub type Column = i32 where first_column <= it <= end_column
+
 // A pinned block sticks `offset` below the top of the screen, until its bottom edge reaches
 // `until`. That's the end of its section, which has the blocks up to `last` however they shift.
 pub data Pin { offset: Pixels = 0, until: Int, last: Size }
@@ -16,6 +21,8 @@ pub data Pin { offset: Pixels = 0, until: Int, last: Size }
 pub data Slot {
   top: Int,
   height: Pixels,
+  left: Column = first_column,  // In a layout without columns, every block has them all.
+  right: Column = end_column,
   pin: Pin? = none,
   // Whether the blocks after this one move when its height changes. A backdrop pushes nothing.
   pushes: Bool = true,
@@ -28,8 +35,12 @@ pub data Screen { y: Pixels, height: ScreenHeight }
 
 pub data Strip { top: Int, bottom: Int }
 
-// A block on a screen, and how many of its rows no other block covers.
-pub data Sighting { block: Size, rows: Int }
+data Patch { top: Int, bottom: Int, left: Int, right: Int }
+
+// A block on a screen, and how many of its pixels no other block covers.
+pub data Sighting { block: Size, area: Int }
+
+pub fn Slot.width(self) -> Int { Int(@right) - @left }
 
 // Returns the part of the page where the block is drawn, while the page is scrolled to `y`.
 pub fn Slot.drawn(self, y: Pixels) -> Strip {
@@ -47,12 +58,17 @@ pub fn Strip.overlap(self, other: Strip) -> Int {
   max(min(@bottom, other.bottom) - max(@top, other.top), 0)
 }
 
+fn Patch.overlap(self, other: Patch) -> Int {
+  max(min(@bottom, other.bottom) - max(@top, other.top), 0)
+    * max(min(@right, other.right) - max(@left, other.left), 0)
+}
+
 // Lists the blocks that can be seen on the screen, in the story's order.
 pub fn Page.sightings(self, screen: Screen) -> List<Sighting> {
   claim every seen in result {
     seen.block < @slots.size
-      and seen.rows > 0
-      and seen.rows == facts.rows_in_view(self, screen.y, screen.height, seen.block)
+      and seen.area > 0
+      and seen.area == facts.area_in_view(self, screen.y, screen.height, seen.block)
   }
 
   claim every block in 0..@slots.size {
@@ -62,9 +78,16 @@ pub fn Page.sightings(self, screen: Screen) -> List<Sighting> {
 
   claim result.map(seen => Int(seen.block)) == facts.blocks_on(self, screen, 0)
 
-  var uncovered: List<Strip> = [screen.strip()], found = List<Sighting>()
+  whole = Patch {
+    top: screen.y,
+    bottom: screen.y + screen.height,
+    left: first_column,
+    right: end_column,
+  }
+
+  var uncovered: List<Patch> = [whole], found = List<Sighting>()
   for block, slot in reverse @slots {
-    invariant are_clear_rows(uncovered, self, screen, block)
+    invariant are_clear_pixels(uncovered, self, screen, block)
 
     invariant every later in 0..@slots.size {
       found.count(seen => seen.block == later)
@@ -72,20 +95,22 @@ pub fn Page.sightings(self, screen: Screen) -> List<Sighting> {
     }
 
     drawn = slot.drawn(screen.y)
-    proof overlaps_are_rows_in_view(uncovered, self, screen, block, screen.height)
+    proof overlaps_are_area_in_view(uncovered, self, screen, block, screen.height)
     proof one_more_block(self, screen, block)
     proof unseen_block_covers_nothing(self, screen.y, screen.height, block)
     if drawn.overlap(screen.strip()) == 0 { continue }
-    rows = uncovered.sum(strip => strip.overlap(drawn))
-    prove rows == uncovered.sum(
-      strip => rows_between(strip, drawn.top, min(drawn.bottom, screen.y + screen.height))
+    patch = Patch { top: drawn.top, bottom: drawn.bottom, left: slot.left, right: slot.right }
+    area = uncovered.sum(piece => piece.overlap(patch))
+    prove area == uncovered.sum(
+      piece => rows_between(piece, drawn.top, min(drawn.bottom, screen.y + screen.height))
+        * columns_between(piece, slot.left, slot.right)
     )
-    prove rows == facts.rows_in_view(self, screen.y, screen.height, block)
-    if rows > 0 {
-      prove (found + [Sighting { block, rows }]).reversed()
-        == [Sighting { block, rows }] + found.reversed()
-      found.push(Sighting { block, rows })
-      uncovered = cut_out(uncovered, drawn)
+    prove area == facts.area_in_view(self, screen.y, screen.height, block)
+    if area > 0 {
+      prove (found + [Sighting { block, area }]).reversed()
+        == [Sighting { block, area }] + found.reversed()
+      found.push(Sighting { block, area })
+      uncovered = cut_out(uncovered, patch)
     }
   }
 
@@ -93,29 +118,37 @@ pub fn Page.sightings(self, screen: Screen) -> List<Sighting> {
   found
 }
 
-fn cut_out(strips: [Strip], hole: Strip) -> List<Strip> {
-  proved require hole.top <= hole.bottom
+fn cut_out(patches: [Patch], hole: Patch) -> List<Patch> {
   claim every piece in result {
-    any strip in strips { strip.top <= piece.top and piece.bottom <= strip.bottom }
+    any patch in patches { patch.top <= piece.top and piece.bottom <= patch.bottom }
   }
 
-  claim every row: Int {
-    strips_on(result, row) == if hole.top <= row < hole.bottom { 0 } else { strips_on(strips, row) }
+  claim every row: Int, column: Int {
+    patches_on(result, row, column)
+      == if hole.has(row, column) { 0 } else { patches_on(patches, row, column) }
   }
 
-  var rest = List<Strip>()
-  for index, strip in strips {
-    invariant every row: Int {
-      strips_on(rest, row)
-        == if hole.top <= row < hole.bottom { 0 } else { strips_on(strips[..index], row) }
+  var rest = List<Patch>()
+  for index, patch in patches {
+    invariant every row: Int, column: Int {
+      patches_on(rest, row, column)
+        == if hole.has(row, column) { 0 } else { patches_on(patches[..index], row, column) }
     }
 
-    if strip.top < hole.top {
-      rest.push(Strip { ..strip, bottom: min(strip.bottom, hole.top) })
+    (top, bottom) = (max(patch.top, hole.top), min(patch.bottom, hole.bottom))
+    if top >= bottom or max(patch.left, hole.left) >= min(patch.right, hole.right) {
+      rest.push(patch)
+      continue
     }
 
-    if strip.bottom > hole.bottom {
-      rest.push(Strip { ..strip, top: max(strip.top, hole.bottom) })
+    if patch.top < top { rest.push(Patch { ..patch, bottom: top }) }
+    if patch.bottom > bottom { rest.push(Patch { ..patch, top: bottom }) }
+    if patch.left < hole.left {
+      rest.push(Patch { top, bottom, left: patch.left, right: hole.left })
+    }
+
+    if patch.right > hole.right {
+      rest.push(Patch { top, bottom, left: hole.right, right: patch.right })
     }
   }
 

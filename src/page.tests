@@ -11,8 +11,12 @@ fn scroller() -> Page {
   }
 }
 
+// The area of one row, in a layout without columns.
+const row_area = end_column - first_column
+
+// Lists each block on the screen, with its rows in view.
 fn seen(page: Page, y: Pixels) -> List<(Int, Int)> {
-  page.sightings(Screen { y, height: 800 }).map(each => (Int(each.block), each.rows))
+  page.sightings(Screen { y, height: 800 }).map(each => (Int(each.block), each.area / row_area))
 }
 
 test "a graphic scrolls in, stays pinned under the text, and scrolls away" {
@@ -80,10 +84,33 @@ test "each row of the screen belongs to the last block that's drawn on it" (
 
   var expected = List<Sighting>()
   for block, count in rows {
-    if count > 0 { expected.push(Sighting { block, rows: count }) }
+    if count > 0 { expected.push(Sighting { block, area: count * row_area }) }
   }
 
   expect page.sightings(Screen { y, height: 12 }) == expected
+}
+
+type Edge = i32 where -4 <= it <= 4
+type Breadth = i32 where 1 <= it <= 6
+type Rows = Int where 0 <= it <= 12
+
+test "each pixel of the screen belongs to the last block that's drawn on it" (
+  boxes: List<(Rows, Rows, Edge, Breadth)>,
+  y: Rows,
+) {
+  slots = boxes.map(((top, height, left, width)) => Slot { top, height, left, right: left + width })
+  var areas = List.filled(boxes.size, 0)
+  for row in y..y + 8 {
+    for column in -4..10 {
+      front = boxes.find_last_where(
+        ((top, height, left, width)) => top <= row < top + height and left <= column < left + width
+      )
+      if front is some(block) { areas[block] += 1 }
+    }
+  }
+
+  expected = List.filled_by(areas.size, block => Sighting { block, area: areas[block] })
+  expect Page { slots }.sightings(Screen { y, height: 8 }) == expected.filter(each => each.area > 0)
 }
 
 test "a place in the story is followed through a shift" {

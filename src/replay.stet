@@ -39,8 +39,21 @@ pub fn Frame.distance_behind(self, then: Frame) -> Int {
 pub fn is_still(frames: [Frame], n: Size) -> Bool {
   if n == 0 { return false }
   (was, now) = (frames[n - 1], frames[n])
-  now.screen == was.screen
-    and (not now.is_rearranged or now.page.sightings(now.screen) == was.page.sightings(was.screen))
+  now.screen == was.screen and (not now.is_rearranged or now.shows_the_same_as(was))
+}
+
+// Each block has as many rows' worth in view. Areas would differ with the layouts' widths alone.
+fn Frame.shows_the_same_as(self, other: Frame) -> Bool {
+  (ours, theirs) = (@page.sightings(@screen), other.page.sightings(other.screen))
+  if ours.size != theirs.size { return false }
+  for index, seen in ours {
+    if seen.block != theirs[index].block { return false }
+    (our_width, their_width) =
+      (@page.slots[seen.block].width(), other.page.slots[seen.block].width())
+    if i128(seen.area) * their_width != i128(theirs[index].area) * our_width { return false }
+  }
+
+  true
 }
 
 // Returns how much visible time had passed when each frame began.

@@ -1,7 +1,7 @@
 // An article: its blocks, and where they are in each layout that it was measured in.
 import json
 import ./numbers
-import ./page { Page, Pin, Slot }
+import ./page { Page, Pin, Slot, max_pixels }
 
 const max_words = 1_000_000
 
@@ -56,10 +56,13 @@ fn parse_block(node: json.Node) -> Block {
 }
 
 fn parse_layout(layout: json.Node, blocks: [Block], positions: Map<Text, Size>) -> Page {
+  has_columns = layout.entries()
+    .any(entry => entry.value.at("left").has_value() or entry.value.at("width").has_value())
+
   var given = List<Slot?>.filled(blocks.size, none)
   for entry in layout.entries() {
     block = positions.get(entry.name) else fail entry.value.error("isn't one of the blocks")
-    given[block] = parse_slot(entry.value, block)
+    given[block] = parse_slot(entry.value, block, has_columns)
   }
 
   var slots = List<Slot>()
@@ -89,9 +92,15 @@ fn parse_layout(layout: json.Node, blocks: [Block], positions: Map<Text, Size>) 
   Page { slots }
 }
 
-fn parse_slot(node: json.Node, block: Size) -> Slot {
-  node.deny_unknown_names(["top", "height", "pin"])
-  slot = Slot { top: numbers.pixels(node.at("top")), height: numbers.pixels(node.at("height")) }
+fn parse_slot(node: json.Node, block: Size, has_columns: Bool) -> Slot {
+  node.deny_unknown_names(["top", "height", "left", "width", "pin"])
+  var slot = Slot { top: numbers.pixels(node.at("top")), height: numbers.pixels(node.at("height")) }
+  if has_columns {
+    left = numbers.rounded(node.at("left"), -max_pixels, max_pixels)
+    slot.left = i32(left)
+    slot.right = i32(left + numbers.rounded(node.at("width"), 1, max_pixels))
+  }
+
   pin = node.at("pin")
   if not pin.has_value() { return slot }
 

@@ -36,6 +36,35 @@ test "a mistake in a story is refused, with its place" {
   expect problem(`"pin"`, `"pinned"`).starts_with("layouts.phone.map.pinned ")
 }
 
+const desktop = """
+  \{"title": "Floods",
+   "blocks": [\{"id": "p1", "kind": "text", "words": 40}, \{"id": "map", "kind": "graphic"},
+              \{"id": "p2", "kind": "text", "words": 40}],
+   "layouts": \{"wide": \{"p1": \{"top": 0, "height": 400, "left": -10.4, "width": 499.5},
+                        "map": \{"top": 0, "height": 800, "left": 500, "width": 700},
+                        "p2": \{"top": 400, "height": 400, "left": 0, "width": 0.5}}}}
+  """
+
+test "columns are rounded, and may begin left of the page" {
+  expect parse(desktop).layouts["wide"].slots.map(slot => (Int(slot.left), slot.width()))
+    == [(-10, 500), (500, 700), (0, 1)]
+}
+
+fn desktop_problem(from: Str, to: Str) -> Text {
+  _ = parse(desktop.replace(from, to)) catch e { return "{e.path} {e.reason}" }
+  "no problem"
+}
+
+test "a layout has columns for all of its blocks or none" {
+  expect desktop_problem(`, "left": -10.4, "width": 499.5`, "") == "layouts.wide.p1.left is needed"
+  expect desktop_problem(`, "width": 700`, "") == "layouts.wide.map.width is needed"
+  expect problem(`"height": 0`, `"height": 0, "width": 5`) == "layouts.phone.map.left is needed"
+  expect desktop_problem("0.5", each("0.4", "100000001"))
+    == "layouts.wide.p2.width must be 1 to 100000000"
+  expect desktop_problem("-10.4", each("-100000001", "100000001"))
+    == "layouts.wide.p1.left must be -100000000 to 100000000"
+}
+
 expect parse(`{"title": "", "blocks": [], "layouts": {}}`) fails json.Error { path: "blocks", .. }
 
 type Few = Int where 0 <= it <= 3

@@ -54,12 +54,16 @@ fn distance_back(frames: [Frame], stops: [Stop], place: Place, stop: Stop) -> In
   min(place.travel - stop.travel, in_story)
 }
 
-// Lists the blocks of one kind that are at least half in view, or fill half of the screen.
+// Whether the block is at least half in view, or as much of it as would fill half of its columns.
+fn is_half_in_view(frame: Frame, share: Share) -> Bool {
+  slot = frame.page.slots[share.block]
+  share.area * 2 >= min(slot.height, frame.screen.height) * slot.width()
+}
+
 fn in_clear_view(story: Story, frame: Frame, look: Look, kind: Kind) -> List<Share> {
-  look.shares.filter(share => {
-    story.blocks[share.block].kind == kind
-      and share.rows * 2 >= min(frame.page.slots[share.block].height, frame.screen.height)
-  })
+  look.shares.filter(
+    share => story.blocks[share.block].kind == kind and is_half_in_view(frame, share)
+  )
 }
 
 // Returns the paragraph that's nearest to the middle of the screen.
@@ -76,7 +80,7 @@ fn paragraph_in_view(story: Story, frame: Frame, look: Look) -> Size? {
 fn graphic_in_view(story: Story, frame: Frame, look: Look, origin: Size?) -> Size? {
   var graphics = in_clear_view(story, frame, look, :graphic)
   if origin is some(paragraph) { graphics.retain(share => share.block < paragraph) }
-  graphics.max_by(share => share.rows)?.block
+  graphics.max_by(share => share.area)?.block
 }
 
 fn subject_of(story: Story, frame: Frame, look: Look, stop: Stop, origin: Size?) -> Subject {
@@ -84,7 +88,7 @@ fn subject_of(story: Story, frame: Frame, look: Look, stop: Stop, origin: Size?)
     return Subject { block, is_graphic: true, ms: stop.ms }
   }
 
-  largest = look.shares.max_by(share => share.rows) else panic("a pause has a block in view")
+  largest = look.shares.max_by(share => share.area) else panic("a pause has a block in view")
   Subject { block: largest.block, is_graphic: false, ms: stop.ms }
 }
 

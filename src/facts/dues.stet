@@ -20,17 +20,14 @@ pub spec fn awake_ms(frames: [Frame], n: Int, idle_ms: Int) -> Int {
   if frame.is_visible { max(min(frame.ms, idle_ms - quiet_ms(frames, n)), 0) } else { 0 }
 }
 
-// A block's words are spread evenly over its rows. This counts thousandths of a word.
+// A block's words are spread evenly over its area. This counts thousandths of a word.
 pub spec fn milliwords_of(story: Story, frame: Frame, block: Int) -> Int {
   claim result >= 0
 
   (some(written), some(slot)) = (story.blocks.get(block), frame.page.slots.get(block)) else return 0
-  rows = rows_in_view(frame.page, frame.screen.y, frame.screen.height, block)
-  if rows == 0 or slot.height == 0 {
-    0
-  } else {
-    (written.words * 1000 * rows).ceil_div(slot.height)
-  }
+  in_view = area_in_view(frame.page, frame.screen.y, frame.screen.height, block)
+  whole = slot.height * (slot.right - slot.left)
+  if in_view == 0 or whole <= 0 { 0 } else { (written.words * 1000 * in_view).ceil_div(whole) }
 }
 
 pub spec fn milliwords_on(story: Story, frame: Frame) -> Int {

@@ -1,53 +1,113 @@
-// Why cutting strips out of a screen counts the same rows as looking at each row does.
+// Why cutting patches out of a screen counts the same pixels as looking at each one does.
 part of page
 
-spec fn strips_on(strips: [Strip], row: Int) -> Int {
-  strips.count(strip => strip.top <= row < strip.bottom)
+spec fn Patch.has(self, row: Int, column: Int) -> Bool {
+  @top <= row < @bottom and @left <= column < @right
 }
 
-spec fn rows_between(strip: Strip, top: Int, bottom: Int) -> Int {
-  max(min(strip.bottom, bottom) - max(strip.top, top), 0)
+spec fn patches_on(patches: [Patch], row: Int, column: Int) -> Int {
+  patches.count(patch => patch.has(row, column))
 }
 
-// The strips have, once each, the screen's rows that no block from `first` on covers.
-spec fn are_clear_rows(strips: [Strip], page: Page, screen: Screen, first: Int) -> Bool {
+spec fn rows_between(patch: Patch, top: Int, bottom: Int) -> Int {
+  max(min(patch.bottom, bottom) - max(patch.top, top), 0)
+}
+
+spec fn columns_between(patch: Patch, left: Int, right: Int) -> Int {
+  max(min(patch.right, right) - max(patch.left, left), 0)
+}
+
+// How much the patches have of one row, from `left` to `right`.
+spec fn pixels_on(patches: [Patch], row: Int, left: Int, right: Int) -> Int {
+  patches.sum(patch => if patch.top <= row < patch.bottom {
+    columns_between(patch, left, right)
+  } else {
+    0
+  })
+}
+
+// The patches have, once each, the screen's pixels that no block from `first` on covers.
+spec fn are_clear_pixels(patches: [Patch], page: Page, screen: Screen, first: Int) -> Bool {
   bottom = screen.y + screen.height
-  every strip in strips { screen.y <= strip.top and strip.bottom <= bottom }
+  every patch in patches { screen.y <= patch.top and patch.bottom <= bottom }
     and every row in screen.y..bottom {
-      strips_on(strips, row) == if facts.is_clear(page, screen.y, first, row) { 1 } else { 0 }
+      every column in first_column..end_column {
+        patches_on(patches, row, column)
+          == if facts.is_clear(page, screen.y, first, row, column) { 1 } else { 0 }
+      }
     }
 }
 
-proof fn one_more_row(strips: [Strip], top: Int, row: Int) {
-  require top <= row
-  claim strips.sum(strip => rows_between(strip, top, row + 1))
-    == strips.sum(strip => rows_between(strip, top, row)) + strips_on(strips, row)
+proof fn one_more_column(patches: [Patch], row: Int, left: Int, column: Int) {
+  require left <= column
+  claim pixels_on(patches, row, left, column + 1)
+    == pixels_on(patches, row, left, column) + patches_on(patches, row, column)
 }
 
-proof fn overlaps_are_rows_in_view(
-  strips: [Strip],
+proof fn one_more_row(patches: [Patch], top: Int, row: Int, left: Int, right: Int) {
+  require top <= row
+  claim patches.sum(
+    patch => rows_between(patch, top, row + 1) * columns_between(patch, left, right)
+  )
+    == patches.sum(patch => rows_between(patch, top, row) * columns_between(patch, left, right))
+      + pixels_on(patches, row, left, right)
+}
+
+proof fn overlaps_are_pixels_in_view(
+  patches: [Patch],
+  page: Page,
+  screen: Screen,
+  block: Int,
+  row: Int,
+  end: Int,
+) {
+  require 0 <= block < page.slots.size and screen.y <= row < screen.y + screen.height
+  require are_clear_pixels(patches, page, screen, block + 1)
+
+  spec slot = page.slots[block]
+  spec top = facts.top_at(slot, screen.y)
+  claim facts.pixels_in_view(page, screen.y, block, row, end)
+    == if top <= row < top + slot.height {
+      pixels_on(patches, row, slot.left, min(end, slot.right))
+    } else {
+      0
+    }
+
+  if end > first_column {
+    overlaps_are_pixels_in_view(patches, page, screen, block, row, end - 1)
+    if slot.left < end { one_more_column(patches, row, slot.left, end - 1) }
+  }
+}
+
+proof fn overlaps_are_area_in_view(
+  patches: [Patch],
   page: Page,
   screen: Screen,
   block: Int,
   height: Int,
 ) {
   require 0 <= block < page.slots.size and 0 <= height <= screen.height
-  require are_clear_rows(strips, page, screen, block + 1)
+  require are_clear_pixels(patches, page, screen, block + 1)
 
-  spec top = facts.top_at(page.slots[block], screen.y)
-  spec bottom = top + page.slots[block].height
-  claim strips.sum(strip => rows_between(strip, top, min(bottom, screen.y + height)))
-    == facts.rows_in_view(page, screen.y, height, block)
+  spec slot = page.slots[block]
+  spec top = facts.top_at(slot, screen.y)
+  claim patches.sum(
+    patch => rows_between(patch, top, min(top + slot.height, screen.y + height))
+      * columns_between(patch, slot.left, slot.right)
+  ) == facts.area_in_view(page, screen.y, height, block)
 
   if height > 0 {
-    overlaps_are_rows_in_view(strips, page, screen, block, height - 1)
-    if top <= screen.y + height - 1 { one_more_row(strips, top, screen.y + height - 1) }
+    row = screen.y + height - 1
+    overlaps_are_area_in_view(patches, page, screen, block, height - 1)
+    overlaps_are_pixels_in_view(patches, page, screen, block, row, end_column)
+    if top <= row { one_more_row(patches, top, row, slot.left, slot.right) }
   }
 }
 
 proof fn unseen_block_covers_nothing(page: Page, y: Int, height: Int, block: Int) {
-  claim (facts.rows_in_view(page, y, height, block) == 0)
-    == every row in y..y + height { not facts.is_in_front(page, y, block, row) }
+  claim (facts.area_in_view(page, y, height, block) == 0) == every row in y..y + height {
+    every column in first_column..end_column { not facts.is_in_front(page, y, block, row, column) }
+  }
 }
 
 proof fn one_more_block(page: Page, screen: Screen, block: Int) {

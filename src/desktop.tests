@@ -1,0 +1,89 @@
+// Whole visits to stories with columns, asides and absent blocks.
+import ./events { Change }
+import ./passage { Passage, Settings }
+import ./replay
+import ./samples { Action, Wait }
+import ./story { Story }
+
+const settings = Settings { speed: 600, idle_ms: 180_000 }
+
+// A block's entry in a layout.
+fn box(id: Str, top: Int, height: Int, left: Int = 0, width: Int = 500) -> Text {
+  "\"{id}\": \{\"top\": {top}, \"height\": {height}, \"left\": {left}, \"width\": {width}}"
+}
+
+// Of the ids, "map" and "chart" are graphics, and the rest are paragraphs of 50 words. The layouts
+// are named "a", "b" and so on.
+fn story_of(ids: Str, layouts: [List<Text>]) -> Story {
+  blocks = ids.words().map(id => {
+    kind = if id == "map" or id == "chart" { `"graphic"` } else { `"text", "words": 50` }
+    "\{\"id\": \"{id}\", \"kind\": {kind}}"
+  })
+
+  named = List.filled_by(layouts.size, n => "\"{Char('a' + u8(n))}\": \{{layouts[n].join(", ")}}")
+  story.parse(
+    "\{\"title\": \"\", \"blocks\": [{blocks.join(", ")}], \"layouts\": \{{named.join(", ")}}}"
+  )
+}
+
+// Opens layout "a" at `y`, and ends 2,000 ms after the last step.
+fn passage_of(article: Story, y: Int, steps: [(Int, Change)], speed: Int = 600) -> Passage {
+  var visit = samples.visit(y, steps + [(2000, :hide)])
+  visit.opening.layout = "a"
+  passage.follow(article, visit, Settings { ..settings, speed })
+}
+
+// Gives each trip's origin and target. At this speed no pause is a first reading, which would hide
+// a trip.
+fn trips_of(article: Story, y: Int, steps: [(Int, Change)]) -> Text {
+  passage_of(article, y, steps, speed: 1).trips
+    .map(trip => {
+      origin = if trip.origin is some(index) { article.blocks[index].id } else { "none" }
+      "{origin}>{article.blocks[trip.target].id}"
+    })
+    .join(" ")
+}
+
+test "a block is only covered where a later one overlaps it both ways" {
+  (left, expected) = each((700, [4000, 10_000]), (350, [2333, 11_667]))
+  article = story_of("map p1", [[box("map", 0, 800, width: 700), box("p1", 0, 800, left)]])
+  expect passage_of(article, 0, [(12_000, :show)]).marks.map(mark => Int(mark.ms)) == expected
+}
+
+test "the largest block goes by area" {
+  (width, expected) = each((599, "p3>p1"), (601, "p3>p2"))
+  article = story_of("p1 p2 p3", [
+    [box("p1", 0, 600, width: 200), box("p2", 600, 200, width: width), box("p3", 800, 800)],
+  ])
+  expect trips_of(article, 800, [(2000, :scroll(0))]) == expected
+}
+
+test "half in view is half of a block's area, or half of its width times the screen's height" {
+  (left, expected) = each((250, "p2>map"), (249, "p2>p1"))
+  article = story_of("map p1 p2", [
+    [box("map", 0, each(400, 2000)), box("p1", 0, 2000, left), box("p2", 2000, 800)],
+  ])
+  expect trips_of(article, 2000, [(2000, :scroll(0))]) == expected
+}
+
+// The sample story, with the same columns for all the blocks of each layout.
+fn floods_in_columns(phone: Str, wide: Str) -> Story {
+  (first, some(second)) = samples.story_json.cut_text(`"wide"`) else panic("there's a wide layout")
+  story.parse(
+    first.replace(`"top"`, phone + `"top"`) + `"wide"` + second.replace(`"top"`, wide + `"top"`)
+  )
+}
+
+test "giving all the blocks the same columns changes nothing" (actions: List<(Wait, Action)>) {
+  visit = samples.visit(0, samples.steps_of(actions))
+  article = floods_in_columns(each("", `"left": 8, "width": 377, `), `"left": -3, "width": 1201, `)
+  (plain, ruled) =
+    (passage.follow(samples.floods(), visit, settings), passage.follow(article, visit, settings))
+  expect (ruled.marks, ruled.trips, ruled.stops, ruled.spans)
+    == (plain.marks, plain.trips, plain.stops, plain.spans)
+}
+
+test "a resize that only changes the blocks' widths leaves the screen still" {
+  article = story_of("p1", [[box("p1", 0, 800)], [box("p1", 0, 800, width: 900)]])
+  expect replay.is_still(passage_of(article, 100, [(500, :resize(800, "b"))]).frames, 1)
+}
