@@ -48,7 +48,8 @@
 ### Who scrolled
 - Scrolling within 250 ms of visible time before or after a shift or a resize is the browser's, up
   to the distance that the change could explain. So is any scrolling in a hidden tab. A block that a
-  new layout lacks explains scrolling up by as far as it reached below that layout's end.
+  new layout lacks explains scrolling up by as far as it reached below that layout's end, and if it
+  was at the top of the screen, scrolling down to where the story goes on.
 - Only the reader's own scroll, or showing the tab again, ends or puts off idleness.
 
 ### Pace

@@ -1,5 +1,6 @@
 // Whole visits to stories with columns, asides and absent blocks.
 import ./events { Change }
+import ./motion
 import ./passage { Passage, Settings }
 import ./replay
 import ./samples { Action, Wait }
@@ -11,6 +12,8 @@ const settings = Settings { speed: 600, idle_ms: 180_000 }
 fn box(id: Str, top: Int, height: Int, left: Int = 0, width: Int = 500) -> Text {
   "\"{id}\": \{\"top\": {top}, \"height\": {height}, \"left\": {left}, \"width\": {width}}"
 }
+
+fn lacks(id: Str) -> Text { "\"{id}\": null" }
 
 // Of the ids, "map" and "chart" are graphics, and the rest are paragraphs of 50 words. The layouts
 // are named "a", "b" and so on.
@@ -86,4 +89,100 @@ test "giving all the blocks the same columns changes nothing" (actions: List<(Wa
 test "a resize that only changes the blocks' widths leaves the screen still" {
   article = story_of("p1", [[box("p1", 0, 800)], [box("p1", 0, 800, width: 900)]])
   expect replay.is_still(passage_of(article, 100, [(500, :resize(800, "b"))]).frames, 1)
+}
+
+// Layout "a" has an ad of 1,000 rows after p2 and another at the end. Layout "b" has neither.
+fn with_ads() -> Story {
+  story_of("p1 p2 ad p3 foot", [
+    [
+      box("p1", 0, 1000),
+      box("p2", 1000, 1000),
+      box("ad", 2000, 1000),
+      box("p3", 3000, 1000),
+      box("foot", 4000, 1000),
+    ],
+    [box("p1", 0, 500), box("p2", 500, 1000), lacks("ad"), box("p3", 1500, 500), lacks("foot")],
+  ])
+}
+
+test "a block earns nothing while its layout lacks it, even if it's shifted" {
+  followed = passage_of(with_ads(), 2000, [
+    (3000, :resize(800, "b")),
+    (0, :shift(2, 900)),
+    (0, :scroll(each(0, 1200))),
+  ])
+  expect followed.marks[2].ms == 3000
+}
+
+test "shifting an absent block excuses no scroll, and is forgotten by the next layout" {
+  frames = passage_of(with_ads(), 0, [
+    (0, :resize(800, "b")),
+    (900, :shift(2, 5)),
+    (0, :resize(800, "a")),
+  ]).frames
+  expect frames[2].page == frames[1].page and not frames[2].is_rearranged
+  expect frames[3].page == frames[0].page
+}
+
+// Checks that `place` is just where the reader's text is after the steps, however late they go
+// there.
+fn expect_place(article: Story, y: Int, steps: [(Int, Change)], place: Int) {
+  (beyond, count) = each((0, 0), (266, 0), (267, 1))
+  back = (each(1500, 30_000), Change.scroll(place - beyond))
+  expect passage_of(article, y, steps + [back], speed: 1).trips.size == count
+}
+
+test "a place is regained whether the block after it comes or goes" {
+  expect_place(with_ads(), 1100, [(2000, :resize(800, "b"))], 600)
+
+  article = story_of("p1 p2 ad p3", [
+    [box("p1", 0, 2000), box("p2", 2000, 800), lacks("ad"), box("p3", 2800, 800)],
+    [box("p1", 0, 1000), box("p2", 1000, 800), box("ad", 1800, 800), box("p3", 2600, 800)],
+  ])
+
+  expect_place(article, 2400, [(2000, :resize(800, "b"))], 1400)
+}
+
+test "a place in what's now the last block is as far through it" {
+  expect_place(with_ads(), 3200, [(2000, :resize(800, "b"))], 1600)
+}
+
+test "if the reader's text has gone, their place is where the story goes on or ends" {
+  (y, place) = each((2100, 1500), (4100, 2000))
+  expect_place(with_ads(), y, [(2000, :resize(800, "b"))], place)
+}
+
+test "a browser may scroll up because the last block has gone" {
+  article = story_of("p1 foot", [
+    [box("p1", 0, 2000), box("foot", 2000, 1000)],
+    [box("p1", 0, 2000), lacks("foot")],
+  ])
+  (y, expected) = each((1200, ""), (900, "foot>p1"))
+  var pair: List<Change> = [:resize(800, "b"), :scroll(y)]
+  if each(false, true) { pair.reverse() }
+  expect trips_of(article, 2200, [(2000, pair[0]), (16, pair[1])]) == expected
+}
+
+test "a browser may scroll down to the block after one that has gone" {
+  article = story_of("ad p1", [
+    [box("ad", 0, 400), box("p1", 400, 800)],
+    [lacks("ad"), box("p1", 900, 800)],
+  ])
+  frames = passage_of(article, 0, [(2000, :resize(800, "b")), (16, :scroll(500))]).frames
+  expect motion.own_moves(frames) == [0, 0, 0, 0]
+}
+
+test "a block that every layout lacks changes nothing for the others" (
+  actions: List<(Wait, Action)>,
+) {
+  source = samples.story_json
+    .replace(`"words": 50}],`, `"words": 50}, {"id": "x", "kind": "other"}],`)
+    .replace(`"p1": `, `"x": null, "p1": `)
+  visit = samples.visit(0, samples.steps_of(actions))
+  (plain, padded) = (
+    passage.follow(samples.floods(), visit, settings),
+    passage.follow(story.parse(source), visit, settings),
+  )
+  expect padded.marks[..plain.marks.size] == plain.marks
+  expect (padded.trips, padded.stops, padded.spans) == (plain.trips, plain.stops, plain.spans)
 }

@@ -48,6 +48,11 @@ pub spec fn layout_after(opening: Opening, events: [Event]) -> Text {
   layout_after(opening, events[..events.size - 1])
 }
 
+// The page's layout doesn't lack this block.
+pub spec fn has(page: Page, block: Int) -> Bool {
+  page.slots.get(block) is some(slot) and slot.role is not :absent
+}
+
 // When a block gets a new height, the blocks after it move by its growth, unless it's a backdrop.
 // So does the end of each pinned section that isn't wholly above it. Nothing else changes.
 pub spec fn is_shifted(before: Page, block: Int, height: Int, after: Page) -> Bool {
@@ -78,7 +83,8 @@ pub proof fn a_shift_can_be_undone(
 }
 
 spec fn is_moved(was: Slot, now: Slot, top_by: Int, end_by: Int) -> Bool {
-  is_same_block = (now.left, now.right, now.pushes) == (was.left, was.right, was.pushes)
+  is_same_block =
+    (now.left, now.right, now.pushes, now.role) == (was.left, was.right, was.pushes, was.role)
   is_same_block and now.top == was.top + top_by and match was.pin {
     some(pin) => now.pin is some(moved)
       and (moved.offset, moved.last) == (pin.offset, pin.last)
@@ -96,7 +102,7 @@ pub spec fn is_next_page(
   after: Page,
 ) -> Bool {
   match change {
-    :shift(block, height) => is_shifted(before, block, height, after)
+    :shift(block, height) if has(before, block) => is_shifted(before, block, height, after)
     :resize(_, some(name)) if name != layout => is_measured(story, name, after)
     else => after == before
   }
@@ -112,8 +118,11 @@ pub spec fn is_left_by(frame: Frame, opening: Opening, events: [Event]) -> Bool 
     and frame.screen.y == y_after(opening, events)
     and frame.screen.height == height_after(opening, events)
     and frame.is_visible == is_visible_after(opening, events)
-    and frame.is_rearranged
-      == (events.last() is some(last) and last.change is :resize(_, _) | :shift(_, _))
+    and frame.is_rearranged == (events.last() is some(last) and rearranges(last.change, frame.page))
+}
+
+spec fn rearranges(change: Change, page: Page) -> Bool {
+  change is :resize(_, _) or (change is :shift(block, _) and has(page, block))
 }
 
 // Frame n is what the first n events leave, and lasts until the next one. This fixes every field,
@@ -155,7 +164,9 @@ pub spec fn top_at(slot: Slot, y: Int) -> Int {
 }
 
 pub spec fn is_drawn_on(slot: Slot, y: Int, row: Int, column: Int) -> Bool {
-  top_at(slot, y) <= row < top_at(slot, y) + slot.height and slot.left <= column < slot.right
+  slot.role is not :absent
+    and top_at(slot, y) <= row < top_at(slot, y) + slot.height
+    and slot.left <= column < slot.right
 }
 
 // No block from `first` on is drawn on this pixel of the page.

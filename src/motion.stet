@@ -12,8 +12,23 @@ fn reach(before: Frame, after: Frame) -> (Size, Size) {
   claim result.0 == facts.pull(before, after)
 
   var up = 0, down = 0
+  end = after.page.end()
   for block, was in before.page.slots {
     now = after.page.slots[block]
+    if was.role is :absent { continue }
+
+    // A browser can't follow a block that has gone, but the page may now end above it. And if it
+    // was at the top of the screen, the browser follows what comes next.
+    if now.role is :absent {
+      up = max(up, was.top + was.height - end)
+      y = before.screen.y
+      if was.top <= y < was.top + was.height {
+        down = max(down, before.page.same_place(y, after.page) - y)
+      }
+
+      continue
+    }
+
     top_moved = now.top - was.top
     bottom_moved = top_moved + now.height - was.height
 

@@ -18,6 +18,10 @@ pub type Column = i32 where first_column <= it <= end_column
 // `until`. That's the end of its section, which has the blocks up to `last` however they shift.
 pub data Pin { offset: Pixels = 0, until: Int, last: Size }
 
+pub type Role =
+  | flow    // It follows the blocks before it down the page.
+  | absent  // The layout lacks it, so its slot means nothing.
+
 pub data Slot {
   top: Int,
   height: Pixels,
@@ -26,6 +30,7 @@ pub data Slot {
   pin: Pin? = none,
   // Whether the blocks after this one move when its height changes. A backdrop pushes nothing.
   pushes: Bool = true,
+  role: Role = :flow,
 }
 
 // One slot for each block, in the story's order. Where two overlap, the later one is in front.
@@ -98,7 +103,7 @@ pub fn Page.sightings(self, screen: Screen) -> List<Sighting> {
     proof overlaps_are_area_in_view(uncovered, self, screen, block, screen.height)
     proof one_more_block(self, screen, block)
     proof unseen_block_covers_nothing(self, screen.y, screen.height, block)
-    if drawn.overlap(screen.strip()) == 0 { continue }
+    if drawn.overlap(screen.strip()) == 0 or slot.role is :absent { continue }
     patch = Patch { top: drawn.top, bottom: drawn.bottom, left: slot.left, right: slot.right }
     area = uncovered.sum(piece => piece.overlap(patch))
     prove area == uncovered.sum(
@@ -158,7 +163,7 @@ fn cut_out(patches: [Patch], hole: Patch) -> List<Patch> {
 // Gives a block a new height, as when its image arrives. The blocks after it move, and a pinned
 // section that holds it stretches.
 pub fn Page.set_height(edit self, block: Size, height: Pixels) {
-  require block < @slots.size
+  require block < @slots.size and @slots[block].role is not :absent
   claim facts.is_shifted(old self, block, height, self)
 
   before = @slots[block]
@@ -172,14 +177,33 @@ pub fn Page.set_height(edit self, block: Size, height: Pixels) {
   }
 }
 
+// Returns the top of the next block in the flow.
+fn Page.next_top(self, block: Size) -> Int? {
+  @slots[block + 1..].first_where(slot => slot.role is :flow)?.top
+}
+
+// Returns the bottom edge of the last block in the flow.
+pub fn Page.end(self) -> Int {
+  claim result == facts.end_of(self)
+
+  last = @slots.last_where(slot => slot.role is :flow) else panic("a layout has a block")
+  last.top + last.height
+}
+
 // Finds the place in `other` that has what this page has at `y`.
 pub fn Page.same_place(self, y: Int, other: Page) -> Int {
   require @slots.size == other.slots.size
   claim result == facts.place_in(self, y, other)
 
-  block = @slots.find_last_where(slot => slot.top <= y) else return y
-  (was, now) = (@slots[block].top, other.slots[block].top)
-  if block + 1 == @slots.size { return now + y - was }
+  block = @slots.find_last_where(slot => slot.top <= y and slot.role is :flow) else return y
+  (was, now) = (@slots[block], other.slots[block])
+  if now.role is :absent { return other.next_top(block) else other.end() }
 
-  now + (y - was) * (other.slots[block + 1].top - now) / (@slots[block + 1].top - was)
+  // Each page has its own next block, or one that only the other has would stretch this one's text.
+  (was_end, now_end) = (@next_top(block), other.next_top(block))
+  if was_end is none and now_end is none { return now.top + y - was.top }
+
+  was_room = (was_end else max(was.top + was.height, y + 1)) - was.top
+  now_room = (now_end else now.top + now.height) - now.top
+  now.top + (y - was.top) * now_room / was_room
 }

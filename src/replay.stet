@@ -11,7 +11,7 @@ pub data Frame {
   page: Frozen<Page>,
   screen: Screen,
   is_visible: Bool,
-  is_rearranged: Bool = false,  // It began with a shift or a resize.
+  is_rearranged: Bool = false,  // It began with a resize, or a shift of a block that's there.
 }
 
 pub fn Frame.visible_ms(self) -> Time {
@@ -27,9 +27,9 @@ pub fn Frame.distance_behind(self, then: Frame) -> Int {
   var place = then.page.same_place(then.screen.y, @page)
   for block, was in then.page.slots {
     row = was.top - then.screen.y
-    if was.height > 0 and 0 <= row < then.screen.height {
-      place = min(place, @page.slots[block].top - row)
-    }
+    if was.height == 0 or not (0 <= row < then.screen.height) { continue }
+    now = @page.slots[block]
+    if was.role is not :absent and now.role is not :absent { place = min(place, now.top - row) }
   }
 
   place - @screen.y
@@ -110,7 +110,7 @@ pub fn frames(story: Story, visit: Visit) -> List<Frame> {
 
     done.push(Frame { ..frame, ms: event.at - frame.at })
     frame.at = event.at
-    frame.is_rearranged = event.change is :resize(_, _) | :shift(_, _)
+    frame.is_rearranged = event.change is :resize(_, _)
     match event.change {
       :scroll(y) => frame.screen.y = y
       :resize(height, named) => {
@@ -122,7 +122,10 @@ pub fn frames(story: Story, visit: Visit) -> List<Frame> {
           frame.page = story.layouts[name]
         }
       }
-      :shift(block, height) => frame.page.edit_value(page => page.set_height(block, height))
+      :shift(block, height) => if frame.page.slots[block].role is not :absent {
+        frame.page.edit_value(page => page.set_height(block, height))
+        frame.is_rearranged = true
+      }
       :hide => frame.is_visible = false
       :show => frame.is_visible = true
     }

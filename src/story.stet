@@ -65,11 +65,14 @@ fn parse_layout(layout: json.Node, blocks: [Block], positions: Map<Text, Size>) 
     given[block] = parse_slot(entry.value, block, has_columns)
   }
 
-  var slots = List<Slot>()
+  var slots = List<Slot>(), flow = List<Size>()
   for index, block in blocks {
     slot = given[index] else fail layout.at(block.id).error("is needed")
-    if index > 0 {
-      edit previous = slots[index - 1]
+    slots.push(slot)
+    if slot.role is not :flow { continue }
+
+    if flow.last() is some(before) {
+      edit previous = slots[before]
       if slot.top < previous.top {
         fail layout.at(block.id).error("is above the block before it")
       }
@@ -78,14 +81,17 @@ fn parse_layout(layout: json.Node, blocks: [Block], positions: Map<Text, Size>) 
       previous.pushes = slot.top + 1 >= previous.top + previous.height
     }
 
-    slots.push(slot)
+    flow.push(index)
   }
 
+  if flow.is_empty() { fail layout.error("needs at least one block") }
+
   // A pinned section has the later blocks that begin above its end.
-  tops = slots.map(slot => slot.top)
+  tops = flow.map(block => slots[block].top)
   for edit slot in slots {
     if edit slot.pin is some(pin) {
-      pin.last = max(pin.last, tops.partition_point(top => top < pin.until) - 1)
+      above = tops.partition_point(top => top < pin.until)
+      if above > 0 { pin.last = max(pin.last, flow[above - 1]) }
     }
   }
 
@@ -93,6 +99,10 @@ fn parse_layout(layout: json.Node, blocks: [Block], positions: Map<Text, Size>) 
 }
 
 fn parse_slot(node: json.Node, block: Size, has_columns: Bool) -> Slot {
+  if not node.has_value() {
+    return Slot { top: 0, height: 0, pushes: false, role: :absent }
+  }
+
   node.deny_unknown_names(["top", "height", "left", "width", "pin"])
   var slot = Slot { top: numbers.pixels(node.at("top")), height: numbers.pixels(node.at("height")) }
   if has_columns {

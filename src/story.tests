@@ -65,6 +65,25 @@ test "a layout has columns for all of its blocks or none" {
     == "layouts.wide.p1.left must be -100000000 to 100000000"
 }
 
+test "the rules on order, backdrops and sections pass over an absent block" {
+  lacking = source.replace(`{"top": 600.5, "height": 199.5}`, "null")
+  (top, pushes) = each(("800", true), ("700", false))
+  slots = parse(lacking.replace(`"top": 800`, `"top": ` + top)).layouts["phone"].slots
+  expect slots.map(slot => slot.role) == [:flow, :absent, :flow]
+  expect slots[0].pushes == pushes and slots[0].pin?.last == 2
+  expect parse(lacking.replace(`"top": 0`, `"top": 801`)) fails json.Error {
+    path: "layouts.phone.ad",
+    ..,
+  }
+}
+
+test "an absent block needs no columns, but a layout needs a block" {
+  expect desktop_problem(`{"top": 0, "height": 800, "left": 500, "width": 700}`, "null")
+    == "no problem"
+  expect problem(`"layouts": {`, `"layouts": {"none": {"map": null, "p1": null, "ad": null}, `)
+    == "layouts.none needs at least one block"
+}
+
 expect parse(`{"title": "", "blocks": [], "layouts": {}}`) fails json.Error { path: "blocks", .. }
 
 type Few = Int where 0 <= it <= 3

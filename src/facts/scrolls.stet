@@ -13,13 +13,28 @@ pub spec fn scroll_to(frames: [Frame], n: Int) -> Int {
   if 0 < n < frames.size { frames[n].screen.y - frames[n - 1].screen.y } else { 0 }
 }
 
-// The furthest that a top or bottom edge moved up, among the first `count` blocks.
+// The bottom edge of the last block that's in the flow.
+pub spec fn end_of(page: Page) -> Int {
+  last = page.slots.last_where(slot => slot.role is :flow) else return 0
+  last.top + last.height
+}
+
+// The furthest that a top or bottom edge moved up, among the first `count` blocks. One that has
+// gone counts as moving its bottom edge to the end of the new page.
 pub spec fn greatest_rise(before: Page, after: Page, count: Int) -> Int {
   claim result >= 0
 
   if not (0 < count <= min(before.slots.size, after.slots.size)) { return 0 }
   (was, now) = (before.slots[count - 1], after.slots[count - 1])
-  max(greatest_rise(before, after, count - 1), was.top - now.top + max(was.height - now.height, 0))
+  rise = if was.role is :absent {
+    0
+  } else if now.role is :absent {
+    was.top + was.height - end_of(after)
+  } else {
+    was.top - now.top + max(was.height - now.height, 0)
+  }
+
+  max(greatest_rise(before, after, count - 1), rise)
 }
 
 // How far up a browser may scroll for a change: to follow the text, or to fill a taller screen.
@@ -80,6 +95,7 @@ pub proof fn anchoring_is_the_browsers(
   require 0 < scroll < frames.size and 0 < shift < frames.size and (scroll - shift).abs() == 1
   require frames[min(scroll, shift) - 1].visible_ms() > 500 and frames[min(scroll, shift)].ms <= 250
   require frames[shift].is_rearranged and scroll_to(frames, shift) == 0
+  require has(frames[shift - 1].page, block)
   require is_shifted(frames[shift - 1].page, block, height, frames[shift].page)
   require scroll_to(frames, scroll) >= height - frames[shift - 1].page.slots[block].height
 
@@ -91,21 +107,32 @@ pub proof fn anchoring_is_the_browsers(
   }
 }
 
+// The first block after this one that's in the flow.
+spec fn next_in_flow(page: Page, block: Int) -> Slot? {
+  if not (0 <= block < page.slots.size) { return none }
+  page.slots[block + 1..].first_where(slot => slot.role is :flow)
+}
+
 // Where `after` has the text that `before` has at `y`. That's the same part of the way from one
-// block's top to the next's.
+// block's top to the next's in each page's flow, or to its own bottom if just one page has no next.
+// If the block has gone, it's where the flow goes on.
 pub spec fn place_in(before: Page, y: Int, after: Page) -> Int {
-  block = before.slots.find_last_where(slot => slot.top <= y) else return y
+  block = before.slots.find_last_where(slot => slot.top <= y and slot.role is :flow) else return y
   now = after.slots.get(block) else return y
   was = before.slots[block]
-  (some(next_was), some(next_now)) =
-    (before.slots.get(block + 1), after.slots.get(block + 1)) else return now.top + y - was.top
-  now.top + (y - was.top) * (next_now.top - now.top) / (next_was.top - was.top)
+  (next_was, next_now) = (next_in_flow(before, block)?.top, next_in_flow(after, block)?.top)
+  if now.role is :absent { return next_now else end_of(after) }
+  if next_was is none and next_now is none { return now.top + y - was.top }
+
+  was_end = next_was else max(was.top + was.height, y + 1)
+  now_end = next_now else now.top + now.height
+  now.top + (y - was.top) * (now_end - now.top) / (was_end - was.top)
 }
 
 // A place below a block moves by just as much as that block grows.
 pub proof fn a_place_follows_its_text(before: Page, block: Int, height: Int, after: Page, y: Int) {
   require is_shifted(before, block, height, after) and before.slots[block].pushes
-  require block + 1 < before.slots.size and before.slots[block + 1].top <= y
+  require next_in_flow(before, block) is some(next) and next.top <= y
 
   claim place_in(before, y, after) == y + height - before.slots[block].height
 }
@@ -116,6 +143,8 @@ pub spec fn has_risen(now: Frame, then: Frame, pixels: Int) -> Bool {
   now.screen.y - pixels >= place_in(then.page, then.screen.y, now.page)
     or any block, was in then.page.slots {
       was.height > 0
+        and has(then.page, block)
+        and has(now.page, block)
         and 0 <= was.top - then.screen.y < then.screen.height
         and now.page.slots.get(block) is some(slot)
         and slot.top - now.screen.y + pixels <= was.top - then.screen.y
