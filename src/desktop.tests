@@ -114,6 +114,22 @@ test "a block earns nothing while its layout lacks it, even if it's shifted" {
   expect followed.marks[2].ms == 3000
 }
 
+test "a block is absent only if none of the visit's layouts has it, however briefly" {
+  article = story_of("p1 ad p2", [
+    [box("p1", 0, 0), lacks("ad"), box("p2", 0, 800)],
+    [box("p1", 0, 0), box("ad", 0, 0), box("p2", 0, 800)],
+  ])
+  expect passage_of(article, 0, []).marks.map(mark => mark.outcome) == [:jumped, :absent, :skimmed]
+
+  glimpse: List<(Int, Change)> = [
+    (0, :hide),
+    (0, :resize(800, "b")),
+    (0, :resize(800, "a")),
+    (0, :show),
+  ]
+  expect passage_of(article, 0, glimpse).marks[1].outcome == :jumped
+}
+
 test "shifting an absent block excuses no scroll, and is forgotten by the next layout" {
   frames = passage_of(with_ads(), 0, [
     (0, :resize(800, "b")),

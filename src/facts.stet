@@ -53,6 +53,11 @@ pub spec fn has(page: Page, block: Int) -> Bool {
   page.slots.get(block) is some(slot) and slot.role is not :absent
 }
 
+// None of the visit's layouts has this block.
+pub spec fn is_absent(frames: [Frame], block: Int) -> Bool {
+  every frame in frames { not has(frame.page, block) }
+}
+
 // When a block gets a new height, the blocks after it move by its growth, unless it's a backdrop.
 // So does the end of each pinned section that isn't wholly above it. Nothing else changes.
 pub spec fn is_shifted(before: Page, block: Int, height: Int, after: Page) -> Bool {
@@ -123,6 +128,13 @@ pub spec fn is_left_by(frame: Frame, opening: Opening, events: [Event]) -> Bool 
 
 spec fn rearranges(change: Change, page: Page) -> Bool {
   change is :resize(_, _) or (change is :shift(block, _) and has(page, block))
+}
+
+// The page only changes in a frame that says so.
+pub spec fn keep_their_pages(frames: [Frame]) -> Bool {
+  every n in 1..frames.size {
+    frames[n].is_rearranged or frames[n].page.slots == frames[n - 1].page.slots
+  }
 }
 
 // Frame n is what the first n events leave, and lasts until the next one. This fixes every field,

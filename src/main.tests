@@ -117,6 +117,70 @@ test "a visit with more than 20,000 shifts is left out, and changes nobody else'
   })
 }
 
+// The story, with a layout that has only its last block.
+fn with_short_layout() -> Text {
+  story_file.replace(
+    `"layouts": {`,
+    `"layouts": {"short": {"intro": null, "chart": null, "why": {"top": 0, "height": 800}}, `,
+  )
+}
+
+const short_opening = `"open", "layout": "short", "height": 800`
+
+test "a block's figures in the text are of the visits that had it, or zero" with scenarios {
+  log = event_file + log_line(:c, 0, short_opening) + log_line(:c, 1000, `"hide"`)
+  with_tool(() => {
+    scenarios.write_file("story", with_short_layout())
+    expect run_command("story log").stdout == overview
+    expect run_command("story -", input: log).stdout.contains("""
+      intro  text         13.0s       6.5s   50%      50%      0%            ##########----------
+      chart  graphic      10.0s       5.0s   50%       0%     50%         1  ##########
+      why    text         18.0s       6.0s   33%      67%      0%            #######-------------
+      intro: absent from 1 of 3 visits
+      chart: absent from 1 of 3 visits
+
+      PARAGRAPHS
+      """)
+
+    expect run_command("story - --visit c", input: log).stdout.contains("""
+      chart  graphic       0.0s       0.0s    0%       0%      0%
+      why    text          1.0s       1.0s    0%     100%      0%            --------------------
+      intro: absent from 1 of 1 visit
+      """)
+  })
+}
+
+test "an absent block's id can't send controls to the terminal" with scenarios {
+  with_tool(() => {
+    scenarios.write_file("story", with_short_layout().replace("intro", `in\u001bro`))
+    output = run_command("story -", input: log_line(:c, 0, short_opening)).stdout
+    expect output.contains("ro: absent from") and not output.has(27)
+  })
+}
+
+test "only a block that some layout lacks has an absent count in JSON" with scenarios {
+  with_tool(() => {
+    scenarios.write_file("story", with_short_layout())
+    printed = json.parse(run_command("story log --json").stdout)
+    expect printed.at("blocks").items().map(block => block.at("absent").json())
+      == ["0", "0", "null"]
+    expect printed.at("blocks").item(2).get("absent") is none
+  })
+}
+
+test "shifts of an absent block aren't damage, but count toward the limit" with scenarios {
+  (count, exit_code) = each((20_000, 0), (20_001, 1))
+  var log = log_line(:c, 0, short_opening)
+  for at in 0..count {
+    log.add(log_line(:c, at, `"shift", "block": "chart", "height": 5`))
+  }
+
+  with_tool(() => {
+    scenarios.write_file("story", with_short_layout())
+    expect run_command("story -", input: log).exit_code == exit_code
+  })
+}
+
 fn refused(message: Str) -> CommandResult {
   CommandResult { exit_code: 2, stderr: "scrollstory: {message}\n" }
 }

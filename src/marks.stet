@@ -16,7 +16,7 @@ pub const glance_ms = 500
 // first line in view would do.
 const tenths_to_read = 8
 
-pub type Outcome = read | skimmed | jumped | unreached
+pub type Outcome = read | skimmed | jumped | unreached | absent
 
 pub data Mark { ms: Size, outcome: Outcome }
 
@@ -32,15 +32,17 @@ pub spec fn Mark.is_earned(self, frames: [Frame], block: Int, words: Int, speed:
 pub spec fn Mark.is_seen(self) -> Bool { @outcome is :read | :skimmed }
 
 // A block is seen if it had half a second on the screen. One that wasn't is jumped if a later one
-// was.
+// was, unless it's absent.
 pub spec fn are_sorted_by_sight(all: [Mark], frames: [Frame], idle_ms: Int) -> Bool {
   every block, each in all {
-    if each.is_seen() {
-      facts.on_screen_ms(frames, block) >= 500
-    } else {
-      facts.seen_ms(frames, frames.size, block, idle_ms) < 500
-        and (each.outcome is :jumped) == any later in block + 1..all.size { all[later].is_seen() }
-    }
+    (each.outcome is :absent) == facts.is_absent(frames, block)
+      and if each.is_seen() {
+        facts.on_screen_ms(frames, block) >= 500
+      } else {
+        is_passed = any later in block + 1..all.size { all[later].is_seen() }
+        facts.seen_ms(frames, frames.size, block, idle_ms) < 500
+          and (each.outcome is :jumped) == (is_passed and not facts.is_absent(frames, block))
+      }
   }
 }
 
@@ -115,6 +117,28 @@ fn add_look(edit tallies: List<Tally>, frame: Frame, look: Look, pace: Pace, clo
   }
 }
 
+// What a visit's layouts made of a block.
+type Presence { is_absent: Bool = true }
+
+fn presences(story: Story, frames: [Frame]) -> List<Presence> {
+  proved require facts.keep_their_pages(frames)
+  claim result.size == story.blocks.size
+  claim every block, presence in result { presence.is_in(frames, block) }
+
+  var all = List.filled(story.blocks.size, Presence {})
+  for n, frame in frames {
+    invariant every block, presence in all { presence.is_in(frames[..n], block) }
+
+    if n > 0 and not frame.is_rearranged { continue }
+    for block, edit presence in all {
+      role = frame.page.slots[block].role
+      if role is not :absent { presence.is_absent = false }
+    }
+  }
+
+  all
+}
+
 // Returns a mark for each block. There's a look and a pace for each frame.
 pub fn mark(
   story: Story,
@@ -125,6 +149,7 @@ pub fn mark(
 ) -> List<Mark> {
   require frames.size == looks.size == paces.size
   proved require attention.are_looks_at(looks, story, frames, settings.idle_ms)
+  proved require facts.keep_their_pages(frames)
   claim result.size == story.blocks.size
   claim every block, mark in result {
     mark.is_earned(frames, block, story.blocks[block].words, settings.speed)
@@ -170,13 +195,14 @@ pub fn mark(
     enough_tenths_have_stayed(earned, frames, block)
   }
 
-  judge(story, tallies, settings.speed)
+  judge(story, tallies, presences(story, frames), settings.speed)
 }
 
-fn judge(story: Story, tallies: [Tally], speed: WordsPerMinute) -> List<Mark> {
+fn judge(story: Story, tallies: [Tally], present: [Presence], speed: WordsPerMinute) -> List<Mark> {
+  require present.size == tallies.size
   claim result.size == tallies.size
   claim result.sum(each => each.ms) == tallies.sum(earned => earned.ms)
-  claim every block, each in result { each.is_verdict_on(story, tallies, block, speed) }
+  claim every block, each in result { each.is_verdict_on(story, tallies, present, block, speed) }
 
   furthest = tallies.find_last_where(earned => earned.shown_ms >= glance_ms)
   var marks = List<Mark>()
@@ -185,6 +211,8 @@ fn judge(story: Story, tallies: [Tally], speed: WordsPerMinute) -> List<Mark> {
       :read
     } else if earned.shown_ms >= glance_ms {
       :skimmed
+    } else if present[block].is_absent {
+      :absent
     } else if furthest is some(last) and block < last {
       :jumped
     } else {

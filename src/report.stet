@@ -35,7 +35,11 @@ pub fn overview(summary: Summary, left_out: Int) -> Text {
   text.add("\n")
   if summary.visits == 0 { return text }
 
-  text + time_section(summary) + block_section(summary) + sender_section(summary)
+  text
+    + time_section(summary)
+    + block_section(summary)
+    + absence_lines(summary)
+    + sender_section(summary)
 }
 
 fn time_section(summary: Summary) -> Text {
@@ -59,16 +63,17 @@ fn block_section(summary: Summary) -> Text {
   ]
 
   for block in summary.blocks {
+    visits = summary.visits - block.absences()
     rows.push([
       block.id,
       block.kind.name,
       duration(block.attention_ms),
-      duration(block.attention_ms / summary.visits),
-      percent(block.read, summary.visits),
-      percent(block.skimmed, summary.visits),
-      percent(block.jumped, summary.visits),
+      duration(if visits == 0 { 0 } else { block.attention_ms / visits }),
+      percent(block.read, visits),
+      percent(block.skimmed, visits),
+      percent(block.jumped, visits),
       if block.trips_to > 0 { "{block.trips_to}" } else { "" },
-      bar(block, summary.visits),
+      bar(block, visits),
     ])
   }
 
@@ -82,6 +87,17 @@ fn block_section(summary: Summary) -> Text {
     :right,
     :right,
   ])
+}
+
+fn absence_lines(summary: Summary) -> Text {
+  var text = ""
+  for block in summary.blocks {
+    if block.absences() == 0 { continue }
+    count = "{block.absences().with_commas()} of {summary.visits.with_noun("visit", "visits")}"
+    text.add("{printf.replace_control_chars(block.id)}: absent from {count}\n")
+  }
+
+  text
 }
 
 fn bar(block: BlockTotals, visits: Int) -> Text {

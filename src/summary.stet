@@ -9,7 +9,7 @@ import ./replay { Frame }
 import ./story { Kind, Story }
 import ./trips { Trip }
 
-// The four outcomes count visits, and add up to all of them.
+// The five outcomes count visits, and add up to all of them.
 pub data BlockTotals {
   id: Text,
   kind: Kind,
@@ -19,8 +19,11 @@ pub data BlockTotals {
   skimmed: Int = 0,
   jumped: Int = 0,
   unreached: Int = 0,
+  absent: Int? = none,  // A block that every layout has doesn't have this count.
   trips_to: Int = 0,
 }
+
+pub fn BlockTotals.absences(self) -> Int { @absent else 0 }
 
 // The trips that began at one paragraph.
 pub data Sender {
@@ -65,7 +68,8 @@ pub spec fn BlockTotals.is_earned_in(
   block: Int,
   settings: Settings,
 ) -> Bool {
-  @read + @skimmed + @jumped + @unreached == replays.size
+  @read + @skimmed + @jumped + @unreached + @absences() == replays.size
+    and @absences() == replays.count(frames => facts.is_absent(frames, block))
     and @attention_ms <= replays.sum(frames => facts.on_screen_ms(frames, block))
     and @attention_ms
       >= replays.sum(frames => facts.due_ms(story, frames, frames.size, block, settings.idle_ms))
@@ -142,10 +146,15 @@ fn Summary.new(story: Story) -> Summary {
   Summary {
     title: story.title,
     activity_ms: List.filled(Activity.all.size, 0),
-    blocks: story.blocks.map(block => BlockTotals {
-      id: block.id,
-      kind: block.kind,
-      words: block.words,
+    blocks: List.filled_by(story.blocks.size, index => {
+      block = story.blocks[index]
+      can_be_absent = story.layouts.any((_, page) => page.slots[index].role is :absent)
+      BlockTotals {
+        id: block.id,
+        kind: block.kind,
+        words: block.words,
+        absent: if can_be_absent { 0 } else { none },
+      }
     }),
   }
 }
@@ -199,6 +208,7 @@ fn add_marks(edit blocks: List<BlockTotals>, earned: [Mark]) {
       :skimmed => totals.skimmed += 1
       :jumped => totals.jumped += 1
       :unreached => totals.unreached += 1
+      :absent => totals.absent = totals.absences() + 1
     }
   }
 }

@@ -144,7 +144,19 @@ proof fn enough_tenths_have_stayed(earned: Tally, frames: [Frame], block: Int) {
   prove range_list(0, 10) == [0, 1, 2, 3, 4, 5, 6, 7, 8, 9]
 }
 
-spec fn Mark.is_verdict_on(self, story: Story, tallies: [Tally], block: Int, speed: Int) -> Bool {
+spec fn Presence.is_in(self, frames: [Frame], block: Int) -> Bool {
+  @is_absent == facts.is_absent(frames, block)
+}
+
+spec fn Mark.is_verdict_on(
+  self,
+  story: Story,
+  tallies: [Tally],
+  present: [Presence],
+  block: Int,
+  speed: Int,
+) -> Bool {
+  if present.size != tallies.size { return false }
   (some(earned), some(written)) = (tallies.get(block), story.blocks.get(block)) else return false
   is_read = earned.tenths.count(tenth => tenth.has_stayed) >= 8
     and earned.reading_ms * speed >= written.words * 60_000
@@ -153,6 +165,8 @@ spec fn Mark.is_verdict_on(self, story: Story, tallies: [Tally], block: Int, spe
   if @outcome is :skimmed { return earned.shown_ms >= glance_ms }
 
   earned.shown_ms < glance_ms
+    and (@outcome is :absent) == present[block].is_absent
     and (@outcome is :jumped)
-      == any later in block + 1..tallies.size { tallies[later].shown_ms >= glance_ms }
+      == (not present[block].is_absent
+        and any later in block + 1..tallies.size { tallies[later].shown_ms >= glance_ms })
 }

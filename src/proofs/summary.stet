@@ -9,6 +9,7 @@ spec fn BlockTotals.is_after(self, was: BlockTotals, mark: Mark) -> Bool {
     and @skimmed == was.skimmed + (if mark.outcome is :skimmed { 1 } else { 0 })
     and @jumped == was.jumped + (if mark.outcome is :jumped { 1 } else { 0 })
     and @unreached == was.unreached + (if mark.outcome is :unreached { 1 } else { 0 })
+    and @absences() == was.absences() + (if mark.outcome is :absent { 1 } else { 0 })
 }
 
 spec fn readers_of(senders: Map<Size?, Sender>, origin: Size?) -> Int {
@@ -86,6 +87,7 @@ proof fn marks_add_up(
   require facts.due_ms(story, frames, frames.size, block, settings.idle_ms)
     <= mark.ms
     <= facts.on_screen_ms(frames, block)
+  require (mark.outcome is :absent) == facts.is_absent(frames, block)
   require if mark.outcome is :read {
     facts.has_stayed(frames, frames.size, block)
   } else {
