@@ -13,6 +13,12 @@ fn box(id: Str, top: Int, height: Int, left: Int = 0, width: Int = 500) -> Text 
   "\"{id}\": \{\"top\": {top}, \"height\": {height}, \"left\": {left}, \"width\": {width}}"
 }
 
+// An aside's entry, to the right of the others. It's pinned if it has an `until`.
+fn aside(id: Str, beside: Str, top: Int, height: Int, until: Int? = none) -> Text {
+  pin: Text = if until is some(end) { ", \"pin\": \{\"until\": {end}}" } else { "" }
+  box(id, top, height, left: 500, width: 700).replace("}", ", \"beside\": \"{beside}\"{pin}}")
+}
+
 fn lacks(id: Str) -> Text { "\"{id}\": null" }
 
 // Of the ids, "map" and "chart" are graphics, and the rest are paragraphs of 50 words. The layouts
@@ -201,4 +207,42 @@ test "a block that every layout lacks changes nothing for the others" (
   )
   expect padded.marks[..plain.marks.size] == plain.marks
   expect (padded.trips, padded.stops, padded.spans) == (plain.trips, plain.stops, plain.spans)
+}
+
+test "a map that's pinned beside the text earns attention, and is read" {
+  article = story_of("p1 p2 map", [
+    [box("p1", 0, 800), box("p2", 800, 800), aside("map", "p1", 0, 800, until: 1600)],
+  ])
+  followed = passage_of(article, 0, [(14_000, :scroll(800)), (12_000, :show)])
+  expect followed.marks.map(mark => (Int(mark.ms), mark.outcome))
+    == [(10_000, :read), (10_000, :read), (8000, :read)]
+}
+
+type Pick = Int where 0 <= it <= 3
+type Hundreds = Int where 0 <= it <= 9
+
+test "after any shifts, an aside is where a browser would put it, wherever it's listed" (
+  listed: Pick,
+  beside: Pick,
+  shifts: List<(Pick?, Hundreds)>,
+) {
+  var ids: List<Text> = ["p0", "p1", "p2", "p3"], heights = [400; 4]
+  entries = List.filled_by(4, n => box(ids[n], n * 400, 400))
+    + [aside("map", ids[beside], beside * 400 + 50, 300, until: min(beside + 2, 4) * 400)]
+  ids.insert(listed + each(0, 1), "map")
+  article = story_of(ids.join(" "), [entries])
+
+  var page = article.layouts["a"].into_owned()
+  for (pick, hundreds) in shifts {
+    if pick is some(n) { heights[n] = hundreds * 100 }
+    page.set_height(article.positions[if pick is some(n) { "p{n}" } else { "map" }], hundreds * 100)
+
+    for n in 0..4 {
+      expect page.slots[article.positions["p{n}"]].top == heights[..n].sum()
+    }
+
+    map = page.slots[article.positions["map"]]
+    expect (map.top, map.pin?.until)
+      == (heights[..beside].sum() + 50, heights[..min(beside + 2, 4)].sum())
+  }
 }

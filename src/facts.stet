@@ -59,7 +59,8 @@ pub spec fn is_absent(frames: [Frame], block: Int) -> Bool {
 }
 
 // When a block gets a new height, the blocks after it move by its growth, unless it's a backdrop.
-// So does the end of each pinned section that isn't wholly above it. Nothing else changes.
+// So does the end of each pinned section that isn't wholly above it. An aside counts as being where
+// the block that it's beside is in the story. Nothing else changes.
 pub spec fn is_shifted(before: Page, block: Int, height: Int, after: Page) -> Bool {
   shifted = before.slots.get(block) else return false
   growth = if shifted.pushes { height - shifted.height } else { 0 }
@@ -67,10 +68,31 @@ pub spec fn is_shifted(before: Page, block: Int, height: Int, after: Page) -> Bo
     is_moved(
       was,
       after.slots[index],
-      top_by: if index > block { growth } else { 0 },
+      top_by: if (if was.role is :aside(beside) { beside > block } else { index > block }) {
+        growth
+      } else {
+        0
+      },
       end_by: if was.pin is some(pin) and pin.last < block { 0 } else { growth },
     ) and after.slots[index].height == if index == block { height } else { was.height }
   }
+}
+
+// An aside moves just as far as the top of the block that it's beside.
+pub proof fn an_aside_keeps_up(
+  before: Page,
+  block: Int,
+  height: Int,
+  after: Page,
+  aside: Size,
+  beside: u32,
+) {
+  require is_shifted(before, block, height, after)
+  require before.slots.get(aside)?.role == :aside(beside)
+    and before.slots.get(beside)?.role == :flow
+
+  claim after.slots[aside].top - before.slots[aside].top
+    == after.slots[beside].top - before.slots[beside].top
 }
 
 // A block that goes back to its old height leaves the page as it was.

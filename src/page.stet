@@ -16,11 +16,12 @@ pub type Column = i32 where first_column <= it <= end_column
 
 // A pinned block sticks `offset` below the top of the screen, until its bottom edge reaches
 // `until`. That's the end of its section, which has the blocks up to `last` however they shift.
-pub data Pin { offset: Pixels = 0, until: Int, last: Size }
+pub data Pin { offset: Pixels = 0, until: Int, last: Int }
 
 pub type Role =
-  | flow    // It follows the blocks before it down the page.
-  | absent  // The layout lacks it, so its slot means nothing.
+  | flow                // It follows the blocks before it down the page.
+  | aside(beside: u32)  // It moves with the top of that block, which is in the flow.
+  | absent              // The layout lacks it, so its slot means nothing.
 
 pub data Slot {
   top: Int,
@@ -28,7 +29,8 @@ pub data Slot {
   left: Column = first_column,  // In a layout without columns, every block has them all.
   right: Column = end_column,
   pin: Pin? = none,
-  // Whether the blocks after this one move when its height changes. A backdrop pushes nothing.
+  // Whether the blocks after this one move when its height changes. A backdrop or an aside
+  // pushes nothing.
   pushes: Bool = true,
   role: Role = :flow,
 }
@@ -160,8 +162,8 @@ fn cut_out(patches: [Patch], hole: Patch) -> List<Patch> {
   rest
 }
 
-// Gives a block a new height, as when its image arrives. The blocks after it move, and a pinned
-// section that holds it stretches.
+// Gives a block a new height, as when its image arrives. The blocks after it move with
+// their asides, and a pinned section that holds it stretches.
 pub fn Page.set_height(edit self, block: Size, height: Pixels) {
   require block < @slots.size and @slots[block].role is not :absent
   claim facts.is_shifted(old self, block, height, self)
@@ -172,7 +174,8 @@ pub fn Page.set_height(edit self, block: Size, height: Pixels) {
 
   growth = height - before.height
   for index, edit slot in @slots {
-    if index > block { slot.top += growth }
+    leader = if slot.role is :aside(beside) { Int(beside) } else { index }
+    if leader > block { slot.top += growth }
     if edit slot.pin is some(pin) and block <= pin.last { pin.until += growth }
   }
 }

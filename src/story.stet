@@ -4,6 +4,7 @@ import ./numbers
 import ./page { Page, Pin, Slot, max_pixels }
 
 const max_words = 1_000_000
+const needs_a_neighbor = "must be a block of this layout that isn't an aside"
 
 pub type Words = Int where 1 <= it <= max_words
 
@@ -62,7 +63,7 @@ fn parse_layout(layout: json.Node, blocks: [Block], positions: Map<Text, Size>) 
   var given = List<Slot?>.filled(blocks.size, none)
   for entry in layout.entries() {
     block = positions.get(entry.name) else fail entry.value.error("isn't one of the blocks")
-    given[block] = parse_slot(entry.value, block, has_columns)
+    given[block] = parse_slot(entry.value, block, positions, has_columns)
   }
 
   var slots = List<Slot>(), flow = List<Size>()
@@ -84,6 +85,12 @@ fn parse_layout(layout: json.Node, blocks: [Block], positions: Map<Text, Size>) 
     flow.push(index)
   }
 
+  for index, slot in slots {
+    if slot.role is :aside(beside) and slots[beside].role is not :flow {
+      fail layout.at(blocks[index].id).at("beside").error(needs_a_neighbor)
+    }
+  }
+
   if flow.is_empty() { fail layout.error("needs at least one block") }
 
   // A pinned section has the later blocks that begin above its end.
@@ -98,17 +105,29 @@ fn parse_layout(layout: json.Node, blocks: [Block], positions: Map<Text, Size>) 
   Page { slots }
 }
 
-fn parse_slot(node: json.Node, block: Size, has_columns: Bool) -> Slot {
+fn parse_slot(node: json.Node, block: Size, positions: Map<Text, Size>, has_columns: Bool) -> Slot {
   if not node.has_value() {
     return Slot { top: 0, height: 0, pushes: false, role: :absent }
   }
 
-  node.deny_unknown_names(["top", "height", "left", "width", "pin"])
+  node.deny_unknown_names(["top", "height", "left", "width", "beside", "pin"])
   var slot = Slot { top: numbers.pixels(node.at("top")), height: numbers.pixels(node.at("height")) }
   if has_columns {
     left = numbers.rounded(node.at("left"), -max_pixels, max_pixels)
     slot.left = i32(left)
     slot.right = i32(left + numbers.rounded(node.at("width"), 1, max_pixels))
+  }
+
+  // A section's end moves with every block that moves its start.
+  var last: Int = block
+  if node.at("beside").opt_text() is some(id) {
+    if not has_columns {
+      fail node.at("beside").error("needs a layout with left and width")
+    }
+
+    beside = positions.get(id) else fail node.at("beside").error(needs_a_neighbor)
+    slot = Slot { ..slot, role: :aside(u32(beside)), pushes: false }
+    last = beside - 1
   }
 
   pin = node.at("pin")
@@ -121,5 +140,5 @@ fn parse_slot(node: json.Node, block: Size, has_columns: Bool) -> Slot {
     fail pin.at("until").error("is above the block's bottom edge")
   }
 
-  Slot { ..slot, pin: Pin { offset, until, last: block } }
+  Slot { ..slot, pin: Pin { offset, until, last } }
 }

@@ -84,6 +84,58 @@ test "an absent block needs no columns, but a layout needs a block" {
     == "layouts.none needs at least one block"
 }
 
+test "an aside has to be beside a block of its layout that isn't one, in a layout with columns" {
+  refusal = "layouts.wide.map.beside must be a block of this layout that isn't an aside"
+  expect desktop_problem("700", `700, "beside": ` + each(`"map"`, `"p9"`)) == refusal
+  expect desktop_problem("700", `700, "beside": 1`).starts_with("layouts.wide.map.beside ")
+  expect problem(`"height": 0`, `"height": 0, "beside": "p1"`)
+    == "layouts.phone.ad.beside needs a layout with left and width"
+
+  (from, to) = each(
+    ("0.5", `0.5, "beside": "p1"`),
+    (`{"top": 400, "height": 400, "left": 0, "width": 0.5}`, "null"),
+  )
+  expect parse(desktop.replace("700", `700, "beside": "p2"`).replace(from, to)) fails json.Error {
+    path: "layouts.wide.map.beside",
+    ..,
+  }
+}
+
+test "the rules on order and backdrops pass over an aside" {
+  map = `"beside": "p1", "top": ` + each("0", "200", "9000") + `, "height": 800`
+  slots = parse(desktop.replace(`"top": 0, "height": 800`, map)).layouts["wide"].slots
+  expect slots.map(slot => (slot.role, slot.pushes))
+    == [(:flow, true), (:aside(0), false), (:flow, true)]
+}
+
+// A page of three blocks, at 0, 400 and 800, and a pinned aside that's listed first.
+fn with_pinned_aside(beside: Str, top: Int, until: Int) -> Page {
+  box = (`"left": 0, "width": 9, "height": 400`)
+  parse("""
+    \{"title": "", "blocks": [\{"id": "map", "kind": "graphic"}, \{"id": "a", "kind": "other"},
+      \{"id": "b", "kind": "other"}, \{"id": "c", "kind": "other"}],
+    "layouts": \{"wide": \{"a": \{"top": 0, {box}}, "b": \{"top": 400, {box}}, "c": \{"top": 800, {box}},
+      "map": \{"top": {top}, {box}, "beside": "{beside}", "pin": \{"until": {until}}}}}}
+    """).layouts["wide"]
+    .into_owned()
+}
+
+// Returns how far the aside's top and its section's end move, when each block in turn grows by 1.
+fn aside_moves(page: Page) -> List<(Int, Int)> {
+  List.filled_by(page.slots.size, block => {
+    var shifted = copy page
+    shifted.set_height(block, 401)
+    (was, now) = (page.slots[0], shifted.slots[0])
+    (now.top - was.top, (now.pin?.until else 0) - (was.pin?.until else 0))
+  })
+}
+
+test "a pinned aside moves with its block's top, and its section stretches with the blocks in it" {
+  expect aside_moves(with_pinned_aside("b", 400, 800)) == [(0, 0), (1, 1), (0, 1), (0, 0)]
+  expect aside_moves(with_pinned_aside("a", 400, 801)) == [(0, 0), (0, 1), (0, 1), (0, 1)]
+  expect aside_moves(with_pinned_aside("c", 0, 400)) == [(0, 0), (1, 1), (1, 1), (0, 0)]
+}
+
 expect parse(`{"title": "", "blocks": [], "layouts": {}}`) fails json.Error { path: "blocks", .. }
 
 type Few = Int where 0 <= it <= 3
