@@ -246,3 +246,126 @@ test "after any shifts, an aside is where a browser would put it, wherever it's 
       == (heights[..beside].sum() + 50, heights[..min(beside + 2, 4)].sum())
   }
 }
+
+test "a place is regained in a block that becomes an aside, wherever it's listed" {
+  article = story_of("p1 p2 chart p3", [
+    [box("p1", 0, 2000), box("p2", 2000, 2000), box("chart", 4000, 1200), box("p3", 5200, 800)],
+    [
+      box("p1", 0, 2000),
+      box("p2", 2000, 2000),
+      aside("chart", "p2", 2000, 600),
+      box("p3", 4000, 800),
+    ],
+  ])
+
+  (y, place) = each((4200, 2100), (3700, 1700))
+  expect_place(article, y, [(2000, :resize(800, "b"))], place)
+}
+
+// The note is beside p1 and p2 in layout "a", and comes first in layout "b".
+fn with_note(until: Int? = none) -> Story {
+  story_of("p0 note p1 p2", [
+    [
+      box("p0", 0, 1000),
+      aside("note", "p1", 1000, 2000, until),
+      box("p1", 1000, 400),
+      box("p2", 1400, 3000),
+    ],
+    [box("p0", 0, 500), box("note", 500, 1000), box("p1", 1500, 400), box("p2", 1900, 3000)],
+  ])
+}
+
+test "a place is regained in an aside that a shift or a resize parts from its text" {
+  expect_place(with_note(), 2000, [(2000, :resize(800, "b"))], 1000)
+}
+
+test "the same holds if the browser follows the text" {
+  expect_place(with_note(), 2000, [(2000, :shift(2, 900)), (16, :scroll(2500))], 2000)
+}
+
+test "a pinned aside that's stuck doesn't hold the reader's place" {
+  expect_place(with_note(until: 4400), 2000, [(2000, :shift(2, 900)), (16, :scroll(2500))], 2500)
+}
+
+test "an aside's own shift carries nothing away" {
+  expect_place(with_note(), 2000, [(2000, :shift(1, each(0, 1100, 3000)))], 2000)
+}
+
+test "a place is regained in the first of two blocks that were side by side" {
+  article = story_of("p0 chart map", [
+    [box("p0", 0, 2000), box("chart", 2000, 900), box("map", 2000, 900, left: 500)],
+    [box("p0", 0, 1000), box("chart", 1000, 900), box("map", 1900, 900)],
+  ])
+
+  expect_place(article, 2300, [(2000, :resize(800, "b"))], 1300)
+}
+
+// What a layout makes of a block. An aside is beside the first or the last block in the flow.
+type Casting = flow | aside(is_late: Bool) | absent
+type Tall = Int where 1 <= it <= 12
+data Entry { casting: Casting, hundreds: Tall }
+
+// Stacks the blocks as a browser would. Returns the layout, and each block's top if it has one.
+fn stacked(entries: [Entry]) -> (List<Text>, List<Int?>) {
+  flow_top = List.filled_by(
+    entries.size + 1,
+    n => 900
+      + entries[..n].sum(entry => if entry.casting is :flow { entry.hundreds * 100 } else { 0 }),
+  )
+  var layout: List<Text> = [box("first", 0, 900), box("last", flow_top[entries.size], 900)]
+  var tops = List<Int?>()
+  for n, entry in entries {
+    (id, height) = ("p{n}", entry.hundreds * 100)
+    match entry.casting {
+      :flow => {
+        tops.push(flow_top[n])
+        layout.push(box(id, flow_top[n], height))
+      }
+      :aside(is_late) => {
+        top = if is_late { flow_top[entries.size] } else { 0 }
+        tops.push(top)
+        layout.push(aside(id, if is_late { "last" } else { "first" }, top, height))
+      }
+      :absent => {
+        tops.push(none)
+        layout.push(lacks(id))
+      }
+    }
+  }
+
+  (layout, tops)
+}
+
+// Up to seven tenths of the screen above the start of a block, or nine tenths of the way through
+// it.
+type Tenths = Int where -7 <= it <= 9
+
+test "following any block through a change of layout is never a trip" (
+  blocks: [(Entry, Entry); 4],
+  followed: Pick,
+  tenths: Tenths,
+  waits: (Wait, Wait),
+) {
+  (before, after) = (blocks.map(both => both.0), blocks.map(both => both.1))
+  ((from, old_tops), (to, new_tops)) = (stacked(before), stacked(after))
+  (some(was), some(now)) = (old_tops[followed], new_tops[followed]) else return
+  (old_depth, new_depth) = if tenths <= 0 {
+    (tenths * 80, tenths * 80)
+  } else {
+    (tenths * 10 * before[followed].hundreds, tenths * 10 * after[followed].hundreds)
+  }
+
+  if was + old_depth < 0 { return }
+
+  // The columns are narrower in the new layout, which is why the heights differ.
+  article = story_of("first p0 p1 p2 p3 last", [
+    from,
+    to.map(entry => entry.replace(`"width": 700`, `"width": 300`)),
+  ])
+  (y, goal) = (was + old_depth, max(now + new_depth, 0))
+  expect trips_of(article, y, [
+    (2000, :resize(800, "b")),
+    (waits.0.ms, :scroll((y + goal) / 2)),
+    (waits.1.ms, :scroll(goal)),
+  ]) == ""
+}

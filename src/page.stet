@@ -180,9 +180,20 @@ pub fn Page.set_height(edit self, block: Size, height: Pixels) {
   }
 }
 
-// Returns the top of the next block in the flow.
-fn Page.next_top(self, block: Size) -> Int? {
-  @slots[block + 1..].first_where(slot => slot.role is :flow)?.top
+// Returns the block that follows this one in the flow. Nothing follows an aside.
+fn Page.next_in_flow(self, block: Size) -> read Slot? {
+  if @slots[block].role is :aside(_) { return none }
+  @slots[block + 1..].first_where(slot => slot.role is :flow)
+}
+
+// Whether the block scrolls by in columns of its own, so that the flow doesn't say where it is.
+pub fn Page.is_alongside(self, block: Size) -> Bool {
+  claim result == facts.is_alongside(self, block)
+
+  slot = @slots[block]
+  if slot.pin is not none { return false }
+  slot.role is :aside(_)
+    or (@next_in_flow(block) is some(next) and (next.left >= slot.right or slot.left >= next.right))
 }
 
 // Returns the bottom edge of the last block in the flow.
@@ -200,11 +211,11 @@ pub fn Page.same_place(self, y: Int, other: Page) -> Int {
 
   block = @slots.find_last_where(slot => slot.top <= y and slot.role is :flow) else return y
   (was, now) = (@slots[block], other.slots[block])
-  if now.role is :absent { return other.next_top(block) else other.end() }
+  if now.role is :absent { return other.next_in_flow(block)?.top else other.end() }
 
   // Each page has its own next block, or one that only the other has would stretch this one's text.
-  (was_end, now_end) = (@next_top(block), other.next_top(block))
-  if was_end is none and now_end is none { return now.top + y - was.top }
+  (was_end, now_end) = (@next_in_flow(block)?.top, other.next_in_flow(block)?.top)
+  if was_end is none and now_end is none and now.role is :flow { return now.top + y - was.top }
 
   was_room = (was_end else max(was.top + was.height, y + 1)) - was.top
   now_room = (now_end else now.top + now.height) - now.top

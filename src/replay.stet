@@ -27,9 +27,17 @@ pub fn Frame.distance_behind(self, then: Frame) -> Int {
   var place = then.page.same_place(then.screen.y, @page)
   for block, was in then.page.slots {
     row = was.top - then.screen.y
-    if was.height == 0 or not (0 <= row < then.screen.height) { continue }
+    if was.height == 0 or not (-was.height < row < then.screen.height) { continue }
     now = @page.slots[block]
-    if was.role is not :absent and now.role is not :absent { place = min(place, now.top - row) }
+    if was.role is :absent or now.role is :absent { continue }
+
+    if row >= 0 {
+      place = min(place, now.top - row)
+    } else if then.page.is_alongside(block) {
+      // Its text only takes more rows or fewer if its width changes.
+      depth = if now.width() == was.width() { -row } else { -row * now.height / was.height }
+      place = min(place, now.top + depth)
+    }
   }
 
   place - @screen.y

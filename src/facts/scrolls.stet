@@ -107,22 +107,22 @@ pub proof fn anchoring_is_the_browsers(
   }
 }
 
-// The first block after this one that's in the flow.
+// The first block after this one that's in the flow, unless this is an aside.
 spec fn next_in_flow(page: Page, block: Int) -> Slot? {
-  if not (0 <= block < page.slots.size) { return none }
+  if not (0 <= block < page.slots.size) or page.slots[block].role is :aside(_) { return none }
   page.slots[block + 1..].first_where(slot => slot.role is :flow)
 }
 
 // Where `after` has the text that `before` has at `y`. That's the same part of the way from one
-// block's top to the next's in each page's flow, or to its own bottom if just one page has no next.
-// If the block has gone, it's where the flow goes on.
+// block's top to the next's in each page's flow, or to its own bottom if just one page has no next
+// or it's now an aside. If the block has gone, it's where the flow goes on.
 pub spec fn place_in(before: Page, y: Int, after: Page) -> Int {
   block = before.slots.find_last_where(slot => slot.top <= y and slot.role is :flow) else return y
   now = after.slots.get(block) else return y
   was = before.slots[block]
   (next_was, next_now) = (next_in_flow(before, block)?.top, next_in_flow(after, block)?.top)
   if now.role is :absent { return next_now else end_of(after) }
-  if next_was is none and next_now is none { return now.top + y - was.top }
+  if next_was is none and next_now is none and now.role is :flow { return now.top + y - was.top }
 
   was_end = next_was else max(was.top + was.height, y + 1)
   now_end = next_now else now.top + now.height
@@ -137,17 +137,34 @@ pub proof fn a_place_follows_its_text(before: Page, block: Int, height: Int, aft
   claim place_in(before, y, after) == y + height - before.slots[block].height
 }
 
+// The block isn't pinned, and it's an aside or shares no columns with the next in the flow.
+pub spec fn is_alongside(page: Page, block: Int) -> Bool {
+  slot = page.slots.get(block) else return false
+  is_apart =
+    next_in_flow(page, block) is some(next) and (slot.right <= next.left or next.right <= slot.left)
+  slot.pin is none and (slot.role is :aside(_) or is_apart)
+}
+
+// Where the page has to be scrolled to now, for this block to be as it was on the earlier screen.
+// That goes by its start if that was on the screen, or by the top row if it's alongside the flow.
+spec fn place_by(now: Frame, then: Frame, block: Int) -> Int? {
+  (some(was), some(slot)) = (then.page.slots.get(block), now.page.slots.get(block)) else return none
+  if was.height == 0 or not has(then.page, block) or not has(now.page, block) { return none }
+
+  depth = then.screen.y - was.top
+  if -then.screen.height < depth <= 0 { return slot.top + depth }
+  if not (0 < depth < was.height and is_alongside(then.page, block)) { return none }
+
+  is_reflowed = slot.right - slot.left != was.right - was.left
+  slot.top + if is_reflowed { depth * slot.height / was.height } else { depth }
+}
+
 // Something that was on the earlier screen is at least `pixels` higher on this one: its top row, or
 // the start of a block. The reader may have been looking at any of them.
 pub spec fn has_risen(now: Frame, then: Frame, pixels: Int) -> Bool {
   now.screen.y - pixels >= place_in(then.page, then.screen.y, now.page)
-    or any block, was in then.page.slots {
-      was.height > 0
-        and has(then.page, block)
-        and has(now.page, block)
-        and 0 <= was.top - then.screen.y < then.screen.height
-        and now.page.slots.get(block) is some(slot)
-        and slot.top - now.screen.y + pixels <= was.top - then.screen.y
+    or any block in 0..then.page.slots.size {
+      place_by(now, then, block) is some(place) and now.screen.y - pixels >= place
     }
 }
 
