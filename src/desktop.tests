@@ -1,5 +1,6 @@
 // Whole visits to stories with columns, asides and absent blocks.
 import ./events { Change }
+import ./marks { Outcome }
 import ./motion
 import ./passage { Passage, Settings }
 import ./replay
@@ -368,4 +369,58 @@ test "following any block through a change of layout is never a trip" (
     (waits.0.ms, :scroll((y + goal) / 2)),
     (waits.1.ms, :scroll(goal)),
   ]) == ""
+}
+
+test "a block that's an aside in any of a visit's layouts makes no other block jumped" {
+  article = story_of("p1 p2 map", [
+    [box("p1", 0, 800), box("p2", 800, 800), box("map", 1600, 800)],
+    [box("p1", 0, 800), box("p2", 800, 800), aside("map", "p1", 0, 800)],
+  ])
+
+  (layout, outcome) = each(("a", Outcome.jumped), ("b", Outcome.unreached))
+  followed = passage_of(article, 1600, [(2000, :hide), (0, :resize(800, layout))])
+  expect followed.marks.map(mark => mark.outcome) == [outcome, outcome, :read]
+}
+
+test "an aside can itself be jumped" {
+  expect passage_of(with_note(), 3200, []).marks[1].outcome == :jumped
+}
+
+test "an aside is never a trip's origin" {
+  article = story_of("p1 p2 note", [
+    [box("p1", 0, 800), box("p2", 800, 100), aside("note", "p2", 800, 2000)],
+  ])
+  (y, expected) = each((800, "p2>p1"), (1200, "none>p1"))
+  expect trips_of(article, y, [(2000, :scroll(0))]) == expected
+}
+
+// The map is pinned until 4000, and is alone on the screen from 800 to 1600.
+fn with_pinned_map() -> Story {
+  story_of("map p1 p2 p3 p4", [
+    [
+      aside("map", "p1", 0, 800, until: 4000),
+      box("p1", 0, 800),
+      box("p2", 2400, 800),
+      box("p3", 3200, 800),
+      box("p4", 4000, 800),
+    ],
+  ])
+}
+
+test "an aside is a trip's target unless it was half in view on the screen that the reader left" {
+  (y, expected) = each((3200, "p3>p1"), (3600, "p3>p1"), (3601, "p4>map"))
+  expect trips_of(with_pinned_map(), y, [(2000, :scroll(0))]) == expected
+}
+
+test "then it's the target only if the trip's pauses show nothing else" {
+  expect trips_of(with_pinned_map(), 3200, [(2000, :scroll(800))]) == "p3>map"
+
+  // One row of a paragraph is enough, however brief its pause and whenever it comes.
+  expect trips_of(with_pinned_map(), 3200, [(2000, :scroll(1200)), (9000, :scroll(799))]) == "p3>p1"
+  expect trips_of(with_pinned_map(), 3200, [(2000, :scroll(799)), (1000, :scroll(1200))]) == "p3>p1"
+}
+
+test "a map that came along doesn't make a trip of reading new text" {
+  (y, count) = each((3200, 0), (4000, 1))
+  expect passage_of(with_pinned_map(), y, [(2000, :scroll(0)), (20_000, :show)]).trips.size == count
 }

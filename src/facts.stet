@@ -58,6 +58,13 @@ pub spec fn is_absent(frames: [Frame], block: Int) -> Bool {
   every frame in frames { not has(frame.page, block) }
 }
 
+// One of the visit's layouts makes this block an aside.
+pub spec fn is_ever_an_aside(frames: [Frame], block: Int) -> Bool {
+  any frame in frames {
+    frame.page.slots.get(block) is some(slot) and slot.role is :aside(_)
+  }
+}
+
 // When a block gets a new height, the blocks after it move by its growth, unless it's a backdrop.
 // So does the end of each pinned section that isn't wholly above it. An aside counts as being where
 // the block that it's beside is in the story. Nothing else changes.

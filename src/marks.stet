@@ -32,14 +32,17 @@ pub spec fn Mark.is_earned(self, frames: [Frame], block: Int, words: Int, speed:
 pub spec fn Mark.is_seen(self) -> Bool { @outcome is :read | :skimmed }
 
 // A block is seen if it had half a second on the screen. One that wasn't is jumped if a later one
-// was, unless it's absent.
+// was, unless it's absent or that one is ever an aside.
 pub spec fn are_sorted_by_sight(all: [Mark], frames: [Frame], idle_ms: Int) -> Bool {
   every block, each in all {
     (each.outcome is :absent) == facts.is_absent(frames, block)
       and if each.is_seen() {
         facts.on_screen_ms(frames, block) >= 500
       } else {
-        is_passed = any later in block + 1..all.size { all[later].is_seen() }
+        is_passed = any later in block + 1..all.size {
+          all[later].is_seen() and not facts.is_ever_an_aside(frames, later)
+        }
+
         facts.seen_ms(frames, frames.size, block, idle_ms) < 500
           and (each.outcome is :jumped) == (is_passed and not facts.is_absent(frames, block))
       }
@@ -118,7 +121,7 @@ fn add_look(edit tallies: List<Tally>, frame: Frame, look: Look, pace: Pace, clo
 }
 
 // What a visit's layouts made of a block.
-type Presence { is_absent: Bool = true }
+type Presence { is_absent: Bool = true, is_ever_an_aside: Bool = false }
 
 fn presences(story: Story, frames: [Frame]) -> List<Presence> {
   proved require facts.keep_their_pages(frames)
@@ -133,6 +136,7 @@ fn presences(story: Story, frames: [Frame]) -> List<Presence> {
     for block, edit presence in all {
       role = frame.page.slots[block].role
       if role is not :absent { presence.is_absent = false }
+      if role is :aside(_) { presence.is_ever_an_aside = true }
     }
   }
 
@@ -204,7 +208,12 @@ fn judge(story: Story, tallies: [Tally], present: [Presence], speed: WordsPerMin
   claim result.sum(each => each.ms) == tallies.sum(earned => earned.ms)
   claim every block, each in result { each.is_verdict_on(story, tallies, present, block, speed) }
 
-  furthest = tallies.find_last_where(earned => earned.shown_ms >= glance_ms)
+  // An aside may be listed anywhere, so seeing it doesn't say how far the reader got.
+  var furthest: Size? = none
+  for block, earned in tallies {
+    if earned.shown_ms >= glance_ms and not present[block].is_ever_an_aside { furthest = block }
+  }
+
   var marks = List<Mark>()
   for block, earned in tallies {
     outcome: Outcome = if earned.is_read(story.blocks[block], speed) {

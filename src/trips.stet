@@ -38,13 +38,17 @@ pub spec fn Trip.gets_behind(self, stops: [Stop]) -> Bool {
 // `travel` is the stop's, less any going back that a shift undid on a trip that's over.
 type Place { stop: Size, travel: Int, paragraph: Size? }
 
-// What a reader was looking at in one pause of a trip.
-type Subject { block: Size, is_graphic: Bool, ms: Int }
+// What a reader was looking at in one pause of a trip. A companion is an aside that they already
+// had half in view on the screen that they left, so they'll hardly have gone back for it.
+type Subject { block: Size, is_graphic: Bool, ms: Int, is_companion: Bool }
 
 // A trip's target is the graphic that it paused longest on, or failing that, any such block.
+// Companions come after all of those.
 fn Subject.outranks(self, other: Subject) -> Bool {
-  (@is_graphic, @ms) > (other.is_graphic, other.ms)
+  (not @is_companion, @is_graphic, @ms) > (not other.is_companion, other.is_graphic, other.ms)
 }
+
+fn Subject.is_reached_graphic(self) -> Bool { @is_graphic and not @is_companion }
 
 // Returns how far a stop is behind the reader's place. They have to have scrolled that far back
 // themselves, and the story has to be that far back on the screen. A shift can fake either of
@@ -60,36 +64,53 @@ fn is_half_in_view(frame: Frame, share: Share) -> Bool {
   share.area * 2 >= min(slot.height, frame.screen.height) * slot.width()
 }
 
-fn in_clear_view(story: Story, frame: Frame, look: Look, kind: Kind) -> List<Share> {
-  look.shares.filter(
-    share => story.blocks[share.block].kind == kind and is_half_in_view(frame, share)
-  )
+fn in_clear_view(story: Story, frame: Frame, shares: [Share], kind: Kind) -> List<Share> {
+  shares.filter(share => story.blocks[share.block].kind == kind and is_half_in_view(frame, share))
 }
 
-// Returns the paragraph that's nearest to the middle of the screen.
+fn is_aside(frame: Frame, share: Share) -> Bool { frame.page.slots[share.block].role is :aside(_) }
+
+// Returns the paragraph that's nearest to the middle of the screen, and isn't an aside.
 fn paragraph_in_view(story: Story, frame: Frame, look: Look) -> Size? {
   middle = frame.screen.y + frame.screen.height / 2
-  in_clear_view(story, frame, look, :text)
-    .min_by(share => {
-      drawn = frame.page.slots[share.block].drawn(frame.screen.y)
-      max(drawn.top - middle, middle - drawn.bottom)
-    })?.block
+  var paragraphs = in_clear_view(story, frame, look.shares, :text)
+  paragraphs.retain(share => not is_aside(frame, share))
+  paragraphs.min_by(share => {
+    drawn = frame.page.slots[share.block].drawn(frame.screen.y)
+    max(drawn.top - middle, middle - drawn.bottom)
+  })?.block
 }
 
 // Returns the largest graphic that comes before the origin.
-fn graphic_in_view(story: Story, frame: Frame, look: Look, origin: Size?) -> Size? {
-  var graphics = in_clear_view(story, frame, look, :graphic)
+fn graphic_in_view(story: Story, frame: Frame, shares: [Share], origin: Size?) -> Size? {
+  var graphics = in_clear_view(story, frame, shares, :graphic)
   if origin is some(paragraph) { graphics.retain(share => share.block < paragraph) }
   graphics.max_by(share => share.area)?.block
 }
 
-fn subject_of(story: Story, frame: Frame, look: Look, stop: Stop, origin: Size?) -> Subject {
-  if graphic_in_view(story, frame, look, origin) is some(block) {
-    return Subject { block, is_graphic: true, ms: stop.ms }
+fn companions_on(frame: Frame, look: Look) -> List<Size> {
+  look.shares
+    .filter(share => is_aside(frame, share) and is_half_in_view(frame, share))
+    .map(share => share.block)
+}
+
+fn subject_of(
+  story: Story,
+  frame: Frame,
+  look: Look,
+  stop: Stop,
+  origin: Size?,
+  companions: [Size],
+) -> Subject {
+  others = look.shares.filter(share => not companions.has(share.block))
+  is_companion = others.is_empty()
+  shares = if is_companion { look.shares } else { others }
+  if graphic_in_view(story, frame, shares, origin) is some(block) {
+    return Subject { block, is_graphic: true, ms: stop.ms, is_companion }
   }
 
-  largest = look.shares.max_by(share => share.area) else panic("a pause has a block in view")
-  Subject { block: largest.block, is_graphic: false, ms: stop.ms }
+  largest = shares.max_by(share => share.area) else panic("a pause has a block in view")
+  Subject { block: largest.block, is_graphic: false, ms: stop.ms, is_companion }
 }
 
 // Whether the reader is reading, and mostly text that they haven't stopped to read before.
@@ -139,10 +160,13 @@ pub fn find(story: Story, frames: [Frame], looks: [Look], stops: [Stop]) -> List
     is_behind = distance * screen_fraction >= frame.screen.height
 
     if place is some(left) and is_behind {
-      subject = subject_of(story, frame, look, stop, left.paragraph)
+      departure = stops[left.stop].main
+      companions = companions_on(frames[departure], looks[departure])
+      subject = subject_of(story, frame, look, stop, left.paragraph, companions)
 
       // Someone who skimmed past a graphic finds it among text that they haven't read.
-      finds_graphic = subject.is_graphic and not (outing?.target.is_graphic else false)
+      had_graphic = outing is some(so_far) and so_far.target.is_reached_graphic()
+      finds_graphic = subject.is_reached_graphic() and not had_graphic
       if finds_graphic or not is_first_reading(story, stop, look, is_familiar) {
         var going = outing else Outing { place: left, from, target: subject }
         if subject.outranks(going.target) { going.target = subject }

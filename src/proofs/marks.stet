@@ -146,6 +146,7 @@ proof fn enough_tenths_have_stayed(earned: Tally, frames: [Frame], block: Int) {
 
 spec fn Presence.is_in(self, frames: [Frame], block: Int) -> Bool {
   @is_absent == facts.is_absent(frames, block)
+    and @is_ever_an_aside == facts.is_ever_an_aside(frames, block)
 }
 
 spec fn Mark.is_verdict_on(
@@ -167,6 +168,7 @@ spec fn Mark.is_verdict_on(
   earned.shown_ms < glance_ms
     and (@outcome is :absent) == present[block].is_absent
     and (@outcome is :jumped)
-      == (not present[block].is_absent
-        and any later in block + 1..tallies.size { tallies[later].shown_ms >= glance_ms })
+      == (not present[block].is_absent and any later in block + 1..tallies.size {
+        tallies[later].shown_ms >= glance_ms and not present[later].is_ever_an_aside
+      })
 }
