@@ -61,10 +61,6 @@ pub fn Slot.drawn(self, y: Pixels) -> Strip {
 
 pub fn Screen.strip(self) -> Strip { Strip { top: @y, bottom: @y + @height } }
 
-pub fn Strip.overlap(self, other: Strip) -> Int {
-  max(min(@bottom, other.bottom) - max(@top, other.top), 0)
-}
-
 fn Patch.overlap(self, other: Patch) -> Int {
   max(min(@bottom, other.bottom) - max(@top, other.top), 0)
     * max(min(@right, other.right) - max(@left, other.left), 0)
@@ -105,7 +101,7 @@ pub fn Page.sightings(self, screen: Screen) -> List<Sighting> {
     proof overlaps_are_area_in_view(uncovered, self, screen, block, screen.height)
     proof one_more_block(self, screen, block)
     proof unseen_block_covers_nothing(self, screen.y, screen.height, block)
-    if drawn.overlap(screen.strip()) == 0 or slot.role is :absent { continue }
+    if drawn.top >= whole.bottom or drawn.bottom <= whole.top or slot.role is :absent { continue }
     patch = Patch { top: drawn.top, bottom: drawn.bottom, left: slot.left, right: slot.right }
     area = uncovered.sum(piece => piece.overlap(patch))
     prove area == uncovered.sum(

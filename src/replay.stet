@@ -25,12 +25,13 @@ pub fn Frame.distance_behind(self, then: Frame) -> Int {
   claim every pixels: Int { (result <= -pixels) == facts.has_risen(self, then, pixels) }
 
   var place = then.page.same_place(then.screen.y, @page)
+  shown = then.screen.strip()
   for block, was in then.page.slots {
-    row = was.top - then.screen.y
-    if was.height == 0 or not (-was.height < row < then.screen.height) { continue }
+    if was.top >= shown.bottom or was.top <= shown.top - was.height { continue }
     now = @page.slots[block]
-    if was.role is :absent or now.role is :absent { continue }
+    if was.height == 0 or was.role is :absent or now.role is :absent { continue }
 
+    row = was.top - shown.top
     if row >= 0 {
       place = min(place, now.top - row)
     } else if then.page.is_alongside(block) {
