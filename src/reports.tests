@@ -1,0 +1,335 @@
+// Whole reports on stories with columns, asides and absent blocks, from the real main.
+import server/scenarios { CommandResult, run_command }
+import ./main
+
+fn expect_result(story: Str, log: Str, expected: CommandResult) {
+  scenarios.run(main.main, autostart: false, files: [("story", story)], () => {
+    expect run_command("story -", input: log) == expected
+  })
+}
+
+// Spaces and line breaks don't count.
+fn expect_json(story: Str, log: Str, expected: Str) {
+  scenarios.run(main.main, autostart: false, files: [("story", story)], () => {
+    result = run_command("story - --json", input: log)
+    expect result.exit_code == 0
+    expect result.stdout.words().list().join("") == expected.words().list().join("")
+  })
+}
+
+test "a map that's pinned beside the text is read, and makes nothing jumped" with scenarios {
+  story = """
+    \{"title": "T", "blocks": [
+      \{"id": "intro", "kind": "text", "words": 40}, \{"id": "s1", "kind": "text", "words": 60},
+      \{"id": "s2", "kind": "text", "words": 60}, \{"id": "s3", "kind": "text", "words": 60},
+      \{"id": "map", "kind": "graphic"}, \{"id": "end", "kind": "text", "words": 60}],
+    "layouts": \{
+      "wide": \{
+        "intro": \{"top": 0, "height": 800, "left": 0, "width": 1200},
+        "s1": \{"top": 800, "height": 800, "left": 0, "width": 500},
+        "s2": \{"top": 1600, "height": 800, "left": 0, "width": 500},
+        "s3": \{"top": 2400, "height": 800, "left": 0, "width": 500},
+        "map": \{"top": 800, "height": 800, "left": 500, "width": 700, "beside": "s1",
+          "pin": \{"until": 3200}},
+        "end": \{"top": 3200, "height": 800, "left": 0, "width": 1200}}}}
+    """
+  log = """
+    \{"visit": "a", "at": 0, "type": "open", "layout": "wide", "height": 800, "y": 0}
+    \{"visit": "a", "at": 12000, "type": "scroll", "y": 800}
+    \{"visit": "a", "at": 32000, "type": "scroll", "y": 1600}
+    \{"visit": "a", "at": 52000, "type": "scroll", "y": 2400}
+    \{"visit": "a", "at": 72000, "type": "scroll", "y": 3200}
+    \{"visit": "a", "at": 87000, "type": "hide"}
+    \{"visit": "b", "at": 0, "type": "open", "layout": "wide", "height": 800, "y": 0}
+    \{"visit": "b", "at": 12000, "type": "scroll", "y": 800}
+    \{"visit": "b", "at": 32000, "type": "hide"}
+    """
+  expect_json(story, log, """
+    \{"title":"T","visits":2,"left_out":0,
+    "activity_ms":\{"reading":119000,"skimming":0,"looking_back":0,
+      "off_story":0,"idle":0,"hidden":0},
+    "blocks":[
+    \{"id":"intro","kind":"text","words":40,"attention_ms":24000,
+      "read":2,"skimmed":0,"jumped":0,"unreached":0,"trips_to":0},
+    \{"id":"s1","kind":"text","words":60,"attention_ms":30000,
+      "read":2,"skimmed":0,"jumped":0,"unreached":0,"trips_to":0},
+    \{"id":"s2","kind":"text","words":60,"attention_ms":15000,
+      "read":1,"skimmed":0,"jumped":0,"unreached":1,"trips_to":0},
+    \{"id":"s3","kind":"text","words":60,"attention_ms":15000,
+      "read":1,"skimmed":0,"jumped":0,"unreached":1,"trips_to":0},
+    \{"id":"map","kind":"graphic","words":20,"attention_ms":20000,
+      "read":2,"skimmed":0,"jumped":0,"unreached":0,"trips_to":0},
+    \{"id":"end","kind":"text","words":60,"attention_ms":15000,
+      "read":1,"skimmed":0,"jumped":0,"unreached":1,"trips_to":0}],
+    "senders":[]}
+    """)
+}
+
+test "cards cover only the area that they overlap" with scenarios {
+  story = """
+    \{"title": "T", "blocks": [
+      \{"id": "map", "kind": "graphic"}, \{"id": "c1", "kind": "text", "words": 20},
+      \{"id": "c2", "kind": "text", "words": 12}],
+    "layouts": \{
+      "wide": \{
+        "map": \{"top": 0, "height": 800, "left": -10, "width": 1000},
+        "c1": \{"top": 200, "height": 400, "left": 100, "width": 400},
+        "c2": \{"top": 400, "height": 400, "left": 300, "width": 400}}}}
+    """
+  log = """
+    \{"visit": "a", "at": 0, "type": "open", "layout": "wide", "height": 800, "y": 0}
+    \{"visit": "a", "at": 20000, "type": "hide"}
+    """
+  expect_json(story, log, """
+    \{"title":"T","visits":1,"left_out":0,
+    "activity_ms":\{"reading":20000,"skimming":0,"looking_back":0,
+      "off_story":0,"idle":0,"hidden":0},
+    "blocks":[
+    \{"id":"map","kind":"graphic","words":20,"attention_ms":6500,
+      "read":1,"skimmed":0,"jumped":0,"unreached":0,"trips_to":0},
+    \{"id":"c1","kind":"text","words":20,"attention_ms":7500,
+      "read":1,"skimmed":0,"jumped":0,"unreached":0,"trips_to":0},
+    \{"id":"c2","kind":"text","words":12,"attention_ms":6000,
+      "read":1,"skimmed":0,"jumped":0,"unreached":0,"trips_to":0}],
+    "senders":[]}
+    """)
+}
+
+test "an aside moves with its block, and moves nothing itself" with scenarios {
+  story = """
+    \{"title": "T", "blocks": [
+      \{"id": "p1", "kind": "text", "words": 50}, \{"id": "ad", "kind": "other"},
+      \{"id": "p2", "kind": "text", "words": 50}, \{"id": "photo", "kind": "graphic"},
+      \{"id": "p3", "kind": "text", "words": 50}, \{"id": "p4", "kind": "text", "words": 50}],
+    "layouts": \{
+      "wide": \{
+        "p1": \{"top": 0, "height": 400, "left": 0, "width": 700},
+        "ad": \{"top": 400, "height": 400, "left": 0, "width": 700},
+        "p2": \{"top": 800, "height": 400, "left": 0, "width": 700},
+        "photo": \{"top": 800, "height": 0, "left": 750, "width": 400, "beside": "p2"},
+        "p3": \{"top": 1200, "height": 400, "left": 0, "width": 700},
+        "p4": \{"top": 1600, "height": 400, "left": 0, "width": 700}}}}
+    """
+  log = """
+    \{"visit": "a", "at": 0, "type": "open", "layout": "wide", "height": 800, "y": 800}
+    \{"visit": "a", "at": 10000, "type": "shift", "block": "photo", "height": 300}
+    \{"visit": "a", "at": 22000, "type": "shift", "block": "p2", "height": 800}
+    \{"visit": "a", "at": 36000, "type": "shift", "block": "ad", "height": 0}
+    \{"visit": "a", "at": 36000, "type": "scroll", "y": 400}
+    \{"visit": "a", "at": 43000, "type": "hide"}
+    """
+  expect_json(story, log, """
+    \{"title":"T","visits":1,"left_out":0,
+    "activity_ms":\{"reading":43000,"skimming":0,"looking_back":0,
+      "off_story":0,"idle":0,"hidden":0},
+    "blocks":[
+    \{"id":"p1","kind":"text","words":50,"attention_ms":0,
+      "read":0,"skimmed":0,"jumped":1,"unreached":0,"trips_to":0},
+    \{"id":"ad","kind":"other","words":5,"attention_ms":0,
+      "read":0,"skimmed":0,"jumped":1,"unreached":0,"trips_to":0},
+    \{"id":"p2","kind":"text","words":50,"attention_ms":25000,
+      "read":1,"skimmed":0,"jumped":0,"unreached":0,"trips_to":0},
+    \{"id":"photo","kind":"graphic","words":20,"attention_ms":8000,
+      "read":1,"skimmed":0,"jumped":0,"unreached":0,"trips_to":0},
+    \{"id":"p3","kind":"text","words":50,"attention_ms":10000,
+      "read":1,"skimmed":0,"jumped":0,"unreached":0,"trips_to":0},
+    \{"id":"p4","kind":"text","words":50,"attention_ms":0,
+      "read":0,"skimmed":0,"jumped":0,"unreached":1,"trips_to":0}],
+    "senders":[]}
+    """)
+}
+
+test "a map that came along isn't a trip's target, and a note isn't its origin" with scenarios {
+  story = """
+    \{"title": "T", "blocks": [
+      \{"id": "map", "kind": "graphic"}, \{"id": "s1", "kind": "text", "words": 60},
+      \{"id": "s2", "kind": "text", "words": 60}, \{"id": "s3", "kind": "text", "words": 60},
+      \{"id": "note", "kind": "text", "words": 20}, \{"id": "end", "kind": "text", "words": 60}],
+    "layouts": \{
+      "wide": \{
+        "map": \{"top": 0, "height": 800, "left": 500, "width": 700, "beside": "s1",
+          "pin": \{"until": 2400}},
+        "s1": \{"top": 0, "height": 800, "left": 0, "width": 500},
+        "s2": \{"top": 800, "height": 800, "left": 0, "width": 500},
+        "s3": \{"top": 1600, "height": 800, "left": 0, "width": 500},
+        "note": \{"top": 2600, "height": 400, "left": 600, "width": 300, "beside": "end"},
+        "end": \{"top": 2400, "height": 500, "left": 0, "width": 500}}}}
+    """
+  log = """
+    \{"visit": "a", "at": 0, "type": "open", "layout": "wide", "height": 800, "y": 0}
+    \{"visit": "a", "at": 20000, "type": "scroll", "y": 800}
+    \{"visit": "a", "at": 40000, "type": "scroll", "y": 1600}
+    \{"visit": "a", "at": 60000, "type": "scroll", "y": 0}
+    \{"visit": "a", "at": 64000, "type": "scroll", "y": 1600}
+    \{"visit": "a", "at": 72000, "type": "hide"}
+    \{"visit": "b", "at": 0, "type": "open", "layout": "wide", "height": 800, "y": 2400}
+    \{"visit": "b", "at": 20000, "type": "scroll", "y": 800}
+    \{"visit": "b", "at": 26000, "type": "scroll", "y": 2400}
+    \{"visit": "b", "at": 34000, "type": "hide"}
+    """
+  expect_json(story, log, """
+    \{"title":"T","visits":2,"left_out":0,
+    "activity_ms":\{"reading":96000,"skimming":0,"looking_back":10000,
+      "off_story":0,"idle":0,"hidden":0},
+    "blocks":[
+    \{"id":"map","kind":"graphic","words":20,"attention_ms":19500,
+      "read":1,"skimmed":1,"jumped":0,"unreached":0,"trips_to":1},
+    \{"id":"s1","kind":"text","words":60,"attention_ms":18000,
+      "read":1,"skimmed":0,"jumped":1,"unreached":0,"trips_to":1},
+    \{"id":"s2","kind":"text","words":60,"attention_ms":19500,
+      "read":1,"skimmed":1,"jumped":0,"unreached":0,"trips_to":0},
+    \{"id":"s3","kind":"text","words":60,"attention_ms":21000,
+      "read":1,"skimmed":0,"jumped":1,"unreached":0,"trips_to":0},
+    \{"id":"note","kind":"text","words":20,"attention_ms":7000,
+      "read":1,"skimmed":0,"jumped":0,"unreached":1,"trips_to":0},
+    \{"id":"end","kind":"text","words":60,"attention_ms":21000,
+      "read":1,"skimmed":0,"jumped":0,"unreached":1,"trips_to":0}],
+    "senders":[
+    \{"paragraph":"s3","readers":1,"trips":1,"returned":1,"ms":4000,"targets":\{"s1":1}},
+    \{"paragraph":"end","readers":1,"trips":1,"returned":1,"ms":6000,"targets":\{"map":1}}]}
+    """)
+}
+
+test "regaining a place in a layout with other asides and absent blocks isn't a trip"
+    with scenarios {
+  story = """
+    \{"title": "T", "blocks": [
+      \{"id": "intro", "kind": "text", "words": 40}, \{"id": "banner", "kind": "other"},
+      \{"id": "s1", "kind": "text", "words": 60}, \{"id": "s2", "kind": "text", "words": 60},
+      \{"id": "s3", "kind": "text", "words": 60}, \{"id": "map", "kind": "graphic"},
+      \{"id": "end", "kind": "text", "words": 60}],
+    "layouts": \{
+      "wide": \{
+        "intro": \{"top": 0, "height": 800, "left": 0, "width": 1200},
+        "s1": \{"top": 800, "height": 800, "left": 0, "width": 500},
+        "s2": \{"top": 1600, "height": 800, "left": 0, "width": 500},
+        "s3": \{"top": 2400, "height": 800, "left": 0, "width": 500},
+        "map": \{"top": 800, "height": 800, "left": 500, "width": 700, "beside": "s1",
+          "pin": \{"until": 3200}},
+        "end": \{"top": 3200, "height": 800, "left": 0, "width": 1200},
+        "banner": null},
+      "tall": \{
+        "intro": \{"top": 0, "height": 800},
+        "banner": \{"top": 800, "height": 800},
+        "s1": \{"top": 1600, "height": 800},
+        "s2": \{"top": 2400, "height": 800},
+        "s3": \{"top": 3200, "height": 800},
+        "map": \{"top": 4000, "height": 800},
+        "end": \{"top": 4800, "height": 800}}}}
+    """
+  log = """
+    \{"visit": "a", "at": 0, "type": "open", "layout": "tall", "height": 800, "y": 2400}
+    \{"visit": "a", "at": 20000, "type": "resize", "height": 800, "layout": "wide"}
+    \{"visit": "a", "at": 25000, "type": "scroll", "y": 1600}
+    \{"visit": "a", "at": 45000, "type": "hide"}
+    """
+  expect_json(story, log, """
+    \{"title":"T","visits":1,"left_out":0,
+    "activity_ms":\{"reading":45000,"skimming":0,"looking_back":0,
+      "off_story":0,"idle":0,"hidden":0},
+    "blocks":[
+    \{"id":"intro","kind":"text","words":40,"attention_ms":0,
+      "read":0,"skimmed":0,"jumped":1,"unreached":0,"trips_to":0},
+    \{"id":"banner","kind":"other","words":5,"attention_ms":0,
+      "read":0,"skimmed":0,"jumped":1,"unreached":0,"absent":0,"trips_to":0},
+    \{"id":"s1","kind":"text","words":60,"attention_ms":0,
+      "read":0,"skimmed":0,"jumped":1,"unreached":0,"trips_to":0},
+    \{"id":"s2","kind":"text","words":60,"attention_ms":35000,
+      "read":1,"skimmed":0,"jumped":0,"unreached":0,"trips_to":0},
+    \{"id":"s3","kind":"text","words":60,"attention_ms":3750,
+      "read":0,"skimmed":1,"jumped":0,"unreached":0,"trips_to":0},
+    \{"id":"map","kind":"graphic","words":20,"attention_ms":6250,
+      "read":1,"skimmed":0,"jumped":0,"unreached":0,"trips_to":0},
+    \{"id":"end","kind":"text","words":60,"attention_ms":0,
+      "read":0,"skimmed":0,"jumped":0,"unreached":1,"trips_to":0}],
+    "senders":[]}
+    """)
+}
+
+const with_rail = """
+  \{"title": "T", "blocks": [
+    \{"id": "p1", "kind": "text", "words": 60}, \{"id": "p2", "kind": "text", "words": 60},
+    \{"id": "rail", "kind": "other", "words": 20}, \{"id": "p3", "kind": "text", "words": 60}],
+  "layouts": \{
+    "phone": \{
+      "p1": \{"top": 0, "height": 800},
+      "p2": \{"top": 800, "height": 800},
+      "rail": null,
+      "p3": \{"top": 1600, "height": 800}},
+    "wide": \{
+      "p1": \{"top": 0, "height": 800, "left": 0, "width": 700},
+      "p2": \{"top": 800, "height": 800, "left": 0, "width": 700},
+      "rail": \{"top": 800, "height": 600, "left": 800, "width": 300, "beside": "p2"},
+      "p3": \{"top": 1600, "height": 800, "left": 0, "width": 700}}}}
+  """
+
+const phone_and_wide = """
+  \{"visit": "a", "at": 0, "type": "open", "layout": "phone", "height": 800, "y": 0}
+  \{"visit": "a", "at": 5000, "type": "shift", "block": "rail", "height": 600}
+  \{"visit": "a", "at": 20000, "type": "scroll", "y": 800}
+  \{"visit": "a", "at": 40000, "type": "scroll", "y": 1600}
+  \{"visit": "a", "at": 60000, "type": "hide"}
+  \{"visit": "b", "at": 0, "type": "open", "layout": "wide", "height": 800, "y": 0}
+  \{"visit": "b", "at": 20000, "type": "scroll", "y": 800}
+  \{"visit": "b", "at": 40000, "type": "scroll", "y": 1600}
+  \{"visit": "b", "at": 60000, "type": "hide"}
+
+  """
+
+test "JSON counts the visits that a block was absent from" with scenarios {
+  log = phone_and_wide + """
+    \{"visit": "c", "at": 0, "type": "open", "layout": "phone", "height": 800, "y": 0}
+    \{"visit": "c", "at": 10000, "type": "resize", "height": 800, "layout": "wide"}
+    \{"visit": "c", "at": 20000, "type": "hide"}
+    """
+  expect_json(with_rail, log, """
+    \{"title":"T","visits":3,"left_out":0,
+    "activity_ms":\{"reading":140000,"skimming":0,"looking_back":0,
+      "off_story":0,"idle":0,"hidden":0},
+    "blocks":[
+    \{"id":"p1","kind":"text","words":60,"attention_ms":60000,
+      "read":3,"skimmed":0,"jumped":0,"unreached":0,"trips_to":0},
+    \{"id":"p2","kind":"text","words":60,"attention_ms":35000,
+      "read":2,"skimmed":0,"jumped":0,"unreached":1,"trips_to":0},
+    \{"id":"rail","kind":"other","words":20,"attention_ms":5000,
+      "read":1,"skimmed":0,"jumped":0,"unreached":1,"absent":1,"trips_to":0},
+    \{"id":"p3","kind":"text","words":60,"attention_ms":40000,
+      "read":2,"skimmed":0,"jumped":0,"unreached":1,"trips_to":0}],
+    "senders":[]}
+    """)
+}
+
+test "so does the text" with scenarios {
+  report = """
+    T: 2 visits
+
+    WHERE THE TIME WENT
+    activity        total  per visit  of visible time
+    reading        2m 00s     1m 00s             100%
+    skimming         0.0s       0.0s               0%
+    looking back     0.0s       0.0s               0%
+    off the story    0.0s       0.0s               0%
+    idle             0.0s       0.0s               0%
+    hidden           0.0s       0.0s
+
+    ATTENTION BY BLOCK
+    block  kind   attention  per visit  read  skimmed  jumped  trips to  # read  - skimmed
+    p1     text       40.0s      20.0s  100%       0%      0%            ####################
+    p2     text       35.0s      17.5s  100%       0%      0%            ####################
+    rail   other       5.0s       5.0s  100%       0%      0%            ####################
+    p3     text       40.0s      20.0s  100%       0%      0%            ####################
+    rail: absent from 1 of 2 visits
+
+    Nobody looked back.
+
+    """
+  expect_result(with_rail, phone_and_wide, CommandResult { stdout: report })
+}
+
+test "an aside can't be beside a block that its layout lacks" with scenarios {
+  story = with_rail.replace(`{"top": 800, "height": 800, "left": 0, "width": 700}`, "null")
+  expect_result(story, phone_and_wide, CommandResult {
+    exit_code: 2,
+    stderr: "scrollstory: story: layouts.wide.rail.beside must be a block of this layout that isn't an aside\n",
+  })
+}
