@@ -36,21 +36,22 @@
       "ending": {"top": 6410, "height": 300}
     },
     "desktop": {
-      "headline": {"top": 0, "height": 130},
-      "lede": {"top": 150, "height": 210},
-      "river": {"top": 380, "height": 180},
-      "rain-chart": {"top": 580, "height": 520},
-      "records": {"top": 1120, "height": 195},
-      "ad": {"top": 1335, "height": 300},
-      "levees": {"top": 1655, "height": 240},
-      "breach-photo": {"top": 1915, "height": 0},
-      "that-night": {"top": 1935, "height": 165},
-      "flood-map": {"top": 2120, "height": 800, "pin": {"until": 4275}},
-      "map-monday": {"top": 2940, "height": 90},
-      "map-tuesday": {"top": 3550, "height": 105},
-      "compared": {"top": 4275, "height": 210},
-      "costs": {"top": 4505, "height": 180},
-      "ending": {"top": 4705, "height": 150}
+      "headline": {"top": 0, "height": 130, "left": 260, "width": 680},
+      "lede": {"top": 150, "height": 210, "left": 260, "width": 680},
+      "river": {"top": 380, "height": 180, "left": 260, "width": 680},
+      "rain-chart": {"top": 580, "height": 520, "left": 260, "width": 680},
+      "records": {"top": 1120, "height": 195, "left": 260, "width": 680},
+      "ad": {"top": 1335, "height": 300, "left": 260, "width": 680},
+      "levees": {"top": 1655, "height": 240, "left": 260, "width": 680},
+      "breach-photo": {"top": 1915, "height": 0, "left": 260, "width": 680},
+      "that-night": {"top": 1935, "height": 165, "left": 260, "width": 680},
+      "flood-map": {"top": 2120, "height": 800, "left": 440, "width": 760,
+        "beside": "map-monday", "pin": {"until": 4275}},
+      "map-monday": {"top": 2420, "height": 150, "left": 40, "width": 360},
+      "map-tuesday": {"top": 3300, "height": 175, "left": 40, "width": 360},
+      "compared": {"top": 4275, "height": 210, "left": 260, "width": 680},
+      "costs": {"top": 4505, "height": 180, "left": 260, "width": 680},
+      "ending": {"top": 4705, "height": 150, "left": 260, "width": 680}
     }
   }
 }

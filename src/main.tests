@@ -77,6 +77,16 @@ test "the README's example prints what it says" with scenarios {
   })
 }
 
+test "the example's desktop map earns attention beside its text" with scenarios {
+  log = log_line(:a, 0, `"open", "layout": "desktop", "height": 800, "y": 2120`)
+    + log_line(:a, 10_000, `"hide"`)
+  with_tool(() => {
+    scenarios.write_file("story", river_story)
+    totals = printed_totals(log)
+    expect (totals["flood-map attention_ms"], totals["map-monday attention_ms"]) == (4000, 6000)
+  })
+}
+
 test "the options move the thresholds" with scenarios {
   with_tool(() => {
     expect run_command("story log --speed 3000").stdout.contains("skimming         0.0s")

@@ -68,3 +68,46 @@ END
 expect_text out '"reading": 86400000,'
 expect_text out '"looking_back": 86400000,'
 expect_text out '"idle": 9999827200000,'
+
+# The widest blocks, at both ends of the page, and a resize to a layout that lacks one.
+cat > story.json <<'END'
+{"title": "Wide",
+ "blocks": [{"id": "a", "kind": "graphic", "words": 1000000}, {"id": "b", "kind": "text", "words": 1000000}],
+ "layouts": {"wide": {"a": {"top": 0, "height": 100000000, "left": -100000000, "width": 100000000, "beside": "b"},
+                      "b": {"top": 0, "height": 100000000, "left": 100000000, "width": 100000000}},
+             "tall": {"a": null, "b": {"top": 100000000, "height": 100000000}}}}
+END
+cat > events.jsonl <<'END'
+{"visit": "a", "at": 0, "type": "open", "layout": "wide", "height": 100000000, "y": 50000000}
+{"visit": "a", "at": 10000000000000, "type": "resize", "layout": "tall", "height": 100000000}
+END
+"$PROGRAM" story.json events.jsonl --idle 24h --json > out
+[ "$(grep -cF '"attention_ms": 43200000,' out)" = 2 ] || { echo "uneven shares: $(cat out)"; exit 1; }
+
+# 100 paragraphs that each have an aside, which a phone lacks. One visit has 20,000 shifts, and
+# 20,000 resizes between those layouts.
+awk 'BEGIN {
+  printf "{\"title\": \"Asides\", \"blocks\": ["
+  for (b = 0; b < 100; b++)
+    printf "%s{\"id\": \"p%d\", \"kind\": \"text\", \"words\": 50}, {\"id\": \"a%d\", \"kind\": \"graphic\"}", b ? "," : "", b, b
+  printf "], \"layouts\": {\"phone\": {"
+  for (b = 0; b < 100; b++)
+    printf "%s\"p%d\": {\"top\": %d, \"height\": 800}, \"a%d\": null", b ? "," : "", b, b * 800, b
+  printf "}, \"wide\": {"
+  for (b = 0; b < 100; b++) {
+    printf "%s\"p%d\": {\"top\": %d, \"height\": 400, \"left\": 0, \"width\": 500},", b ? "," : "", b, b * 400
+    printf "\"a%d\": {\"top\": %d, \"height\": 300, \"left\": 500, \"width\": 500, \"beside\": \"p%d\"}", b, b * 400, b
+  }
+  print "}}}"
+}' > story.json
+awk 'BEGIN {
+  print "{\"visit\": \"v\", \"at\": 0, \"type\": \"open\", \"layout\": \"phone\", \"height\": 800}"
+  print "{\"visit\": \"a\", \"at\": 0, \"type\": \"open\", \"layout\": \"phone\", \"height\": 800, \"y\": 40200}"
+  for (n = 1; n <= 20000; n++) {
+    printf "{\"visit\": \"a\", \"at\": %d, \"type\": \"resize\", \"height\": 800, \"layout\": \"%s\"}\n", n * 4000, n % 2 ? "wide" : "phone"
+    printf "{\"visit\": \"a\", \"at\": %d, \"type\": \"shift\", \"block\": \"a50\", \"height\": 400}\n", n * 4000 + 500
+    printf "{\"visit\": \"a\", \"at\": %d, \"type\": \"scroll\", \"y\": %d}\n", n * 4000 + 2000, n % 2 ? 20100 : 40200
+  }
+}' | "$PROGRAM" story.json - > out
+expect_text out 'a99: absent from 1 of 2 visits'
+expect_text out 'Nobody looked back.'
