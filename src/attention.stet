@@ -3,6 +3,7 @@ part proofs/attention
 
 import ./events { Time }
 import ./facts
+import ./page { Sighting }
 import ./replay { Frame }
 import ./story { Story }
 
@@ -80,6 +81,18 @@ fn split(ms: Time, weights: [Size], turn: Size) -> List<Time> {
   parts
 }
 
+// A block's words are spread evenly over its area. This rounds up, so that a sliver has some.
+fn milliwords_in_view(story: Story, frame: Frame, seen: Sighting) -> Size {
+  proved require seen.area > 0
+    and seen.area == facts.area_in_view(frame.page, frame.screen.y, frame.screen.height, seen.block)
+  claim result == facts.milliwords_of(story, frame, seen.block)
+
+  slot = frame.page.slots[seen.block]
+  whole_area = slot.height * slot.width()
+  in_view = i128(story.blocks[seen.block].words * 1000) * seen.area
+  Int((in_view + whole_area - 1) / whole_area)
+}
+
 // Time is shared by words and not by area, or a short card over a large graphic would get almost
 // none of it.
 fn look_at(story: Story, frame: Frame, present_ms: Time, turn: Size) -> Look {
@@ -99,10 +112,7 @@ fn look_at(story: Story, frame: Frame, present_ms: Time, turn: Size) -> Look {
     invariant weights.sum()
       == sightings[..index].sum(each => facts.milliwords_of(story, frame, each.block))
 
-    slot = frame.page.slots[seen.block]
-    whole_area = slot.height * slot.width()
-    in_view = i128(story.blocks[seen.block].words * 1000) * seen.area
-    weights.push(Int((in_view + whole_area - 1) / whole_area))
+    weights.push(milliwords_in_view(story, frame, seen))
   }
 
   prove weights.sum() == facts.blocks_on(frame.page, frame.screen, 0)

@@ -220,9 +220,17 @@ pub spec fn is_in_front(page: Page, y: Int, block: Int, row: Int, column: Int) -
   is_drawn_on(slot, y, row, column) and is_clear(page, y, block + 1, row, column)
 }
 
+// The page has this block, and gives it some rows and columns.
+pub spec fn has_room(page: Page, block: Int) -> Bool {
+  has(page, block)
+    and page.slots[block].height > 0
+    and page.slots[block].left < page.slots[block].right
+}
+
 // Counts the pixels of one row, left of `end`, that show this block.
 pub spec fn pixels_in_view(page: Page, y: Int, block: Int, row: Int, end: Int) -> Int {
-  claim result >= 0
+  claim result >= 0 and (has_room(page, block) or result == 0)
+  decreases max(end - first_column, 0)
 
   if end <= first_column { return 0 }
   pixels_in_view(page, y, block, row, end - 1)
@@ -231,11 +239,49 @@ pub spec fn pixels_in_view(page: Page, y: Int, block: Int, row: Int, end: Int) -
 
 // Counts the pixels on a screen that show this block.
 pub spec fn area_in_view(page: Page, y: Int, height: Int, block: Int) -> Int {
-  claim result >= 0
+  claim result >= 0 and (has_room(page, block) or result == 0)
 
   if height <= 0 { return 0 }
   area_in_view(page, y, height - 1, block)
     + pixels_in_view(page, y, block, y + height - 1, end_column)
+}
+
+spec fn share_no_columns(one: Slot, other: Slot) -> Bool {
+  one.right <= other.left or other.right <= one.left
+}
+
+// The pages have this block in the same place, and differ only in blocks that share no columns with
+// it.
+spec fn differ_beside(one: Page, other: Page, block: Int) -> Bool {
+  slot = one.slots.get(block) else return false
+  one.slots.size == other.slots.size
+    and other.slots[block] == slot
+    and every index, each in one.slots {
+      each == other.slots[index]
+        or (share_no_columns(slot, each) and share_no_columns(slot, other.slots[index]))
+    }
+}
+
+// Blocks that share no columns never hide each other, wherever they are and however tall.
+pub proof fn neighbors_hide_nothing(one: Page, other: Page, y: Int, height: Int, block: Int) {
+  require differ_beside(one, other, block)
+  claim area_in_view(one, y, height, block) == area_in_view(other, y, height, block)
+
+  if height > 0 {
+    neighbors_hide_nothing(one, other, y, height - 1, block)
+    neighbors_hide_no_pixels(one, other, y, block, y + height - 1, end_column)
+  }
+}
+
+proof fn neighbors_hide_no_pixels(one: Page, other: Page, y: Int, block: Int, row: Int, end: Int) {
+  require differ_beside(one, other, block)
+  claim pixels_in_view(one, y, block, row, end) == pixels_in_view(other, y, block, row, end)
+  decreases max(end - first_column, 0)
+
+  if end > first_column {
+    neighbors_hide_no_pixels(one, other, y, block, row, end - 1)
+    prove is_in_front(one, y, block, row, end - 1) == is_in_front(other, y, block, row, end - 1)
+  }
 }
 
 pub spec fn is_on_screen(page: Page, screen: Screen, block: Int) -> Bool {
@@ -254,6 +300,15 @@ pub spec fn frame_on_screen_ms(frame: Frame, block: Int) -> Int {
 // How long the block was on the screen of a visible tab.
 pub spec fn on_screen_ms(frames: [Frame], block: Int) -> Int {
   frames.sum(frame => frame_on_screen_ms(frame, block))
+}
+
+// How long the block was in the layout of a visible tab.
+pub spec fn in_layout_ms(frames: [Frame], block: Int) -> Int {
+  claim result >= on_screen_ms(frames, block)
+
+  last = frames.last() else return 0
+  in_layout_ms(frames[..frames.size - 1], block)
+    + if last.is_visible and has(last.page, block) { last.ms } else { 0 }
 }
 
 // The block is on the screen, and the screen doesn't cut off the middle of this tenth of it.

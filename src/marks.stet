@@ -211,6 +211,12 @@ fn judge(story: Story, tallies: [Tally], present: [Presence], speed: WordsPerMin
   // An aside may be listed anywhere, so seeing it doesn't say how far the reader got.
   var furthest: Size? = none
   for block, earned in tallies {
+    invariant every index in 0..block {
+      if shows_progress(tallies, present, index) { furthest is some(last) and index <= last }
+    }
+
+    invariant if furthest is some(last) { last < block and shows_progress(tallies, present, last) }
+
     if earned.shown_ms >= glance_ms and not present[block].is_ever_an_aside { furthest = block }
   }
 

@@ -98,7 +98,10 @@ pub fn Page.sightings(self, screen: Screen) -> List<Sighting> {
     }
 
     drawn = slot.drawn(screen.y)
-    proof overlaps_are_area_in_view(uncovered, self, screen, block, screen.height)
+    if slot.role is not :absent {
+      proof overlaps_are_area_in_view(uncovered, self, screen, block, screen.height)
+    }
+
     proof one_more_block(self, screen, block)
     proof unseen_block_covers_nothing(self, screen.y, screen.height, block)
     if drawn.top >= whole.bottom or drawn.bottom <= whole.top or slot.role is :absent { continue }

@@ -73,6 +73,9 @@ pub fn follow(story: Story, visit: Visit, settings: Settings) -> Passage {
     mark.is_earned(result.frames, block, story.blocks[block].words, settings.speed)
   }
 
+  // Nor does it while its layout lacks it.
+  claim every block, mark in result.marks { mark.ms <= facts.in_layout_ms(result.frames, block) }
+
   // The blocks get all of the time that the reader is awake with the story on the screen, and each
   // gets its part by the words that it has in view.
   claim result.marks.sum(mark => mark.ms)

@@ -149,6 +149,12 @@ spec fn Presence.is_in(self, frames: [Frame], block: Int) -> Bool {
     and @is_ever_an_aside == facts.is_ever_an_aside(frames, block)
 }
 
+// The block was seen, and is never an aside.
+spec fn shows_progress(tallies: [Tally], present: [Presence], block: Int) -> Bool {
+  (some(earned), some(presence)) = (tallies.get(block), present.get(block)) else return false
+  earned.shown_ms >= glance_ms and not presence.is_ever_an_aside
+}
+
 spec fn Mark.is_verdict_on(
   self,
   story: Story,
@@ -168,7 +174,6 @@ spec fn Mark.is_verdict_on(
   earned.shown_ms < glance_ms
     and (@outcome is :absent) == present[block].is_absent
     and (@outcome is :jumped)
-      == (not present[block].is_absent and any later in block + 1..tallies.size {
-        tallies[later].shown_ms >= glance_ms and not present[later].is_ever_an_aside
-      })
+      == (not present[block].is_absent
+        and any later in block + 1..tallies.size { shows_progress(tallies, present, later) })
 }

@@ -62,7 +62,8 @@ proof fn overlaps_are_pixels_in_view(
   end: Int,
 ) {
   require 0 <= block < page.slots.size and screen.y <= row < screen.y + screen.height
-  require are_clear_pixels(patches, page, screen, block + 1)
+  require end <= end_column
+  require are_clear_pixels(patches, page, screen, block + 1) and facts.has(page, block)
 
   spec slot = page.slots[block]
   spec top = facts.top_at(slot, screen.y)
@@ -72,6 +73,8 @@ proof fn overlaps_are_pixels_in_view(
     } else {
       0
     }
+
+  decreases max(end - first_column, 0)
 
   if end > first_column {
     overlaps_are_pixels_in_view(patches, page, screen, block, row, end - 1)
@@ -87,7 +90,7 @@ proof fn overlaps_are_area_in_view(
   height: Int,
 ) {
   require 0 <= block < page.slots.size and 0 <= height <= screen.height
-  require are_clear_pixels(patches, page, screen, block + 1)
+  require are_clear_pixels(patches, page, screen, block + 1) and facts.has(page, block)
 
   spec slot = page.slots[block]
   spec top = facts.top_at(slot, screen.y)
@@ -104,9 +107,22 @@ proof fn overlaps_are_area_in_view(
   }
 }
 
+proof fn unseen_row_covers_nothing(page: Page, y: Int, block: Int, row: Int, end: Int) {
+  claim (facts.pixels_in_view(page, y, block, row, end) == 0)
+    == every column in first_column..end { not facts.is_in_front(page, y, block, row, column) }
+  decreases max(end - first_column, 0)
+
+  if end > first_column { unseen_row_covers_nothing(page, y, block, row, end - 1) }
+}
+
 proof fn unseen_block_covers_nothing(page: Page, y: Int, height: Int, block: Int) {
   claim (facts.area_in_view(page, y, height, block) == 0) == every row in y..y + height {
     every column in first_column..end_column { not facts.is_in_front(page, y, block, row, column) }
+  }
+
+  if height > 0 {
+    unseen_block_covers_nothing(page, y, height - 1, block)
+    unseen_row_covers_nothing(page, y, block, y + height - 1, end_column)
   }
 }
 
