@@ -6,7 +6,7 @@
   readers who never got that far, and one that's listed too late isn't a trip's "earlier graphic".
 - A map is stuck beside the text, a resize puts it far above that text, and the reader scrolls up to
   it. Is that regaining a place? We say it's a trip: as with any pinned block, the text that's going
-  by holds their place.
+  by holds their place. If the map was all that they could see, it isn't a trip.
 - Is a block still a backdrop if the next one shares its rows but none of its columns? We say yes,
   or its shifts would push its neighbor down.
 
@@ -79,9 +79,10 @@
   they first scrolled on, left the screen still for a second and missed the ten seconds for turning
   back. Only scrolling beyond that text counts as going back, or as going on. If a block on the
   screen shrank, their text is whatever moved up furthest, so a real trip has to be that much longer.
-- A reader's text can be an aside, or either of two blocks that are side by side, unless it's pinned
-  and its start has gone by. If a new layout lacks their text, their place is the start of the next
-  block that isn't an aside, or else the story's end.
+- A reader's text can be an aside, or either of two blocks that are side by side. Once a pinned
+  aside's start has gone by, it only holds their place if no text is going by beside it. If a new
+  layout lacks their text, their place is the start of the next block that isn't an aside, or else
+  the story's end.
 - Each shift or resize has its own ten seconds, and the distances of those that are in time add up.
   Whatever the browser made up for is taken off, and each pixel excuses scrolling back only once.
 - What a later shift pushes back down is taken off too, so an animated ad doesn't add up. But the

@@ -284,8 +284,18 @@ test "the same holds if the browser follows the text" {
   expect_place(with_note(), 2000, [(2000, :shift(2, 900)), (16, :scroll(2500))], 2000)
 }
 
-test "a pinned aside that's stuck doesn't hold the reader's place" {
+test "a pinned aside that's stuck beside text doesn't hold the reader's place" {
   expect_place(with_note(until: 4400), 2000, [(2000, :shift(2, 900)), (16, :scroll(2500))], 2500)
+}
+
+test "it does if it's all that they can see" {
+  article = story_of("map p1 p2", [
+    [aside("map", "p1", 1000, 800, until: 4200), box("p1", 1000, 800), box("p2", 3400, 800)],
+    [box("map", 1000, 800), box("p1", 1800, 800), box("p2", 2600, 800)],
+  ])
+
+  (y, layout, place) = each((2200, "b", 1000), (2200, "a", 2200), (1600, "b", 2000))
+  expect_place(article, y, [(2000, :resize(800, layout)), (16, :scroll(max(y, place)))], place)
 }
 
 test "an aside's own shift carries nothing away" {

@@ -41,7 +41,46 @@ pub fn Frame.distance_behind(self, then: Frame) -> Int {
     }
   }
 
+  if not then.shows_flow() { place = @place_by_pinned_asides(then, place) }
   place - @screen.y
+}
+
+// Whether the flow has a block in this screen's rows of the page.
+fn Frame.shows_flow(self) -> Bool {
+  claim result == facts.shows_flow(self)
+
+  shown = @screen.strip()
+  @page.slots.any(
+    slot => slot.top > shown.top - slot.height
+      and slot.top < shown.bottom
+      and slot.height > 0
+      and slot.role is :flow
+  )
+}
+
+// Returns `place`, or if a pinned aside that was stuck on the earlier screen has left by then, the
+// last place that has it as it was.
+fn Frame.place_by_pinned_asides(self, then: Frame, place: Int) -> Int {
+  claim every y: Int {
+    (y >= result)
+      == (y >= place or any block in 0..then.page.slots.size {
+        facts.place_by_pin(self, then, block) is some(found) and y >= found
+      })
+  }
+
+  var least = place
+  for block, was in then.page.slots {
+    if was.role is not :aside(_) or was.pin is none or was.top >= then.screen.y { continue }
+    (now, row) = (@page.slots[block], was.drawn(then.screen.y).top - then.screen.y)
+    if was.height == 0 or now.role is :absent or not (-was.height < row < then.screen.height) {
+      continue
+    }
+
+    lowest = if now.pin is some(pin) { max(now.top, pin.until - now.height) } else { now.top }
+    least = min(least, lowest - row)
+  }
+
+  least
 }
 
 // Whether frame n began with an event that left the screen as it was, such as a shift far below it.

@@ -159,6 +159,31 @@ spec fn place_by(now: Frame, then: Frame, block: Int) -> Int? {
   slot.top + if is_reflowed { depth * slot.height / was.height } else { depth }
 }
 
+pub spec fn shows_flow(frame: Frame) -> Bool {
+  any slot in frame.page.slots {
+    slot.role is :flow
+      and max(slot.top, frame.screen.y)
+        < min(slot.top + slot.height, frame.screen.y + frame.screen.height)
+  }
+}
+
+// The same for an aside that was only on the earlier screen because it's pinned. If it still is,
+// that's as far as the page can scroll with it there.
+pub spec fn place_by_pin(now: Frame, then: Frame, block: Int) -> Int? {
+  (some(was), some(slot)) = (then.page.slots.get(block), now.page.slots.get(block)) else return none
+  row = top_at(was, then.screen.y) - then.screen.y
+  is_held = was.role is :aside(_) and was.pin is not none and was.top < then.screen.y
+  if not (is_held
+      and was.height > 0
+      and -was.height < row < then.screen.height
+      and has(now.page, block)) {
+    return none
+  }
+
+  room = if slot.pin is some(pin) { max(pin.until - slot.height - slot.top, 0) } else { 0 }
+  slot.top + room - row
+}
+
 // Something that was on the earlier screen is at least `pixels` higher on this one: its top row, or
 // the start of a block. The reader may have been looking at any of them.
 pub spec fn has_risen(now: Frame, then: Frame, pixels: Int) -> Bool {
@@ -166,6 +191,9 @@ pub spec fn has_risen(now: Frame, then: Frame, pixels: Int) -> Bool {
     or any block in 0..then.page.slots.size {
       place_by(now, then, block) is some(place) and now.screen.y - pixels >= place
     }
+    or (not shows_flow(then) and any block in 0..then.page.slots.size {
+      place_by_pin(now, then, block) is some(place) and now.screen.y - pixels >= place
+    })
 }
 
 pub spec fn is_level_with(now: Frame, then: Frame) -> Bool { has_risen(now, then, 0) }
