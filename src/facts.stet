@@ -267,21 +267,7 @@ pub proof fn neighbors_hide_nothing(one: Page, other: Page, y: Int, height: Int,
   require differ_beside(one, other, block)
   claim area_in_view(one, y, height, block) == area_in_view(other, y, height, block)
 
-  if height > 0 {
-    neighbors_hide_nothing(one, other, y, height - 1, block)
-    neighbors_hide_no_pixels(one, other, y, block, y + height - 1, end_column)
-  }
-}
-
-proof fn neighbors_hide_no_pixels(one: Page, other: Page, y: Int, block: Int, row: Int, end: Int) {
-  require differ_beside(one, other, block)
-  claim pixels_in_view(one, y, block, row, end) == pixels_in_view(other, y, block, row, end)
-  decreases max(end - first_column, 0)
-
-  if end > first_column {
-    neighbors_hide_no_pixels(one, other, y, block, row, end - 1)
-    prove is_in_front(one, y, block, row, end - 1) == is_in_front(other, y, block, row, end - 1)
-  }
+  if height > 0 { neighbors_hide_nothing(one, other, y, height - 1, block) }
 }
 
 pub spec fn is_on_screen(page: Page, screen: Screen, block: Int) -> Bool {

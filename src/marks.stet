@@ -130,8 +130,6 @@ fn presences(story: Story, frames: [Frame]) -> List<Presence> {
 
   var all = List.filled(story.blocks.size, Presence {})
   for n, frame in frames {
-    invariant every block, presence in all { presence.is_in(frames[..n], block) }
-
     if n > 0 and not frame.is_rearranged { continue }
     for block, edit presence in all {
       role = frame.page.slots[block].role

@@ -107,23 +107,12 @@ proof fn overlaps_are_area_in_view(
   }
 }
 
-proof fn unseen_row_covers_nothing(page: Page, y: Int, block: Int, row: Int, end: Int) {
-  claim (facts.pixels_in_view(page, y, block, row, end) == 0)
-    == every column in first_column..end { not facts.is_in_front(page, y, block, row, column) }
-  decreases max(end - first_column, 0)
-
-  if end > first_column { unseen_row_covers_nothing(page, y, block, row, end - 1) }
-}
-
 proof fn unseen_block_covers_nothing(page: Page, y: Int, height: Int, block: Int) {
   claim (facts.area_in_view(page, y, height, block) == 0) == every row in y..y + height {
     every column in first_column..end_column { not facts.is_in_front(page, y, block, row, column) }
   }
 
-  if height > 0 {
-    unseen_block_covers_nothing(page, y, height - 1, block)
-    unseen_row_covers_nothing(page, y, block, y + height - 1, end_column)
-  }
+  if height > 0 { unseen_block_covers_nothing(page, y, height - 1, block) }
 }
 
 proof fn one_more_block(page: Page, screen: Screen, block: Int) {
