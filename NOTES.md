@@ -1,22 +1,18 @@
 # Notes
 
 ## Open questions about the spec
-- An aside may be listed anywhere, so is it "earlier" or "later" by the list, or by the block that
-  it's beside? We go by the list, as for any block. So one that's listed too early is jumped by
-  readers who never got that far, and one that's listed too late isn't a trip's "earlier graphic".
-- A map is stuck beside the text, a resize puts it far above that text, and the reader scrolls up to
-  it. Is that regaining a place? We say it's a trip: as with any pinned block, the text that's going
-  by holds their place. If the map was all that they could see, it isn't a trip.
-- Is a block still a backdrop if the next one shares its rows but none of its columns? We say yes,
-  or its shifts would push its neighbor down.
+- A visit can be cut off while its tab is hidden, as when an ad shifts after `hide`, or a tab opens
+  hidden and is never shown. Does its last screen earn the `--linger` time? We say no, by rule 2. It
+  still counts as cut off and lasts that much longer, but all of that is hidden time.
 
 ## Rules that must always hold
 1. A layout shift or a resize never counts as the reader scrolling back, even if the browser scrolls
    to make up for it, and even between layouts with different asides and absent blocks. Nor does
    regaining a place after one.
-2. A hidden tab earns no attention.
+2. A hidden tab earns no attention, even with `--linger`.
 3. A block that was jumped over is never marked as read.
-4. The attention shared among blocks never exceeds the visit's visible time.
+4. The attention shared among blocks never exceeds the visit's visible time. That includes what
+   `--linger` adds to a visible tab.
 5. Every moment of a visit is counted once.
 6. One reader's events never change another reader's visit, however the log mixes them.
 7. A reader who turns back within ten seconds of a shift, and no further than it carried the story,
@@ -25,6 +21,10 @@
 9. Blocks that share no columns never hide each other.
 10. A block earns nothing while its layout lacks it.
 11. Giving all of a layout's blocks the same `left` and `width` changes nothing.
+12. Without `--linger`, no visit lasts beyond its last event, and no report has a count of those that
+    were cut off.
+13. A visit that ends with `hide` is judged the same with or without `--linger`.
+14. No visit gains more than the `--linger` time.
 
 ## Other rules
 ### Input
@@ -40,10 +40,18 @@
 - With `--visit`, other visits' damage isn't reported.
 - A block whose rows the next one overlaps in its layout is a backdrop, and its shifts move nothing.
   That rule, and the one that tops are in order, pass over asides and absent blocks.
+- A block is a backdrop even if the next one shares none of its columns, or its shifts would push
+  that neighbor down.
 - A pinned section has the blocks that begin above its `until` in the layout, and stretches with
   them. So a block with no height that's exactly at `until` comes after the section. Asides
   stretch no section, and a pinned aside takes its own along when it moves.
 - A visit's layouts are all that it opens in or resizes to, however briefly, and even while hidden.
+
+### Visits that are cut off
+- With `--linger`, a visit that's cut off is judged just as if it had sent `hide` that long after its
+  last event. That doesn't put off idleness, and may run past the latest time that a log can give.
+- If several events share the very last time, the last of them in the log says whether it's cut off.
+- The count is of the visits that are reported. So it has no damaged ones, and with `--visit`, no others.
 
 ### Who scrolled
 - Scrolling within 250 ms of visible time before or after a shift or a resize is the browser's, up
@@ -63,6 +71,9 @@
 - A block with no height, such as an image that never loaded, counts as jumped or unreached, and not
   as absent.
 - A block that's an aside in any of a visit's layouts makes no other block jumped.
+- An aside is earlier or later by where it's listed, and not by the block that it's beside. So one
+  that's listed too early is jumped by readers who never got that far, and one that's listed too late
+  isn't a trip's earlier graphic.
 
 ### Timeline
 - A screen whose blocks stay the same for a second has a line of its own. Quicker ones share a line,
@@ -83,6 +94,8 @@
   aside's start has gone by, it only holds their place if no text is going by beside it. If a new
   layout lacks their text, their place is the start of the next block that isn't an aside, or else
   the story's end.
+- If a resize puts a stuck map far above the text that it was beside, scrolling up to it is a trip,
+  unless the map was all that the reader could see.
 - Each shift or resize has its own ten seconds, and the distances of those that are in time add up.
   Whatever the browser made up for is taken off, and each pixel excuses scrolling back only once.
 - What a later shift pushes back down is taken off too, so an animated ad doesn't add up. But the
