@@ -1,14 +1,19 @@
 // Reads a log of events, one JSON object on each line, and sorts it into visits.
 import json
+import ./facts
 import ./numbers
 import ./page { Pixels, Screen, ScreenHeight, max_pixels }
 import ./story { Story }
 
 const max_time = 10_000_000_000_000  // This leaves room for a clock that counts from 1970.
 const max_shifts = 20_000
+pub const max_linger_ms = 600_000
 
-// Milliseconds on the visit's own clock.
-pub type Time = Int where 0 <= it <= max_time
+// Milliseconds on the visit's own clock. A reader can linger past the last time that a log may
+// give.
+pub type Time = Int where 0 <= it <= max_time + max_linger_ms
+
+pub type LingerMs = Int where 0 <= it <= max_linger_ms
 
 pub data Opening { at: Time, layout: Text, screen: Screen, is_visible: Bool = true }
 
@@ -26,6 +31,23 @@ fn Event.is_shift(self) -> Bool { @change is :shift(_, _) }
 // The events are in order of time, and none is before the opening.
 pub data Visit { id: Text, opening: Opening, events: List<Event> }
 
+fn Visit.is_cut_off(self) -> Bool { not (@events.last()?.change is some(:hide)) }
+
+// Gives a visit that was cut off the `hide` that it never sent, `ms` after its last event.
+fn Visit.linger(edit self, ms: LingerMs) {
+  claim facts.has_lingered(old self, ms, self)
+
+  // No visit gains more than `ms`, and a hidden tab gains no visible time.
+  claim facts.total_ms(self) <= facts.total_ms(old self) + ms
+  claim facts.visible_ms(@opening, @events)
+    <= facts.visible_ms(@opening, old @events)
+      + if facts.is_visible_after(@opening, old @events) { ms } else { 0 }
+
+  if not @is_cut_off() { return }
+  last_at = @events.last()?.at else @opening.at
+  @events.push(Event { at: last_at + ms, change: :hide })
+}
+
 // A visit with a bad line is left out whole, since that line may have hidden its tab.
 pub data DamagedVisit { id: Text, line_number: Int, reason: Text }
 
@@ -37,6 +59,17 @@ pub data Visits { sound: List<Visit> = [], damaged: List<DamagedVisit> = [] }
 pub fn Visits.keep_only(edit self, id: Str) {
   @sound.retain(visit => visit.id == id)
   @damaged.retain(visit => visit.id == id)
+}
+
+// Makes each visit that was cut off last `ms` longer, and returns how many there are.
+pub fn Visits.linger(edit self, ms: LingerMs) -> Int {
+  claim result == (old @sound).count(visit => not facts.ends_with_hide(visit))
+  claim @sound.size == (old @sound).size and @damaged == old @damaged
+  claim every index, visit in @sound { facts.has_lingered((old @sound)[index], ms, visit) }
+
+  cut_off = @sound.count(visit => visit.is_cut_off())
+  for edit visit in @sound { visit.linger(ms) }
+  cut_off
 }
 
 type Draft {

@@ -31,6 +31,21 @@ pub spec fn total_ms(visit: Visit) -> Int {
   time_after(visit.opening, visit.events) - visit.opening.at
 }
 
+pub spec fn ends_with_hide(visit: Visit) -> Bool {
+  visit.events.size > 0 and visit.events[visit.events.size - 1].change is :hide
+}
+
+// A visit that ended with `hide` is as it was. Any other lasts `ms` longer, and nothing happens in
+// that time.
+pub spec fn has_lingered(was: Visit, ms: Int, now: Visit) -> Bool {
+  if ends_with_hide(was) { return now == was }
+  now.id == was.id
+    and now.opening == was.opening
+    and ends_with_hide(now)
+    and now.events[..now.events.size - 1] == was.events
+    and total_ms(now) == total_ms(was) + ms
+}
+
 pub spec fn y_after(opening: Opening, events: [Event]) -> Int {
   last = events.last() else return opening.screen.y
   if last.change is :scroll(y) { y } else { y_after(opening, events[..events.size - 1]) }
