@@ -7,7 +7,7 @@ import ./story { Story }
 
 const max_time = 10_000_000_000_000  // This leaves room for a clock that counts from 1970.
 const max_shifts = 20_000
-pub const max_linger_ms = 600_000
+const max_linger_ms = 600_000
 
 // Milliseconds on the visit's own clock. A reader can linger past the last time that a log may
 // give.

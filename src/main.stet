@@ -12,6 +12,7 @@ import ./summary
 import ./timeline { Scene }
 
 type IdleTime = Duration where 1s <= it <= 24h, "must be from 1s to 24h"
+type LingerTime = Duration where 1s <= it <= 10m, "must be from 1s to 10m"
 
 // Rebuilds readers' passage through a story from their scroll and layout events.
 data Options {
@@ -21,6 +22,7 @@ data Options {
   is_json: Bool,                // print JSON, with times in milliseconds
   speed: WordsPerMinute = 600,  // anything faster than this many words a minute is skimming
   idle: IdleTime = 3m,          // a reader is idle after this long without scrolling
+  linger: LingerTime?,          // a visit that doesn't end with hide lasts this much longer
 }
 
 Options is cli.Cli {
@@ -29,7 +31,8 @@ Options is cli.Cli {
   visit as "--visit ID",
   is_json as "--json",
   speed as "--speed WPM",
-  idle as "--idle TIME"
+  idle as "--idle TIME",
+  linger as "--linger TIME"
 }
 
 fn Options.settings(self) -> Settings { Settings { speed: @speed, idle_ms: @idle.ms() } }
@@ -62,13 +65,13 @@ fn read_visits(article: Story, file: cli.FileOrDash) -> Visits {
   log.into_visits()
 }
 
-fn report_on(article: Story, visits: Visits, options: Options) -> Text {
+fn report_on(article: Story, visits: Visits, cut_off: Int?, options: Options) -> Text {
   // Both reports are made from totals that keep the bounds on each visit, added up.
-  claim before report.overview(totals, _) {
+  claim before report.overview(totals, _, _) {
     totals.is_true_to(article, visits.sound, options.settings())
   }
 
-  claim before export.to_json(totals, _, _) {
+  claim before export.to_json(totals, _, _, _) {
     totals.is_true_to(article, visits.sound, options.settings())
   }
 
@@ -79,8 +82,11 @@ fn report_on(article: Story, visits: Visits, options: Options) -> Text {
     fail Refusal { message: "the visits' times are too long to add up" }
   }
 
-  if options.is_json { return export.to_json(totals, visits.damaged.size, scenes) }
-  overview = report.overview(totals, visits.damaged.size)
+  if options.is_json {
+    return export.to_json(totals, visits.damaged.size, cut_off, scenes)
+  }
+
+  overview = report.overview(totals, visits.damaged.size, cut_off)
   if scenes is some(told) { overview + report.timeline_section(told) } else { overview }
 }
 
@@ -106,7 +112,8 @@ fn run(options: Options) -> u8 {
       complain(exit_damaged, "{place}: {damaged.reason}, so visit {damaged.id} is left out")
   }
 
-  output = report_on(article, visits, options)
+  cut_off: Int? = if options.linger is some(time) { visits.linger(time.ms()) } else { none }
+  output = report_on(article, visits, cut_off, options)
   io.with_stdout(print => print(output)) catch e {
     return complain(exit_output_lost, "the output is incomplete: {e.text()}")
   }

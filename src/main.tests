@@ -127,6 +127,64 @@ test "a visit with more than 20,000 shifts is left out, and changes nobody else'
   })
 }
 
+test "--linger takes a time from 1s to 10m" with scenarios {
+  (time, ms) = each(("1s", 1000), ("1500ms", 1500), ("90s", 90_000), ("10m", 600_000))
+  with_tool(() => {
+    printed = json.parse(run_command("story log --json --linger {time}").stdout)
+    expect printed.at("activity_ms").entries().list().sum(entry => entry.value.int())
+      == 100_000 + ms
+  })
+}
+
+test "any other --linger is refused by name" with scenarios {
+  with_tool(() => {
+    result =
+      run_command("story log --linger {each("0s", "999ms", "600001ms", "-5s", "10", "x", "")}")
+    expect result.exit_code == 2 and result.stdout == "" and result.stderr.contains("--linger")
+  })
+}
+
+test "with --linger, both reports count the visits that were cut off, even if none was"
+    with scenarios {
+  with_tool(() => {
+    expect run_command("story - --linger 5s", input: "")
+      == CommandResult { stdout: "Floods: 0 visits\ncut off: 0 of 0 visits\n" }
+    expect run_command("story log --linger 5s --visit a").stdout
+      .starts_with("Floods: 1 visit\ncut off: 1 of 1 visit\n\n")
+
+    // Visit b ends with hide, so the count is all that changes.
+    expect run_command("story log --linger 5s --visit b").stdout
+      == run_command("story log --visit b").stdout
+        .replace("1 visit\n", "1 visit\ncut off: 0 of 1 visit\n")
+    expect run_command("story log --linger 5s --visit b --json").stdout
+      == run_command("story log --visit b --json").stdout
+        .replace(`"left_out": 0,`, "\"left_out\": 0,\n  \"cut_off\": 0,")
+  })
+}
+
+test "a damaged visit is still left out with --linger, and isn't counted as cut off"
+    with scenarios {
+  with_tool(() => {
+    result = run_command("story - --linger 5s", input: event_file + log_line(:c, 0, `"show"`))
+    expect result.exit_code == 1
+    expect result.stdout == run_command("story log --linger 5s").stdout
+      .replace("Floods: 2 visits", "Floods: 2 visits, and 1 left out as damaged")
+  })
+}
+
+test "a reader can linger past the latest time that a log may give" with scenarios {
+  log = log_line(:a, 10_000_000_000_000, `"open", "layout": "phone", "height": 800`)
+  with_tool(() => {
+    output = run_command("story - --linger 10m --visit a", input: log).stdout
+    expect output.cut_text("TIMELINE\n").1 == """
+          at     for  activity  on screen
+        0.0s  3m 00s  reading   intro
+      3m 00s  7m 00s  idle
+
+      """
+  })
+}
+
 // The story, with a layout that has only its last block.
 fn with_short_layout() -> Text {
   story_file.replace(

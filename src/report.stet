@@ -23,16 +23,21 @@ fn scaled(part: Int, whole: Int, scale: Int) -> Int {
 
 fn percent(part: Int, whole: Int) -> Text { "{scaled(part, whole, 100)}%" }
 
+fn of_visits(count: Int, summary: Summary) -> Text {
+  "{count.with_commas()} of {summary.visits.with_noun("visit", "visits")}"
+}
+
 fn section(heading: Str, rows: [List<Text>], alignments: [Align]) -> Text {
   "\n{heading}\n{unicode.format_table(rows, alignments)}"
 }
 
-// `left_out` is the number of damaged visits.
-pub fn overview(summary: Summary, left_out: Int) -> Text {
+// `left_out` is the number of damaged visits. `cut_off` is none without --linger.
+pub fn overview(summary: Summary, left_out: Int, cut_off: Int?) -> Text {
   var text =
     "{printf.replace_control_chars(summary.title)}: {summary.visits.with_noun("visit", "visits")}"
   if left_out > 0 { text.add(", and {left_out} left out as damaged") }
   text.add("\n")
+  if cut_off is some(count) { text.add("cut off: {of_visits(count, summary)}\n") }
   if summary.visits == 0 { return text }
 
   text
@@ -93,7 +98,7 @@ fn absence_lines(summary: Summary) -> Text {
   var text = ""
   for block in summary.blocks {
     if block.absences() == 0 { continue }
-    count = "{block.absences().with_commas()} of {summary.visits.with_noun("visit", "visits")}"
+    count = of_visits(block.absences(), summary)
     text.add("{printf.replace_control_chars(block.id)}: absent from {count}\n")
   }
 
