@@ -1,17 +1,17 @@
-// Whole reports on stories with columns, asides and absent blocks, from the real main.
+// Whole reports from the real main, on desktop layouts and on visits that are cut off.
 import server/scenarios { CommandResult, run_command }
 import ./main
 
-fn expect_result(story: Str, log: Str, expected: CommandResult) {
+fn expect_result(story: Str, log: Str, expected: CommandResult, options: Str = "") {
   scenarios.run(main.main, autostart: false, files: [("story", story)], () => {
-    expect run_command("story -", input: log) == expected
+    expect run_command("story - {options}", input: log) == expected
   })
 }
 
 // Spaces and line breaks don't count.
-fn expect_json(story: Str, log: Str, expected: Str) {
+fn expect_json(story: Str, log: Str, expected: Str, options: Str = "") {
   scenarios.run(main.main, autostart: false, files: [("story", story)], () => {
-    result = run_command("story - --json", input: log)
+    result = run_command("story - --json {options}", input: log)
     expect result.exit_code == 0
     expect result.stdout.words().list().join("") == expected.words().list().join("")
   })
@@ -332,4 +332,202 @@ test "an aside can't be beside a block that its layout lacks" with scenarios {
     exit_code: 2,
     stderr: "scrollstory: story: layouts.wide.rail.beside must be a block of this layout that isn't an aside\n",
   })
+}
+
+const two_screens = """
+  \{"title": "T", "blocks": [
+    \{"id": "p1", "kind": "text", "words": 60},
+    \{"id": "p2", "kind": "text", "words": 60}],
+  "layouts": \{"phone": \{
+    "p1": \{"top": 0, "height": 800},
+    "p2": \{"top": 800, "height": 800}}}}
+  """
+
+// Both readers get to the end, but only b's page sends its hide.
+const one_lost_hide = """
+  \{"visit": "a", "at": 0, "type": "open", "layout": "phone", "height": 800, "y": 0}
+  \{"visit": "a", "at": 20000, "type": "scroll", "y": 800}
+  \{"visit": "b", "at": 0, "type": "open", "layout": "phone", "height": 800, "y": 0}
+  \{"visit": "b", "at": 20000, "type": "scroll", "y": 800}
+  \{"visit": "b", "at": 34000, "type": "hide"}
+  """
+
+test "with --linger, a reader whose hide was lost reads the last paragraph" with scenarios {
+  report = """
+    \{"title":"T","visits":2,"left_out":0,"cut_off":1,
+    "activity_ms":\{"reading":64000,"skimming":0,"looking_back":0,
+      "off_story":0,"idle":0,"hidden":0},
+    "blocks":[
+    \{"id":"p1","kind":"text","words":60,"attention_ms":40000,
+      "read":2,"skimmed":0,"jumped":0,"unreached":0,"trips_to":0},
+    \{"id":"p2","kind":"text","words":60,"attention_ms":24000,
+      "read":2,"skimmed":0,"jumped":0,"unreached":0,"trips_to":0}],
+    "senders":[]}
+    """
+  expect_json(two_screens, one_lost_hide, report, options: "--linger 10s")
+}
+
+test "without it, they never reach that paragraph" with scenarios {
+  report = """
+    \{"title":"T","visits":2,"left_out":0,
+    "activity_ms":\{"reading":54000,"skimming":0,"looking_back":0,
+      "off_story":0,"idle":0,"hidden":0},
+    "blocks":[
+    \{"id":"p1","kind":"text","words":60,"attention_ms":40000,
+      "read":2,"skimmed":0,"jumped":0,"unreached":0,"trips_to":0},
+    \{"id":"p2","kind":"text","words":60,"attention_ms":14000,
+      "read":1,"skimmed":0,"jumped":0,"unreached":1,"trips_to":0}],
+    "senders":[]}
+    """
+  expect_json(two_screens, one_lost_hide, report)
+}
+
+test "the text's second line counts the visits that were cut off" with scenarios {
+  report = """
+    T: 2 visits
+    cut off: 1 of 2 visits
+
+    WHERE THE TIME WENT
+    activity        total  per visit  of visible time
+    reading        1m 04s      32.0s             100%
+    skimming         0.0s       0.0s               0%
+    looking back     0.0s       0.0s               0%
+    off the story    0.0s       0.0s               0%
+    idle             0.0s       0.0s               0%
+    hidden           0.0s       0.0s
+
+    ATTENTION BY BLOCK
+    block  kind  attention  per visit  read  skimmed  jumped  trips to  # read  - skimmed
+    p1     text      40.0s      20.0s  100%       0%      0%            ####################
+    p2     text      24.0s      12.0s  100%       0%      0%            ####################
+
+    Nobody looked back.
+
+    """
+  expect_result(
+    two_screens,
+    one_lost_hide,
+    CommandResult { stdout: report },
+    options: "--linger 10s",
+  )
+}
+
+test "a visit lingers on the screen that its opening or its last shift left" with scenarios {
+  story = """
+    \{"title": "T", "blocks": [
+      \{"id": "p1", "kind": "text", "words": 60},
+      \{"id": "photo", "kind": "graphic"},
+      \{"id": "p2", "kind": "text", "words": 60}],
+    "layouts": \{"phone": \{
+      "p1": \{"top": 0, "height": 400},
+      "photo": \{"top": 400, "height": 0},
+      "p2": \{"top": 400, "height": 400}}}}
+    """
+  log = """
+    \{"visit": "a", "at": 0, "type": "open", "layout": "phone", "height": 800, "y": 0}
+    \{"visit": "b", "at": 0, "type": "open", "layout": "phone", "height": 800, "y": 0}
+    \{"visit": "b", "at": 4000, "type": "shift", "block": "photo", "height": 400}
+    """
+  report = """
+    \{"title":"T","visits":2,"left_out":0,"cut_off":2,
+    "activity_ms":\{"reading":36000,"skimming":0,"looking_back":0,
+      "off_story":0,"idle":0,"hidden":0},
+    "blocks":[
+    \{"id":"p1","kind":"text","words":60,"attention_ms":22000,
+      "read":2,"skimmed":0,"jumped":0,"unreached":0,"trips_to":0},
+    \{"id":"photo","kind":"graphic","words":20,"attention_ms":4000,
+      "read":1,"skimmed":0,"jumped":1,"unreached":0,"trips_to":0},
+    \{"id":"p2","kind":"text","words":60,"attention_ms":10000,
+      "read":1,"skimmed":1,"jumped":0,"unreached":0,"trips_to":0}],
+    "senders":[]}
+    """
+  expect_json(story, log, report, options: "--linger 16s")
+}
+
+test "whether a visit is cut off goes by time, and not by the log's order" with scenarios {
+  log = """
+    \{"visit": "a", "at": 0, "type": "open", "layout": "phone", "height": 800, "y": 0}
+    \{"visit": "a", "at": 30000, "type": "show"}
+    \{"visit": "a", "at": 10000, "type": "hide"}
+    \{"visit": "b", "at": 0, "type": "open", "layout": "phone", "height": 800, "y": 0}
+    \{"visit": "b", "at": 35000, "type": "hide"}
+    \{"visit": "b", "at": 20000, "type": "scroll", "y": 800}
+    """
+  report = """
+    \{"title":"T","visits":2,"left_out":0,"cut_off":1,
+    "activity_ms":\{"reading":55000,"skimming":0,"looking_back":0,
+      "off_story":0,"idle":0,"hidden":20000},
+    "blocks":[
+    \{"id":"p1","kind":"text","words":60,"attention_ms":40000,
+      "read":2,"skimmed":0,"jumped":0,"unreached":0,"trips_to":0},
+    \{"id":"p2","kind":"text","words":60,"attention_ms":15000,
+      "read":1,"skimmed":0,"jumped":0,"unreached":1,"trips_to":0}],
+    "senders":[]}
+    """
+  expect_json(two_screens, log, report, options: "--linger 10s")
+}
+
+test "a reader can go idle while they linger" with scenarios {
+  log = """
+    \{"visit": "a", "at": 0, "type": "open", "layout": "phone", "height": 800, "y": 0}
+    \{"visit": "a", "at": 20000, "type": "scroll", "y": 800}
+    \{"visit": "a", "at": 40000, "type": "resize", "height": 800}
+    """
+  report = """
+    \{"title":"T","visits":1,"left_out":0,"cut_off":1,
+    "activity_ms":\{"reading":45000,"skimming":0,"looking_back":0,
+      "off_story":0,"idle":5000,"hidden":0},
+    "blocks":[
+    \{"id":"p1","kind":"text","words":60,"attention_ms":20000,
+      "read":1,"skimmed":0,"jumped":0,"unreached":0,"trips_to":0},
+    \{"id":"p2","kind":"text","words":60,"attention_ms":25000,
+      "read":1,"skimmed":0,"jumped":0,"unreached":0,"trips_to":0}],
+    "senders":[]}
+    """
+  expect_json(two_screens, log, report, options: "--linger 10s --idle 25s")
+}
+
+test "lingering after a last scroll up makes a trip, and is in the timeline" with scenarios {
+  story = """
+    \{"title": "T", "blocks": [
+      \{"id": "chart", "kind": "graphic"},
+      \{"id": "p1", "kind": "text", "words": 60},
+      \{"id": "p2", "kind": "text", "words": 60}],
+    "layouts": \{"phone": \{
+      "chart": \{"top": 0, "height": 800},
+      "p1": \{"top": 800, "height": 800},
+      "p2": \{"top": 1600, "height": 800}}}}
+    """
+  log = """
+    \{"visit": "a", "at": 0, "type": "open", "layout": "phone", "height": 800, "y": 0}
+    \{"visit": "a", "at": 5000, "type": "scroll", "y": 800}
+    \{"visit": "a", "at": 25000, "type": "scroll", "y": 1600}
+    \{"visit": "a", "at": 45000, "type": "scroll", "y": 0}
+    """
+  report = """
+    \{"title":"T","visits":1,"left_out":0,"cut_off":1,
+    "activity_ms":\{"reading":45000,"skimming":0,"looking_back":10000,
+      "off_story":0,"idle":0,"hidden":0},
+    "blocks":[
+    \{"id":"chart","kind":"graphic","words":20,"attention_ms":15000,
+      "read":1,"skimmed":0,"jumped":0,"unreached":0,"trips_to":1},
+    \{"id":"p1","kind":"text","words":60,"attention_ms":20000,
+      "read":1,"skimmed":0,"jumped":0,"unreached":0,"trips_to":0},
+    \{"id":"p2","kind":"text","words":60,"attention_ms":20000,
+      "read":1,"skimmed":0,"jumped":0,"unreached":0,"trips_to":0}],
+    "senders":[\{"paragraph":"p2","readers":1,"trips":1,"returned":0,"ms":10000,
+      "targets":\{"chart":1}}],
+    "timeline":[
+    \{"at_ms":0,"ms":5000,"activity":"reading","blocks":["chart"]},
+    \{"at_ms":5000,"ms":20000,"activity":"reading","blocks":["p1"]},
+    \{"at_ms":25000,"ms":20000,"activity":"reading","blocks":["p2"]},
+    \{"at_ms":45000,"ms":10000,"activity":"looking_back","blocks":["chart"]}]}
+    """
+  expect_json(story, log, report, options: "--linger 10s --visit a")
+}
+
+test "a reader can't linger for over ten minutes" with scenarios {
+  message = "scrollstory: --linger: must be from 1s to 10m (see --help)\n"
+  refusal = CommandResult { exit_code: 2, stderr: message }
+  expect_result(two_screens, one_lost_hide, refusal, options: "--linger 11m")
 }
