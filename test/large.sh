@@ -24,11 +24,18 @@ awk 'BEGIN {
     else event = "\"scroll\", \"y\": " (step == 200 ? 190 : step) * 800
     printf "{\"visit\": \"v%d\", \"at\": %d, \"type\": %s}\n", v, step * 10000, event
   }
-}' | "$PROGRAM" story.json - --json > out
+}' > events.jsonl
+"$PROGRAM" story.json - --json < events.jsonl > out
 expect_text out '"reading": 10000000000,'
 expect_text out '"looking_back": 50000000,'
 expect_text out '"paragraph": "b199",'
 expect_text out '"b190": 5000'
+
+# 1,000 of them lose their hide. Each lingers on b190 for three minutes, and is idle for seven.
+grep -v '"v[0-9]*[05]", .*"hide"' events.jsonl | "$PROGRAM" story.json - --linger 10m > out
+expect_text out 'cut off: 1,000 of 5,000 visits'
+expect_text out 'looking back     61h 06m'
+expect_text out 'idle            116h 40m'
 
 # One visit in which a block above the screen changes 20,000 times, and the browser follows it.
 awk 'BEGIN {
@@ -83,6 +90,10 @@ cat > events.jsonl <<'END'
 END
 "$PROGRAM" story.json events.jsonl --idle 24h --json > out
 [ "$(grep -cF '"attention_ms": 43200000,' out)" = 2 ] || { echo "uneven shares: $(cat out)"; exit 1; }
+
+# That visit is cut off at the latest time that a log may give.
+"$PROGRAM" story.json events.jsonl --idle 24h --linger 10m --json > out
+expect_text out '"idle": 9999914200000,'
 
 # 100 paragraphs that each have an aside, which a phone lacks. One visit has 20,000 shifts, and
 # 20,000 resizes between those layouts.
