@@ -83,3 +83,99 @@ The documents or the claims allow these. Each was seen, and could mislead an edi
   short, or a repeated key or a byte that isn't UTF-8 in a field that's otherwise ignored.
 - **These of README.md's limits give wrong trips.** `--linger` makes a trip of a last scroll up. A
   resize makes one in a tall last block. A real trip of 560 px is lost 3 s after a 300 px ad closes.
+
+## 2027-01-09, second review, at 8239d5f
+
+Four more bugs, two in trips and two in pace. None needs a shift or a resize. The code is the same as
+in the review above, so its three bugs still stand.
+
+**Tried:** what that review didn't, which is pace, pinned sections, a trip's origin and target,
+scrolls in hidden tabs, short screens and idleness under an animated ad. Also ways to write `--idle`,
+a story that's piped or cut short, and wide ids in the tables, where nothing was wrong. 2,500 simulated
+readers, over half with real trips, were run again with an event added that shouldn't matter. A
+repeated scroll, a resize to the same size or a shift far below never changed their activities, trips
+or outcomes. A shift above the story that the browser made up for changed those of 6, which I didn't
+follow up. I didn't check README.md's part on proofs, as the issue said to skip it.
+
+### Bugs, worst first
+Each log is run as `scrollstory examples/story.json LOG`, except where it says otherwise.
+
+**4. After a small overshoot, a trip is put down to the wrong paragraph.**
+
+    {"visit":"a","at":0,"type":"open","layout":"phone","height":800,"y":4900}
+    {"visit":"a","at":20000,"type":"scroll","y":5650}
+    {"visit":"a","at":21200,"type":"scroll","y":5400}
+    {"visit":"a","at":51000,"type":"scroll","y":1000}
+    {"visit":"a","at":57000,"type":"scroll","y":5400}
+    {"visit":"a","at":70000,"type":"hide"}
+
+The reader swipes 250 px too far, and corrects that after 1.2 s. They read `compared` in the middle of
+the screen for 30 s, and then go back to the chart.
+
+- Right: `compared` sent them back, as the program says if they correct at 20900. README.md names the
+  paragraph "nearest the middle of the screen that they left". NOTES.md says that an origin has to be
+  half in view, and only 170 of the 360 rows of `costs` are.
+- Got: `costs` sent them back to `rain-chart`, and `compared` isn't listed.
+
+**5. Reading a card over a wordy pinned graphic counts as skimming.** Give the example's `flood-map`
+`"words": 150`.
+
+    {"visit":"a","at":0,"type":"open","layout":"phone","height":800,"y":3240}
+    {"visit":"a","at":30000,"type":"scroll","y":3750}
+    {"visit":"a","at":42000,"type":"scroll","y":4450}
+    {"visit":"a","at":54000,"type":"hide"}
+
+The reader studies the map alone for 30 s, and then gives each card 12 s. The map stays pinned.
+
+- Right: 54 s of reading. By README.md, reading is stopping long enough for "what the reader then
+  scrolls past". At 42000 that's only `map-monday`, whose 30 words need 3 s. The quarter of the screen's
+  words that NOTES.md asks for needs under 4 s.
+- Got: the 12.0s on `map-monday`, at 150 words a minute, is skimming. So it is on `desktop`, where the
+  map is an aside. Unpinned words that stay on the screen do it too: in the example as it is, 3.5 s at
+  1100 and then a scroll to 1640, past only the chart's 20 words, is skimming.
+
+**6. A real trip is lost if the page got to the reader's place while its tab was hidden.**
+
+    {"visit":"a","at":0,"type":"open","layout":"phone","height":800,"hidden":true}
+    {"visit":"a","at":500,"type":"scroll","y":5590}
+    {"visit":"a","at":5000,"type":"show"}
+    {"visit":"a","at":35000,"type":"scroll","y":1000}
+    {"visit":"a","at":41000,"type":"scroll","y":5590}
+    {"visit":"a","at":60000,"type":"hide"}
+
+A background tab is restored to where it was, or opens at an anchor. The reader reads there for 30 s,
+goes back nearly six screens to the chart for 6 s, and returns.
+
+- Right: one trip from `compared` to `rain-chart`, by README.md's rule for looking back. Its limits
+  only let short trips be missed. The program finds this one if the `open` has `"y":5590`, or if the
+  reader first scrolls down by one pixel. NOTES.md measures from where the reader "last put" the story,
+  but that's to excuse chasing a shift, and there's none here.
+- Got: "Nobody looked back.", with the 6.0s as skimming.
+
+**7. A glance counts as reading if the reader then flicks past everything and never pauses on a block.**
+
+    {"visit":"a","at":0,"type":"open","layout":"phone","height":800}
+    {"visit":"a","at":3000,"type":"scroll","y":7500}
+    {"visit":"a","at":63000,"type":"hide"}
+
+The reader gives the first screen 3 s, and jumps to the comments.
+
+- Right: 3 s of skimming, as the program says if they jump to the ending at 5900. They scroll past all
+  108 of that screen's words, which need nearly 11 s, and README.md says that anything faster is skimming.
+- Got: 3.0s of reading and no skimming, at over 2,000 words a minute. It's the same if they jump to 5900
+  and leave within a second, so readers who bounce add to the reading time.
+
+### For the owner to decide
+The documents allow these. Each was seen, and could mislead an editor.
+
+- **A pinned graphic takes its whole share again at every card.** In bug 5's log the map gets 19 of the
+  24 s spent on the cards. So both are marked skimmed, and would be even with that bug mended.
+- **Overshooting a card is a trip to the graphic behind it.** A phone reader pauses for 1.5 s at 4450,
+  and goes back to 3750 to read `map-monday` for the first time. That's looking back to `flood-map`,
+  which never left the screen. The same reader on `desktop` makes no trip, since the map is an aside.
+- **A paragraph can send readers "back" to a block below it.** A reader pauses at 0, then on the map
+  alone at 3240, and goes back to the chart at 1100. The report says that `lede` sent them to `rain-chart`.
+- **A pinned graphic goes unread on a shorter screen.** At a height of 600, a reader who spends 100 s on
+  the 800 px map and its cards, and then swipes on to `compared`, has only skimmed the map.
+- **An animated ad can make a slow reader idle.** If `ad` changes by 50 px five times a second above the
+  screen, scrolls of 10 px a second are all taken for the browser's. Of 400 s of such reading, 220 s are idle.
