@@ -1,4 +1,4 @@
-// Whole reports from the real main, on desktop layouts and on visits that are cut off.
+// Whole reports from the real main.
 import server/scenarios { CommandResult, run_command }
 import ./main
 
@@ -530,4 +530,64 @@ test "a reader can't linger for over ten minutes" with scenarios {
   message = "scrollstory: --linger: must be from 1s to 10m (see --help)\n"
   refusal = CommandResult { exit_code: 2, stderr: message }
   expect_result(two_screens, one_lost_hide, refusal, options: "--linger 11m")
+}
+
+const river_story: [u8] = embed "../examples/story.json"
+
+fn river() -> Text { river_story.utf8() else panic("the example is text") }
+
+test "regaining a screen that an earlier shift left isn't a trip, but going beyond it is"
+    with scenarios {
+  story = river()
+  log = """
+    \{"visit": "a", "at": 0, "type": "open", "layout": "phone", "height": 800, "y": 2900}
+    \{"visit": "a", "at": 20000, "type": "shift", "block": "breach-photo", "height": 450}
+    \{"visit": "a", "at": 40000, "type": "shift", "block": "ad", "height": 0}
+    \{"visit": "a", "at": 51000, "type": "scroll", "y": 2600}
+    \{"visit": "a", "at": 70000, "type": "hide"}
+    \{"visit": "b", "at": 0, "type": "open", "layout": "phone", "height": 800, "y": 2900}
+    \{"visit": "b", "at": 5000, "type": "shift", "block": "breach-photo", "height": 450}
+    \{"visit": "b", "at": 30000, "type": "shift", "block": "ad", "height": 0}
+    \{"visit": "b", "at": 45000, "type": "scroll", "y": 1100}
+    \{"visit": "b", "at": 53000, "type": "scroll", "y": 3050}
+    \{"visit": "b", "at": 70000, "type": "hide"}
+    """
+  expect_json(story, log, """
+    \{"title":"The Night the River Rose","visits":2,"left_out":0,
+    "activity_ms":\{"reading":132000,"skimming":0,"looking_back":8000,
+      "off_story":0,"idle":0,"hidden":0},
+    "blocks":[
+    \{"id":"headline","kind":"text","words":25,"attention_ms":0,
+      "read":0,"skimmed":0,"jumped":2,"unreached":0,"trips_to":0},
+    \{"id":"lede","kind":"text","words":70,"attention_ms":0,
+      "read":0,"skimmed":0,"jumped":2,"unreached":0,"trips_to":0},
+    \{"id":"river","kind":"text","words":60,"attention_ms":0,
+      "read":0,"skimmed":0,"jumped":2,"unreached":0,"trips_to":0},
+    \{"id":"rain-chart","kind":"graphic","words":20,"attention_ms":2527,
+      "read":1,"skimmed":0,"jumped":1,"unreached":0,"trips_to":1},
+    \{"id":"records","kind":"text","words":65,"attention_ms":5473,
+      "read":0,"skimmed":1,"jumped":1,"unreached":0,"trips_to":0},
+    \{"id":"ad","kind":"other","words":5,"attention_ms":0,
+      "read":0,"skimmed":0,"jumped":2,"unreached":0,"trips_to":0},
+    \{"id":"levees","kind":"text","words":80,"attention_ms":0,
+      "read":0,"skimmed":0,"jumped":2,"unreached":0,"trips_to":0},
+    \{"id":"breach-photo","kind":"graphic","words":20,"attention_ms":18201,
+      "read":2,"skimmed":0,"jumped":0,"unreached":0,"trips_to":0},
+    \{"id":"that-night","kind":"text","words":55,"attention_ms":103173,
+      "read":2,"skimmed":0,"jumped":0,"unreached":0,"trips_to":0},
+    \{"id":"flood-map","kind":"graphic","words":20,"attention_ms":10626,
+      "read":0,"skimmed":2,"jumped":0,"unreached":0,"trips_to":0},
+    \{"id":"map-monday","kind":"text","words":30,"attention_ms":0,
+      "read":0,"skimmed":0,"jumped":0,"unreached":2,"trips_to":0},
+    \{"id":"map-tuesday","kind":"text","words":35,"attention_ms":0,
+      "read":0,"skimmed":0,"jumped":0,"unreached":2,"trips_to":0},
+    \{"id":"compared","kind":"text","words":70,"attention_ms":0,
+      "read":0,"skimmed":0,"jumped":0,"unreached":2,"trips_to":0},
+    \{"id":"costs","kind":"text","words":60,"attention_ms":0,
+      "read":0,"skimmed":0,"jumped":0,"unreached":2,"trips_to":0},
+    \{"id":"ending","kind":"text","words":50,"attention_ms":0,
+      "read":0,"skimmed":0,"jumped":0,"unreached":2,"trips_to":0}],
+    "senders":[\{"paragraph":"that-night","readers":1,"trips":1,"returned":1,"ms":8000,
+      "targets":\{"rain-chart":1}}]}
+    """)
 }
