@@ -42,6 +42,11 @@ pub fn steps(frames: [Frame], moves: [Int]) -> List<Int> {
     }
   }
 
+  // Nor is regaining a screen that they stayed on, however they came to it.
+  claim every index, step in result {
+    if facts.returns_to_a_stay(frames, index) { step >= 0 }
+  }
+
   var all = List<Int>(), travel = 0, is_regaining = false, still_ms = 0
 
   // A reader may scroll on before they notice that their text has gone. So until they pause, the
