@@ -25,6 +25,8 @@
     were cut off.
 13. A visit that ends with `hide` is judged the same with or without `--linger`.
 14. No visit gains more than the `--linger` time.
+15. A reader who stays on a screen for a second, has it carried away by a shift or a resize, and only
+    scrolls back to it, makes no trip by that, however late, and whatever shifted earlier.
 
 ## Other rules
 ### Input
@@ -90,6 +92,12 @@
   they first scrolled on, left the screen still for a second and missed the ten seconds for turning
   back. Only scrolling beyond that text counts as going back, or as going on. If a block on the
   screen shrank, their text is whatever moved up furthest, so a real trip has to be that much longer.
+- A reader may scroll back up to any screen that they've stayed on for a second of visible time, even
+  one that a shift left them on, until they scroll on or beyond it and stay somewhere else. A shift or a
+  resize doesn't end a stay if it leaves the top row or the start of a block where it was, or the
+  browser puts that back within 250 ms.
+- If the reader had gone back by a third of a screen to the screen that they regain, that can first be
+  found to be a trip once they've regained it. It's put down to their going back (rule 15).
 - A reader's text can be an aside, or either of two blocks that are side by side. Once a pinned
   aside's start has gone by, it only holds their place if no text is going by beside it. If a new
   layout lacks their text, their place is the start of the next block that isn't an aside, or else

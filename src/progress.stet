@@ -5,6 +5,7 @@
 import ./facts
 import ./motion
 import ./replay { Frame }
+import ./slack { settle_ms }
 import ./stops { pause_ms }
 
 // The reader put the story where this frame has it, when their steps added up to `travel`.
@@ -13,6 +14,78 @@ type Bookmark { frame: Size, travel: Int }
 // Returns what the reader's travel would be at `now`, if they'd scrolled all the way there.
 fn Bookmark.travel_at(self, frames: [Frame], now: Frame) -> Int {
   @travel - now.distance_behind(frames[@frame])
+}
+
+spec fn Bookmark.holds(self, frames: [Frame], now: Frame, travel: Int) -> Bool {
+  @travel >= travel and @frame < frames.size and facts.is_level_with(now, frames[@frame])
+}
+
+// The screens that the reader has stayed on for a second, oldest first. Each shift can leave them
+// on another, and they may scroll back up to any.
+type Stays {
+  bookmarks: List<Bookmark> = [],
+  moved_to: Bookmark? = none,  // Their last move, if it went down or beyond all of those.
+}
+
+spec fn Stays.keep(self, frame: Int, travel: Int) -> Bool {
+  @moved_to is none and any stay in @bookmarks { stay.frame == frame and stay.travel >= travel }
+}
+
+// A reader who makes such a move and then stays has given up the screens that it passed. Any that
+// it fell short of are further down than it, so its own screen stands for them.
+fn Stays.add(edit self, stay: Bookmark) {
+  if @moved_to is some(moved) { self = Stays { bookmarks: [moved] } }
+  @bookmarks.push(stay)
+}
+
+// Returns the part of a step back from `travel` that goes beyond all of the screens. It drops those
+// that it finds the reader has passed, or every later scroll would search them again.
+fn Stays.beyond(edit self, frames: [Frame], now: Frame, travel: Int, step: Int) -> Int {
+  require step < 0
+  claim step <= result <= 0
+  claim every stay in old @bookmarks {
+    if stay.holds(frames, now, travel) { result == 0 and @bookmarks.has(stay) }
+  }
+
+  var left = step
+  while left < 0 and @bookmarks.last() is some(stay) {
+    left = max(left, stay.travel_at(frames, now) - travel)
+    if left < 0 { @bookmarks.pop() }
+  }
+
+  min(left, 0)
+}
+
+// Returns whether the reader has stayed on each frame's screen for a second, by its end. A change
+// doesn't end a stay if it leaves some of their text where it was, or the browser puts that back.
+fn find_stays(frames: [Frame], moves: [Int]) -> List<Bool> {
+  require moves.size == frames.size
+  proved require motion.are_the_readers(moves, frames)
+  claim result.size == frames.size
+  claim every n, has_stayed in result { has_stayed or facts.still_ms(frames, n) < pause_ms }
+
+  var all = List<Bool>(), first: Size = 0, stay_ms = 0, away_ms = 0, is_away = false
+  for index, frame in frames {
+    invariant 0 <= away_ms <= stay_ms
+    invariant index == 0
+      or facts.still_ms(frames, index - 1) <= if is_away { away_ms } else { stay_ms }
+
+    if index == 0 or moves[index] != 0 {
+      (first, stay_ms, is_away) = (index, 0, false)
+    } else if frame.is_rearranged or frame.screen != frames[index - 1].screen {
+      is_away = frame.distance_behind(frames[first]) > 0 or frames[first].distance_behind(frame) > 0
+    }
+
+    stay_ms += frame.visible_ms()
+    away_ms = if is_away { away_ms + frame.visible_ms() } else { 0 }
+    if away_ms > settle_ms {
+      (first, stay_ms, away_ms, is_away) = (index, away_ms, 0, false)
+    }
+
+    all.push(not is_away and stay_ms >= pause_ms)
+  }
+
+  all
 }
 
 // Frame `placed` is the last before frame n in which the reader took a step, or else the first.
@@ -47,14 +120,18 @@ pub fn steps(frames: [Frame], moves: [Int]) -> List<Int> {
     if facts.returns_to_a_stay(frames, index) { step >= 0 }
   }
 
+  has_stayed = find_stays(frames, moves)
   var all = List<Int>(), travel = 0, is_regaining = false, still_ms = 0
 
   // A reader may scroll on before they notice that their text has gone. So until they pause, the
   // place where they last rested counts too.
-  var latest = Bookmark { frame: 0, travel: 0 }, rested = latest
+  var latest = Bookmark { frame: 0, travel: 0 }, rested = latest, stays = Stays {}
   for index, frame in frames {
     invariant latest.travel == travel
     invariant if index == 0 { latest.frame == 0 } else { is_last_step(all, latest.frame, index) }
+    invariant every stay in 0..index {
+      if facts.only_returns_to(frames, stay, index - 1) { stays.keep(stay, travel) }
+    }
 
     move = moves[index]
     var step = 0
@@ -67,7 +144,9 @@ pub fn steps(frames: [Frame], moves: [Int]) -> List<Int> {
       }
 
       step = (reached - travel).clamp(min(move, 0), max(move, 0))
+      if step < 0 { step = stays.beyond(frames, frame, travel, step) }
       travel += step
+      stays.moved_to = if move > 0 or step < 0 { Bookmark { frame: index, travel } } else { none }
       is_regaining = step == 0
       if not is_regaining { latest = Bookmark { frame: index, travel } }
     }
@@ -75,6 +154,7 @@ pub fn steps(frames: [Frame], moves: [Int]) -> List<Int> {
     if not replay.is_still(frames, index) { still_ms = 0 }
     still_ms += frame.visible_ms()
     if still_ms >= pause_ms and not is_regaining { rested = latest }
+    if has_stayed[index] { stays.add(Bookmark { frame: index, travel }) }
     all.push(step)
   }
 

@@ -1,7 +1,7 @@
 // Readers who stay on whatever screen the page leaves them, and later go back to it.
 import ./events { Change }
 import ./passage { Settings }
-import ./samples { Height, Wait, floods, visit }
+import ./samples { Height, Wait, block, floods, visit }
 
 // At this speed no pause is a first reading, which would hide a trip.
 fn count_trips(y: Int, steps: [(Int, Change)]) -> Int {
@@ -54,4 +54,42 @@ test "scrolling back to a screen that they stayed on is no trip, whatever moved 
   }
 
   expect count_trips(start, steps + [(each(1500, 30_000), :scroll(goal))]) == 0
+}
+
+// The reader is at 3600 when the photo loads, which leaves its last 50 rows at the top of their
+// screen, above p6 and the map. Then they take these steps.
+fn trips_after(steps: [(Int, Change)]) -> Int {
+  count_trips(3600, [(20_000, Change.shift(block("photo"), 650))] + steps)
+}
+
+// The ad closes after `wait`, and much later they scroll to `y`.
+fn carry_off(wait: Int, y: Int) -> List<(Int, Change)> {
+  [(wait, :shift(block("ad"), 0)), (30_000, :scroll(y))]
+}
+
+test "a stay takes a second, and excuses nothing beyond its screen" {
+  (wait, y, trips) = each((1000, 3200, 0), (999, 3200, 1), (1000, 2934, 0), (1000, 2933, 1))
+  expect trips_after(carry_off(wait, y)) == trips
+}
+
+test "a stay lasts through shifts that the browser makes up for, or that leave some text in place" {
+  is_above = each(true, false)
+  var steps = List<(Int, Change)>()
+  for n in 1..=20 {
+    growth = n % 2 * 50
+    steps.push((184, :shift(block(if is_above { "p1" } else { "p6" }), 400 + growth)))
+    steps.push((16, :scroll(if is_above { 3600 + growth } else { 3600 })))
+  }
+
+  expect trips_after(steps + carry_off(184, 3200)) == 0
+}
+
+test "a reader who scrolls on and stays somewhere else has given up the earlier screen" {
+  (wait, trips) = each((999, 0), (1000, 1))
+  expect trips_after([(20_000, :scroll(4250)), (wait, :scroll(3600))]) == trips
+}
+
+test "but not if they were scrolling back down to it, and a shift then carried it off again" {
+  pushed: List<(Int, Change)> = [(2000, :shift(block("ad"), 800)), (2000, :scroll(3900))]
+  expect trips_after(pushed + carry_off(300, 3200)) == 0
 }

@@ -2,7 +2,7 @@
 // Each list has an item for each frame, and the clocks count visible time.
 
 // How far apart, in visible time, a change and the browser's scroll may be.
-const settle_ms = 250
+pub const settle_ms = 250
 
 // Returns what's left of each frame's scroll in one direction, once the allowances near it have
 // been spent on it. The oldest are spent first, so the ones that are gone are always the first

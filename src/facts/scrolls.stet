@@ -255,10 +255,12 @@ pub spec fn still_ms(frames: [Frame], n: Int) -> Int {
 // The reader stayed on the screen of frame `stay` for a second. As of frame n, every scroll since
 // has gone up, and none beyond that screen.
 pub spec fn only_returns_to(frames: [Frame], stay: Int, n: Int) -> Bool {
-  0 <= stay <= n < frames.size and still_ms(frames, stay) >= 1000 and every since in stay + 1..n + 1 {
-    scroll_to(frames, since) == 0
-      or (scroll_to(frames, since) < 0 and is_level_with(frames[since], frames[stay]))
-  }
+  0 <= stay <= n < frames.size
+    and still_ms(frames, stay) >= 1000
+    and every since in stay + 1..n + 1 {
+      scroll_to(frames, since) == 0
+        or (scroll_to(frames, since) < 0 and is_level_with(frames[since], frames[stay]))
+    }
 }
 
 pub spec fn returns_to_a_stay(frames: [Frame], n: Int) -> Bool {
