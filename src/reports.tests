@@ -591,3 +591,107 @@ test "regaining a screen that an earlier shift left isn't a trip, but going beyo
       "targets":\{"rain-chart":1}}]}
     """)
 }
+
+fn with_words(story: Str, graphic: Str, words: Int) -> Text {
+  entry = "\"{graphic}\", \"kind\": \"graphic\""
+  story.replace(entry, "{entry}, \"words\": {words}")
+}
+
+test "cards over a wordy pinned map are read, and the map needs time for its own words"
+    with scenarios {
+  story = with_words(river(), "flood-map", 150)
+  log = """
+    \{"visit": "a", "at": 0, "type": "open", "layout": "phone", "height": 800, "y": 3240}
+    \{"visit": "a", "at": 30000, "type": "scroll", "y": 3750}
+    \{"visit": "a", "at": 42000, "type": "scroll", "y": 4450}
+    \{"visit": "a", "at": 54000, "type": "hide"}
+    \{"visit": "b", "at": 0, "type": "open", "layout": "phone", "height": 800, "y": 3240}
+    \{"visit": "b", "at": 3000, "type": "scroll", "y": 3750}
+    \{"visit": "b", "at": 15000, "type": "scroll", "y": 4450}
+    \{"visit": "b", "at": 27000, "type": "hide"}
+    """
+  expect_json(story, log, """
+    \{"title":"The Night the River Rose","visits":2,"left_out":0,
+    "activity_ms":\{"reading":81000,"skimming":0,"looking_back":0,
+      "off_story":0,"idle":0,"hidden":0},
+    "blocks":[
+    \{"id":"headline","kind":"text","words":25,"attention_ms":0,
+      "read":0,"skimmed":0,"jumped":2,"unreached":0,"trips_to":0},
+    \{"id":"lede","kind":"text","words":70,"attention_ms":0,
+      "read":0,"skimmed":0,"jumped":2,"unreached":0,"trips_to":0},
+    \{"id":"river","kind":"text","words":60,"attention_ms":0,
+      "read":0,"skimmed":0,"jumped":2,"unreached":0,"trips_to":0},
+    \{"id":"rain-chart","kind":"graphic","words":20,"attention_ms":0,
+      "read":0,"skimmed":0,"jumped":2,"unreached":0,"trips_to":0},
+    \{"id":"records","kind":"text","words":65,"attention_ms":0,
+      "read":0,"skimmed":0,"jumped":2,"unreached":0,"trips_to":0},
+    \{"id":"ad","kind":"other","words":5,"attention_ms":0,
+      "read":0,"skimmed":0,"jumped":2,"unreached":0,"trips_to":0},
+    \{"id":"levees","kind":"text","words":80,"attention_ms":0,
+      "read":0,"skimmed":0,"jumped":2,"unreached":0,"trips_to":0},
+    \{"id":"breach-photo","kind":"graphic","words":20,"attention_ms":0,
+      "read":0,"skimmed":0,"jumped":2,"unreached":0,"trips_to":0},
+    \{"id":"that-night","kind":"text","words":55,"attention_ms":0,
+      "read":0,"skimmed":0,"jumped":2,"unreached":0,"trips_to":0},
+    \{"id":"flood-map","kind":"graphic","words":150,"attention_ms":48292,
+      "read":1,"skimmed":1,"jumped":0,"unreached":0,"trips_to":0},
+    \{"id":"map-monday","kind":"text","words":30,"attention_ms":15824,
+      "read":2,"skimmed":0,"jumped":0,"unreached":0,"trips_to":0},
+    \{"id":"map-tuesday","kind":"text","words":35,"attention_ms":16884,
+      "read":2,"skimmed":0,"jumped":0,"unreached":0,"trips_to":0},
+    \{"id":"compared","kind":"text","words":70,"attention_ms":0,
+      "read":0,"skimmed":0,"jumped":0,"unreached":2,"trips_to":0},
+    \{"id":"costs","kind":"text","words":60,"attention_ms":0,
+      "read":0,"skimmed":0,"jumped":0,"unreached":2,"trips_to":0},
+    \{"id":"ending","kind":"text","words":50,"attention_ms":0,
+      "read":0,"skimmed":0,"jumped":0,"unreached":2,"trips_to":0}],
+    "senders":[]}
+    """)
+}
+
+test "a pinned aside counts as 20 words too, but an unpinned graphic keeps its own" with scenarios {
+  story = with_words(with_words(river(), "flood-map", 150), "rain-chart", 150)
+  log = """
+    \{"visit": "a", "at": 0, "type": "open", "layout": "desktop", "height": 800, "y": 2120}
+    \{"visit": "a", "at": 20000, "type": "hide"}
+    \{"visit": "b", "at": 0, "type": "open", "layout": "phone", "height": 800, "y": 1230}
+    \{"visit": "b", "at": 35500, "type": "hide"}
+    """
+  expect_json(story, log, """
+    \{"title":"The Night the River Rose","visits":2,"left_out":0,
+    "activity_ms":\{"reading":55500,"skimming":0,"looking_back":0,
+      "off_story":0,"idle":0,"hidden":0},
+    "blocks":[
+    \{"id":"headline","kind":"text","words":25,"attention_ms":0,
+      "read":0,"skimmed":0,"jumped":2,"unreached":0,"trips_to":0},
+    \{"id":"lede","kind":"text","words":70,"attention_ms":0,
+      "read":0,"skimmed":0,"jumped":2,"unreached":0,"trips_to":0},
+    \{"id":"river","kind":"text","words":60,"attention_ms":0,
+      "read":0,"skimmed":0,"jumped":2,"unreached":0,"trips_to":0},
+    \{"id":"rain-chart","kind":"graphic","words":150,"attention_ms":22500,
+      "read":1,"skimmed":0,"jumped":1,"unreached":0,"trips_to":0},
+    \{"id":"records","kind":"text","words":65,"attention_ms":13000,
+      "read":1,"skimmed":0,"jumped":1,"unreached":0,"trips_to":0},
+    \{"id":"ad","kind":"other","words":5,"attention_ms":0,
+      "read":0,"skimmed":0,"jumped":1,"unreached":1,"trips_to":0},
+    \{"id":"levees","kind":"text","words":80,"attention_ms":0,
+      "read":0,"skimmed":0,"jumped":1,"unreached":1,"trips_to":0},
+    \{"id":"breach-photo","kind":"graphic","words":20,"attention_ms":0,
+      "read":0,"skimmed":0,"jumped":1,"unreached":1,"trips_to":0},
+    \{"id":"that-night","kind":"text","words":55,"attention_ms":0,
+      "read":0,"skimmed":0,"jumped":1,"unreached":1,"trips_to":0},
+    \{"id":"flood-map","kind":"graphic","words":150,"attention_ms":8000,
+      "read":0,"skimmed":1,"jumped":0,"unreached":1,"trips_to":0},
+    \{"id":"map-monday","kind":"text","words":30,"attention_ms":12000,
+      "read":1,"skimmed":0,"jumped":0,"unreached":1,"trips_to":0},
+    \{"id":"map-tuesday","kind":"text","words":35,"attention_ms":0,
+      "read":0,"skimmed":0,"jumped":0,"unreached":2,"trips_to":0},
+    \{"id":"compared","kind":"text","words":70,"attention_ms":0,
+      "read":0,"skimmed":0,"jumped":0,"unreached":2,"trips_to":0},
+    \{"id":"costs","kind":"text","words":60,"attention_ms":0,
+      "read":0,"skimmed":0,"jumped":0,"unreached":2,"trips_to":0},
+    \{"id":"ending","kind":"text","words":50,"attention_ms":0,
+      "read":0,"skimmed":0,"jumped":0,"unreached":2,"trips_to":0}],
+    "senders":[]}
+    """)
+}
