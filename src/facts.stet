@@ -4,7 +4,7 @@ part facts/dues, facts/scrolls
 import ./events { Change, Event, Opening, Visit }
 import ./page { Page, Screen, Slot, end_column, first_column }
 import ./replay { Frame }
-import ./story { Story }
+import ./story { Block, Story }
 
 pub spec fn time_after(opening: Opening, events: [Event]) -> Int {
   last = events.last() else return opening.at

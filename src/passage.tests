@@ -108,6 +108,23 @@ test "the times agree with a stopwatch" (actions: List<(Wait, Action)>) {
   expect passage.trips.sum(trip => passage.trip_ms(trip)) == passage.ms(:looking_back)
 }
 
+type Wordy = Int where 21 <= it <= 1_000_000
+
+test "a pinned graphic's words above 20 change nothing but whether it's read itself" (
+  words: Wordy,
+  actions: List<(Wait, Action)>,
+) {
+  var wordy = floods()
+  wordy.blocks[block("map")].words = words
+  readers = visit(each(3000, 3900), steps_of(actions) + [(6000, :hide)])
+  (plain, raised) = (follow(floods(), readers, settings), follow(wordy, readers, settings))
+  expect (raised.spans, raised.trips) == (plain.spans, plain.trips)
+  for index, mark in raised.marks {
+    expect mark.ms == plain.marks[index].ms
+    expect mark.outcome == plain.marks[index].outcome or index == block("map")
+  }
+}
+
 test "how long a tab stays hidden makes no difference to its blocks or trips" (
   actions: List<(Wait, Action)>,
 ) {

@@ -20,14 +20,23 @@ pub spec fn awake_ms(frames: [Frame], n: Int, idle_ms: Int) -> Int {
   if frame.is_visible { max(min(frame.ms, idle_ms - quiet_ms(frames, n)), 0) } else { 0 }
 }
 
-// A block's words are spread evenly over its area. This counts thousandths of a word.
+// The words that a block competes for attention with. A graphic has 20 at most while it's pinned.
+pub spec fn counted_words(written: Block, slot: Slot) -> Int {
+  claim result >= 1
+
+  if written.kind is :graphic and slot.pin is some(_) and written.words > 20 { return 20 }
+  written.words
+}
+
+// Those words are spread evenly over its area. This counts thousandths of a word.
 pub spec fn milliwords_of(story: Story, frame: Frame, block: Int) -> Int {
   claim result >= 0
 
   (some(written), some(slot)) = (story.blocks.get(block), frame.page.slots.get(block)) else return 0
   in_view = area_in_view(frame.page, frame.screen.y, frame.screen.height, block)
   whole = slot.height * (slot.right - slot.left)
-  if in_view == 0 or whole <= 0 { 0 } else { (written.words * 1000 * in_view).ceil_div(whole) }
+  if in_view == 0 or whole <= 0 { return 0 }
+  (counted_words(written, slot) * 1000 * in_view).ceil_div(whole)
 }
 
 pub spec fn milliwords_on(story: Story, frame: Frame) -> Int {
