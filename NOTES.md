@@ -27,6 +27,8 @@
 14. No visit gains more than the `--linger` time.
 15. A reader who stays on a screen for a second, has it carried away by a shift or a resize, and only
     scrolls back to it, makes no trip by that, however late, and whatever shifted earlier.
+16. If every layout pins a graphic, raising its words above 20 changes no block's attention, and no
+    other block's outcome.
 
 ## Other rules
 ### Input

@@ -7,6 +7,10 @@ import ./page { Sighting }
 import ./replay { Frame }
 import ./story { Story }
 
+// A pinned graphic is on the screen with each of its cards, and isn't read afresh at every one. So
+// it competes with them as no more than this.
+const max_pinned_words = 20
+
 pub data Share { block: Size, area: Int, milliwords: Size, ms: Time }
 
 // The attention that one frame earned.
@@ -89,7 +93,14 @@ fn milliwords_in_view(story: Story, frame: Frame, seen: Sighting) -> Size {
 
   slot = frame.page.slots[seen.block]
   whole_area = slot.height * slot.width()
-  in_view = i128(story.blocks[seen.block].words * 1000) * seen.area
+  block = story.blocks[seen.block]
+  words = if block.is_pinned_graphic(slot) {
+    min(block.words, max_pinned_words)
+  } else {
+    block.words
+  }
+
+  in_view = i128(words * 1000) * seen.area
   Int((in_view + whole_area - 1) / whole_area)
 }
 

@@ -3,6 +3,7 @@ import ./motion
 import ./page { Pixels }
 import ./replay
 import ./samples { block, floods, visit }
+import ./story { Block, Kind }
 
 // Readers go idle after a minute.
 fn looks_of(y: Pixels, steps: [(Int, Change)]) -> List<Look> {
@@ -22,6 +23,25 @@ test "time is shared by the words in view" {
   // The card has 30 words, and covers a quarter of the map's 20.
   expect shares_at(3900, 4500) == "map=1500 card1=3000"
   expect shares_at(9000, 4500) == ""
+}
+
+test "only a graphic's words are capped, and only while its layout pins it" {
+  (kind, words, is_pinned, counted) = each(
+    (Kind.graphic, 150, true, 20),
+    (Kind.graphic, 8, true, 8),
+    (Kind.graphic, 150, false, 150),
+    (Kind.text, 150, true, 150),
+    (Kind.other, 150, true, 150),
+  )
+
+  // The map is always pinned on the phone. The reader turns to the wide layout, where it fills the
+  // screen.
+  wide_pin = `, "pin": {"until": 2900}`
+  var article =
+    story.parse(samples.story_json.replace(wide_pin, if is_pinned { wide_pin } else { "" }))
+  article.blocks[block("map")] = Block { id: "map", kind, words }
+  frames = replay.frames(article, visit(1700, [(0, :resize(400, "wide")), (9, :hide)]))
+  expect look_at(article, frames[1], 9, turn: 0).milliwords == counted * 1000
 }
 
 expect [0, 1, 3].map(turn => split(10, [1, 1, 1], turn)) == [[3, 3, 4], [3, 4, 3], [4, 3, 3]]

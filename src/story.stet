@@ -17,6 +17,11 @@ pub table Kind | default_words: Words? {
 
 pub data Block { id: Text, kind: Kind, words: Words }
 
+// Whether this is a graphic that its slot pins, even if it isn't stuck yet.
+pub fn Block.is_pinned_graphic(self, slot: Slot) -> Bool {
+  @kind is :graphic and slot.pin is not none
+}
+
 pub data Story {
   title: Text,
   blocks: List<Block>,

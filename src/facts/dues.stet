@@ -24,7 +24,7 @@ pub spec fn awake_ms(frames: [Frame], n: Int, idle_ms: Int) -> Int {
 pub spec fn counted_words(written: Block, slot: Slot) -> Int {
   claim result >= 1
 
-  if written.kind is :graphic and slot.pin is some(_) and written.words > 20 { return 20 }
+  if written.kind is :graphic and slot.pin is not none and written.words > 20 { return 20 }
   written.words
 }
 
