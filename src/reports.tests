@@ -695,3 +695,111 @@ test "a pinned aside counts as 20 words too, but an unpinned graphic keeps its o
     "senders":[]}
     """)
 }
+
+test "going back for a card that was overshot isn't a trip, but for one that was read it is"
+    with scenarios {
+  story = river()
+  log = """
+    \{"visit": "a", "at": 0, "type": "open", "layout": "phone", "height": 800, "y": 3240}
+    \{"visit": "a", "at": 10000, "type": "scroll", "y": 4450}
+    \{"visit": "a", "at": 11500, "type": "scroll", "y": 3750}
+    \{"visit": "a", "at": 25000, "type": "scroll", "y": 4450}
+    \{"visit": "a", "at": 40000, "type": "hide"}
+    \{"visit": "b", "at": 0, "type": "open", "layout": "phone", "height": 800, "y": 3750}
+    \{"visit": "b", "at": 12000, "type": "scroll", "y": 4450}
+    \{"visit": "b", "at": 24000, "type": "scroll", "y": 3750}
+    \{"visit": "b", "at": 32000, "type": "scroll", "y": 4450}
+    \{"visit": "b", "at": 44000, "type": "hide"}
+    """
+  expect_json(story, log, """
+    \{"title":"The Night the River Rose","visits":2,"left_out":0,
+    "activity_ms":\{"reading":76000,"skimming":0,"looking_back":8000,
+      "off_story":0,"idle":0,"hidden":0},
+    "blocks":[
+    \{"id":"headline","kind":"text","words":25,"attention_ms":0,
+      "read":0,"skimmed":0,"jumped":2,"unreached":0,"trips_to":0},
+    \{"id":"lede","kind":"text","words":70,"attention_ms":0,
+      "read":0,"skimmed":0,"jumped":2,"unreached":0,"trips_to":0},
+    \{"id":"river","kind":"text","words":60,"attention_ms":0,
+      "read":0,"skimmed":0,"jumped":2,"unreached":0,"trips_to":0},
+    \{"id":"rain-chart","kind":"graphic","words":20,"attention_ms":0,
+      "read":0,"skimmed":0,"jumped":2,"unreached":0,"trips_to":0},
+    \{"id":"records","kind":"text","words":65,"attention_ms":0,
+      "read":0,"skimmed":0,"jumped":2,"unreached":0,"trips_to":0},
+    \{"id":"ad","kind":"other","words":5,"attention_ms":0,
+      "read":0,"skimmed":0,"jumped":2,"unreached":0,"trips_to":0},
+    \{"id":"levees","kind":"text","words":80,"attention_ms":0,
+      "read":0,"skimmed":0,"jumped":2,"unreached":0,"trips_to":0},
+    \{"id":"breach-photo","kind":"graphic","words":20,"attention_ms":0,
+      "read":0,"skimmed":0,"jumped":2,"unreached":0,"trips_to":0},
+    \{"id":"that-night","kind":"text","words":55,"attention_ms":0,
+      "read":0,"skimmed":0,"jumped":2,"unreached":0,"trips_to":0},
+    \{"id":"flood-map","kind":"graphic","words":20,"attention_ms":33420,
+      "read":2,"skimmed":0,"jumped":0,"unreached":0,"trips_to":1},
+    \{"id":"map-monday","kind":"text","words":30,"attention_ms":22089,
+      "read":2,"skimmed":0,"jumped":0,"unreached":0,"trips_to":0},
+    \{"id":"map-tuesday","kind":"text","words":35,"attention_ms":28491,
+      "read":2,"skimmed":0,"jumped":0,"unreached":0,"trips_to":0},
+    \{"id":"compared","kind":"text","words":70,"attention_ms":0,
+      "read":0,"skimmed":0,"jumped":0,"unreached":2,"trips_to":0},
+    \{"id":"costs","kind":"text","words":60,"attention_ms":0,
+      "read":0,"skimmed":0,"jumped":0,"unreached":2,"trips_to":0},
+    \{"id":"ending","kind":"text","words":50,"attention_ms":0,
+      "read":0,"skimmed":0,"jumped":0,"unreached":2,"trips_to":0}],
+    "senders":[\{"paragraph":"map-tuesday","readers":1,"trips":1,"returned":1,"ms":8000,
+      "targets":\{"flood-map":1}}]}
+    """)
+}
+
+test "nor is it for a card with fewer words than the map, on a phone or a desktop" with scenarios {
+  story = river().replace(`"words": 30`, `"words": 10`)
+  log = """
+    \{"visit": "a", "at": 0, "type": "open", "layout": "phone", "height": 800, "y": 3240}
+    \{"visit": "a", "at": 10000, "type": "scroll", "y": 4450}
+    \{"visit": "a", "at": 11500, "type": "scroll", "y": 3750}
+    \{"visit": "a", "at": 25000, "type": "scroll", "y": 4450}
+    \{"visit": "a", "at": 40000, "type": "hide"}
+    \{"visit": "b", "at": 0, "type": "open", "layout": "desktop", "height": 800, "y": 1400}
+    \{"visit": "b", "at": 20000, "type": "scroll", "y": 3000}
+    \{"visit": "b", "at": 22000, "type": "scroll", "y": 2200}
+    \{"visit": "b", "at": 35000, "type": "scroll", "y": 3000}
+    \{"visit": "b", "at": 50000, "type": "hide"}
+    """
+  expect_json(story, log, """
+    \{"title":"The Night the River Rose","visits":2,"left_out":0,
+    "activity_ms":\{"reading":90000,"skimming":0,"looking_back":0,
+      "off_story":0,"idle":0,"hidden":0},
+    "blocks":[
+    \{"id":"headline","kind":"text","words":25,"attention_ms":0,
+      "read":0,"skimmed":0,"jumped":2,"unreached":0,"trips_to":0},
+    \{"id":"lede","kind":"text","words":70,"attention_ms":0,
+      "read":0,"skimmed":0,"jumped":2,"unreached":0,"trips_to":0},
+    \{"id":"river","kind":"text","words":60,"attention_ms":0,
+      "read":0,"skimmed":0,"jumped":2,"unreached":0,"trips_to":0},
+    \{"id":"rain-chart","kind":"graphic","words":20,"attention_ms":0,
+      "read":0,"skimmed":0,"jumped":2,"unreached":0,"trips_to":0},
+    \{"id":"records","kind":"text","words":65,"attention_ms":0,
+      "read":0,"skimmed":0,"jumped":2,"unreached":0,"trips_to":0},
+    \{"id":"ad","kind":"other","words":5,"attention_ms":555,
+      "read":1,"skimmed":0,"jumped":1,"unreached":0,"trips_to":0},
+    \{"id":"levees","kind":"text","words":80,"attention_ms":11355,
+      "read":1,"skimmed":0,"jumped":1,"unreached":0,"trips_to":0},
+    \{"id":"breach-photo","kind":"graphic","words":20,"attention_ms":0,
+      "read":0,"skimmed":0,"jumped":2,"unreached":0,"trips_to":0},
+    \{"id":"that-night","kind":"text","words":55,"attention_ms":7806,
+      "read":1,"skimmed":0,"jumped":1,"unreached":0,"trips_to":0},
+    \{"id":"flood-map","kind":"graphic","words":20,"attention_ms":38231,
+      "read":2,"skimmed":0,"jumped":0,"unreached":0,"trips_to":0},
+    \{"id":"map-monday","kind":"text","words":10,"attention_ms":9628,
+      "read":2,"skimmed":0,"jumped":0,"unreached":0,"trips_to":0},
+    \{"id":"map-tuesday","kind":"text","words":35,"attention_ms":22425,
+      "read":2,"skimmed":0,"jumped":0,"unreached":0,"trips_to":0},
+    \{"id":"compared","kind":"text","words":70,"attention_ms":0,
+      "read":0,"skimmed":0,"jumped":0,"unreached":2,"trips_to":0},
+    \{"id":"costs","kind":"text","words":60,"attention_ms":0,
+      "read":0,"skimmed":0,"jumped":0,"unreached":2,"trips_to":0},
+    \{"id":"ending","kind":"text","words":50,"attention_ms":0,
+      "read":0,"skimmed":0,"jumped":0,"unreached":2,"trips_to":0}],
+    "senders":[]}
+    """)
+}
