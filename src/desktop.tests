@@ -434,3 +434,62 @@ test "a map that came along doesn't make a trip of reading new text" {
   (y, count) = each((3200, 0), (4000, 1))
   expect passage_of(with_pinned_map(), y, [(2000, :scroll(0)), (20_000, :show)]).trips.size == count
 }
+
+type CardWords = Int where 1 <= it <= 80
+type MapWords = Int where 1 <= it <= 200
+type CardRows = Int where 1 <= it <= 400
+data Scroller { is_aside: Bool, map_words: MapWords, card_words: CardWords, card_rows: CardRows }
+
+// The map is pinned behind two cards, or beside them. The screen shows c1 at 1400, and c2 at 2400.
+// At 0 it shows a chart and p0.
+fn Scroller.story(self) -> Story {
+  pinned = aside("map", "c1", 800, 800, until: 4000)
+  behind = box("map", 800, 800).replace("}", `, "pin": {"until": 4000}}`)
+  var article = story_of("chart p0 map c1 c2", [
+    [
+      box("chart", 0, 300),
+      box("p0", 300, 500),
+      if @is_aside { pinned } else { behind },
+      box("c1", 1700, @card_rows),
+      box("c2", 2700, 200),
+    ],
+  ])
+
+  article.blocks[2].words = @map_words
+  article.blocks[3].words = @card_words
+  article
+}
+
+fn Scroller.targets(self, y: Int, steps: [(Int, Change)]) -> Text {
+  article = @story()
+  passage_of(article, y, steps).trips.map(trip => article.blocks[trip.target].id).join(" ")
+}
+
+test "going back to a card is a trip just if it was read before, or isn't given time to be read" (
+  scroller: Scroller,
+) {
+  // They then go on by a whole screen, so they need a tenth of a second for each of its words.
+  needed_ms = max(scroller.card_words * 100, 1000)
+  (start, ms) = (each(0, 1400), each(1000, max(needed_ms - 1, 1000), needed_ms, 20_000))
+  target = if scroller.is_aside { "c1" } else { "map" }
+  steps: List<(Int, Change)> = [
+    (30_000, :scroll(2400)),
+    (each(1000, 20_000), :scroll(1400)),
+    (ms, :scroll(2400)),
+  ]
+
+  expect scroller.targets(start, steps) == if start == 0 and ms >= needed_ms { "" } else { target }
+}
+
+test "a pinned map doesn't use up the first graphic that a trip reaches among new text" (
+  scroller: Scroller,
+) {
+  steps: List<(Int, Change)> = [
+    (30_000, :scroll(2400)),
+    (2000, :scroll(1400)),
+    (2000, :scroll(0)),
+    (20_000, :show),
+  ]
+
+  expect scroller.targets(1400, steps) == "chart"
+}
