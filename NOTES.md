@@ -116,6 +116,10 @@
   screen of their place or beyond it, which counts as coming back, or when they settle to read text
   that they hadn't stopped to read before. The first graphic that they reach counts even among such
   text.
+- A pinned graphic that was half in view on the screen that the reader left plays no part in whether
+  they're reading new text. It isn't a graphic that they reach, and its words count neither against
+  the new text nor toward the time that reading it takes. So a short pause on an overshot card can be
+  no trip, and still be skimming. If there is a trip, the graphic can be its target as any other can.
 - A shift that brings the reader's place back onto the screen can end a trip, as coming back. If they
   then scroll after the text that it carried away, that isn't a second trip. The first still
   counts, even if the shift came at once, and is put down to their first scroll and not to turning

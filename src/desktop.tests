@@ -425,9 +425,12 @@ test "an aside is a trip's target unless it was half in view on the screen that 
 test "then it's the target only if the trip's pauses show nothing else" {
   expect trips_of(with_pinned_map(), 3200, [(2000, :scroll(800))]) == "p3>map"
 
-  // One row of a paragraph is enough, however brief its pause and whenever it comes.
-  expect trips_of(with_pinned_map(), 3200, [(2000, :scroll(1200)), (9000, :scroll(799))]) == "p3>p1"
-  expect trips_of(with_pinned_map(), 3200, [(2000, :scroll(799)), (1000, :scroll(1200))]) == "p3>p1"
+  // One row of a paragraph is enough, however brief its pause and whenever it comes. This one has
+  // too many words for that to be a first reading.
+  var article = with_pinned_map()
+  article.blocks[1].words = 5000
+  expect trips_of(article, 3200, [(2000, :scroll(1200)), (9000, :scroll(799))]) == "p3>p1"
+  expect trips_of(article, 3200, [(2000, :scroll(799)), (1000, :scroll(1200))]) == "p3>p1"
 }
 
 test "a map that came along doesn't make a trip of reading new text" {

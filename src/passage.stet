@@ -129,7 +129,7 @@ pub fn follow(story: Story, visit: Visit, settings: Settings) -> Passage {
   looks = attention.looks(story, frames, moves, settings.idle_ms)
   steps = leeway.excuse(frames, progress.steps(frames, moves))
   all_stops = stops.find(frames, moves, steps, looks, settings.speed)
-  all_trips = trips.find(story, frames, looks, all_stops)
+  all_trips = trips.find(story, frames, looks, all_stops, settings.speed)
   prove every trip in all_trips { is_real(trip, all_stops, frames) } by {
     a_trip_has_a_step_back(trip, all_stops, steps, frames)
   }

@@ -19,10 +19,11 @@ pub type Pace =
 pub data Stop {
   first: Size,  // It has the frames `first..end`.
   end: Size,
-  main: Size,    // A frame of its still screen that earned the most attention.
-  placed: Size,  // The latest frame, up to the main one, that the reader scrolled to.
-  travel: Int,   // The sum of the reader's steps through the story, up to the main frame.
-  ms: Int = 0,   // Its attention.
+  main: Size,        // A frame of its still screen that earned the most attention.
+  placed: Size,      // The latest frame, up to the main one, that the reader scrolled to.
+  travel: Int,       // The sum of the reader's steps through the story, up to the main frame.
+  ms: Int = 0,       // Its attention.
+  advance: Int = 0,  // How far on the reader next paused.
   pace: Pace = :passing,
 }
 
@@ -64,16 +65,16 @@ pub fn is_time_to_read(ms: Int, milliwords: Int, speed: WordsPerMinute) -> Bool 
   i128(ms) * speed >= i128(milliwords) * 60
 }
 
-// `advance` is how far on the reader next paused. To be reading, they need time for the part of the
-// screen that they then left behind, and for at least a quarter of it.
-fn pace_of(stop: Stop, advance: Int, screen: Screen, look: Look, speed: WordsPerMinute) -> Pace {
-  claim if stop.ms >= pause_ms and stop.ms * speed >= look.milliwords * 60 { result is :reading }
+// Judges the stop against this many milliwords on its screen. To be reading, the reader needs time
+// for the part of the screen that they then left behind, and for at least a quarter of it.
+pub fn Stop.pace_for(self, milliwords: Int, screen: Screen, speed: WordsPerMinute) -> Pace {
+  claim if @ms >= pause_ms and @ms * speed >= milliwords * 60 { result is :reading }
 
-  if stop.ms < pause_ms { return :passing }
+  if @ms < pause_ms { return :passing }
 
-  passed = Int(i128(look.milliwords) * advance.clamp(0, screen.height) / screen.height)
-  milliwords = max(passed, look.milliwords / stops_per_screen)
-  if is_time_to_read(stop.ms, milliwords, speed) { :reading } else { :pausing }
+  passed = Int(i128(milliwords) * @advance.clamp(0, screen.height) / screen.height)
+  needed = max(passed, milliwords / stops_per_screen)
+  if is_time_to_read(@ms, needed, speed) { :reading } else { :pausing }
 }
 
 pub fn find(
@@ -89,8 +90,8 @@ pub fn find(
 
   var stops = group(frames, moves, steps, looks), next_pause: Int? = none
   for edit stop in reverse stops {
-    advance = (next_pause else stop.travel) - stop.travel
-    stop.pace = pace_of(stop, advance, frames[stop.main].screen, looks[stop.main], speed)
+    stop.advance = (next_pause else stop.travel) - stop.travel
+    stop.pace = stop.pace_for(looks[stop.main].milliwords, frames[stop.main].screen, speed)
     if stop.pace is not :passing { next_pause = stop.travel }
   }
 

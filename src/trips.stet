@@ -4,7 +4,7 @@
 // lasts until they're back, or until they settle down to text that they haven't read.
 import ./attention { Look, Share }
 import ./replay { Frame }
-import ./stops { Stop }
+import ./stops { Stop, WordsPerMinute }
 import ./story { Kind, Story }
 
 // A trip goes back by at least a third of the screen.
@@ -47,8 +47,6 @@ type Subject { block: Size, is_graphic: Bool, ms: Int, is_companion: Bool }
 fn Subject.outranks(self, other: Subject) -> Bool {
   (not @is_companion, @is_graphic, @ms) > (not other.is_companion, other.is_graphic, other.ms)
 }
-
-fn Subject.is_reached_graphic(self) -> Bool { @is_graphic and not @is_companion }
 
 // Returns how far a stop is behind the reader's place. They have to have scrolled that far back
 // themselves, and the story has to be that far back on the screen. A shift can fake either of
@@ -94,6 +92,16 @@ fn companions_on(frame: Frame, look: Look) -> List<Size> {
     .map(share => share.block)
 }
 
+fn pinned_graphics_on(story: Story, frame: Frame, look: Look) -> List<Size> {
+  in_clear_view(story, frame, look.shares, :graphic)
+    .map(share => share.block)
+    .filter(block => story.blocks[block].is_pinned_graphic(frame.page.slots[block]))
+}
+
+fn without(shares: [Share], blocks: [Size]) -> List<Share> {
+  shares.filter(share => not blocks.has(share.block))
+}
+
 fn subject_of(
   story: Story,
   frame: Frame,
@@ -102,7 +110,7 @@ fn subject_of(
   origin: Size?,
   companions: [Size],
 ) -> Subject {
-  others = look.shares.filter(share => not companions.has(share.block))
+  others = without(look.shares, companions)
   is_companion = others.is_empty()
   shares = if is_companion { look.shares } else { others }
   if graphic_in_view(story, frame, shares, origin) is some(block) {
@@ -113,17 +121,27 @@ fn subject_of(
   Subject { block: largest.block, is_graphic: false, ms: stop.ms, is_companion }
 }
 
-// Whether the reader is reading, and mostly text that they haven't stopped to read before.
-fn is_first_reading(story: Story, stop: Stop, look: Look, is_familiar: [Bool]) -> Bool {
-  fresh = look.shares.filter(share => {
+// Whether the reader is reading these shares of the screen, and they're mostly text that the reader
+// hasn't stopped to read before.
+fn is_first_reading(
+  story: Story,
+  frame: Frame,
+  stop: Stop,
+  shares: [Share],
+  is_familiar: [Bool],
+  speed: WordsPerMinute,
+) -> Bool {
+  milliwords = shares.sum(share => share.milliwords)
+  fresh = shares.filter(share => {
     story.blocks[share.block].kind is :text and not is_familiar[share.block]
   })
 
-  stop.pace is :reading and fresh.sum(share => share.milliwords) * 2 > look.milliwords
+  stop.pace_for(milliwords, frame.screen, speed) is :reading
+    and fresh.sum(share => share.milliwords) * 2 > milliwords
 }
 
 // A trip that's under way. `from` is the first stop after the reader's last pause before it.
-type Outing { place: Place, from: Size, target: Subject }
+type Outing { place: Place, from: Size, target: Subject, has_found_graphic: Bool = false }
 
 fn Outing.ending(self, end: Size, has_returned: Bool) -> Trip {
   Trip {
@@ -136,7 +154,13 @@ fn Outing.ending(self, end: Size, has_returned: Bool) -> Trip {
   }
 }
 
-pub fn find(story: Story, frames: [Frame], looks: [Look], stops: [Stop]) -> List<Trip> {
+pub fn find(
+  story: Story,
+  frames: [Frame],
+  looks: [Look],
+  stops: [Stop],
+  speed: WordsPerMinute,
+) -> List<Trip> {
   claim every trip in result { trip.gets_behind(stops) }
 
   var trips = List<Trip>(), is_familiar = List.filled(story.blocks.size, false)
@@ -164,12 +188,17 @@ pub fn find(story: Story, frames: [Frame], looks: [Look], stops: [Stop]) -> List
       companions = companions_on(frames[departure], looks[departure])
       subject = subject_of(story, frame, look, stop, left.paragraph, companions)
 
+      // A graphic that was pinned where they left from says nothing about what they're reading now.
+      shares = without(look.shares, pinned_graphics_on(story, frames[departure], looks[departure]))
+
       // Someone who skimmed past a graphic finds it among text that they haven't read.
-      had_graphic = outing is some(so_far) and so_far.target.is_reached_graphic()
-      finds_graphic = subject.is_reached_graphic() and not had_graphic
-      if finds_graphic or not is_first_reading(story, stop, look, is_familiar) {
+      had_graphic = outing is some(so_far) and so_far.has_found_graphic
+      finds_graphic = not had_graphic
+        and graphic_in_view(story, frame, without(shares, companions), left.paragraph) is not none
+      if finds_graphic or not is_first_reading(story, frame, stop, shares, is_familiar, speed) {
         var going = outing else Outing { place: left, from, target: subject }
         if subject.outranks(going.target) { going.target = subject }
+        if finds_graphic { going.has_found_graphic = true }
         outing = going
         continue
       }
