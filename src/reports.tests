@@ -803,3 +803,59 @@ test "nor is it for a card with fewer words than the map, on a phone or a deskto
     "senders":[]}
     """)
 }
+
+test "a paragraph was only read before if half of it was in view" with scenarios {
+  story = river()
+  log = """
+    \{"visit": "a", "at": 0, "type": "open", "layout": "phone", "height": 800, "y": 1571}
+    \{"visit": "a", "at": 30000, "type": "scroll", "y": 5910}
+    \{"visit": "a", "at": 33000, "type": "scroll", "y": 2370}
+    \{"visit": "a", "at": 63000, "type": "hide"}
+    \{"visit": "b", "at": 0, "type": "open", "layout": "phone", "height": 800, "y": 1809}
+    \{"visit": "b", "at": 30000, "type": "scroll", "y": 5910}
+    \{"visit": "b", "at": 33000, "type": "scroll", "y": 2370}
+    \{"visit": "b", "at": 63000, "type": "hide"}
+    \{"visit": "c", "at": 0, "type": "open", "layout": "phone", "height": 800, "y": 1810}
+    \{"visit": "c", "at": 30000, "type": "scroll", "y": 5910}
+    \{"visit": "c", "at": 33000, "type": "scroll", "y": 2370}
+    \{"visit": "c", "at": 63000, "type": "hide"}
+    """
+  expect_json(story, log, """
+    \{"title":"The Night the River Rose","visits":3,"left_out":0,
+    "activity_ms":\{"reading":150000,"skimming":9000,"looking_back":30000,
+      "off_story":0,"idle":0,"hidden":0},
+    "blocks":[
+    \{"id":"headline","kind":"text","words":25,"attention_ms":0,
+      "read":0,"skimmed":0,"jumped":3,"unreached":0,"trips_to":0},
+    \{"id":"lede","kind":"text","words":70,"attention_ms":0,
+      "read":0,"skimmed":0,"jumped":3,"unreached":0,"trips_to":0},
+    \{"id":"river","kind":"text","words":60,"attention_ms":0,
+      "read":0,"skimmed":0,"jumped":3,"unreached":0,"trips_to":0},
+    \{"id":"rain-chart","kind":"graphic","words":20,"attention_ms":784,
+      "read":0,"skimmed":1,"jumped":2,"unreached":0,"trips_to":0},
+    \{"id":"records","kind":"text","words":65,"attention_ms":54063,
+      "read":1,"skimmed":2,"jumped":0,"unreached":0,"trips_to":0},
+    \{"id":"ad","kind":"other","words":5,"attention_ms":5756,
+      "read":3,"skimmed":0,"jumped":0,"unreached":0,"trips_to":0},
+    \{"id":"levees","kind":"text","words":80,"attention_ms":86238,
+      "read":3,"skimmed":0,"jumped":0,"unreached":0,"trips_to":1},
+    \{"id":"breach-photo","kind":"graphic","words":20,"attention_ms":0,
+      "read":0,"skimmed":0,"jumped":3,"unreached":0,"trips_to":0},
+    \{"id":"that-night","kind":"text","words":55,"attention_ms":33159,
+      "read":3,"skimmed":0,"jumped":0,"unreached":0,"trips_to":0},
+    \{"id":"flood-map","kind":"graphic","words":20,"attention_ms":0,
+      "read":0,"skimmed":0,"jumped":3,"unreached":0,"trips_to":0},
+    \{"id":"map-monday","kind":"text","words":30,"attention_ms":0,
+      "read":0,"skimmed":0,"jumped":3,"unreached":0,"trips_to":0},
+    \{"id":"map-tuesday","kind":"text","words":35,"attention_ms":0,
+      "read":0,"skimmed":0,"jumped":3,"unreached":0,"trips_to":0},
+    \{"id":"compared","kind":"text","words":70,"attention_ms":1185,
+      "read":0,"skimmed":3,"jumped":0,"unreached":0,"trips_to":0},
+    \{"id":"costs","kind":"text","words":60,"attention_ms":4263,
+      "read":0,"skimmed":3,"jumped":0,"unreached":0,"trips_to":0},
+    \{"id":"ending","kind":"text","words":50,"attention_ms":3552,
+      "read":0,"skimmed":3,"jumped":0,"unreached":0,"trips_to":0}],
+    "senders":[\{"paragraph":"costs","readers":1,"trips":1,"returned":0,"ms":30000,
+      "targets":\{"levees":1}}]}
+    """)
+}
