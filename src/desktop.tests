@@ -496,3 +496,25 @@ test "a pinned map doesn't use up the first graphic that a trip reaches among ne
 
   expect scroller.targets(1400, steps) == "chart"
 }
+
+type Rows = Int where 1 <= it <= 2400
+type RowsInView = Int where 0 <= it <= 800
+
+test "text was read before just if half of it, or half a screen of it, was in view" (
+  height: Rows,
+  drawn: RowsInView,
+  is_aside: Bool,
+  is_from_above: Bool,
+) {
+  // Nothing else is within a screen of p2.
+  p2 = if is_aside { aside("p2", "p1", 2000, height) } else { box("p2", 2000, height) }
+  article = story_of("p1 p2 p3", [[box("p1", 0, 100), p2, box("p3", 8000, 800)]])
+  half = min(height, 800).ceil_div(2)
+  rows = each(min(drawn, height), half - 1, half)
+  y = if is_from_above { 1200 + rows } else { 2000 + height - rows }
+
+  // They read there, peek at the end, and come back to read p2.
+  followed =
+    passage_of(article, y, [(30_000, :scroll(8000)), (2000, :scroll(2000)), (30_000, :show)])
+  expect followed.trips.size == if rows >= half { 1 } else { 0 }
+}
