@@ -116,6 +116,8 @@
   screen of their place or beyond it, which counts as coming back, or when they settle to read text
   that they hadn't stopped to read before. The first graphic that they reach counts even among such
   text.
+- Text has only been read before if it was at least half in view at a reading pause, outside a trip.
+  As for an origin, that's half of its area uncovered, or half a screen of it if it's taller than one.
 - A pinned graphic that was half in view on the screen that the reader left plays no part in whether
   they're reading new text. It isn't a graphic that they reach, and its words count neither against
   the new text nor toward the time that reading it takes. So a short pause on an overshot card can be

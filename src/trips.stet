@@ -221,7 +221,9 @@ pub fn find(
     }
 
     if stop.pace is :reading {
-      for share in look.shares { is_familiar[share.block] = true }
+      for share in in_clear_view(story, frame, look.shares, :text) {
+        is_familiar[share.block] = true
+      }
     }
   }
 

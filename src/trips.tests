@@ -255,8 +255,12 @@ test "a reader who never rests after a shift has that much further to go back, h
 
 test "a trip is measured against the screen that the reader pauses on" {
   (height, expected) = each((800, "0"), (400, "p4>p3, 4400"))
-  expect trips_of(1700, [(20_000, :scroll(1490)), (2000, :resize(height, none)), (2400, :hide)])
-    == expected
+  expect trips_of(1400, [
+    (20_000, :scroll(1700)),
+    (20_000, :scroll(1490)),
+    (2000, :resize(height, none)),
+    (2400, :hide),
+  ]) == expected
 }
 
 test "a resize in mid-swipe gives ten seconds to turn back too" {
