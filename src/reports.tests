@@ -859,3 +859,38 @@ test "a paragraph was only read before if half of it was in view" with scenarios
       "targets":\{"levees":1}}]}
     """)
 }
+
+test "regaining a place in the last block isn't a trip, but going beyond it is" with scenarios {
+  story = """
+    \{"title": "T", "blocks": [
+      \{"id": "p1", "kind": "text", "words": 60}, \{"id": "p2", "kind": "text", "words": 600}],
+    "layouts": \{
+      "tall": \{"p1": \{"top": 0, "height": 800}, "p2": \{"top": 800, "height": 4000}},
+      "flat": \{"p1": \{"top": 0, "height": 400}, "p2": \{"top": 400, "height": 2000}}}}
+    """
+  log = """
+    \{"visit": "a", "at": 0, "type": "open", "layout": "tall", "height": 800, "y": 0}
+    \{"visit": "a", "at": 15000, "type": "scroll", "y": 2800}
+    \{"visit": "a", "at": 40000, "type": "resize", "height": 800, "layout": "flat"}
+    \{"visit": "a", "at": 43000, "type": "scroll", "y": 1400}
+    \{"visit": "a", "at": 70000, "type": "hide"}
+    \{"visit": "b", "at": 0, "type": "open", "layout": "tall", "height": 800, "y": 0}
+    \{"visit": "b", "at": 15000, "type": "scroll", "y": 2800}
+    \{"visit": "b", "at": 40000, "type": "resize", "height": 800, "layout": "flat"}
+    \{"visit": "b", "at": 43000, "type": "scroll", "y": 600}
+    \{"visit": "b", "at": 48000, "type": "scroll", "y": 1400}
+    \{"visit": "b", "at": 70000, "type": "hide"}
+    """
+  expect_json(story, log, """
+    \{"title":"T","visits":2,"left_out":0,
+    "activity_ms":\{"reading":129000,"skimming":0,"looking_back":5000,
+      "off_story":6000,"idle":0,"hidden":0},
+    "blocks":[
+    \{"id":"p1","kind":"text","words":60,"attention_ms":30000,
+      "read":2,"skimmed":0,"jumped":0,"unreached":0,"trips_to":0},
+    \{"id":"p2","kind":"text","words":600,"attention_ms":104000,
+      "read":0,"skimmed":2,"jumped":0,"unreached":0,"trips_to":1}],
+    "senders":[\{"paragraph":"p2","readers":1,"trips":1,"returned":1,"ms":5000,
+      "targets":\{"p2":1}}]}
+    """)
+}
