@@ -381,6 +381,50 @@ test "following any block through a change of layout is never a trip" (
   ]) == ""
 }
 
+// A story that ends with p2, and with a map that may stay pinned for some way below that.
+data Ending { top: Tall, height: Tall, overhang: Hundreds }
+
+fn Ending.layout(self) -> List<Text> {
+  (top, height) = (@top * 400, @height * 400)
+  map = aside("map", "p1", 0, 100, until: top + height + @overhang * 400)
+  [box("p1", 0, top), map, box("p2", top, height)]
+}
+
+type Part = block | overhang | comments
+type TenthsThrough = Int where 0 <= it <= 9
+
+fn Ending.place(self, within: Part, tenths: Int) -> Int {
+  match within {
+    :block => @top * 400 + @height * 40 * tenths
+    :overhang => (@top + @height) * 400 + @overhang * 40 * tenths
+    :comments => (@top + @height + @overhang) * 400 + tenths * 100
+  }
+}
+
+test "a place in the last block or below it is followed through any change, and can be regained" (
+  before: Ending,
+  after: Ending,
+  within: Part,
+  tenths: TenthsThrough,
+  wait: Wait,
+) {
+  if within is :overhang and before.overhang == 0 { return }
+
+  article = story_of("p1 map p2", [before.layout(), after.layout()])
+  y = before.place(within, tenths)
+  (change, now) = each(
+    (Change.resize(800, "b"), after),
+    (Change.shift(2, after.height * 400), Ending { ..before, height: after.height }),
+  )
+
+  goal = now.place(within, tenths)
+  steps: List<(Int, Change)> = [(2000, change), (wait.ms, :scroll(goal))]
+  expect trips_of(article, y, steps) == ""
+
+  frames = passage_of(article, y, steps).frames
+  expect frames[0].page.same_place(y, frames[1].page) == goal
+}
+
 test "a block that's an aside in any of a visit's layouts makes no other block jumped" {
   article = story_of("p1 p2 map", [
     [box("p1", 0, 800), box("p2", 800, 800), box("map", 1600, 800)],

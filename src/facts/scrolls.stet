@@ -113,16 +113,43 @@ spec fn next_in_flow(page: Page, block: Int) -> Slot? {
   page.slots[block + 1..].first_where(slot => slot.role is :flow)
 }
 
+// How far the pinned sections that have this block go on below `bottom`, among those of the first
+// `count` blocks.
+pub spec fn overhang(page: Page, block: Int, bottom: Int, count: Int) -> Int {
+  claim result >= 0
+
+  if not (0 < count <= page.slots.size) { return 0 }
+  pin = page.slots[count - 1].pin
+  own = if pin is some(section) and section.last >= block { section.until - bottom } else { 0 }
+  max(overhang(page, block, bottom, count - 1), own)
+}
+
+// Where `after` has what `before` has at `y`, which is below their last block. That's the same part
+// of the way through what's still pinned there, or as many rows below that.
+pub spec fn place_below(before: Page, block: Int, y: Int, after: Page) -> Int {
+  (some(was), some(now)) = (before.slots.get(block), after.slots.get(block)) else return y
+  (was_bottom, now_bottom) = (was.top + was.height, now.top + now.height)
+  was_rows = overhang(before, block, was_bottom, before.slots.size)
+  now_rows = overhang(after, block, now_bottom, after.slots.size)
+  if was_bottom <= y < was_bottom + was_rows {
+    now_bottom + (y - was_bottom) * now_rows / was_rows
+  } else {
+    y - (was_bottom + was_rows) + now_bottom + now_rows
+  }
+}
+
 // Where `after` has the text that `before` has at `y`. That's the same part of the way from one
-// block's top to the next's in each page's flow, or to its own bottom if just one page has no next
-// or it's now an aside. If the block has gone, it's where the flow goes on.
+// block's top to the next's in each page's flow, or to its own bottom if it has no next or it's now
+// an aside. If the block has gone, it's where the flow goes on.
 pub spec fn place_in(before: Page, y: Int, after: Page) -> Int {
   block = before.slots.find_last_where(slot => slot.top <= y and slot.role is :flow) else return y
   now = after.slots.get(block) else return y
   was = before.slots[block]
   (next_was, next_now) = (next_in_flow(before, block)?.top, next_in_flow(after, block)?.top)
   if now.role is :absent { return next_now else end_of(after) }
-  if next_was is none and next_now is none and now.role is :flow { return now.top + y - was.top }
+  if next_was is none and next_now is none and now.role is :flow and y >= was.top + was.height {
+    return place_below(before, block, y, after)
+  }
 
   was_end = next_was else max(was.top + was.height, y + 1)
   now_end = next_now else now.top + now.height
@@ -135,6 +162,14 @@ pub proof fn a_place_follows_its_text(before: Page, block: Int, height: Int, aft
   require next_in_flow(before, block) is some(next) and next.top <= y
 
   claim place_in(before, y, after) == y + height - before.slots[block].height
+
+  growth = height - before.slots[block].height
+  prove every last in block + 1..before.slots.size {
+    bottom = before.slots[last].top + before.slots[last].height
+    every count in 0..=before.slots.size {
+      overhang(after, last, bottom + growth, count) == overhang(before, last, bottom, count)
+    }
+  }
 }
 
 // The block isn't pinned, and it's an aside or shares no columns with the next in the flow.
