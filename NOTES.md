@@ -104,6 +104,8 @@
   aside's start has gone by, it only holds their place if no text is going by beside it. If a new
   layout lacks their text, their place is the start of the next block that isn't an aside, or else
   the story's end.
+- A place in the last block is the same part of the way through it after a shift or a resize. So is one
+  in what's left of a pinned section below it. Any further down keeps its distance from those.
 - If a resize puts a stuck map far above the text that it was beside, scrolling up to it is a trip,
   unless the map was all that the reader could see.
 - Each shift or resize has its own ten seconds, and the distances of those that are in time add up.

@@ -203,6 +203,31 @@ pub fn Page.end(self) -> Int {
   last.top + last.height
 }
 
+// Returns the rows from this block's bottom edge to the end of any pinned section that has it.
+fn Page.overhang(self, block: Size) -> Strip {
+  require block < @slots.size
+  claim result.top == @slots[block].top + @slots[block].height
+  claim result.bottom == result.top + facts.overhang(self, block, result.top, @slots.size)
+
+  top = @slots[block].top + @slots[block].height
+  var bottom = top
+  for slot in @slots {
+    if slot.pin is some(pin) and block <= pin.last { bottom = max(bottom, pin.until) }
+  }
+
+  Strip { top, bottom }
+}
+
+// Finds the place in `other` for a `y` that's below this block, which is the last in both pages.
+fn Page.same_place_below(self, block: Size, y: Int, other: Page) -> Int {
+  require block < @slots.size == other.slots.size and y >= @slots[block].top + @slots[block].height
+  claim result == facts.place_below(self, block, y, other)
+
+  (was, now) = (@overhang(block), other.overhang(block))
+  if y >= was.bottom { return now.bottom + y - was.bottom }
+  now.top + (y - was.top) * (now.bottom - now.top) / (was.bottom - was.top)
+}
+
 // Finds the place in `other` that has what this page has at `y`.
 pub fn Page.same_place(self, y: Int, other: Page) -> Int {
   require @slots.size == other.slots.size
@@ -214,7 +239,9 @@ pub fn Page.same_place(self, y: Int, other: Page) -> Int {
 
   // Each page has its own next block, or one that only the other has would stretch this one's text.
   (was_end, now_end) = (@next_in_flow(block)?.top, other.next_in_flow(block)?.top)
-  if was_end is none and now_end is none and now.role is :flow { return now.top + y - was.top }
+  if was_end is none and now_end is none and now.role is :flow and y >= was.top + was.height {
+    return @same_place_below(block, y, other)
+  }
 
   was_room = (was_end else max(was.top + was.height, y + 1)) - was.top
   now_room = (now_end else now.top + now.height) - now.top
