@@ -1,9 +1,9 @@
 # Notes
 
 ## Open questions about the spec
-- A visit can be cut off while its tab is hidden, as when an ad shifts after `hide`, or a tab opens
-  hidden and is never shown. Does its last screen earn the `--linger` time? We say no, by rule 2. It
-  still counts as cut off and lasts that much longer, but all of that is hidden time.
+- A pinned graphic that came along plays "no part in whether they're reading new text", but counts as
+  up to 20 words in judging pace. Do those words count toward the time that a reader has to give a
+  new card, for going back to it to be no trip? We say no, though they do for reading or skimming.
 
 ## Rules that must always hold
 1. A layout shift or a resize never counts as the reader scrolling back, even if the browser scrolls
@@ -29,6 +29,7 @@
     scrolls back to it, makes no trip by that, however late, and whatever shifted earlier.
 16. If every layout pins a graphic, raising its words above 20 changes no block's attention, and no
     other block's outcome.
+17. A visit that's cut off in a hidden tab gains only hidden time. It still counts as cut off.
 
 ## Other rules
 ### Input
