@@ -48,6 +48,17 @@ awk 'BEGIN {
 }' | "$PROGRAM" story.json - --visit a --idle 24h > out
 expect_text out 'Nobody looked back.'
 
+# 20,000 shifts each leave the reader on a screen for a second. They then creep back to the furthest
+# of those, a pixel at a time.
+awk 'BEGIN {
+  print "{\"visit\": \"a\", \"at\": 0, \"type\": \"open\", \"layout\": \"phone\", \"height\": 800, \"y\": 80000}"
+  for (n = 1; n <= 20000; n++)
+    printf "{\"visit\": \"a\", \"at\": %d, \"type\": \"shift\", \"block\": \"b1\", \"height\": %d}\n", n * 1000, 20800 - n
+  for (n = 1; n < 20000; n++)
+    printf "{\"visit\": \"a\", \"at\": %d, \"type\": \"scroll\", \"y\": %d}\n", 20020000 + n * 1000, 80000 - n
+}' | "$PROGRAM" story.json - --idle 24h > out
+expect_text out 'Nobody looked back.'
+
 # An ad changes sixty times a second for an hour. That visit is left out, and the other is reported.
 awk 'BEGIN {
   print "{\"visit\": \"x\", \"at\": 0, \"type\": \"open\", \"layout\": \"phone\", \"height\": 800}"
