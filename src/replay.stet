@@ -27,6 +27,14 @@ pub fn Frame.distance_behind(self, then: Frame) -> Int {
   var place = then.page.same_place(then.screen.y, @page)
   shown = then.screen.strip()
   for block, was in then.page.slots {
+    // This is the least of the places by the top row and by each block so far.
+    invariant every y: Int {
+      (y >= place)
+        == (y >= facts.place_in(then.page, then.screen.y, @page) or any done in 0..block {
+          facts.place_by(self, then, done) is some(found) and y >= found
+        })
+    }
+
     if was.top >= shown.bottom or was.top <= shown.top - was.height { continue }
     now = @page.slots[block]
     if was.height == 0 or was.role is :absent or now.role is :absent { continue }

@@ -182,7 +182,7 @@ pub spec fn is_alongside(page: Page, block: Int) -> Bool {
 
 // Where the page has to be scrolled to now, for this block to be as it was on the earlier screen.
 // That goes by its start if that was on the screen, or by the top row if it's alongside the flow.
-spec fn place_by(now: Frame, then: Frame, block: Int) -> Int? {
+pub spec fn place_by(now: Frame, then: Frame, block: Int) -> Int? {
   (some(was), some(slot)) = (then.page.slots.get(block), now.page.slots.get(block)) else return none
   if was.height == 0 or not has(then.page, block) or not has(now.page, block) { return none }
 
