@@ -1,35 +1,27 @@
 # Notes
 
-## Open questions about the spec
-- A pinned graphic that came along plays "no part in whether they're reading new text", but counts as
-  up to 20 words in judging pace. Do those words count toward the time that a reader has to give a
-  new card, for going back to it to be no trip? We say no, though they do for reading or skimming.
-
 ## Rules that must always hold
 1. A layout shift or a resize never counts as the reader scrolling back, even if the browser scrolls
    to make up for it, and even between layouts with different asides and absent blocks. Nor does
-   regaining a place after one.
-2. A hidden tab earns no attention, even with `--linger`.
+   regaining a place after one, whatever the reader did or the page moved earlier. In particular, a
+   reader makes no trip by either of these:
+   - turning back within ten seconds of a shift, and no further than it carried the story
+   - only scrolling back, however late, to a screen that they stayed on for a second before a shift
+     or a resize carried it away
+2. A hidden tab earns no attention, even with `--linger`. A visit that's cut off in one gains only
+   hidden time, and still counts as cut off.
 3. A block that was jumped over is never marked as read.
-4. The attention shared among blocks never exceeds the visit's visible time. That includes what
-   `--linger` adds to a visible tab.
-5. Every moment of a visit is counted once.
-6. One reader's events never change another reader's visit, however the log mixes them.
-7. A reader who turns back within ten seconds of a shift, and no further than it carried the story,
-   makes no trip by that, whatever they did earlier in the visit.
-8. One reader's flood of shifts never changes what's reported of another reader.
-9. Blocks that share no columns never hide each other.
-10. A block earns nothing while its layout lacks it.
-11. Giving all of a layout's blocks the same `left` and `width` changes nothing.
-12. Without `--linger`, no visit lasts beyond its last event, and no report has a count of those that
-    were cut off.
-13. A visit that ends with `hide` is judged the same with or without `--linger`.
-14. No visit gains more than the `--linger` time.
-15. A reader who stays on a screen for a second, has it carried away by a shift or a resize, and only
-    scrolls back to it, makes no trip by that, however late, and whatever shifted earlier.
-16. If every layout pins a graphic, raising its words above 20 changes no block's attention, and no
-    other block's outcome.
-17. A visit that's cut off in a hidden tab gains only hidden time. It still counts as cut off.
+4. Every moment of a visit is counted once, and the attention shared among blocks never exceeds the
+   visit's visible time. That includes what `--linger` adds to a visible tab.
+5. One reader's events never change what's reported of another, however the log mixes them, and even
+   if they're a flood of shifts.
+6. Blocks that share no columns never hide each other, and giving all of a layout's blocks the same
+   `left` and `width` changes nothing.
+7. A block earns nothing while its layout lacks it.
+8. No visit gains more than the `--linger` time, and one that ends with `hide` is judged the same with
+   or without it.
+9. If every layout pins a graphic, raising its words above 20 changes no block's attention, and no
+   other block's outcome.
 
 ## Other rules
 ### Input
@@ -100,7 +92,7 @@
   resize doesn't end a stay if it leaves the top row or the start of a block where it was, or the
   browser puts that back within 250 ms.
 - If the reader had gone back by a third of a screen to the screen that they regain, that can first be
-  found to be a trip once they've regained it. It's put down to their going back (rule 15).
+  found to be a trip once they've regained it. It's put down to their going back (rule 1).
 - A reader's text can be an aside, or either of two blocks that are side by side. Once a pinned
   aside's start has gone by, it only holds their place if no text is going by beside it. If a new
   layout lacks their text, their place is the start of the next block that isn't an aside, or else
@@ -128,7 +120,7 @@
 - A shift that brings the reader's place back onto the screen can end a trip, as coming back. If they
   then scroll after the text that it carried away, that isn't a second trip. The first still
   counts, even if the shift came at once, and is put down to their first scroll and not to turning
-  back (rule 7).
+  back (rule 1).
 - A trip's target is the earlier graphic, at least half in view, of its longest pause with one. If
   there's none, it's the largest block of its longest pause. Both go by uncovered area on the screen.
 - An aside that was half in view on the screen that the reader left is the target only if the trip's
