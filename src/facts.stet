@@ -319,23 +319,29 @@ pub spec fn shows_tenth(frame: Frame, block: Int, tenth: Int) -> Bool {
   is_on_screen(frame.page, frame.screen, block) and 0 <= row < frame.screen.height
 }
 
-// How much visible time the tenth has had on the screen without leaving it, when frame n begins.
-pub spec fn stay_ms(frames: [Frame], n: Int, block: Int, tenth: Int) -> Int {
+// A tenth's exposure is the visible time that it has had on the screen without leaving it. This is
+// how long that is when frame n begins.
+pub spec fn exposure_ms(frames: [Frame], n: Int, block: Int, tenth: Int) -> Int {
   claim result >= 0
 
   if not (0 < n <= frames.size) { return 0 }
   frame = frames[n - 1]
-  if not frame.is_visible or frame.ms == 0 { return stay_ms(frames, n - 1, block, tenth) }
-  if shows_tenth(frame, block, tenth) { stay_ms(frames, n - 1, block, tenth) + frame.ms } else { 0 }
+  if not frame.is_visible or frame.ms == 0 { return exposure_ms(frames, n - 1, block, tenth) }
+  if shows_tenth(frame, block, tenth) {
+    exposure_ms(frames, n - 1, block, tenth) + frame.ms
+  } else {
+    0
+  }
 }
 
-// Before frame n, the tenth stayed on the screen for half a second at a time.
-pub spec fn tenth_has_stayed(frames: [Frame], n: Int, block: Int, tenth: Int) -> Bool {
+// Before frame n, the tenth had an exposure of half a second.
+pub spec fn tenth_is_exposed(frames: [Frame], n: Int, block: Int, tenth: Int) -> Bool {
   n > 0
-    and (stay_ms(frames, n, block, tenth) >= 500 or tenth_has_stayed(frames, n - 1, block, tenth))
+    and (exposure_ms(frames, n, block, tenth) >= 500
+      or tenth_is_exposed(frames, n - 1, block, tenth))
 }
 
-// So did four fifths of the block, though not always together.
-pub spec fn has_stayed(frames: [Frame], n: Int, block: Int) -> Bool {
-  range_list(0, 10).count(tenth => tenth_has_stayed(frames, n, block, tenth)) >= 8
+// Before frame n, eight of the block's tenths had such an exposure, though not always together.
+pub spec fn is_mostly_exposed(frames: [Frame], n: Int, block: Int) -> Bool {
+  range_list(0, 10).count(tenth => tenth_is_exposed(frames, n, block, tenth)) >= 8
 }

@@ -25,7 +25,7 @@ pub data Mark { ms: Size, outcome: Outcome }
 pub spec fn Mark.is_earned(self, frames: [Frame], block: Int, words: Int, speed: Int) -> Bool {
   @ms <= facts.on_screen_ms(frames, block)
     and if @outcome is :read {
-      @ms * speed >= words * 60_000 and facts.has_stayed(frames, frames.size, block)
+      @ms * speed >= words * 60_000 and facts.is_mostly_exposed(frames, frames.size, block)
     }
 }
 
@@ -53,16 +53,16 @@ pub spec fn is_good_look(frame: Frame, look: Look, pace: Pace, block: Int) -> Bo
   pace is :reading and look.present_ms >= glance_ms and facts.is_wholly_on_screen(frame, block)
 }
 
-// A tenth of a block. `from..until` is its latest unbroken time on the screen at a reading pace, on
-// a clock of the visit's visible time.
-type Tenth { from: Int = 0, until: Int = 0, has_stayed: Bool = false }
+// A tenth of a block. `from..until` is its latest exposure, which is an unbroken time on the screen
+// at a reading pace, on a clock of the visit's visible time. It's exposed once one lasts a glance.
+type Tenth { from: Int = 0, until: Int = 0, is_exposed: Bool = false }
 
 // A jump's first and last moments are part of the stops at its ends, and have their pace. So only
 // unbroken time counts, or many jumps would add up to reading a block that's just off the screen.
-fn Tenth.add_stay(edit self, clock: Int, ms: Int) {
+fn Tenth.add_exposure(edit self, clock: Int, ms: Int) {
   if @until != clock { @from = clock }
   @until = clock + ms
-  if @until - @from >= glance_ms { @has_stayed = true }
+  if @until - @from >= glance_ms { @is_exposed = true }
 }
 
 type Tally {
@@ -72,7 +72,7 @@ type Tally {
   tenths: [Tenth; 10] = [Tenth {}; 10],
 }
 
-fn Tally.add_stays(edit self, drawn: Strip, screen: Strip, clock: Int, ms: Int) {
+fn Tally.add_exposures(edit self, drawn: Strip, screen: Strip, clock: Int, ms: Int) {
   claim self == Tally { ..old self, tenths: @tenths }
   claim every index in 0..10 {
     if screen.top <= drawn.top + (drawn.bottom - drawn.top) * (2 * index + 1) / 20 < screen.bottom {
@@ -84,12 +84,12 @@ fn Tally.add_stays(edit self, drawn: Strip, screen: Strip, clock: Int, ms: Int) 
 
   for index in 0..10 {
     middle = drawn.top + (drawn.bottom - drawn.top) * (2 * index + 1) / 20
-    if screen.top <= middle < screen.bottom { @tenths[index].add_stay(clock, ms) }
+    if screen.top <= middle < screen.bottom { @tenths[index].add_exposure(clock, ms) }
   }
 }
 
 fn Tally.is_read(self, block: Block, speed: WordsPerMinute) -> Bool {
-  @tenths.count(tenth => tenth.has_stayed) >= tenths_to_read
+  @tenths.count(tenth => tenth.is_exposed) >= tenths_to_read
     and stops.is_time_to_read(@reading_ms, block.words * 1000, speed)
 }
 
@@ -115,7 +115,7 @@ fn add_look(edit tallies: List<Tally>, frame: Frame, look: Look, pace: Pace, clo
     if pace is :reading {
       earned.reading_ms += share.ms
       drawn = frame.page.slots[share.block].drawn(frame.screen.y)
-      earned.add_stays(drawn, frame.screen.strip(), clock, look.present_ms)
+      earned.add_exposures(drawn, frame.screen.strip(), clock, look.present_ms)
     }
   }
 }
@@ -190,11 +190,11 @@ pub fn mark(
   }
 
   prove every block, earned in tallies {
-    if earned.tenths.count(tenth => tenth.has_stayed) >= 8 {
-      earned.shown_ms >= glance_ms and facts.has_stayed(frames, frames.size, block)
+    if earned.tenths.count(tenth => tenth.is_exposed) >= 8 {
+      earned.shown_ms >= glance_ms and facts.is_mostly_exposed(frames, frames.size, block)
     }
   } by {
-    enough_tenths_have_stayed(earned, frames, block)
+    enough_tenths_are_exposed(earned, frames, block)
   }
 
   judge(story, tallies, presences(story, frames), settings.speed)

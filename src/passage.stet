@@ -91,7 +91,7 @@ pub fn follow(story: Story, visit: Visit, settings: Settings) -> Passage {
 
   // Nor is one that only ever flashes by, however often, and even if an edge of it stays in view.
   claim every block, mark in result.marks {
-    facts.has_stayed(result.frames, result.frames.size, block) or mark.outcome is not :read
+    facts.is_mostly_exposed(result.frames, result.frames.size, block) or mark.outcome is not :read
   }
 
   // A block that the reader stops to read is read, and any other that they saw is skimmed.

@@ -75,11 +75,11 @@ test "regaining a place in the middle of a trip doesn't make a second one" {
 }
 
 type Hundreds = Int where 0 <= it <= 6
-type Stay = Int where 20 <= it <= 44  // In hundreds of pixels, well below the ad.
+type Spot = Int where 20 <= it <= 44  // In hundreds of pixels, well below the ad.
 
 // The reader scrolls to each of these places, and pauses there. They then read on by 500.
-fn wander(stays: [Stay]) -> (List<(Int, Change)>, Int) {
-  places = stays.map(stay => stay * 100)
+fn wander(spots: [Spot]) -> (List<(Int, Change)>, Int) {
+  places = spots.map(spot => spot * 100)
   y = (places.last() else 3000) + 500
   ((places + [y]).map(place => (2000, Change.scroll(place))), y)
 }
@@ -88,10 +88,10 @@ fn wander(stays: [Stay]) -> (List<(Int, Change)>, Int) {
 data Chase { height: Hundreds, drift: Wait?, waits: List<Wait>, last_wait: Wait }
 
 test "a reader who keeps regaining their place adds no trip to the ones that they've made" (
-  stays: List<Stay>,
+  spots: List<Spot>,
   chases: List<Chase>,
 ) {
-  (earlier, start) = wander(stays)
+  (earlier, start) = wander(spots)
   var steps = copy earlier, y = start
   for chase in chases {
     steps.push((20_000, :shift(ad, chase.height * 100)))
@@ -157,12 +157,12 @@ type Tenths = Int where 0 <= it <= 10
 type Onward = Int where 0 <= it <= 300
 
 test "whatever came first, turning back in time for what a shift carried off adds no trip" (
-  stays: List<Stay>,
+  spots: List<Spot>,
   height: Hundreds,
   onward: List<(Wait, Onward)>,
   backward: List<(Wait, Tenths)>,
 ) {
-  (earlier, start) = wander(stays)
+  (earlier, start) = wander(spots)
   var steps = earlier + [(20_000, :shift(ad, height * 100))], y = start, left_ms = 10_000
   for (wait, pixels) in onward {
     if wait.ms > left_ms { break }

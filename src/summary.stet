@@ -73,7 +73,7 @@ pub spec fn BlockTotals.is_earned_in(
     and @attention_ms <= replays.sum(frames => facts.on_screen_ms(frames, block))
     and @attention_ms
       >= replays.sum(frames => facts.due_ms(story, frames, frames.size, block, settings.idle_ms))
-    and @read <= replays.count(frames => facts.has_stayed(frames, frames.size, block))
+    and @read <= replays.count(frames => facts.is_mostly_exposed(frames, frames.size, block))
     and @read >= replays.count(
       frames => facts.ever_stops_to_read(story, frames, block, settings.speed, settings.idle_ms)
     )

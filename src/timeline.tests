@@ -45,20 +45,20 @@ test "skimming on from a pause shows what went by" {
 }
 
 // The block's longest unbroken time on the screen during the scene.
-fn longest_stay(followed: Passage, scene: Scene, index: Size) -> Int {
-  var longest = 0, stay = 0
+fn longest_exposure(followed: Passage, scene: Scene, index: Size) -> Int {
+  var longest = 0, exposure = 0
   for frame in followed.frames {
     ms = min(frame.at + frame.ms, scene.at_ms + scene.ms) - max(frame.at, scene.at_ms)
     if ms <= 0 { continue }
     is_shown = frame.page.sightings(frame.screen).any(seen => seen.block == index)
-    stay = if is_shown { stay + ms } else { 0 }
-    longest = max(longest, stay)
+    exposure = if is_shown { exposure + ms } else { 0 }
+    longest = max(longest, exposure)
   }
 
   longest
 }
 
-test "a scene names only blocks that were on its screen, and all that stayed for half a second" (
+test "a scene names only blocks that were on its screen, and all that had half a second there" (
   actions: List<(Wait, Action)>,
 ) {
   article = floods()
@@ -68,8 +68,13 @@ test "a scene names only blocks that were on its screen, and all that stayed for
     expect scene.at_ms == at_ms
     at_ms += scene.ms
     for index, each in article.blocks {
-      stay = if scene.activity.earns_attention { longest_stay(followed, scene, index) } else { 0 }
-      expect if scene.blocks.has(each.id) { stay > 0 } else { stay < 500 }
+      exposure = if scene.activity.earns_attention {
+        longest_exposure(followed, scene, index)
+      } else {
+        0
+      }
+
+      expect if scene.blocks.has(each.id) { exposure > 0 } else { exposure < 500 }
     }
   }
 

@@ -5,7 +5,7 @@ part of marks
 spec fn Tenth.is_after(self, was: Tenth, clock: Int, ms: Int) -> Bool {
   @until == clock + ms
     and @from == (if was.until == clock { was.from } else { clock })
-    and @has_stayed == (was.has_stayed or @until - @from >= glance_ms)
+    and @is_exposed == (was.is_exposed or @until - @from >= glance_ms)
 }
 
 // This is `was`, after a frame in which the block was on the screen and earned `ms`.
@@ -62,9 +62,9 @@ spec fn Tenth.is_modest(
   now = facts.clock(frames, n)
   @from <= @until <= now
     and @until - @from <= shown_ms
-    and (@until < now or now - @from <= facts.stay_ms(frames, n, block, index))
-    and if @has_stayed {
-      shown_ms >= glance_ms and facts.tenth_has_stayed(frames, n, block, index)
+    and (@until < now or now - @from <= facts.exposure_ms(frames, n, block, index))
+    and if @is_exposed {
+      shown_ms >= glance_ms and facts.tenth_is_exposed(frames, n, block, index)
     }
 }
 
@@ -77,7 +77,7 @@ spec fn Tally.is_modest(self, frames: [Frame], n: Int, block: Int) -> Bool {
 
 // The tally has all that a look at the whole block, at a reading pace, gave it.
 spec fn Tally.includes(self, look: Look, block: Int) -> Bool {
-  @reading_ms >= look.ms_for(block) and every index in 0..10 { @tenths[index].has_stayed }
+  @reading_ms >= look.ms_for(block) and every index in 0..10 { @tenths[index].is_exposed }
 }
 
 // The tally has all that the block earned before frame n.
@@ -135,10 +135,10 @@ proof fn one_more_frame(
   }
 }
 
-proof fn enough_tenths_have_stayed(earned: Tally, frames: [Frame], block: Int) {
+proof fn enough_tenths_are_exposed(earned: Tally, frames: [Frame], block: Int) {
   require earned.is_modest(frames, frames.size, block)
-  claim if earned.tenths.count(tenth => tenth.has_stayed) >= 8 {
-    earned.shown_ms >= glance_ms and facts.has_stayed(frames, frames.size, block)
+  claim if earned.tenths.count(tenth => tenth.is_exposed) >= 8 {
+    earned.shown_ms >= glance_ms and facts.is_mostly_exposed(frames, frames.size, block)
   }
 
   prove range_list(0, 10) == [0, 1, 2, 3, 4, 5, 6, 7, 8, 9]
@@ -165,7 +165,7 @@ spec fn Mark.is_verdict_on(
 ) -> Bool {
   if present.size != tallies.size { return false }
   (some(earned), some(written)) = (tallies.get(block), story.blocks.get(block)) else return false
-  is_read = earned.tenths.count(tenth => tenth.has_stayed) >= 8
+  is_read = earned.tenths.count(tenth => tenth.is_exposed) >= 8
     and earned.reading_ms * speed >= written.words * 60_000
   if @ms != earned.ms or (@outcome is :read) != is_read { return false }
   if is_read { return true }

@@ -89,7 +89,7 @@ proof fn marks_add_up(
     <= facts.on_screen_ms(frames, block)
   require (mark.outcome is :absent) == facts.is_absent(frames, block)
   require if mark.outcome is :read {
-    facts.has_stayed(frames, frames.size, block)
+    facts.is_mostly_exposed(frames, frames.size, block)
   } else {
     not facts.ever_stops_to_read(story, frames, block, settings.speed, settings.idle_ms)
   }
