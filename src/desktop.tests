@@ -3,8 +3,8 @@ import ./events { Change }
 import ./marks { Outcome }
 import ./motion
 import ./passage { Passage, Settings }
-import ./replay
 import ./samples { Action, Wait }
+import ./stillness
 import ./story { Story }
 
 const settings = Settings { speed: 600, idle_ms: 180_000 }
@@ -95,7 +95,7 @@ test "giving all the blocks the same columns changes nothing" (actions: List<(Wa
 
 test "a resize that only changes the blocks' widths leaves the screen still" {
   article = story_of("p1", [[box("p1", 0, 800)], [box("p1", 0, 800, width: 900)]])
-  expect replay.is_still(passage_of(article, 100, [(500, :resize(800, "b"))]).frames, 1)
+  expect stillness.is_still(passage_of(article, 100, [(500, :resize(800, "b"))]).frames, 1)
 }
 
 // Layout "a" has an ad of 1,000 rows after p2 and another at the end. Layout "b" has neither.

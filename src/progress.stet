@@ -5,8 +5,7 @@
 import ./facts
 import ./motion
 import ./replay { Frame }
-import ./slack { settle_ms }
-import ./stops { pause_ms }
+import ./stillness
 
 // The reader put the story where this frame has it, when their steps added up to `travel`.
 type Bookmark { frame: Size, travel: Int }
@@ -56,38 +55,6 @@ fn Stays.beyond(edit self, frames: [Frame], now: Frame, travel: Int, step: Int) 
   min(left, 0)
 }
 
-// Returns whether the reader has stayed on each frame's screen for a second, by its end. A change
-// doesn't end a stay if it leaves some of their text where it was, or the browser puts that back.
-fn find_stays(frames: [Frame], moves: [Int]) -> List<Bool> {
-  require moves.size == frames.size
-  proved require motion.are_the_readers(moves, frames)
-  claim result.size == frames.size
-  claim every n, has_stayed in result { has_stayed or facts.still_ms(frames, n) < pause_ms }
-
-  var all = List<Bool>(), first: Size = 0, stay_ms = 0, away_ms = 0, is_away = false
-  for index, frame in frames {
-    invariant 0 <= away_ms <= stay_ms
-    invariant index == 0
-      or facts.still_ms(frames, index - 1) <= if is_away { away_ms } else { stay_ms }
-
-    if index == 0 or moves[index] != 0 {
-      (first, stay_ms, is_away) = (index, 0, false)
-    } else if frame.is_rearranged or frame.screen != frames[index - 1].screen {
-      is_away = frame.distance_behind(frames[first]) > 0 or frames[first].distance_behind(frame) > 0
-    }
-
-    stay_ms += frame.visible_ms()
-    away_ms = if is_away { away_ms + frame.visible_ms() } else { 0 }
-    if away_ms > settle_ms {
-      (first, stay_ms, away_ms, is_away) = (index, away_ms, 0, false)
-    }
-
-    all.push(not is_away and stay_ms >= pause_ms)
-  }
-
-  all
-}
-
 // Frame `placed` is the last before frame n in which the reader took a step, or else the first.
 spec fn is_last_step(steps: [Int], placed: Int, n: Int) -> Bool {
   0 <= placed < n <= steps.size
@@ -120,8 +87,8 @@ pub fn steps(frames: [Frame], moves: [Int]) -> List<Int> {
     if facts.returns_to_a_stay(frames, index) { step >= 0 }
   }
 
-  has_stayed = find_stays(frames, moves)
-  var all = List<Int>(), travel = 0, is_regaining = false, still_ms = 0
+  (has_rested, has_stayed) = (stillness.find_rests(frames), stillness.find_stays(frames, moves))
+  var all = List<Int>(), travel = 0, is_regaining = false
 
   // A reader may scroll on before they notice that their text has gone. So until they pause, the
   // place where they last rested counts too.
@@ -151,9 +118,7 @@ pub fn steps(frames: [Frame], moves: [Int]) -> List<Int> {
       if not is_regaining { latest = Bookmark { frame: index, travel } }
     }
 
-    if not replay.is_still(frames, index) { still_ms = 0 }
-    still_ms += frame.visible_ms()
-    if still_ms >= pause_ms and not is_regaining { rested = latest }
+    if has_rested[index] and not is_regaining { rested = latest }
     if has_stayed[index] { stays.add(Bookmark { frame: index, travel }) }
     all.push(step)
   }

@@ -91,27 +91,6 @@ fn Frame.place_by_pinned_asides(self, then: Frame, place: Int) -> Int {
   least
 }
 
-// Whether frame n began with an event that left the screen as it was, such as a shift far below it.
-pub fn is_still(frames: [Frame], n: Size) -> Bool {
-  if n == 0 { return false }
-  (was, now) = (frames[n - 1], frames[n])
-  now.screen == was.screen and (not now.is_rearranged or now.shows_the_same_as(was))
-}
-
-// Each block has as many rows' worth in view. Areas would differ with the layouts' widths alone.
-fn Frame.shows_the_same_as(self, other: Frame) -> Bool {
-  (ours, theirs) = (@page.sightings(@screen), other.page.sightings(other.screen))
-  if ours.size != theirs.size { return false }
-  for index, seen in ours {
-    if seen.block != theirs[index].block { return false }
-    (our_width, their_width) =
-      (@page.slots[seen.block].width(), other.page.slots[seen.block].width())
-    if i128(seen.area) * their_width != i128(theirs[index].area) * our_width { return false }
-  }
-
-  true
-}
-
 // Returns how much visible time had passed when each frame began.
 pub fn clocks(frames: [Frame]) -> List<Int> {
   claim result.size == frames.size and every n, clock in result { clock == facts.clock(frames, n) }

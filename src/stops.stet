@@ -5,6 +5,7 @@
 import ./attention { Look }
 import ./page { Screen }
 import ./replay { Frame }
+import ./stillness
 
 const stops_per_screen = 4
 pub const pause_ms = 1000
@@ -122,7 +123,7 @@ fn group(frames: [Frame], moves: [Int], steps: [Int], looks: [Look]) -> List<Sto
       main_ms = 0
     }
 
-    if not replay.is_still(frames, index) { still_ms = 0 }
+    if not stillness.is_still(frames, index) { still_ms = 0 }
     still_ms += looks[index].shared_ms()
 
     edit stop = stops[stops.size - 1]

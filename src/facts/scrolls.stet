@@ -278,20 +278,22 @@ pub spec fn turns_back_in_time(frames: [Frame], n: Int) -> Bool {
   }
 }
 
-// The visible time since the last scroll, shift or resize, at the end of frame n.
-pub spec fn still_ms(frames: [Frame], n: Int) -> Int {
+// The visible time since the last scroll, shift or resize, at the end of frame n. The reader has
+// stayed on their screen for at least that long, and for longer if those left their text in place.
+pub spec fn least_stay_ms(frames: [Frame], n: Int) -> Int {
   decreases max(n, 0)
 
   frame = frames.get(n) else return 0
   is_fresh = n == 0 or frame.is_rearranged or frame.screen != frames[n - 1].screen
-  (if is_fresh { 0 } else { still_ms(frames, n - 1) }) + if frame.is_visible { frame.ms } else { 0 }
+  (if is_fresh { 0 } else { least_stay_ms(frames, n - 1) })
+    + if frame.is_visible { frame.ms } else { 0 }
 }
 
 // The reader stayed on the screen of frame `stay` for a second. As of frame n, every scroll since
 // has gone up, and none beyond that screen.
 pub spec fn only_returns_to(frames: [Frame], stay: Int, n: Int) -> Bool {
   0 <= stay <= n < frames.size
-    and still_ms(frames, stay) >= 1000
+    and least_stay_ms(frames, stay) >= 1000
     and every since in stay + 1..n + 1 {
       scroll_to(frames, since) == 0
         or (scroll_to(frames, since) < 0 and is_level_with(frames[since], frames[stay]))
