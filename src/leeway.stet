@@ -2,6 +2,8 @@
 //
 // Someone who's scrolling on may only see that text was skipped once they stop. Scrolling can't
 // tell their going back for it from a real trip, so it's excused if it begins soon enough.
+//
+// This is the last stage in turning a scroll into a step. progress.stet describes all three.
 part proofs/leeway
 
 import ./facts

@@ -3,6 +3,8 @@
 // When the layout changes, many browsers scroll to keep the same words on the screen, and that
 // looks like any other scroll event. It can come before the report of the change, or after it. So a
 // change excuses as much of the scrolling around it as it could have caused.
+//
+// This is the first stage in turning a scroll into a step. progress.stet describes all three.
 import ./facts
 import ./replay { Frame }
 import ./slack

@@ -1,7 +1,19 @@
 // Tells moving through the story from regaining a place in it.
 //
-// If the browser doesn't make up for a shift, the reader has to scroll after their text. They may
-// do that in any number of scrolls, and none of them takes them back or on.
+// A scroll event only says where the page is now. `passage.follow` turns it into a step through the
+// story in three stages. Each takes something off, and none changes its direction.
+//
+// 1. `motion.own_moves` takes off what the browser did to make up for a shift or a resize, and any
+//    scroll in a hidden tab. `slack` matches each change with the scrolls within 250 ms of it.
+//    What's left is the reader's move.
+// 2. `steps`, in this file, takes off the part of a move that only regains a place. If the browser
+//    doesn't make up for a shift, the reader has to scroll after their text. They may do that in
+//    any number of scrolls, and none of them takes them back or on. What's left is their step.
+// 3. `leeway.excuse` shortens a step back if the reader turned back within ten seconds of a change,
+//    for text that it carried past them. It uses `slack` too, to leave out what the browser undid.
+//
+// Stops and idleness go by moves. The steps add up to the reader's travel, which pace and trips go
+// by.
 import ./facts
 import ./motion
 import ./replay { Frame }
@@ -15,6 +27,7 @@ fn Bookmark.travel_at(self, frames: [Frame], now: Frame) -> Int {
   @travel - now.distance_behind(frames[@frame])
 }
 
+// The bookmark excuses a step back from `travel` to the screen of `now`.
 spec fn Bookmark.holds(self, frames: [Frame], now: Frame, travel: Int) -> Bool {
   @travel >= travel and @frame < frames.size and facts.is_level_with(now, frames[@frame])
 }
@@ -26,6 +39,7 @@ type Stays {
   moved_to: Bookmark? = none,  // Their last move, if it went down or beyond all of those.
 }
 
+// This frame's screen is one of them, and the next stay won't give it up.
 spec fn Stays.keep(self, frame: Int, travel: Int) -> Bool {
   @moved_to is none and any stay in @bookmarks { stay.frame == frame and stay.travel >= travel }
 }
@@ -54,6 +68,54 @@ fn Stays.beyond(edit self, frames: [Frame], now: Frame, travel: Int, step: Int) 
 
   min(left, 0)
 }
+
+// Takes the reader's move to frame n, which would be `step` from `travel` but for these screens.
+// Returns the part of that step that they don't excuse.
+fn Stays.follow(edit self, frames: [Frame], n: Size, move: Int, travel: Int, step: Int) -> Int {
+  left = if step < 0 { @beyond(frames, frames[n], travel, step) } else { step }
+  @moved_to = if move > 0 or left < 0 { Bookmark { frame: n, travel: travel + left } } else { none }
+  left
+}
+
+// The places that a reader may scroll to without taking a step.
+type Bearings {
+  // Where their last step put the story.
+  latest: Bookmark = Bookmark { frame: 0, travel: 0 },
+  // A reader may scroll on before they notice that their text has gone. So until they rest again,
+  // the place where they last rested counts too.
+  rested: Bookmark = Bookmark { frame: 0, travel: 0 },
+  stays: Stays = Stays {},
+  is_regaining: Bool = false,  // Their last move was no step.
+}
+
+// Returns the part of the move to frame n that's a step from the latest place or the last rest.
+fn Bearings.step_for(self, frames: [Frame], n: Size, move: Int) -> Int {
+  // Most scrolls go straight on from the last, and need no search of the page.
+  if move > 0 and @latest.frame == n - 1 { return move }
+
+  reached = max(@latest.travel_at(frames, frames[n]), @rested.travel_at(frames, frames[n]))
+  (reached - @latest.travel).clamp(min(move, 0), max(move, 0))
+}
+
+// Takes the reader's move to frame n, and returns the part of it that's a step.
+fn Bearings.follow(edit self, frames: [Frame], n: Size, move: Int) -> Int {
+  if move == 0 { return 0 }
+
+  step = @stays.follow(frames, n, move, @latest.travel, @step_for(frames, n, move))
+  @is_regaining = step == 0
+  if not @is_regaining {
+    @latest = Bookmark { frame: n, travel: @latest.travel + step }
+  }
+
+  step
+}
+
+// A rest on the way back to a place doesn't give that place up.
+fn Bearings.rest(edit self) {
+  if not @is_regaining { @rested = @latest }
+}
+
+fn Bearings.stay(edit self, n: Size) { @stays.add(Bookmark { frame: n, travel: @latest.travel }) }
 
 // Frame `placed` is the last before frame n in which the reader took a step, or else the first.
 spec fn is_last_step(steps: [Int], placed: Int, n: Int) -> Bool {
@@ -88,39 +150,23 @@ pub fn steps(frames: [Frame], moves: [Int]) -> List<Int> {
   }
 
   (has_rested, has_stayed) = (stillness.find_rests(frames), stillness.find_stays(frames, moves))
-  var all = List<Int>(), travel = 0, is_regaining = false
+  var all = List<Int>(), bearings = Bearings {}
+  for index, move in moves {
+    invariant if index == 0 {
+      bearings.latest.frame == 0
+    } else {
+      is_last_step(all, bearings.latest.frame, index)
+    }
 
-  // A reader may scroll on before they notice that their text has gone. So until they pause, the
-  // place where they last rested counts too.
-  var latest = Bookmark { frame: 0, travel: 0 }, rested = latest, stays = Stays {}
-  for index, frame in frames {
-    invariant latest.travel == travel
-    invariant if index == 0 { latest.frame == 0 } else { is_last_step(all, latest.frame, index) }
     invariant every stay in 0..index {
-      if facts.only_returns_to(frames, stay, index - 1) { stays.keep(stay, travel) }
-    }
-
-    move = moves[index]
-    var step = 0
-    if move != 0 {
-      // Most scrolls go straight on from the last, and need no search of the page.
-      reached = if move > 0 and latest.frame == index - 1 {
-        travel + move
-      } else {
-        max(latest.travel_at(frames, frame), rested.travel_at(frames, frame))
+      if facts.only_returns_to(frames, stay, index - 1) {
+        bearings.stays.keep(stay, bearings.latest.travel)
       }
-
-      step = (reached - travel).clamp(min(move, 0), max(move, 0))
-      if step < 0 { step = stays.beyond(frames, frame, travel, step) }
-      travel += step
-      stays.moved_to = if move > 0 or step < 0 { Bookmark { frame: index, travel } } else { none }
-      is_regaining = step == 0
-      if not is_regaining { latest = Bookmark { frame: index, travel } }
     }
 
-    if has_rested[index] and not is_regaining { rested = latest }
-    if has_stayed[index] { stays.add(Bookmark { frame: index, travel }) }
-    all.push(step)
+    all.push(bearings.follow(frames, index, move))
+    if has_rested[index] { bearings.rest() }
+    if has_stayed[index] { bearings.stay(index) }
   }
 
   all
