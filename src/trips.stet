@@ -36,15 +36,41 @@ pub spec fn Trip.gets_behind(self, stops: [Stop]) -> Bool {
     and any index in @place + 1..@end { stops[index].travel < stops[@place].travel }
 }
 
+// The visit that's being searched.
+type Route {
+  story: read Story,
+  frames: [Frame],
+  looks: [Look],
+  stops: [Stop],
+  speed: WordsPerMinute,
+  first_change: Size,  // The frame of its first shift or resize, or the end if it has none.
+}
+
+fn Route.pause_at(self, stop: Size) -> Pause { Pause(@story, @frames, @looks, @stops[stop]) }
+
 // `travel` is the stop's, less any going back that a shift undid on a trip that's over.
 type Place { stop: Size, travel: Int, paragraph: Size? }
 
 // Returns how far a stop is behind the reader's place. They have to have scrolled that far back
 // themselves, and the story has to be that far back on the screen. A shift can fake either of
 // those, by carrying the story down the screen, or by carrying it up so that they scroll after it.
-fn distance_back(frames: [Frame], stops: [Stop], place: Place, stop: Stop) -> Int {
-  in_story = frames[stop.main].distance_behind(frames[stops[place.stop].placed])
+fn Route.distance_back(self, place: Place, stop: Stop) -> Int {
+  in_story = @frames[stop.main].distance_behind(@frames[@stops[place.stop].placed])
   min(place.travel - stop.travel, in_story)
+}
+
+// A pause, measured against the reader's place.
+type Arrival {
+  stop: Size,
+  from: Size,       // The first stop after the pause before it.
+  distance: Int,    // How far back it is.
+  is_behind: Bool,  // That's far enough for a trip.
+}
+
+fn Route.arrival_at(self, stop: Size, from: Size, place: Place?) -> Arrival {
+  distance = if place is some(left) { @distance_back(left, @stops[stop]) } else { 0 }
+  height = @frames[@stops[stop].main].screen.height
+  Arrival { stop, from, distance, is_behind: distance * screen_fraction >= height }
 }
 
 // A trip that's under way. `from` is the first stop after the reader's last pause before it.
@@ -84,6 +110,73 @@ fn Outing.ending(self, end: Size, has_returned: Bool) -> Trip {
   }
 }
 
+// What's known of the reader after each pause.
+type Reader {
+  memory: Memory,
+  place: Place? = none,
+  outing: Outing? = none,
+  trips: List<Trip> = [],  // Those that are over.
+}
+
+// The reader's place is before stop n, and each of their trips has got behind the place that it
+// left.
+spec fn Reader.is_sound(self, stops: [Stop], n: Int) -> Bool {
+  n <= stops.size
+    and every trip in @trips { trip.gets_behind(stops) }
+    and (@place is not some(left) or (left.stop < n and left.travel <= stops[left.stop].travel))
+    and if @outing is some(going) {
+      going.place == @place and any behind in going.place.stop + 1..n {
+        stops[behind].travel < stops[going.place.stop].travel
+      }
+    }
+}
+
+// Returns whether the pause is spent looking back. If so, it begins a trip or is added to one.
+fn Reader.looks_back(edit self, route: Route, arrival: Arrival) -> Bool {
+  left = @place else return false
+  if not arrival.is_behind { return false }
+
+  pause = route.pause_at(arrival.stop)
+  if edit @outing is some(going) { return going.take_in(pause, @memory, route.speed) }
+
+  companions = route.pause_at(left.stop).companions()
+  var begun = Outing { place: left, from: arrival.from, companions }
+  if not begun.take_in(pause, @memory, route.speed) { return false }
+  @outing = begun
+  true
+}
+
+// Ends any trip that's under way, at a pause that's no part of it.
+//
+// A shift or a resize may have carried the reader back to their place, with none of their scrolling
+// undone. If they then scroll after their text, the scrolling that made this trip mustn't make
+// another. So from now on, their place is only as far ahead in travel as it is on the page.
+//
+// That's an allowance for shifts and resizes, so a visit only gets it once it has had one. Until
+// then, only a scroll in a hidden tab can carry a reader back, and that can still split a trip in
+// two. README.md lists it as a limit, and dropping the condition would change those reports.
+fn Reader.end_trip(edit self, route: Route, arrival: Arrival) {
+  over = @outing.take() else return
+  @trips.push(over.ending(arrival.stop, has_returned: not arrival.is_behind))
+
+  stop = route.stops[arrival.stop]
+  if route.first_change <= stop.main {
+    @place = Place { ..over.place, travel: stop.travel + arrival.distance }
+  }
+}
+
+// Takes a pause that's no part of a trip. It's the reader's new place if they've moved on, or gone
+// well back for new text. A small step back leaves the place where it was, so that several can add
+// up to a trip.
+fn Reader.settle(edit self, route: Route, arrival: Arrival) {
+  pause = route.pause_at(arrival.stop)
+  @memory.add(pause)
+  if arrival.distance <= 0 or arrival.is_behind {
+    paragraph = pause.paragraph() else @place?.paragraph
+    @place = Place { stop: arrival.stop, travel: pause.stop.travel, paragraph }
+  }
+}
+
 pub fn find(
   story: Story,
   frames: [Frame],
@@ -93,58 +186,24 @@ pub fn find(
 ) -> List<Trip> {
   claim every trip in result { trip.gets_behind(stops) }
 
-  var trips = List<Trip>(), memory = Memory(story)
-  var place: Place? = none, outing: Outing? = none, after_pause: Size = 0
   first_change = frames.find_where(frame => frame.is_rearranged) else frames.size
+  route = Route { story, frames, looks, stops, speed, first_change }
+  var reader = Reader { memory: Memory(story) }, from: Size = 0
   for index, stop in stops {
-    invariant if place is some(left) {
-      left.stop < index and left.travel <= stops[left.stop].travel
-    }
-
-    invariant if outing is some(going) {
-      going.place == place and any behind in going.place.stop + 1..index {
-        stops[behind].travel < stops[going.place.stop].travel
-      }
-    }
+    invariant reader.is_sound(stops, index)
 
     if stop.pace is :passing { continue }
-    from = replace(edit after_pause, index + 1)
-    pause = Pause(story, frames, looks, stop)
-    distance = if place is some(left) { distance_back(frames, stops, left, stop) } else { 0 }
-    is_behind = distance * screen_fraction >= pause.frame.screen.height
-
-    if place is some(left) and is_behind {
-      if edit outing is some(going) {
-        if going.take_in(pause, memory, speed) { continue }
-      } else {
-        companions = Pause(story, frames, looks, stops[left.stop]).companions()
-        var going = Outing { place: left, from, companions }
-        if going.take_in(pause, memory, speed) {
-          outing = going
-          continue
-        }
-      }
+    arrival = route.arrival_at(index, from, reader.place)
+    from = index + 1
+    if not reader.looks_back(route, arrival) {
+      reader.end_trip(route, arrival)
+      reader.settle(route, arrival)
     }
-
-    if outing.take() is some(over) {
-      trips.push(over.ending(index, has_returned: not is_behind))
-
-      // A shift may have carried the reader back to their place. If they then scroll after their
-      // text, the scrolling that made this trip mustn't make another.
-      if first_change <= stop.main {
-        place = Place { ..over.place, travel: stop.travel + distance }
-      }
-    }
-
-    // A small step back leaves the place where it was, so that several can add up to a trip.
-    if distance <= 0 or is_behind {
-      paragraph = pause.paragraph() else place?.paragraph
-      place = Place { stop: index, travel: stop.travel, paragraph }
-    }
-
-    memory.add(pause)
   }
 
-  if outing is some(over) { trips.push(over.ending(stops.size, has_returned: false)) }
-  trips
+  if reader.outing is some(over) {
+    reader.trips.push(over.ending(stops.size, has_returned: false))
+  }
+
+  reader.trips
 }

@@ -273,3 +273,22 @@ test "a resize in mid-swipe gives ten seconds to turn back too" {
     (2000, :hide),
   ]) == expected
 }
+
+test "a scroll in a hidden tab can split a trip, but only before a visit's first shift or resize" {
+  (first, expected) = each(
+    (Change.show, "p6>chart and back, p6>p5, 3200"),
+    (Change.shift(block("p8"), 400), "p6>chart and back, 2000"),
+    (Change.resize(800, none), "p6>chart and back, 2000"),
+  )
+
+  expect trips_of(2700, [
+    (0, first),
+    (20_000, :scroll(700)),
+    (2000, :hide),
+    (0, :scroll(2700)),
+    (0, :show),
+    (0, :scroll(2490)),
+    (1200, :scroll(2280)),
+    (1200, :hide),
+  ]) == expected
+}
