@@ -4,6 +4,7 @@ import ./marks { Outcome }
 import ./motion
 import ./passage { Passage, Settings }
 import ./samples { Action, Wait }
+import ./places
 import ./stillness
 import ./story { Story }
 
@@ -422,7 +423,7 @@ test "a place in the last block or below it is followed through any change, and 
   expect trips_of(article, y, steps) == ""
 
   frames = passage_of(article, y, steps).frames
-  expect frames[0].page.same_place(y, frames[1].page) == goal
+  expect places.same_place(frames[0].page, y, frames[1].page) == goal
 }
 
 test "a block that's an aside in any of a visit's layouts makes no other block jumped" {

@@ -8,6 +8,7 @@ part proofs/leeway
 
 import ./facts
 import ./motion
+import ./places
 import ./replay { Frame }
 import ./slack
 
@@ -83,7 +84,10 @@ fn displacements(frames: [Frame]) -> (List<Size>, List<Size>) {
   var ups = List<Size>(), downs = List<Size>()
   for index, frame in frames {
     (up, down) = if index > 0 and frame.is_rearranged {
-      (-frame.distance_behind(frames[index - 1]), -frames[index - 1].distance_behind(frame))
+      (
+        -places.distance_behind(frame, frames[index - 1]),
+        -places.distance_behind(frames[index - 1], frame),
+      )
     } else {
       (0, 0)
     }

@@ -6,6 +6,7 @@
 //
 // This is the first stage in turning a scroll into a step. progress.stet describes all three.
 import ./facts
+import ./places
 import ./replay { Frame }
 import ./slack
 
@@ -25,7 +26,7 @@ fn reach(before: Frame, after: Frame) -> (Size, Size) {
       up = max(up, was.top + was.height - end)
       y = before.screen.y
       if was.top <= y < was.top + was.height {
-        down = max(down, before.page.same_place(y, after.page) - y)
+        down = max(down, places.same_place(before.page, y, after.page) - y)
       }
 
       continue

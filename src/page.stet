@@ -59,6 +59,8 @@ pub fn Slot.drawn(self, y: Pixels) -> Strip {
   Strip { top, bottom: top + @height }
 }
 
+pub fn Strip.height(self) -> Int { @bottom - @top }
+
 pub fn Screen.strip(self) -> Strip { Strip { top: @y, bottom: @y + @height } }
 
 fn Patch.overlap(self, other: Patch) -> Int {
@@ -179,71 +181,10 @@ pub fn Page.set_height(edit self, block: Size, height: Pixels) {
   }
 }
 
-// Returns the block that follows this one in the flow. Nothing follows an aside.
-fn Page.next_in_flow(self, block: Size) -> read Slot? {
-  if @slots[block].role is :aside(_) { return none }
-  @slots[block + 1..].first_where(slot => slot.role is :flow)
-}
-
-// Whether the block scrolls by in columns of its own, so that the flow doesn't say where it is.
-pub fn Page.is_alongside(self, block: Size) -> Bool {
-  claim result == facts.is_alongside(self, block)
-
-  slot = @slots[block]
-  if slot.pin is not none { return false }
-  slot.role is :aside(_)
-    or (@next_in_flow(block) is some(next) and (next.left >= slot.right or slot.left >= next.right))
-}
-
 // Returns the bottom edge of the last block in the flow.
 pub fn Page.end(self) -> Int {
   claim result == facts.end_of(self)
 
   last = @slots.last_where(slot => slot.role is :flow) else panic("a layout has a block")
   last.top + last.height
-}
-
-// Returns the rows from this block's bottom edge to the end of any pinned section that has it.
-fn Page.overhang(self, block: Size) -> Strip {
-  require block < @slots.size
-  claim result.top == @slots[block].top + @slots[block].height
-  claim result.bottom == result.top + facts.overhang(self, block, result.top, @slots.size)
-
-  top = @slots[block].top + @slots[block].height
-  var bottom = top
-  for slot in @slots {
-    if slot.pin is some(pin) and block <= pin.last { bottom = max(bottom, pin.until) }
-  }
-
-  Strip { top, bottom }
-}
-
-// Finds the place in `other` for a `y` that's below this block, which is the last in both pages.
-fn Page.same_place_below(self, block: Size, y: Int, other: Page) -> Int {
-  require block < @slots.size == other.slots.size and y >= @slots[block].top + @slots[block].height
-  claim result == facts.place_below(self, block, y, other)
-
-  (was, now) = (@overhang(block), other.overhang(block))
-  if y >= was.bottom { return now.bottom + y - was.bottom }
-  now.top + (y - was.top) * (now.bottom - now.top) / (was.bottom - was.top)
-}
-
-// Finds the place in `other` that has what this page has at `y`.
-pub fn Page.same_place(self, y: Int, other: Page) -> Int {
-  require @slots.size == other.slots.size
-  claim result == facts.place_in(self, y, other)
-
-  block = @slots.find_last_where(slot => slot.top <= y and slot.role is :flow) else return y
-  (was, now) = (@slots[block], other.slots[block])
-  if now.role is :absent { return other.next_in_flow(block)?.top else other.end() }
-
-  // Each page has its own next block, or one that only the other has would stretch this one's text.
-  (was_end, now_end) = (@next_in_flow(block)?.top, other.next_in_flow(block)?.top)
-  if was_end is none and now_end is none and now.role is :flow and y >= was.top + was.height {
-    return @same_place_below(block, y, other)
-  }
-
-  was_room = (was_end else max(was.top + was.height, y + 1)) - was.top
-  now_room = (now_end else now.top + now.height) - now.top
-  now.top + (y - was.top) * now_room / was_room
 }

@@ -1,3 +1,5 @@
+import ./places
+
 // A paragraph, a graphic that's pinned behind two cards, and a last paragraph.
 fn scroller() -> Page {
   Page {
@@ -116,6 +118,6 @@ test "each pixel of the screen belongs to the last block that's drawn on it" (
 test "a place in the story is followed through a shift" {
   var shifted = scroller()
   shifted.set_height(0, 1000)
-  expect [0, 250, 500, 2100, 4000].map(y => scroller().same_place(y, shifted))
+  expect [0, 250, 500, 2100, 4000].map(y => places.same_place(scroller(), y, shifted))
     == [0, 500, 1000, 2600, 4500]
 }

@@ -16,6 +16,7 @@
 // by.
 import ./facts
 import ./motion
+import ./places
 import ./replay { Frame }
 import ./stillness
 
@@ -24,7 +25,7 @@ type Bookmark { frame: Size, travel: Int }
 
 // Returns what the reader's travel would be at `now`, if they'd scrolled all the way there.
 fn Bookmark.travel_at(self, frames: [Frame], now: Frame) -> Int {
-  @travel - now.distance_behind(frames[@frame])
+  @travel - places.distance_behind(now, frames[@frame])
 }
 
 // The bookmark excuses a step back from `travel` to the screen of `now`.

@@ -46,7 +46,7 @@ test "scrolling back to a screen that they stayed on is no trip, whatever moved 
   var goal = y
   for (wait, jolt, reaction) in later {
     steps.push((wait.ms, jolt.change()))
-    goal = stayed.page.same_place(stayed.screen.y, last_frame(start, steps).page)
+    goal = places.same_place(stayed.page, stayed.screen.y, last_frame(start, steps).page)
     if reaction is some(delay) {
       y = (y + goal) / 2
       steps.push((delay.ms, :scroll(y)))

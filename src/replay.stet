@@ -1,4 +1,5 @@
-// Replays a visit's events, to find what was on the screen at every moment.
+// Replays a visit's events as frames, which say what was on the screen at every moment. The later
+// stages also get each frame's clock and scroll from here.
 import ./events { Event, Opening, Time, Visit }
 import ./facts
 import ./page { Page, Screen }
@@ -16,79 +17,6 @@ pub data Frame {
 
 pub fn Frame.visible_ms(self) -> Time {
   if @is_visible { @ms } else { 0 }
-}
-
-// Returns how far this screen is above the text that was on an earlier one. If a shift parted that
-// text, the reader may be following any of it, so it's the least distance that counts.
-pub fn Frame.distance_behind(self, then: Frame) -> Int {
-  claim (result <= 0) == facts.is_level_with(self, then)
-  claim every pixels: Int { (result <= -pixels) == facts.has_risen(self, then, pixels) }
-
-  var place = then.page.same_place(then.screen.y, @page)
-  shown = then.screen.strip()
-  for block, was in then.page.slots {
-    // This is the least of the places by the top row and by each block so far.
-    invariant every y: Int {
-      (y >= place)
-        == (y >= facts.place_in(then.page, then.screen.y, @page) or any done in 0..block {
-          facts.place_by(self, then, done) is some(found) and y >= found
-        })
-    }
-
-    if was.top >= shown.bottom or was.top <= shown.top - was.height { continue }
-    now = @page.slots[block]
-    if was.height == 0 or was.role is :absent or now.role is :absent { continue }
-
-    row = was.top - shown.top
-    if row >= 0 {
-      place = min(place, now.top - row)
-    } else if then.page.is_alongside(block) {
-      // Its text only takes more rows or fewer if its width changes.
-      depth = if now.width() == was.width() { -row } else { -row * now.height / was.height }
-      place = min(place, now.top + depth)
-    }
-  }
-
-  if not then.shows_flow() { place = @place_by_pinned_asides(then, place) }
-  place - @screen.y
-}
-
-// Whether the flow has a block in this screen's rows of the page.
-fn Frame.shows_flow(self) -> Bool {
-  claim result == facts.shows_flow(self)
-
-  shown = @screen.strip()
-  @page.slots.any(
-    slot => slot.top > shown.top - slot.height
-      and slot.top < shown.bottom
-      and slot.height > 0
-      and slot.role is :flow
-  )
-}
-
-// Returns `place`, or if a pinned aside that was stuck on the earlier screen has left by then, the
-// last place that has it as it was.
-fn Frame.place_by_pinned_asides(self, then: Frame, place: Int) -> Int {
-  claim every y: Int {
-    (y >= result)
-      == (y >= place or any block in 0..then.page.slots.size {
-        facts.place_by_pin(self, then, block) is some(found) and y >= found
-      })
-  }
-
-  var least = place
-  for block, was in then.page.slots {
-    if was.role is not :aside(_) or was.pin is none or was.top >= then.screen.y { continue }
-    (now, row) = (@page.slots[block], was.drawn(then.screen.y).top - then.screen.y)
-    if was.height == 0 or now.role is :absent or not (-was.height < row < then.screen.height) {
-      continue
-    }
-
-    lowest = if now.pin is some(pin) { max(now.top, pin.until - now.height) } else { now.top }
-    least = min(least, lowest - row)
-  }
-
-  least
 }
 
 // Returns how much visible time had passed when each frame began.

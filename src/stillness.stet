@@ -15,6 +15,7 @@
 //   rest ends, and the stay goes on. Otherwise nobody could stay on a page with an animated ad.
 import ./facts
 import ./motion
+import ./places
 import ./replay { Frame }
 import ./slack { settle_ms }
 import ./stops { pause_ms }
@@ -71,7 +72,8 @@ pub fn find_stays(frames: [Frame], moves: [Int]) -> List<Bool> {
     if index == 0 or moves[index] != 0 {
       (first, stay_ms, is_away) = (index, 0, false)
     } else if frame.is_rearranged or frame.screen != frames[index - 1].screen {
-      is_away = frame.distance_behind(frames[first]) > 0 or frames[first].distance_behind(frame) > 0
+      is_away = places.distance_behind(frame, frames[first]) > 0
+        or places.distance_behind(frames[first], frame) > 0
     }
 
     stay_ms += frame.visible_ms()

@@ -4,6 +4,7 @@
 // lasts until they're back, or until they settle down to text that they haven't read.
 import ./attention { Look }
 import ./pauses { Companion, Memory, Pause, Subject }
+import ./places
 import ./replay { Frame }
 import ./stops { Stop, WordsPerMinute }
 import ./story { Story }
@@ -55,7 +56,7 @@ type Place { stop: Size, travel: Int, paragraph: Size? }
 // themselves, and the story has to be that far back on the screen. A shift can fake either of
 // those, by carrying the story down the screen, or by carrying it up so that they scroll after it.
 fn Route.distance_back(self, place: Place, stop: Stop) -> Int {
-  in_story = @frames[stop.main].distance_behind(@frames[@stops[place.stop].placed])
+  in_story = places.distance_behind(@frames[stop.main], @frames[@stops[place.stop].placed])
   min(place.travel - stop.travel, in_story)
 }
 

@@ -115,13 +115,13 @@ spec fn next_in_flow(page: Page, block: Int) -> Slot? {
 
 // How far the pinned sections that have this block go on below `bottom`, among those of the first
 // `count` blocks.
-pub spec fn overhang(page: Page, block: Int, bottom: Int, count: Int) -> Int {
+pub spec fn overhang_rows(page: Page, block: Int, bottom: Int, count: Int) -> Int {
   claim result >= 0
 
   if not (0 < count <= page.slots.size) { return 0 }
   pin = page.slots[count - 1].pin
   own = if pin is some(section) and section.last >= block { section.until - bottom } else { 0 }
-  max(overhang(page, block, bottom, count - 1), own)
+  max(overhang_rows(page, block, bottom, count - 1), own)
 }
 
 // Where `after` has what `before` has at `y`, which is below their last block. That's the same part
@@ -129,8 +129,8 @@ pub spec fn overhang(page: Page, block: Int, bottom: Int, count: Int) -> Int {
 pub spec fn place_below(before: Page, block: Int, y: Int, after: Page) -> Int {
   (some(was), some(now)) = (before.slots.get(block), after.slots.get(block)) else return y
   (was_bottom, now_bottom) = (was.top + was.height, now.top + now.height)
-  was_rows = overhang(before, block, was_bottom, before.slots.size)
-  now_rows = overhang(after, block, now_bottom, after.slots.size)
+  was_rows = overhang_rows(before, block, was_bottom, before.slots.size)
+  now_rows = overhang_rows(after, block, now_bottom, after.slots.size)
   if was_bottom <= y < was_bottom + was_rows {
     now_bottom + (y - was_bottom) * now_rows / was_rows
   } else {
@@ -140,7 +140,8 @@ pub spec fn place_below(before: Page, block: Int, y: Int, after: Page) -> Int {
 
 // Where `after` has the text that `before` has at `y`. That's the same part of the way from one
 // block's top to the next's in each page's flow, or to its own bottom if it has no next or it's now
-// an aside. If the block has gone, it's where the flow goes on.
+// an aside. If the block has gone, it's where the flow goes on. A `y` below the last block counts
+// as that block's last row, unless it's the last in `after` too.
 pub spec fn place_in(before: Page, y: Int, after: Page) -> Int {
   block = before.slots.find_last_where(slot => slot.top <= y and slot.role is :flow) else return y
   now = after.slots.get(block) else return y
@@ -167,7 +168,8 @@ pub proof fn a_place_follows_its_text(before: Page, block: Int, height: Int, aft
   prove every last in block + 1..before.slots.size {
     bottom = before.slots[last].top + before.slots[last].height
     every count in 0..=before.slots.size {
-      overhang(after, last, bottom + growth, count) == overhang(before, last, bottom, count)
+      overhang_rows(after, last, bottom + growth, count)
+        == overhang_rows(before, last, bottom, count)
     }
   }
 }
