@@ -1,4 +1,5 @@
-// What a visit's events say, worked out slowly and plainly. Only claims use these.
+// What a visit's events say, worked out slowly and plainly. Only claims use these, and they're kept
+// apart from the code that they judge, however alike the two look.
 part facts/dues, facts/scrolls
 
 import ./events { Change, Event, Opening, Visit }
@@ -80,9 +81,10 @@ pub spec fn is_ever_an_aside(frames: [Frame], block: Int) -> Bool {
   }
 }
 
-// When a block gets a new height, the blocks after it move by its growth, unless it's a backdrop.
-// So does the end of each pinned section that isn't wholly above it. An aside counts as being where
-// the block that it's beside is in the story. Nothing else changes.
+// When a block gets a new height, the blocks after it move by its growth. So does the end of each
+// pinned section that isn't wholly above it. An aside counts as being where the block that it's
+// beside is in the story. But a backdrop or an aside pushes nothing, so only its own height
+// changes.
 pub spec fn is_shifted(before: Page, block: Int, height: Int, after: Page) -> Bool {
   shifted = before.slots.get(block) else return false
   growth = if shifted.pushes { height - shifted.height } else { 0 }
@@ -295,21 +297,15 @@ pub spec fn blocks_on(page: Page, screen: Screen, first: Int) -> [Int] {
 }
 
 pub spec fn frame_on_screen_ms(frame: Frame, block: Int) -> Int {
+  // A block has no time on the screen, and so earns nothing, while its layout lacks it.
+  claim result == 0 or has(frame.page, block)
+
   if frame.is_visible and is_on_screen(frame.page, frame.screen, block) { frame.ms } else { 0 }
 }
 
 // How long the block was on the screen of a visible tab.
 pub spec fn on_screen_ms(frames: [Frame], block: Int) -> Int {
   frames.sum(frame => frame_on_screen_ms(frame, block))
-}
-
-// How long the block was in the layout of a visible tab.
-pub spec fn in_layout_ms(frames: [Frame], block: Int) -> Int {
-  claim result >= on_screen_ms(frames, block)
-
-  last = frames.last() else return 0
-  in_layout_ms(frames[..frames.size - 1], block)
-    + if last.is_visible and has(last.page, block) { last.ms } else { 0 }
 }
 
 // The block is on the screen, and the screen doesn't cut off the middle of this tenth of it.

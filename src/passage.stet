@@ -52,6 +52,10 @@ pub spec fn is_real(trip: Trip, all_stops: [Stop], frames: [Frame]) -> Bool {
     }
 }
 
+pub spec fn Passage.never_looks_back(self) -> Bool {
+  @trips.is_empty() and every span in @spans { span.activity is not :looking_back }
+}
+
 pub fn Passage.ms(self, activity: Activity) -> Int {
   claim result == time_in(@spans, activity)
 
@@ -63,38 +67,51 @@ pub fn Passage.trip_ms(self, trip: Trip) -> Int {
 }
 
 pub fn follow(story: Story, visit: Visit, settings: Settings) -> Passage {
-  // The blocks never get more attention than the tab had visible time.
-  claim result.marks.sum(mark => mark.ms) <= facts.visible_ms(visit.opening, visit.events)
+  // The first four claims are SPEC.md's rules, as plainly as they can be put.
+  //
+  // A layout shift never counts as the reader scrolling back.
+  claim if facts.never_scrolls_up(visit) { result.never_looks_back() }
 
-  // A block earns nothing while it's off the screen or the tab is hidden.
-  claim facts.are_frames_of(result.frames, story, visit)
-  claim result.marks.size == story.blocks.size
+  // Hidden tabs earn no attention: a block gets at most its time on the screen of a visible tab.
+  claim every block, mark in result.marks { mark.ms <= facts.on_screen_ms(result.frames, block) }
+
+  // Blocks that were jumped over are never marked as read.
   claim every block, mark in result.marks {
-    mark.is_earned(result.frames, block, story.blocks[block].words, settings.speed)
+    if facts.on_screen_ms(result.frames, block) == 0 { mark.outcome is not :read }
   }
 
-  // Nor does it while its layout lacks it.
-  claim every block, mark in result.marks { mark.ms <= facts.in_layout_ms(result.frames, block) }
+  // The attention shared among blocks never exceeds the visit's visible time.
+  claim result.marks.sum(mark => mark.ms) <= facts.visible_ms(visit.opening, visit.events)
 
-  // The blocks get all of the time that the reader is awake with the story on the screen, and each
-  // gets its part by the words that it has in view.
+  // Each of the rest says something more.
+  //
+  // The frames that the claims speak of are the visit's own, and each block has a mark.
+  claim facts.are_frames_of(result.frames, story, visit)
+  claim result.marks.size == story.blocks.size
+
+  // Time: every moment is counted once, and the blocks get just the time that earns attention.
+  claim result.spans.sum(span => span.ms) == facts.total_ms(visit)
+  claim time_in(result.spans, :hidden)
+    == facts.total_ms(visit) - facts.visible_ms(visit.opening, visit.events)
+  claim result.marks.sum(mark => mark.ms) == attended_ms(result.spans)
+
+  // Attention: none is lost. The blocks get all of the time that the reader is awake with the story
+  // on the screen, and each gets its part by the words that it has in view.
   claim result.marks.sum(mark => mark.ms)
     >= facts.story_ms(result.frames, result.frames.size, settings.idle_ms)
   claim every block, mark in result.marks {
     mark.ms >= facts.due_ms(story, result.frames, result.frames.size, block, settings.idle_ms)
   }
 
-  // A block that was jumped over isn't read.
+  // Outcomes: a block is only read if it earned the time for its words, and did more than flash by.
   claim every block, mark in result.marks {
-    if facts.on_screen_ms(result.frames, block) == 0 { mark.outcome is not :read }
+    if mark.outcome is :read {
+      mark.ms * settings.speed >= story.blocks[block].words * 60_000
+        and facts.is_mostly_exposed(result.frames, result.frames.size, block)
+    }
   }
 
-  // Nor is one that only ever flashes by, however often, and even if an edge of it stays in view.
-  claim every block, mark in result.marks {
-    facts.is_mostly_exposed(result.frames, result.frames.size, block) or mark.outcome is not :read
-  }
-
-  // A block that the reader stops to read is read, and any other that they saw is skimmed.
+  // A block that the reader stops to read is read.
   claim every block, mark in result.marks {
     every n in 0..result.frames.size {
       if facts.stops_to_read(story, result.frames, n, block, settings.speed, settings.idle_ms) {
@@ -103,26 +120,15 @@ pub fn follow(story: Story, visit: Visit, settings: Settings) -> Passage {
     }
   }
 
+  // Any other is skimmed, jumped, unreached or absent by what was on the screen.
   claim marks.are_sorted_by_sight(result.marks, result.frames, settings.idle_ms)
 
-  // Shifts and resizes alone never make a reader look back.
-  claim if facts.never_scrolls_up(visit) {
-    result.trips.is_empty() and every span in result.spans { span.activity is not :looking_back }
-  }
-
-  // Nor do the scrolls that make up for them, whether they're the browser's or the reader's.
-  claim if facts.never_goes_back(result.frames) {
-    result.trips.is_empty() and every span in result.spans { span.activity is not :looking_back }
-  }
+  // Trips: scrolls that make up for a change aren't looking back, whether they're the browser's or
+  // the reader's.
+  claim if facts.never_goes_back(result.frames) { result.never_looks_back() }
 
   // That holds after a real trip too: each trip has a scroll back since the pause that it left.
   claim every trip in result.trips { is_real(trip, result.stops, result.frames) }
-
-  // Every moment is counted once.
-  claim result.spans.sum(span => span.ms) == facts.total_ms(visit)
-  claim time_in(result.spans, :hidden)
-    == facts.total_ms(visit) - facts.visible_ms(visit.opening, visit.events)
-  claim result.marks.sum(mark => mark.ms) == attended_ms(result.spans)
 
   frames = replay.frames(story, visit)
   moves = motion.own_moves(frames)

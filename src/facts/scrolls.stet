@@ -1,4 +1,4 @@
-// Who can have made each scroll.
+// Who can have made each scroll, where a reader's text went, and which scrolls up really go back.
 part of facts
 
 // No scroll event goes up the page. Any shifts and resizes are allowed.
@@ -236,7 +236,8 @@ pub spec fn has_risen(now: Frame, then: Frame, pixels: Int) -> Bool {
 pub spec fn is_level_with(now: Frame, then: Frame) -> Bool { has_risen(now, then, 0) }
 
 // The reader scrolled up to frame n, and it's above the text that the visit opened on, or some that
-// it has scrolled down or back to. The scroll can still be excused by turning back in time.
+// it has scrolled down or back to. Two things can still excuse the scroll: turning back in time,
+// and returning to a stay.
 pub spec fn loses_its_place(frames: [Frame], n: Int) -> Bool {
   decreases max(n, 0)
 
@@ -306,13 +307,15 @@ pub spec fn returns_to_a_stay(frames: [Frame], n: Int) -> Bool {
   any stay in 0..n { only_returns_to(frames, stay, n) }
 }
 
+// The scroll to frame n goes up with none of the five excuses: a hidden tab, the browser's making
+// up for a change, regaining the reader's place, turning back in time, and returning to a stay.
 pub spec fn goes_back(frames: [Frame], n: Int) -> Bool {
   loses_its_place(frames, n)
     and not turns_back_in_time(frames, n)
     and not returns_to_a_stay(frames, n)
 }
 
-// Every upward scroll is the browser's, or only regains the reader's place.
+// Every scroll up has one of those excuses.
 pub spec fn never_goes_back(frames: [Frame]) -> Bool {
   every n in 0..frames.size { not goes_back(frames, n) }
 }

@@ -65,10 +65,7 @@ proof fn time_adds_up(
 
 proof fn trips_add_up(was: Summary, now: Summary, followed: Passage) {
   require was.has_real_trips(was.replays) and now.is_after(was, followed)
-  require if facts.never_goes_back(followed.frames) {
-    followed.trips.is_empty()
-      and every span in followed.spans { span.activity is not :looking_back }
-  }
+  require if facts.never_goes_back(followed.frames) { followed.never_looks_back() }
 
   claim now.has_real_trips(now.replays)
 }
