@@ -6,36 +6,10 @@ import ./passage { Passage, Settings }
 import ./samples { Action, Wait }
 import ./places
 import ./stillness
+import ./stories { Entry, aside, box, lacks, story_of }
 import ./story { Story }
 
 const settings = Settings { speed: 600, idle_ms: 180_000 }
-
-// A block's entry in a layout.
-fn box(id: Str, top: Int, height: Int, left: Int = 0, width: Int = 500) -> Text {
-  "\"{id}\": \{\"top\": {top}, \"height\": {height}, \"left\": {left}, \"width\": {width}}"
-}
-
-// An aside's entry, to the right of the others. It's pinned if it has an `until`.
-fn aside(id: Str, beside: Str, top: Int, height: Int, until: Int? = none) -> Text {
-  pin: Text = if until is some(end) { ", \"pin\": \{\"until\": {end}}" } else { "" }
-  box(id, top, height, left: 500, width: 700).replace("}", ", \"beside\": \"{beside}\"{pin}}")
-}
-
-fn lacks(id: Str) -> Text { "\"{id}\": null" }
-
-// Of the ids, "map" and "chart" are graphics, and the rest are paragraphs of 50 words. The layouts
-// are named "a", "b" and so on.
-fn story_of(ids: Str, layouts: [List<Text>]) -> Story {
-  blocks = ids.words().map(id => {
-    kind = if id == "map" or id == "chart" { `"graphic"` } else { `"text", "words": 50` }
-    "\{\"id\": \"{id}\", \"kind\": {kind}}"
-  })
-
-  named = List.filled_by(layouts.size, n => "\"{Char('a' + u8(n))}\": \{{layouts[n].join(", ")}}")
-  story.parse(
-    "\{\"title\": \"\", \"blocks\": [{blocks.join(", ")}], \"layouts\": \{{named.join(", ")}}}"
-  )
-}
 
 // Opens layout "a" at `y`, and ends 2,000 ms after the last step.
 fn passage_of(article: Story, y: Int, steps: [(Int, Change)], speed: Int = 600) -> Passage {
@@ -269,7 +243,7 @@ fn with_note(until: Int? = none) -> Story {
   story_of("p0 note p1 p2", [
     [
       box("p0", 0, 1000),
-      aside("note", "p1", 1000, 2000, until),
+      aside("note", "p1", 1000, 2000, until: until),
       box("p1", 1000, 400),
       box("p2", 1400, 3000),
     ],
@@ -315,16 +289,16 @@ test "a place is regained in the first of two blocks that were side by side" {
 // What a layout makes of a block. An aside is beside the first or the last block in the flow.
 type Casting = flow | aside(is_late: Bool) | absent
 type Tall = Int where 1 <= it <= 12
-data Entry { casting: Casting, hundreds: Tall }
+data Placement { casting: Casting, hundreds: Tall }
 
 // Stacks the blocks as a browser would. Returns the layout, and each block's top if it has one.
-fn stacked(entries: [Entry]) -> (List<Text>, List<Int?>) {
+fn stacked(entries: [Placement], aside_width: Int) -> (List<Entry>, List<Int?>) {
   flow_top = List.filled_by(
     entries.size + 1,
     n => 900
       + entries[..n].sum(entry => if entry.casting is :flow { entry.hundreds * 100 } else { 0 }),
   )
-  var layout: List<Text> = [box("first", 0, 900), box("last", flow_top[entries.size], 900)]
+  var layout: List<Entry> = [box("first", 0, 900), box("last", flow_top[entries.size], 900)]
   var tops = List<Int?>()
   for n, entry in entries {
     (id, height) = ("p{n}", entry.hundreds * 100)
@@ -336,7 +310,7 @@ fn stacked(entries: [Entry]) -> (List<Text>, List<Int?>) {
       :aside(is_late) => {
         top = if is_late { flow_top[entries.size] } else { 0 }
         tops.push(top)
-        layout.push(aside(id, if is_late { "last" } else { "first" }, top, height))
+        layout.push(aside(id, if is_late { "last" } else { "first" }, top, height, aside_width))
       }
       :absent => {
         tops.push(none)
@@ -353,13 +327,15 @@ fn stacked(entries: [Entry]) -> (List<Text>, List<Int?>) {
 type Tenths = Int where -7 <= it <= 9
 
 test "following any block through a change of layout is never a trip" (
-  blocks: [(Entry, Entry); 4],
+  blocks: [(Placement, Placement); 4],
   followed: Pick,
   tenths: Tenths,
   waits: (Wait, Wait),
 ) {
   (before, after) = (blocks.map(both => both.0), blocks.map(both => both.1))
-  ((from, old_tops), (to, new_tops)) = (stacked(before), stacked(after))
+
+  // The asides are narrower in the new layout, which is why the heights differ.
+  ((from, old_tops), (to, new_tops)) = (stacked(before, 700), stacked(after, 300))
   (some(was), some(now)) = (old_tops[followed], new_tops[followed]) else return
   (old_depth, new_depth) = if tenths <= 0 {
     (tenths * 80, tenths * 80)
@@ -369,11 +345,7 @@ test "following any block through a change of layout is never a trip" (
 
   if was + old_depth < 0 { return }
 
-  // The columns are narrower in the new layout, which is why the heights differ.
-  article = story_of("first p0 p1 p2 p3 last", [
-    from,
-    to.map(entry => entry.replace(`"width": 700`, `"width": 300`)),
-  ])
+  article = story_of("first p0 p1 p2 p3 last", [from, to])
   (y, goal) = (was + old_depth, max(now + new_depth, 0))
   expect trips_of(article, y, [
     (2000, :resize(800, "b")),
@@ -385,7 +357,7 @@ test "following any block through a change of layout is never a trip" (
 // A story that ends with p2, and with a map that may stay pinned for some way below that.
 data Ending { top: Tall, height: Tall, overhang: Hundreds }
 
-fn Ending.layout(self) -> List<Text> {
+fn Ending.layout(self) -> List<Entry> {
   (top, height) = (@top * 400, @height * 400)
   map = aside("map", "p1", 0, 100, until: top + height + @overhang * 400)
   [box("p1", 0, top), map, box("p2", top, height)]
@@ -492,7 +464,7 @@ data Scroller { is_aside: Bool, map_words: MapWords, card_words: CardWords, card
 // At 0 it shows a chart and p0.
 fn Scroller.story(self) -> Story {
   pinned = aside("map", "c1", 800, 800, until: 4000)
-  behind = box("map", 800, 800).replace("}", `, "pin": {"until": 4000}}`)
+  behind = box("map", 800, 800, until: 4000)
   var article = story_of("chart p0 map c1 c2", [
     [
       box("chart", 0, 300),

@@ -4,33 +4,24 @@
 import ./events { Change }
 import ./passage { Activity, Passage, Settings }
 import ./samples { Wait }
-import ./story { Story }
+import ./stories { band, story_of }
+import ./story { Block, Story }
 
 const ad = 2
 
 fn column() -> Story {
-  var blocks = List<Text>(), slots = List<Text>(), top = 0
-  for index in 0..13 {
-    (id, kind, height): (Text, Str, Int) = if index == ad {
-      ("ad", `"other"`, 600)
-    } else {
-      ("p{if index < ad { index + 1 } else { index }}", `"text", "words": 50`, 400)
-    }
-
-    blocks.push("\{\"id\": \"{id}\", \"kind\": {kind}}")
-    slots.push("\"{id}\": \{\"top\": {top}, \"height\": {height}}")
-    top += height
-  }
-
-  story.parse("""
-    \{"title": "T", "blocks": [{blocks.join(", ")}], "layouts": \{"phone": \{{slots.join(", ")}}}}
-    """)
+  entries = [band("p1", 0, 400), band("p2", 400, 400), band("ad", 800, 600)]
+    + List.filled_by(10, n => band("p{n + 3}", 1400 + n * 400, 400))
+  var article = story_of(entries.map(entry => entry.id).join(" "), [entries])
+  article.blocks[ad] = Block { id: "ad", kind: :other, words: 5 }
+  article
 }
 
 // Opens at y = 3000, and ends 2,000 ms after the last step. Each step first waits as long as it
 // says.
 fn passage_of(steps: [(Int, Change)], speed: Int = 600) -> Passage {
-  visit = samples.visit(3000, steps + [(2000, :hide)])
+  var visit = samples.visit(3000, steps + [(2000, :hide)])
+  visit.opening.layout = "a"
   passage.follow(column(), visit, Settings { speed, idle_ms: 180_000 })
 }
 

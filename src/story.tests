@@ -1,3 +1,5 @@
+import ./stories { Entry, band, story_of }
+
 const source = """
   \{"title": "Floods",
    "blocks": [\{"id": "map", "kind": "graphic"}, \{"id": "p1", "kind": "text", "words": 40},
@@ -156,17 +158,12 @@ fn stack(boxes: [Box]) -> List<(Int, Int?)> {
 }
 
 fn measured(boxes: [Box]) -> Page {
-  var blocks = List<Text>(), slots = List<Text>()
+  var entries = List<Entry>()
   for n, (top, until) in stack(boxes) {
-    pin: Text = if until is some(end) { ", \"pin\": \{\"until\": {end}}" } else { "" }
-    blocks.push("\{\"id\": \"b{n}\", \"kind\": \"graphic\"}")
-    slots.push("\"b{n}\": \{\"top\": {top}, \"height\": {100 * boxes[n].height}{pin}}")
+    entries.push(band("b{n}", top, 100 * boxes[n].height, until))
   }
 
-  layouts = "\{\"phone\": \{{slots.join(",")}}}"
-  parse(
-    "\{\"title\": \"\", \"blocks\": [{blocks.join(",")}], \"layouts\": {layouts}}"
-  ).layouts["phone"].into_owned()
+  story_of(entries.map(entry => entry.id).join(" "), [entries]).layouts["a"].into_owned()
 }
 
 test "after any shifts, the page is as a browser would stack it" (
