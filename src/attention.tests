@@ -2,7 +2,7 @@ import ./events { Change }
 import ./motion
 import ./page { Pixels }
 import ./replay
-import ./samples { block, floods, visit }
+import ./helpers/samples { block, floods, visit }
 import ./story { Block, Kind }
 
 // Readers go idle after a minute.

@@ -2,32 +2,13 @@
 import ./events { Change }
 import ./marks { Outcome }
 import ./motion
-import ./passage { Passage, Settings }
-import ./samples { Action, Wait }
+import ./passage
+import ./helpers/readers { passage_of, slow_reader, trips_of, usual }
+import ./helpers/samples { Action, Wait }
 import ./places
 import ./stillness
-import ./stories { Entry, aside, box, lacks, story_of }
+import ./helpers/stories { Entry, aside, box, lacks, story_of }
 import ./story { Story }
-
-const settings = Settings { speed: 600, idle_ms: 180_000 }
-
-// Opens layout "a" at `y`, and ends 2,000 ms after the last step.
-fn passage_of(article: Story, y: Int, steps: [(Int, Change)], speed: Int = 600) -> Passage {
-  var visit = samples.visit(y, steps + [(2000, :hide)])
-  visit.opening.layout = "a"
-  passage.follow(article, visit, Settings { ..settings, speed })
-}
-
-// Gives each trip's origin and target. At this speed no pause is a first reading, which would hide
-// a trip.
-fn trips_of(article: Story, y: Int, steps: [(Int, Change)]) -> Text {
-  passage_of(article, y, steps, speed: 1).trips
-    .map(trip => {
-      origin = if trip.origin is some(index) { article.blocks[index].id } else { "none" }
-      "{origin}>{article.blocks[trip.target].id}"
-    })
-    .join(" ")
-}
 
 test "a block is only covered where a later one overlaps it both ways" {
   (left, expected) = each((700, [4000, 10_000]), (350, [2333, 11_667]))
@@ -36,19 +17,19 @@ test "a block is only covered where a later one overlaps it both ways" {
 }
 
 test "the largest block goes by area" {
-  (width, expected) = each((599, "p3>p1"), (601, "p3>p2"))
+  (width, expected) = each((599, "p3>p1, 2000"), (601, "p3>p2, 2000"))
   article = story_of("p1 p2 p3", [
     [box("p1", 0, 600, width: 200), box("p2", 600, 200, width: width), box("p3", 800, 800)],
   ])
-  expect trips_of(article, 800, [(2000, :scroll(0))]) == expected
+  expect trips_of(article, 800, [(2000, :scroll(0))], slow_reader) == expected
 }
 
 test "half in view is half of a block's area, or half of its width times the screen's height" {
-  (left, expected) = each((250, "p2>map"), (249, "p2>p1"))
+  (left, expected) = each((250, "p2>map, 2000"), (249, "p2>p1, 2000"))
   article = story_of("map p1 p2", [
     [box("map", 0, each(400, 2000)), box("p1", 0, 2000, left), box("p2", 2000, 800)],
   ])
-  expect trips_of(article, 2000, [(2000, :scroll(0))]) == expected
+  expect trips_of(article, 2000, [(2000, :scroll(0))], slow_reader) == expected
 }
 
 // The sample story, with the same columns for all the blocks of each layout.
@@ -63,7 +44,7 @@ test "giving all the blocks the same columns changes nothing" (actions: List<(Wa
   visit = samples.visit(0, samples.steps_of(actions))
   article = floods_in_columns(each("", `"left": 8, "width": 377, `), `"left": -3, "width": 1201, `)
   (plain, ruled) =
-    (passage.follow(samples.floods(), visit, settings), passage.follow(article, visit, settings))
+    (passage.follow(samples.floods(), visit, usual), passage.follow(article, visit, usual))
   expect (ruled.marks, ruled.trips, ruled.stops, ruled.spans)
     == (plain.marks, plain.trips, plain.stops, plain.spans)
 }
@@ -127,7 +108,7 @@ test "shifting an absent block excuses no scroll, and is forgotten by the next l
 fn expect_place(article: Story, y: Int, steps: [(Int, Change)], place: Int) {
   (beyond, count) = each((0, 0), (266, 0), (267, 1))
   back = (each(1500, 30_000), Change.scroll(place - beyond))
-  expect passage_of(article, y, steps + [back], speed: 1).trips.size == count
+  expect passage_of(article, y, steps + [back], slow_reader).trips.size == count
 }
 
 test "a place is regained whether the block after it comes or goes" {
@@ -155,10 +136,12 @@ test "a browser may scroll up because the last block has gone" {
     [box("p1", 0, 2000), box("foot", 2000, 1000)],
     [box("p1", 0, 2000), lacks("foot")],
   ])
-  (y, expected) = each((1200, ""), (900, "foot>p1"))
+  is_scroll_first = each(false, true)
+  trip = if is_scroll_first { "foot>p1, 2016" } else { "foot>p1, 2000" }
+  (y, expected) = each((1200, "no trips"), (900, trip))
   var pair: List<Change> = [:resize(800, "b"), :scroll(y)]
-  if each(false, true) { pair.reverse() }
-  expect trips_of(article, 2200, [(2000, pair[0]), (16, pair[1])]) == expected
+  if is_scroll_first { pair.reverse() }
+  expect trips_of(article, 2200, [(2000, pair[0]), (16, pair[1])], slow_reader) == expected
 }
 
 test "a browser may scroll down to the block after one that has gone" {
@@ -178,8 +161,8 @@ test "a block that every layout lacks changes nothing for the others" (
     .replace(`"p1": `, `"x": null, "p1": `)
   visit = samples.visit(0, samples.steps_of(actions))
   (plain, padded) = (
-    passage.follow(samples.floods(), visit, settings),
-    passage.follow(story.parse(source), visit, settings),
+    passage.follow(samples.floods(), visit, usual),
+    passage.follow(story.parse(source), visit, usual),
   )
   expect padded.marks[..plain.marks.size] == plain.marks
   expect (padded.trips, padded.stops, padded.spans) == (plain.trips, plain.stops, plain.spans)
@@ -347,11 +330,12 @@ test "following any block through a change of layout is never a trip" (
 
   article = story_of("first p0 p1 p2 p3 last", [from, to])
   (y, goal) = (was + old_depth, max(now + new_depth, 0))
-  expect trips_of(article, y, [
-    (2000, :resize(800, "b")),
-    (waits.0.ms, :scroll((y + goal) / 2)),
-    (waits.1.ms, :scroll(goal)),
-  ]) == ""
+  expect trips_of(
+    article,
+    y,
+    [(2000, :resize(800, "b")), (waits.0.ms, :scroll((y + goal) / 2)), (waits.1.ms, :scroll(goal))],
+    slow_reader,
+  ) == "no trips"
 }
 
 // A story that ends with p2, and with a map that may stay pinned for some way below that.
@@ -392,7 +376,7 @@ test "a place in the last block or below it is followed through any change, and 
 
   goal = now.place(within, tenths)
   steps: List<(Int, Change)> = [(2000, change), (wait.ms, :scroll(goal))]
-  expect trips_of(article, y, steps) == ""
+  expect trips_of(article, y, steps, slow_reader) == "no trips"
 
   frames = passage_of(article, y, steps).frames
   expect places.same_place(frames[0].page, y, frames[1].page) == goal
@@ -417,8 +401,8 @@ test "an aside is never a trip's origin" {
   article = story_of("p1 p2 note", [
     [box("p1", 0, 800), box("p2", 800, 100), aside("note", "p2", 800, 2000)],
   ])
-  (y, expected) = each((800, "p2>p1"), (1200, "none>p1"))
-  expect trips_of(article, y, [(2000, :scroll(0))]) == expected
+  (y, expected) = each((800, "p2>p1, 2000"), (1200, "none>p1, 2000"))
+  expect trips_of(article, y, [(2000, :scroll(0))], slow_reader) == expected
 }
 
 // The map is pinned until 4000, and is alone on the screen from 800 to 1600.
@@ -435,19 +419,21 @@ fn with_pinned_map() -> Story {
 }
 
 test "an aside is a trip's target unless it was half in view on the screen that the reader left" {
-  (y, expected) = each((3200, "p3>p1"), (3600, "p3>p1"), (3601, "p4>map"))
-  expect trips_of(with_pinned_map(), y, [(2000, :scroll(0))]) == expected
+  (y, expected) = each((3200, "p3>p1, 2000"), (3600, "p3>p1, 2000"), (3601, "p4>map, 2000"))
+  expect trips_of(with_pinned_map(), y, [(2000, :scroll(0))], slow_reader) == expected
 }
 
 test "then it's the target only if the trip's pauses show nothing else" {
-  expect trips_of(with_pinned_map(), 3200, [(2000, :scroll(800))]) == "p3>map"
+  expect trips_of(with_pinned_map(), 3200, [(2000, :scroll(800))], slow_reader) == "p3>map, 2000"
 
   // One row of a paragraph is enough, however brief its pause and whenever it comes. This one has
   // too many words for that to be a first reading.
   var article = with_pinned_map()
   article.blocks[1].words = 5000
-  expect trips_of(article, 3200, [(2000, :scroll(1200)), (9000, :scroll(799))]) == "p3>p1"
-  expect trips_of(article, 3200, [(2000, :scroll(799)), (1000, :scroll(1200))]) == "p3>p1"
+  expect trips_of(article, 3200, [(2000, :scroll(1200)), (9000, :scroll(799))], slow_reader)
+    == "p3>p1, 11000"
+  expect trips_of(article, 3200, [(2000, :scroll(799)), (1000, :scroll(1200))], slow_reader)
+    == "p3>p1, 3000"
 }
 
 test "a map that came along doesn't make a trip of reading new text" {

@@ -1,5 +1,5 @@
 import random
-import ./samples
+import ./helpers/samples
 
 const open_a = `{"visit": "a", "at": 0, "type": "open", "layout": "phone", "height": 800}`
 

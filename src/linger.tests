@@ -1,11 +1,10 @@
 // Visits that are cut off, and the time that their readers linger.
 import ./events { Change, LingerMs, Opening, Visit, Visits }
-import ./passage { Activity, Passage, Settings }
-import ./samples { Action, Wait, block, floods, steps_of, visit }
+import ./passage { Activity, Passage }
+import ./helpers/readers { usual }
+import ./helpers/samples { Action, Wait, block, floods, steps_of, visit }
 
-fn follow(followed: Visit) -> Passage {
-  passage.follow(floods(), followed, Settings { speed: 600, idle_ms: 180_000 })
-}
+fn follow(followed: Visit) -> Passage { passage.follow(floods(), followed, usual) }
 
 fn lingering(sent: Visit, ms: LingerMs) -> Visit {
   var visits = Visits { sound: [sent] }

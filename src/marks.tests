@@ -1,6 +1,6 @@
 import ./events { Change }
 import ./passage { Settings }
-import ./samples { visit }
+import ./helpers/readers { passage_of, usual }
 
 // Two graphics that each fill the screen, at 0 and 6000. The blocks between them are as quick to
 // read as a block can be, and the outer two are just off those screens.
@@ -38,9 +38,7 @@ fn outcomes_of_jumps(
   }
 
   steps.push((20_000, :hide))
-  followed =
-    passage.follow(story.parse(source), visit(start, steps), Settings { speed, idle_ms: 180_000 })
-
+  followed = passage_of(story.parse(source), start, steps, Settings { ..usual, speed })
   followed.marks.map(each => each.outcome)
 }
 
@@ -82,10 +80,5 @@ test "a block that's taller than the screen is read once four fifths of it have 
   var steps: List<(Int, Change)> = [(0, :resize(100, none))]
   for next in [3100, 3200, 3300, 3400, y] { steps.push((5000, :scroll(next))) }
   steps.push((5000, :hide))
-  followed = passage.follow(story.parse(far_apart), visit(3000, steps), Settings {
-    speed: 600,
-    idle_ms: 180_000,
-  })
-
-  expect followed.marks[2].outcome == outcome
+  expect passage_of(story.parse(far_apart), 3000, steps).marks[2].outcome == outcome
 }

@@ -1,6 +1,6 @@
 import ./events { Change }
 import ./replay
-import ./samples { block, floods, visit }
+import ./helpers/samples { block, floods, visit }
 
 // Returns the reader's move at each step of a visit that opens at y = 3000.
 fn moves(steps: [(Int, Change)]) -> List<Int> {

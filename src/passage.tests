@@ -1,13 +1,7 @@
 import ./events { Change }
 import ./marks { Outcome }
-import ./page { Pixels }
-import ./samples { Action, BlockIndex, Height, Wait, block, floods, steps_of, visit }
-
-const settings = Settings { speed: 600, idle_ms: 180_000 }
-
-fn passage_of(y: Pixels, steps: [(Int, Change)]) -> Passage {
-  follow(floods(), visit(y, steps), settings)
-}
+import ./helpers/readers { passage_of, slow_reader, usual }
+import ./helpers/samples { Action, BlockIndex, Height, Wait, block, floods, steps_of, visit }
 
 // Names the blocks that had this outcome.
 fn Passage.blocks(self, outcome: Outcome) -> Text {
@@ -20,7 +14,7 @@ fn Passage.blocks(self, outcome: Outcome) -> Text {
 }
 
 test "a visit is divided among its activities" {
-  passage = passage_of(0, [
+  passage = passage_of(floods(), 0, [
     (20_000, :scroll(800)),
     (1100, :hide),
     (7000, :show),
@@ -39,22 +33,23 @@ test "a visit is divided among its activities" {
 }
 
 test "a paragraph is read once it has earned the time that its words need" {
-  expect passage_of(0, [(9999, :hide)]).blocks(:skimmed) == "p1"
-  expect passage_of(0, [(10_000, :hide)]).blocks(:read) == "p1 p2"
+  expect passage_of(floods(), 0, [(9999, :hide)]).blocks(:skimmed) == "p1"
+  expect passage_of(floods(), 0, [(10_000, :hide)]).blocks(:read) == "p1 p2"
 }
 
 test "blocks that are jumped over aren't read, even if the jump is animated" {
   var steps: List<(Int, Change)> = [(20_000, :scroll(0))]
   for y in 0..=2600 by each(100, 2600) { steps.push((16, :scroll(y))) }
   steps.push((20_000, :hide))
-  passage = passage_of(0, steps)
+  passage = passage_of(floods(), 0, steps)
   expect passage.blocks(:read) == "p1 p2 p5 p6"
   expect passage.blocks(:jumped) == "chart p3 p4 ad photo"
   expect passage.blocks(:unreached) == "map card1 card2 p7 p8"
 }
 
 test "a long wait with a paragraph's first lines in view doesn't make it read" {
-  passage = passage_of(700, [(170_000, :scroll(1400)), (16, :scroll(1800)), (20_000, :hide)])
+  passage =
+    passage_of(floods(), 700, [(170_000, :scroll(1400)), (16, :scroll(1800)), (20_000, :hide)])
   expect passage.marks[block("p3")].ms > 30_000
   expect passage.marks[block("p3")].outcome == :skimmed
 }
@@ -62,34 +57,43 @@ test "a long wait with a paragraph's first lines in view doesn't make it read" {
 test "many quick passes don't add up to reading" {
   var steps = List<(Int, Change)>()
   for _ in 0..50 { steps.extend([(900, :scroll(1400)), (900, :scroll(0))]) }
-  expect passage_of(0, steps).blocks(:read) == ""
+  expect passage_of(floods(), 0, steps).blocks(:read) == ""
 }
 
 test "what was only there in a hidden tab isn't reached" {
-  passage = passage_of(0, [(0, :hide), (60_000, :scroll(1400)), (60_000, :show)])
+  passage =
+    passage_of(floods(), 0, [(0, :hide), (60_000, :scroll(1400)), (60_000, :show), (0, :hide)])
   expect passage.marks.all(mark => mark == Mark { ms: 0, outcome: :unreached })
 }
 
 test "cards and the graphic that's pinned behind them are all read" {
-  passage = passage_of(3900, [(8000, :scroll(4700)), (8000, :hide)])
+  passage = passage_of(floods(), 3900, [(8000, :scroll(4700)), (8000, :hide)])
   expect passage.blocks(:read) == "map card1 card2"
 }
 
 test "a pinned graphic can be read while a card covers most of it" {
-  passage = passage_of(4120, [(0, :shift(block("card1"), 720)), (40_000, :hide)])
+  passage = passage_of(floods(), 4120, [(0, :shift(block("card1"), 720)), (40_000, :hide)])
   expect passage.blocks(:read) == "map card1"
 }
 
 test "turning to the next screen is a part of reading, but flying past one isn't" {
-  turn =
-    passage_of(0, [(10_000, :scroll(300)), (50, :scroll(600)), (50, :scroll(800)), (9000, :hide)])
+  turn = passage_of(floods(), 0, [
+    (10_000, :scroll(300)),
+    (50, :scroll(600)),
+    (50, :scroll(800)),
+    (9000, :hide),
+  ])
   expect turn.ms(:skimming) == 0
 
-  flight =
-    passage_of(0, [(10_000, :scroll(300)), (50, :scroll(600)), (50, :scroll(801)), (9000, :hide)])
+  flight = passage_of(floods(), 0, [
+    (10_000, :scroll(300)),
+    (50, :scroll(600)),
+    (50, :scroll(801)),
+    (9000, :hide),
+  ])
   expect flight.ms(:skimming) == 100
 
-  detour = passage_of(0, [(9000, :scroll(2000)), (50, :scroll(600)), (9000, :hide)])
+  detour = passage_of(floods(), 0, [(9000, :scroll(2000)), (50, :scroll(600)), (9000, :hide)])
   expect detour.ms(:skimming) == 50
 }
 
@@ -100,7 +104,7 @@ test "the times agree with a stopwatch" (actions: List<(Wait, Action)>) {
     if action is :hide | :show { is_visible = action is :show }
   }
 
-  passage = passage_of(0, steps_of(actions))
+  passage = follow(floods(), visit(0, steps_of(actions)), usual)
   attention_ms = passage.ms(:reading) + passage.ms(:skimming) + passage.ms(:looking_back)
   expect passage.marks.sum(mark => mark.ms) == attention_ms
   expect attention_ms + passage.ms(:idle) + passage.ms(:off_story) == visible_ms
@@ -116,8 +120,8 @@ test "a pinned graphic's words above 20 change nothing but whether it's read its
 ) {
   var wordy = floods()
   wordy.blocks[block("map")].words = words
-  readers = visit(each(3000, 3900), steps_of(actions) + [(6000, :hide)])
-  (plain, raised) = (follow(floods(), readers, settings), follow(wordy, readers, settings))
+  whole = visit(each(3000, 3900), steps_of(actions) + [(6000, :hide)])
+  (plain, raised) = (follow(floods(), whole, usual), follow(wordy, whole, usual))
   expect (raised.spans, raised.trips) == (plain.spans, plain.trips)
   for index, mark in raised.marks {
     expect mark.ms == plain.marks[index].ms
@@ -134,7 +138,8 @@ test "how long a tab stays hidden makes no difference to its blocks or trips" (
     if step.1 is :hide | :show { is_visible = step.1 is :show }
   }
 
-  (long, short) = (passage_of(0, steps_of(actions)), passage_of(0, shortened))
+  long = follow(floods(), visit(0, steps_of(actions)), usual)
+  short = follow(floods(), visit(0, shortened), usual)
   expect long.marks == short.marks
   expect long.trips == short.trips
 }
@@ -169,7 +174,7 @@ test "a reader who only goes forward makes no trip, however the page and the bro
   }
 
   steps.push((5000, :hide))
-  passage = passage_of(2600, steps)
+  passage = passage_of(floods(), 2600, steps)
   expect passage.trips == []
   expect passage.ms(:looking_back) == 0
 }
@@ -200,14 +205,13 @@ test "a reader who keeps regaining their place makes no trip, until they really 
   }
 
   steps.push((20_000, :show))
-  regained = passage_of(3000, steps)
+  regained = follow(floods(), visit(3000, steps), usual)
   expect regained.trips == [] and regained.ms(:looking_back) == 0
   expect regained.stops.all(stop => stop.travel == 0)
 
   // They read on to a new stop, which is then their place, and go back by a third of the screen.
   steps.extend([(0, :scroll(y + 500)), (20_000, :scroll(y + 500 - 267)), (1000, :hide)])
-  slow_reader = Settings { ..settings, speed: 1 }  // So that the pause isn't a first reading.
-  expect follow(floods(), visit(3000, steps), slow_reader).ms(:looking_back) == 1000
+  expect passage_of(floods(), 3000, steps, slow_reader).ms(:looking_back) == 1000
 }
 
 type Row = Int where 0 <= it < 800
@@ -231,7 +235,7 @@ test "nor does one who keeps their text on any other row of the screen" (
   }
 
   steps.push((2000, :hide))
-  expect passage_of(3000 - row, steps).trips == []
+  expect passage_of(floods(), 3000 - row, steps).trips == []
 }
 
 // Short scrolls, so that a stop has several places, and its reader often goes back.
@@ -259,7 +263,8 @@ test "events that change nothing make no difference to trips or activities" (
     chatty.push((wait.ms / beats + wait.ms % beats, change))
   }
 
-  (plain, padded) = (passage_of(1800, quiet), passage_of(1800, chatty))
+  plain = follow(floods(), visit(1800, quiet), usual)
+  padded = follow(floods(), visit(1800, chatty), usual)
   expect padded.trips == plain.trips
   expect Activity.all.map(each => padded.ms(each)) == Activity.all.map(each => plain.ms(each))
 }

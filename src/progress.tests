@@ -1,13 +1,7 @@
 // Readers who stay on whatever screen the page leaves them, and later go back to it.
 import ./events { Change }
-import ./passage { Settings }
-import ./samples { Height, Wait, block, floods, visit }
-
-// At this speed no pause is a first reading, which would hide a trip.
-fn count_trips(y: Int, steps: [(Int, Change)]) -> Int {
-  settings = Settings { speed: 1, idle_ms: 180_000 }
-  passage.follow(floods(), visit(y, steps + [(2000, :hide)]), settings).trips.size
-}
+import ./helpers/readers { slow_reader, trips_of }
+import ./helpers/samples { Height, Wait, block, floods, visit }
 
 fn last_frame(y: Int, steps: [(Int, Change)]) -> Frame {
   replay.frames(floods(), visit(y, steps))[steps.size]
@@ -53,13 +47,14 @@ test "scrolling back to a screen that they stayed on is no trip, whatever moved 
     }
   }
 
-  expect count_trips(start, steps + [(each(1500, 30_000), :scroll(goal))]) == 0
+  steps.push((each(1500, 30_000), :scroll(goal)))
+  expect trips_of(floods(), start, steps, slow_reader) == "no trips"
 }
 
 // The reader is at 3600 when the photo loads, which leaves its last 50 rows at the top of their
 // screen, above p6 and the map. Then they take these steps.
-fn trips_after(steps: [(Int, Change)]) -> Int {
-  count_trips(3600, [(20_000, Change.shift(block("photo"), 650))] + steps)
+fn trips_after(steps: [(Int, Change)]) -> Text {
+  trips_of(floods(), 3600, [(20_000, Change.shift(block("photo"), 650))] + steps, slow_reader)
 }
 
 // The ad closes after `wait`, and much later they scroll to `y`.
@@ -68,7 +63,12 @@ fn carry_off(wait: Int, y: Int) -> List<(Int, Change)> {
 }
 
 test "a stay takes a second, and excuses nothing beyond its screen" {
-  (wait, y, trips) = each((1000, 3200, 0), (999, 3200, 1), (1000, 2934, 0), (1000, 2933, 1))
+  (wait, y, trips) = each(
+    (1000, 3200, "no trips"),
+    (999, 3200, "none>p6, 2000"),
+    (1000, 2934, "no trips"),
+    (1000, 2933, "none>p6, 2000"),
+  )
   expect trips_after(carry_off(wait, y)) == trips
 }
 
@@ -81,15 +81,15 @@ test "a stay lasts through shifts that the browser makes up for, or that leave s
     steps.push((16, :scroll(if is_above { 3600 + growth } else { 3600 })))
   }
 
-  expect trips_after(steps + carry_off(184, 3200)) == 0
+  expect trips_after(steps + carry_off(184, 3200)) == "no trips"
 }
 
 test "a reader who scrolls on and stays somewhere else has given up the earlier screen" {
-  (wait, trips) = each((999, 0), (1000, 1))
+  (wait, trips) = each((999, "no trips"), (1000, "card1>p6, 2000"))
   expect trips_after([(20_000, :scroll(4250)), (wait, :scroll(3600))]) == trips
 }
 
 test "but not if they were scrolling back down to it, and a shift then carried it off again" {
   pushed: List<(Int, Change)> = [(2000, :shift(block("ad"), 800)), (2000, :scroll(3900))]
-  expect trips_after(pushed + carry_off(300, 3200)) == 0
+  expect trips_after(pushed + carry_off(300, 3200)) == "no trips"
 }

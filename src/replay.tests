@@ -1,4 +1,4 @@
-import ./samples { block, floods, visit }
+import ./helpers/samples { block, floods, visit }
 
 fn on_screen(frame: Frame) -> Text {
   blocks = floods().blocks

@@ -2,9 +2,10 @@
 //
 //   p1 0, p2 400, ad 800 (600 high), p3 1400, p4 1800, and so on to p12 5000
 import ./events { Change }
-import ./passage { Activity, Passage, Settings }
-import ./samples { Wait }
-import ./stories { band, story_of }
+import ./passage { Activity }
+import ./helpers/readers { passage_of, slow_reader, trips_of }
+import ./helpers/samples { Wait }
+import ./helpers/stories { band, story_of }
 import ./story { Block, Story }
 
 const ad = 2
@@ -17,52 +18,38 @@ fn column() -> Story {
   article
 }
 
-// Opens at y = 3000, and ends 2,000 ms after the last step. Each step first waits as long as it
-// says.
-fn passage_of(steps: [(Int, Change)], speed: Int = 600) -> Passage {
-  var visit = samples.visit(3000, steps + [(2000, :hide)])
-  visit.opening.layout = "a"
-  passage.follow(column(), visit, Settings { speed, idle_ms: 180_000 })
-}
-
-// Returns the number of trips, and the time spent looking back.
-fn trips_of(steps: [(Int, Change)]) -> (Int, Int) {
-  followed = passage_of(steps)
-  (followed.trips.size, followed.ms(:looking_back))
-}
-
 fn close_ad() -> Change { :shift(ad, 0) }
 
 test "regaining a place after a real trip isn't another, however late" {
-  expect trips_of([
+  expect trips_of(column(), 3000, [
     (20_000, :scroll(1400)),
     (2000, :scroll(3000)),
     (20_000, close_ad()),
     (each(1500, 30_000), :scroll(2700)),
     (1500, :scroll(2400)),
-  ]) == (1, 2000)
+  ]) == "p7>p3 and back, 2000"
 }
 
 test "nor if the reader scrolled on for a moment first" {
-  expect trips_of([
+  expect trips_of(column(), 3000, [
     (20_000, :scroll(1400)),
     (2000, :scroll(3000)),
     (20_000, close_ad()),
     (each(1500, 30_000), :scroll(3050)),
     (500, :scroll(2700)),
     (1500, :scroll(2400)),
-  ]) == (1, 2000)
+  ]) == "p7>p3 and back, 2000"
 }
 
 test "regaining a place in the middle of a trip doesn't make a second one" {
   // The shift puts the text that they left on the screen, so the trip ends at their next pause.
-  expect trips_of([
+  expect trips_of(column(), 3000, [
     (2000, :scroll(2000)),
     (2000, :scroll(2500)),
     (1200, close_ad()),
     (1000, :scroll(2200)),
     (1500, :scroll(1900)),
-  ]) == (1, 4200)
+  ]) == "p7>p6 and back, 4200"
 }
 
 type Hundreds = Int where 0 <= it <= 6
@@ -101,8 +88,8 @@ test "a reader who keeps regaining their place adds no trip to the ones that the
     steps.push((chase.last_wait.ms, :scroll(y)))
   }
 
-  // At this speed no pause is a first reading, which would hide a trip.
-  expect passage_of(steps, speed: 1).trips.size == passage_of(earlier, speed: 1).trips.size
+  expect passage_of(column(), 3000, steps, slow_reader).trips.size
+    == passage_of(column(), 3000, earlier, slow_reader).trips.size
 }
 
 // The ad closes while the reader is scrolling on, 16 ms before the last of these.
@@ -111,37 +98,39 @@ fn swipe() -> List<(Int, Change)> {
 }
 
 test "turning back after an ad closed in mid-swipe isn't a trip" {
-  followed = passage_of(swipe() + [(1500, :scroll(2660))])
+  followed = passage_of(column(), 3000, swipe() + [(1500, :scroll(2660))])
   expect followed.trips == []
   expect [Activity.reading, :skimming, :looking_back].map(each => followed.ms(each))
     == [20_000, 3532, 0]
 }
 
 test "the reader has ten seconds from the shift to turn back" {
-  (wait, expected) = each((9984, (0, 0)), (9985, (1, 2000)))
-  expect trips_of(swipe() + [(wait, :scroll(2660))]) == expected
+  (wait, expected) = each((9984, "no trips"), (9985, "p10>p8, 2000"))
+  expect trips_of(column(), 3000, swipe() + [(wait, :scroll(2660))]) == expected
 }
 
 test "those are seconds of visible time" {
-  expect trips_of(swipe() + [(1968, :hide), (60_000, :show), (8016, :scroll(2660))]) == (0, 0)
+  expect trips_of(column(), 3000, swipe() + [(1968, :hide), (60_000, :show), (8016, :scroll(2660))])
+    == "no trips"
 }
 
 test "only the first scroll back has to be in time" {
-  expect trips_of(swipe() + [(8968, :scroll(2960)), (2000, :scroll(2660))]) == (0, 0)
+  expect trips_of(column(), 3000, swipe() + [(8968, :scroll(2960)), (2000, :scroll(2660))])
+    == "no trips"
 }
 
 test "only scrolling further than the story was carried counts toward a trip" {
-  (y, expected) = each((2394, (0, 0)), (2393, (1, 2000)))
-  expect trips_of(swipe() + [(1500, :scroll(y))]) == expected
+  (y, expected) = each((2394, "no trips"), (2393, "p10>p7, 2000"))
+  expect trips_of(column(), 3000, swipe() + [(1500, :scroll(y))]) == expected
 }
 
 test "there's nothing to regain if the browser made up for the shift" {
-  expect trips_of([
+  expect trips_of(column(), 3000, [
     (20_000, :scroll(3250)),
     (16, close_ad()),
     (16, :scroll(2650)),
     (1500, :scroll(2050)),
-  ]) == (1, 2000)
+  ]) == "p8>p7, 2000"
 }
 
 type Tenths = Int where 0 <= it <= 10
@@ -162,7 +151,7 @@ test "whatever came first, turning back in time for what a shift carried off add
     steps.push((wait.ms, :scroll(y)))
   }
 
-  stayed = passage_of(steps + [(left_ms, :show)], speed: 1)
+  stayed = passage_of(column(), 3000, steps + [(left_ms, :show)], slow_reader)
   var left = 600 - height * 100, has_turned = false
   for (wait, tenths) in backward {
     pixels = left * tenths / 10
@@ -173,7 +162,7 @@ test "whatever came first, turning back in time for what a shift carried off add
     has_turned = true
   }
 
-  expect passage_of(steps, speed: 1).trips.size == stayed.trips.size
+  expect passage_of(column(), 3000, steps, slow_reader).trips.size == stayed.trips.size
 }
 
 // The reader scrolls on from `y` and rests. After `wait` they go back by `pixels`.
@@ -184,7 +173,12 @@ fn turn_back(y: Int, wait: Int, pixels: Int) -> List<(Int, Change)> {
 // Checks that the leeway is just `pixels`, `wait` after the steps have left the reader at `y`.
 fn expect_leeway(steps: [(Int, Change)], y: Int, wait: Int, pixels: Int) {
   (beyond, trips) = each((266, 0), (267, 1))
-  expect passage_of(steps + turn_back(y, wait, pixels + beyond), speed: 1).trips.size == trips
+  expect passage_of(
+    column(),
+    3000,
+    steps + turn_back(y, wait, pixels + beyond),
+    slow_reader,
+  ).trips.size == trips
 }
 
 test "shifts add up, and each has its own ten seconds" {
@@ -232,12 +226,12 @@ test "a shift's distance is only excused once" {
 }
 
 test "the rest of the distance lasts until the reader is back where they turned" {
-  (y, expected) = each((3259, (0, 0)), (3260, (1, 2000)))
+  (y, expected) = each((3259, "no trips"), (3260, "p10>p9, 2000"))
   steps = swipe() + [(1500, :scroll(2960)), (20_000, :scroll(y)), (20_000, :scroll(y - 300))]
-  expect trips_of(steps) == expected
+  expect trips_of(column(), 3000, steps) == expected
 }
 
 test "a scroll in a hidden tab isn't turning back" {
   hidden: List<(Int, Change)> = [(1500, :hide), (0, :scroll(3250)), (0, :show)]
-  expect trips_of(swipe() + hidden + [(10_000, :scroll(2660))]) == (1, 2000)
+  expect trips_of(column(), 3000, swipe() + hidden + [(10_000, :scroll(2660))]) == "p10>p8, 2000"
 }

@@ -1,5 +1,5 @@
 import ./events { Change }
-import ./samples { block, floods, visit }
+import ./helpers/samples { block, floods, visit }
 
 // Returns whether the reader has rested and whether they've stayed, half a second after the steps.
 // Until then, they've had 20 s on a screen that's filled by the middle of the chart.

@@ -3,7 +3,7 @@ import ./events { Change }
 import ./motion
 import ./progress
 import ./replay
-import ./samples { block, floods, visit }
+import ./helpers/samples { block, floods, visit }
 
 // The visit opens on p3 and p4, whose hundred words take ten seconds at the limit of reading.
 fn stops_of(steps: [(Int, Change)]) -> List<Stop> {

@@ -1,4 +1,4 @@
-import ./stories { Entry, band, story_of }
+import ./helpers/stories { Entry, band, story_of }
 
 const source = """
   \{"title": "Floods",

@@ -1,9 +1,9 @@
 import ./events { Visit }
-import ./passage { Settings }
-import ./samples { block, floods, visit }
+import ./helpers/readers { usual }
+import ./helpers/samples { block, floods, visit }
 
 fn summary_of(visits: [Visit]) -> Summary {
-  summarize(floods(), visits, Settings { speed: 600, idle_ms: 180_000 }, _ => {})
+  summarize(floods(), visits, usual, _ => {})
 }
 
 test "a paragraph is ranked by its readers, so one restless reader counts once" {
@@ -62,6 +62,6 @@ test "each visit gives each block one outcome" {
 
 test "a total that's too large to hold is refused" {
   var summary = Summary { ..summary_of([]), total_ms: Int.max_value() - 5 }
-  followed = passage.follow(floods(), visit(0, [(6, :hide)]), Settings { speed: 600, idle_ms: 9 })
+  followed = passage.follow(floods(), visit(0, [(6, :hide)]), usual)
   expect summary.add(followed) fails TooMuchTime {}
 }

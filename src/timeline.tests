@@ -1,9 +1,10 @@
 import ./events { Change }
 import ./page { Pixels }
 import ./passage { Settings }
-import ./samples { Action, Wait, block, floods, steps_of, visit }
+import ./helpers/readers { usual }
+import ./helpers/samples { Action, Wait, block, floods, steps_of, visit }
 
-const settings = Settings { speed: 600, idle_ms: 60_000 }
+const settings = Settings { ..usual, idle_ms: 60_000 }
 
 fn scenes_of(y: Pixels, steps: [(Int, Change)]) -> List<Scene> {
   scenes(floods(), passage.follow(floods(), visit(y, steps), settings))

@@ -1,7 +1,7 @@
-// A story and some visits that the tests share.
-import ./events { Change, Event, Opening, Visit }
-import ./page { Pixels, Screen }
-import ./story { Story }
+// The stories and visits that the tests share.
+import ../events { Change, Event, Opening, Visit }
+import ../page { Pixels, Screen }
+import ../story { Story }
 
 // On the phone, whose screen is 800 high:
 //
@@ -42,6 +42,12 @@ pub const story_json = """
 
 pub fn floods() -> Story { story.parse(story_json) }
 
+// The example that README.md runs.
+pub const river_story: [u8] = embed "../../examples/story.json"
+
+pub fn river() -> Story { story.parse(river_story) }
+
+// Returns where a block is in `floods`.
 pub fn block(id: Str) -> Size { floods().positions[id] }
 
 // Opens the story on a phone, at `y`. Each step waits some milliseconds, and then makes its change.

@@ -1,6 +1,6 @@
 // Builds a small story for a test. It's written out as JSON and parsed, as a real one would be.
 import json { Json }
-import ./story { Story }
+import ../story { Story }
 
 data BlockJson { id: Text, kind: Text, words: Int? }
 data PinJson { until: Int }
