@@ -1,7 +1,9 @@
 import ./events { Change }
 import ./marks { Outcome }
-import ./helpers/readers { passage_of, slow_reader, usual }
-import ./helpers/samples { Action, BlockIndex, Height, Wait, block, floods, steps_of, visit }
+import ./helpers/readers { passage_of, usual }
+import ./helpers/samples {
+  Action, BlockAbove, BlockIndex, Height, Wait, block, floods, steps_of, visit,
+}
 
 // Names the blocks that had this outcome.
 fn Passage.blocks(self, outcome: Outcome) -> Text {
@@ -177,65 +179,6 @@ test "a reader who only goes forward makes no trip, however the page and the bro
   passage = passage_of(floods(), 2600, steps)
   expect passage.trips == []
   expect passage.ms(:looking_back) == 0
-}
-
-// The blocks above p6. This model keeps their heights itself, so it shares no geometry with the
-// code.
-type BlockAbove = Int where 0 <= it <= 7
-
-const heights_above: List<Int> = [400, 400, 600, 400, 400, 400, 400, 0]
-
-// A block changes height, and the reader then covers half of the way back after each of `scrolls`.
-data Upset { wait: Wait, block: BlockAbove, height: Height, scrolls: List<Wait>, last_scroll: Wait }
-
-test "a reader who keeps regaining their place makes no trip, until they really go back" (
-  upsets: List<Upset>,
-) {
-  var heights = copy heights_above, y = 3000, steps = List<(Int, Change)>()
-  for upset in upsets {
-    heights[upset.block] = upset.height * 100
-    steps.push((upset.wait.ms, :shift(upset.block, upset.height * 100)))
-    for wait in upset.scrolls {
-      y = (y + heights.sum()) / 2
-      steps.push((wait.ms, :scroll(y)))
-    }
-
-    y = heights.sum()
-    steps.push((upset.last_scroll.ms, :scroll(y)))
-  }
-
-  steps.push((20_000, :show))
-  regained = follow(floods(), visit(3000, steps), usual)
-  expect regained.trips == [] and regained.ms(:looking_back) == 0
-  expect regained.stops.all(stop => stop.travel == 0)
-
-  // They read on to a new stop, which is then their place, and go back by a third of the screen.
-  steps.extend([(0, :scroll(y + 500)), (20_000, :scroll(y + 500 - 267)), (1000, :hide)])
-  expect passage_of(floods(), 3000, steps, slow_reader).ms(:looking_back) == 1000
-}
-
-type Row = Int where 0 <= it < 800
-
-test "nor does one who keeps their text on any other row of the screen" (
-  row: Row,
-  upsets: List<Upset>,
-) {
-  var heights = copy heights_above, y = 3000 - row, steps = List<(Int, Change)>()
-  for upset in upsets {
-    heights[upset.block] = upset.height * 100
-    steps.push((upset.wait.ms, :shift(upset.block, upset.height * 100)))
-    goal = max(heights.sum() - row, 0)
-    for wait in upset.scrolls {
-      y = (y + goal) / 2
-      steps.push((wait.ms, :scroll(y)))
-    }
-
-    y = goal
-    steps.push((upset.last_scroll.ms, :scroll(y)))
-  }
-
-  steps.push((2000, :hide))
-  expect passage_of(floods(), 3000 - row, steps).trips == []
 }
 
 // Short scrolls, so that a stop has several places, and its reader often goes back.

@@ -50,6 +50,9 @@ pub fn river() -> Story { story.parse(river_story) }
 // Returns where a block is in `floods`.
 pub fn block(id: Str) -> Size { floods().positions[id] }
 
+// This takes the text at 2600 up to 2000.
+pub fn close_chart() -> Change { :shift(block("chart"), 0) }
+
 // Opens the story on a phone, at `y`. Each step waits some milliseconds, and then makes its change.
 pub fn visit(y: Pixels, steps: [(Int, Change)]) -> Visit {
   var at = 0, timed = List<Event>()
@@ -75,6 +78,7 @@ pub table Wait | ms: Int {
 pub type Hundreds = Int where 0 <= it <= 70
 pub type Height = Int where 0 <= it <= 12
 pub type BlockIndex = Int where 0 <= it <= 13
+pub type BlockAbove = Int where 0 <= it <= 7  // Those above p6.
 
 pub type Action =
   | scroll(Hundreds)

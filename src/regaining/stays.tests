@@ -1,14 +1,16 @@
 // Readers who stay on whatever screen the page leaves them, and later go back to it.
-import ./events { Change }
-import ./helpers/readers { slow_reader, trips_of }
-import ./helpers/samples { Height, Wait, block, floods, visit }
+import ../events { Change }
+import ../helpers/readers { slow_reader, trips_of }
+import ../helpers/samples { Height, Wait, block, floods, visit }
+import ../places
+import ../replay { Frame }
 
 fn last_frame(y: Int, steps: [(Int, Change)]) -> Frame {
   replay.frames(floods(), visit(y, steps))[steps.size]
 }
 
-type BlockAbove = Int where 0 <= it <= 8  // Those above the map.
-type Jolt = shift(BlockAbove, Height) | resize(is_wide: Bool)
+type AboveMap = Int where 0 <= it <= 8
+type Jolt = shift(AboveMap, Height) | resize(is_wide: Bool)
 
 fn Jolt.change(self) -> Change {
   match self {

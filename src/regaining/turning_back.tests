@@ -1,96 +1,9 @@
-// Whole visits in which the story moves under its reader. The story is a plain column:
-//
-//   p1 0, p2 400, ad 800 (600 high), p3 1400, p4 1800, and so on to p12 5000
-import ./events { Change }
-import ./passage { Activity }
-import ./helpers/readers { passage_of, slow_reader, trips_of }
-import ./helpers/samples { Wait }
-import ./helpers/stories { band, story_of }
-import ./story { Block, Story }
-
-const ad = 2
-
-fn column() -> Story {
-  entries = [band("p1", 0, 400), band("p2", 400, 400), band("ad", 800, 600)]
-    + List.filled_by(10, n => band("p{n + 3}", 1400 + n * 400, 400))
-  var article = story_of(entries.map(entry => entry.id).join(" "), [entries])
-  article.blocks[ad] = Block { id: "ad", kind: :other, words: 5 }
-  article
-}
-
-fn close_ad() -> Change { :shift(ad, 0) }
-
-test "regaining a place after a real trip isn't another, however late" {
-  expect trips_of(column(), 3000, [
-    (20_000, :scroll(1400)),
-    (2000, :scroll(3000)),
-    (20_000, close_ad()),
-    (each(1500, 30_000), :scroll(2700)),
-    (1500, :scroll(2400)),
-  ]) == "p7>p3 and back, 2000"
-}
-
-test "nor if the reader scrolled on for a moment first" {
-  expect trips_of(column(), 3000, [
-    (20_000, :scroll(1400)),
-    (2000, :scroll(3000)),
-    (20_000, close_ad()),
-    (each(1500, 30_000), :scroll(3050)),
-    (500, :scroll(2700)),
-    (1500, :scroll(2400)),
-  ]) == "p7>p3 and back, 2000"
-}
-
-test "regaining a place in the middle of a trip doesn't make a second one" {
-  // The shift puts the text that they left on the screen, so the trip ends at their next pause.
-  expect trips_of(column(), 3000, [
-    (2000, :scroll(2000)),
-    (2000, :scroll(2500)),
-    (1200, close_ad()),
-    (1000, :scroll(2200)),
-    (1500, :scroll(1900)),
-  ]) == "p7>p6 and back, 4200"
-}
-
-type Hundreds = Int where 0 <= it <= 6
-type Spot = Int where 20 <= it <= 44  // In hundreds of pixels, well below the ad.
-
-// The reader scrolls to each of these places, and pauses there. They then read on by 500.
-fn wander(spots: [Spot]) -> (List<(Int, Change)>, Int) {
-  places = spots.map(spot => spot * 100)
-  y = (places.last() else 3000) + 500
-  ((places + [y]).map(place => (2000, Change.scroll(place))), y)
-}
-
-// The ad changes height, and the reader covers half of the way to their text after each wait.
-data Chase { height: Hundreds, drift: Wait?, waits: List<Wait>, last_wait: Wait }
-
-test "a reader who keeps regaining their place adds no trip to the ones that they've made" (
-  spots: List<Spot>,
-  chases: List<Chase>,
-) {
-  (earlier, start) = wander(spots)
-  var steps = copy earlier, y = start
-  for chase in chases {
-    steps.push((20_000, :shift(ad, chase.height * 100)))
-    goal = start - 600 + chase.height * 100
-    if chase.drift is some(wait) and goal < y {
-      steps.extend([(wait.ms, :scroll(y + 50)), (500, :scroll(goal))])
-      y = goal
-    }
-
-    for wait in chase.waits {
-      y = (y + goal) / 2
-      steps.push((wait.ms, :scroll(y)))
-    }
-
-    y = goal
-    steps.push((chase.last_wait.ms, :scroll(y)))
-  }
-
-  expect passage_of(column(), 3000, steps, slow_reader).trips.size
-    == passage_of(column(), 3000, earlier, slow_reader).trips.size
-}
+// Readers who scroll on past text that a change carried off, and have ten seconds to turn back.
+import ../events { Change }
+import ../helpers/plain { Hundreds, Spot, ad, close_ad, column, wander }
+import ../helpers/readers { passage_of, slow_reader, trips_of }
+import ../helpers/samples { Wait, block, close_chart, floods }
+import ../passage { Activity }
 
 // The ad closes while the reader is scrolling on, 16 ms before the last of these.
 fn swipe() -> List<(Int, Change)> {
@@ -234,4 +147,35 @@ test "the rest of the distance lasts until the reader is back where they turned"
 test "a scroll in a hidden tab isn't turning back" {
   hidden: List<(Int, Change)> = [(1500, :hide), (0, :scroll(3250)), (0, :show)]
   expect trips_of(column(), 3000, swipe() + hidden + [(10_000, :scroll(2660))]) == "p10>p8, 2000"
+}
+
+test "a reader who scrolls on, pauses and turns back late has a new place to go back from" {
+  (wait, expected) = each((300, "no trips"), (9000, "no trips"), (9001, "p6>p5, 2000"))
+  expect trips_of(floods(), 2600, [
+    (500, close_chart()),
+    (wait, :scroll(2850)),
+    (1000, :scroll(2000)),
+    (2000, :hide),
+  ]) == expected
+}
+
+test "a shift far below the screen doesn't break the reader's rest" {
+  expect trips_of(floods(), 2600, [
+    (500, close_chart()),
+    (9000, :scroll(2850)),
+    (900, :shift(block("p8"), 500)),
+    (900, :scroll(2000)),
+    (2000, :hide),
+  ]) == "p6>p5, 2000"
+}
+
+test "a resize in mid-swipe gives ten seconds to turn back too" {
+  (wait, expected) = each((9984, "no trips"), (9985, "p8>map, 2000"))
+  expect trips_of(floods(), 2600, [
+    (20_000, :scroll(2850)),
+    (16, :resize(800, "wide")),
+    (16, :scroll(2860)),
+    (wait, :scroll(1300)),
+    (2000, :hide),
+  ]) == expected
 }
