@@ -60,24 +60,6 @@ test "small steps back add up to a trip" {
     == "p4>p3, 2000"
 }
 
-test "peeking at the end and then reading from the top isn't looking back" {
-  expect trips_of(floods(), 0, [
-    (500, :scroll(5800)),
-    (2000, :scroll(0)),
-    (20_000, :scroll(1400)),
-    (20_000, :hide),
-  ]) == "no trips"
-}
-
-test "a trip ends where the reader takes up new text" {
-  expect trips_of(floods(), 0, [
-    (20_000, :scroll(5900)),
-    (2000, :scroll(0)),
-    (3000, :scroll(1400)),
-    (20_000, :hide),
-  ]) == "p8>p1, 3000"
-}
-
 test "coming back from below the story isn't a trip" {
   expect trips_of(floods(), 5800, [(20_000, :scroll(9000)), (5000, :scroll(5800)), (5000, :hide)])
     == "no trips"

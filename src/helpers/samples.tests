@@ -2,6 +2,7 @@
 import ../events { Change, Event, Opening, Visit }
 import ../page { Pixels, Screen }
 import ../story { Story }
+import ./stories { aside, box, lacks, story_of }
 
 // On the phone, whose screen is 800 high:
 //
@@ -46,6 +47,33 @@ pub fn floods() -> Story { story.parse(story_json) }
 pub const river_story: [u8] = embed "../../examples/story.json"
 
 pub fn river() -> Story { story.parse(river_story) }
+
+// Layout "a" has an ad of 1,000 rows after p2 and another at the end. Layout "b" has neither.
+pub fn with_ads() -> Story {
+  story_of("p1 p2 ad p3 foot", [
+    [
+      box("p1", 0, 1000),
+      box("p2", 1000, 1000),
+      box("ad", 2000, 1000),
+      box("p3", 3000, 1000),
+      box("foot", 4000, 1000),
+    ],
+    [box("p1", 0, 500), box("p2", 500, 1000), lacks("ad"), box("p3", 1500, 500), lacks("foot")],
+  ])
+}
+
+// The note is beside p1 and p2 in layout "a", and comes first in layout "b".
+pub fn with_note(until: Int? = none) -> Story {
+  story_of("p0 note p1 p2", [
+    [
+      box("p0", 0, 1000),
+      aside("note", "p1", 1000, 2000, until: until),
+      box("p1", 1000, 400),
+      box("p2", 1400, 3000),
+    ],
+    [box("p0", 0, 500), box("note", 500, 1000), box("p1", 1500, 400), box("p2", 1900, 3000)],
+  ])
+}
 
 // Returns where a block is in `floods`.
 pub fn block(id: Str) -> Size { floods().positions[id] }
