@@ -204,7 +204,7 @@ test "an aside is a trip's target unless it was half in view on the screen that 
   expect trips_of(with_pinned_map(), y, [(2000, :scroll(0))], slow_reader) == expected
 }
 
-test "then it's the target only if the trip's pauses show nothing else" {
+test "an aside that came along is a trip's target only if its pauses show nothing else" {
   expect trips_of(with_pinned_map(), 3200, [(2000, :scroll(800))], slow_reader) == "p3>map, 2000"
 
   // One row of a paragraph is enough, however brief its pause and whenever it comes. This one has

@@ -24,7 +24,7 @@ test "a visit is cut off unless its last event is hide" {
   expect visits.sound.map(each => length_ms(follow(each))) == [1020, 1020, 1020, 1020, 20, 1000]
 }
 
-test "the last screen's blocks share the time by their words in view" {
+test "the last screen's blocks share the lingering time by their words in view" {
   followed = follow(lingering(visit(0, [(20_000, :scroll(2200))]), 11_000))
   expect (followed.marks[block("ad")].ms, followed.marks[block("p5")].ms) == (1000, 10_000)
   expect followed.marks[block("p5")].outcome == :read
@@ -38,14 +38,14 @@ test "a visit that's cut off in a hidden tab gains only hidden time" {
   expect followed.ms(:hidden) == 60_500
 }
 
-test "so does one that opens hidden, and is never shown" {
+test "a visit that opens hidden and is never shown gains only hidden time" {
   var sent = visit(0, [])
   sent.opening.is_visible = false
   followed = follow(lingering(sent, 60_000))
   expect (attention_ms(followed), followed.ms(:hidden)) == (0, 60_000)
 }
 
-test "time with no block on the last screen goes to no block" {
+test "lingering on a screen with no block gives no block attention" {
   followed = follow(lingering(visit(9000, []), 5000))
   expect (attention_ms(followed), followed.ms(:off_story)) == (0, 5000)
 }

@@ -136,7 +136,7 @@ test "--linger takes a time from 1s to 10m" with scenarios {
   })
 }
 
-test "any other --linger is refused by name" with scenarios {
+test "a --linger that isn't a time from 1s to 10m is refused by name" with scenarios {
   with_tool(() => {
     result =
       run_command("story log --linger {each("0s", "999ms", "600001ms", "-5s", "10", "x", "")}")
@@ -282,7 +282,7 @@ test "one visit can be followed from start to end" with scenarios {
   })
 }
 
-test "the same report comes as JSON" with scenarios {
+test "--json prints the overview's figures, and a visit's timeline" with scenarios {
   with_tool(() => {
     expect run_command("story log --json").stdout.words().list().join("")
       == """

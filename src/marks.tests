@@ -47,7 +47,7 @@ test "the first and last moments of many jumps don't add up to reading" {
     == [:read, :skimmed, :skimmed, :skimmed, :read]
 }
 
-test "nor do they if the block's first row was on the screen all along" {
+test "many jumps don't add up to reading a block whose first row stayed on the screen" {
   expect outcomes_of_jumps(false, count: 6, pixels: 200, ms: 200, speed: 1_000_000, peek: 1)[1]
     == :skimmed
 }

@@ -299,7 +299,7 @@ test "JSON counts the visits that a block was absent from" with scenarios {
     """)
 }
 
-test "so does the text" with scenarios {
+test "the text counts the visits that a block was absent from" with scenarios {
   report = """
     T: 2 visits
 
@@ -367,7 +367,8 @@ test "with --linger, a reader whose hide was lost reads the last paragraph" with
   expect_json(two_screens, one_lost_hide, report, options: "--linger 10s")
 }
 
-test "without it, they never reach that paragraph" with scenarios {
+test "without --linger, a reader whose hide was lost never reaches the last paragraph"
+    with scenarios {
   report = """
     \{"title":"T","visits":2,"left_out":0,
     "activity_ms":\{"reading":54000,"skimming":0,"looking_back":0,
@@ -649,7 +650,8 @@ test "cards over a wordy pinned map are read, and the map needs time for its own
     """)
 }
 
-test "a pinned aside counts as 20 words too, but an unpinned graphic keeps its own" with scenarios {
+test "a pinned aside counts as 20 words at most, but an unpinned graphic keeps its own"
+    with scenarios {
   story = with_words(with_words(river(), "flood-map", 150), "rain-chart", 150)
   log = """
     \{"visit": "a", "at": 0, "type": "open", "layout": "desktop", "height": 800, "y": 2120}
@@ -751,7 +753,8 @@ test "going back for a card that was overshot isn't a trip, but for one that was
     """)
 }
 
-test "nor is it for a card with fewer words than the map, on a phone or a desktop" with scenarios {
+test "going back for an overshot card with fewer words than the map isn't a trip, in either layout"
+    with scenarios {
   story = river().replace(`"words": 30`, `"words": 10`)
   log = """
     \{"visit": "a", "at": 0, "type": "open", "layout": "phone", "height": 800, "y": 3240}

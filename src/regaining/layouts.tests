@@ -49,7 +49,7 @@ test "a place is regained in an aside that a shift or a resize parts from its te
   expect_place(with_note(), 2000, [(2000, :resize(800, "b"))], 1000)
 }
 
-test "the same holds if the browser follows the text" {
+test "a place is regained in an aside even if the browser follows the text beside it" {
   expect_place(with_note(), 2000, [(2000, :shift(2, 900)), (16, :scroll(2500))], 2000)
 }
 
@@ -57,7 +57,7 @@ test "a pinned aside that's stuck beside text doesn't hold the reader's place" {
   expect_place(with_note(until: 4400), 2000, [(2000, :shift(2, 900)), (16, :scroll(2500))], 2500)
 }
 
-test "it does if it's all that they can see" {
+test "a pinned aside holds the reader's place if it's all that they can see" {
   article = story_of("map p1 p2", [
     [aside("map", "p1", 1000, 800, until: 4200), box("p1", 1000, 800), box("p2", 3400, 800)],
     [box("map", 1000, 800), box("p1", 1800, 800), box("p2", 2600, 800)],

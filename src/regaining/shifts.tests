@@ -5,7 +5,7 @@ import ../helpers/readers { passage_of, slow_reader, trips_of, usual }
 import ../helpers/samples { BlockAbove, Height, Wait, block, close_chart, floods, river, visit }
 import ../passage
 
-test "nor is scrolling back to where a shift took the text, however late" {
+test "scrolling back to where a shift took the text isn't a trip, however late" {
   wait = each(16, 400, 30_000)
   expect trips_of(floods(), 1400, [
     (20_000, :shift(block("p1"), 0)),
@@ -30,7 +30,7 @@ test "regaining a place in two scrolls, with a pause between, isn't a trip" {
   ]) == "no trips"
 }
 
-test "nor is it if the first scroll is a nudge, or the reader had only just arrived" {
+test "regaining a place isn't a trip if it begins with a nudge, or the reader had just arrived" {
   expect trips_of(floods(), each(0, 2600), [
     (each(0, 2000), :scroll(2600)),
     (each(300, 2000), close_chart()),
@@ -40,7 +40,7 @@ test "nor is it if the first scroll is a nudge, or the reader had only just arri
   ]) == "no trips"
 }
 
-test "nor if the reader scrolled on for a moment before they noticed" {
+test "regaining a place isn't a trip if the reader scrolled on for a moment before they noticed" {
   expect trips_of(floods(), 2600, [
     (20_000, close_chart()),
     (each(300, 30_000), :scroll(2650)),
@@ -50,7 +50,7 @@ test "nor if the reader scrolled on for a moment before they noticed" {
   ]) == "no trips"
 }
 
-test "nor if a second shift then pushes earlier text onto the screen" {
+test "regaining a place isn't a trip if a second shift then pushes earlier text onto the screen" {
   expect trips_of(floods(), 2600, [
     (20_000, close_chart()),
     (1500, :scroll(2000)),
@@ -118,7 +118,7 @@ test "regaining a place after a real trip isn't another, however late" {
   ]) == "p7>p3 and back, 2000"
 }
 
-test "nor if the reader scrolled on for a moment first" {
+test "scrolling on for a moment and then regaining a place adds no trip to a real one" {
   expect trips_of(column(), 3000, [
     (20_000, :scroll(1400)),
     (2000, :scroll(3000)),
@@ -205,7 +205,7 @@ test "a reader who keeps regaining their place makes no trip, until they really 
 
 type Row = Int where 0 <= it < 800
 
-test "nor does one who keeps their text on any other row of the screen" (
+test "a reader who keeps their text on any one row of the screen makes no trip" (
   row: Row,
   upsets: List<Upset>,
 ) {

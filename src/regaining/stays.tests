@@ -91,7 +91,7 @@ test "a reader who scrolls on and stays somewhere else has given up the earlier 
   expect trips_after([(20_000, :scroll(4250)), (wait, :scroll(3600))]) == trips
 }
 
-test "but not if they were scrolling back down to it, and a shift then carried it off again" {
+test "a reader keeps a screen that they were scrolling down to when a shift carried it off again" {
   pushed: List<(Int, Change)> = [(2000, :shift(block("ad"), 800)), (2000, :scroll(3900))]
   expect trips_after(pushed + carry_off(300, 3200)) == "no trips"
 }

@@ -22,12 +22,12 @@ test "the reader has ten seconds from the shift to turn back" {
   expect trips_of(column(), 3000, swipe() + [(wait, :scroll(2660))]) == expected
 }
 
-test "those are seconds of visible time" {
+test "the ten seconds for turning back are of visible time" {
   expect trips_of(column(), 3000, swipe() + [(1968, :hide), (60_000, :show), (8016, :scroll(2660))])
     == "no trips"
 }
 
-test "only the first scroll back has to be in time" {
+test "only the first scroll back has to be within ten seconds of the shift" {
   expect trips_of(column(), 3000, swipe() + [(8968, :scroll(2960)), (2000, :scroll(2660))])
     == "no trips"
 }
@@ -138,7 +138,7 @@ test "a shift's distance is only excused once" {
   expect_leeway([(500, close_ad()), (300, :scroll(2600))], 2600, 5000, 200)
 }
 
-test "the rest of the distance lasts until the reader is back where they turned" {
+test "what's left of the leeway lasts until the reader is back where they turned" {
   (y, expected) = each((3259, "no trips"), (3260, "p10>p9, 2000"))
   steps = swipe() + [(1500, :scroll(2960)), (20_000, :scroll(y)), (20_000, :scroll(y - 300))]
   expect trips_of(column(), 3000, steps) == expected
@@ -169,7 +169,7 @@ test "a shift far below the screen doesn't break the reader's rest" {
   ]) == "p6>p5, 2000"
 }
 
-test "a resize in mid-swipe gives ten seconds to turn back too" {
+test "a resize in mid-swipe gives ten seconds to turn back" {
   (wait, expected) = each((9984, "no trips"), (9985, "p8>map, 2000"))
   expect trips_of(floods(), 2600, [
     (20_000, :scroll(2850)),
