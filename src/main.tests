@@ -1,7 +1,9 @@
-// These tests run the real main on a simulated machine.
+// The command's options, exit codes and output formats, tried on the real main.
 import json
 import random
 import server/scenarios { CommandResult, run_command, start_command }
+import ./helpers/samples { river_json }
+import ./helpers/tool { refused, with_tool }
 
 const story_file = """
   \{"title": "Floods",
@@ -50,25 +52,18 @@ const overview = """
 
   """
 
-fn with_tool(scene: fn()) {
-  scenarios.run(main, autostart: false, files: [("story", story_file), ("log", event_file)], scene)
-}
-
 test "the overview, from a file or standard input" with scenarios {
-  with_tool(() => {
+  with_tool(story_file, event_file, () => {
     expect run_command("story log") == CommandResult { stdout: overview }
     expect run_command("story -", input: event_file) == CommandResult { stdout: overview }
     expect run_command("story -", input: "") == CommandResult { stdout: "Floods: 0 visits\n" }
   })
 }
 
-const river_story: [u8] = embed "../examples/story.json"
 const river_events: [u8] = embed "../examples/events.jsonl"
 
 test "the README's example prints what it says" with scenarios {
-  with_tool(() => {
-    scenarios.write_file("story", river_story)
-    scenarios.write_file("log", river_events)
+  with_tool(river_json(), river_events.utf8_lossy(), () => {
     expect run_command("story log").stdout.cut_text("READERS BACK\n").1 == """
       paragraph  readers  of visits  trips  came back  per trip  went to
       compared         2        40%      2          2      6.6s  rain-chart (2)
@@ -80,15 +75,14 @@ test "the README's example prints what it says" with scenarios {
 test "the example's desktop map earns attention beside its text" with scenarios {
   log = log_line(:a, 0, `"open", "layout": "desktop", "height": 800, "y": 2120`)
     + log_line(:a, 10_000, `"hide"`)
-  with_tool(() => {
-    scenarios.write_file("story", river_story)
+  with_tool(river_json(), "", () => {
     totals = printed_totals(log)
     expect (totals["flood-map attention_ms"], totals["map-monday attention_ms"]) == (4000, 6000)
   })
 }
 
 test "the options move the thresholds" with scenarios {
-  with_tool(() => {
+  with_tool(story_file, event_file, () => {
     expect run_command("story log --speed 3000").stdout.contains("skimming         0.0s")
     expect run_command("story log --idle 10s").stdout.contains("idle             2.0s")
     expect run_command("story log {each("--speed 0", "--idle 0s")}").exit_code == 2
@@ -96,7 +90,7 @@ test "the options move the thresholds" with scenarios {
 }
 
 test "a damaged visit is named and left out, and the rest are reported" with scenarios {
-  with_tool(() => {
+  with_tool(story_file, event_file, () => {
     expect run_command("story -", input: event_file + `{"visit": "c\u001b", "at": 1, "type": "x"}`)
       == CommandResult {
         exit_code: 1,
@@ -114,7 +108,7 @@ test "a visit with more than 20,000 shifts is left out, and changes nobody else'
   var log = quiet + log_line(:b, 0, opening)
   for at in 1..=20_000 { log.add(log_line(:b, at, closing)) }
 
-  with_tool(() => {
+  with_tool(story_file, event_file, () => {
     allowed = run_command("story -", input: log)
     expect allowed.exit_code == 0 and allowed.stdout.starts_with("Floods: 2 visits\n")
 
@@ -129,7 +123,7 @@ test "a visit with more than 20,000 shifts is left out, and changes nobody else'
 
 test "--linger takes a time from 1s to 10m" with scenarios {
   (time, ms) = each(("1s", 1000), ("1500ms", 1500), ("90s", 90_000), ("10m", 600_000))
-  with_tool(() => {
+  with_tool(story_file, event_file, () => {
     printed = json.parse(run_command("story log --json --linger {time}").stdout)
     expect printed.at("activity_ms").entries().list().sum(entry => entry.value.int())
       == 100_000 + ms
@@ -137,7 +131,7 @@ test "--linger takes a time from 1s to 10m" with scenarios {
 }
 
 test "a --linger that isn't a time from 1s to 10m is refused by name" with scenarios {
-  with_tool(() => {
+  with_tool(story_file, event_file, () => {
     result =
       run_command("story log --linger {each("0s", "999ms", "600001ms", "-5s", "10", "x", "")}")
     expect result.exit_code == 2 and result.stdout == "" and result.stderr.contains("--linger")
@@ -146,7 +140,7 @@ test "a --linger that isn't a time from 1s to 10m is refused by name" with scena
 
 test "with --linger, both reports count the visits that were cut off, even if none was"
     with scenarios {
-  with_tool(() => {
+  with_tool(story_file, event_file, () => {
     expect run_command("story - --linger 5s", input: "")
       == CommandResult { stdout: "Floods: 0 visits\ncut off: 0 of 0 visits\n" }
     expect run_command("story log --linger 5s --visit a").stdout
@@ -164,7 +158,7 @@ test "with --linger, both reports count the visits that were cut off, even if no
 
 test "a damaged visit is still left out with --linger, and isn't counted as cut off"
     with scenarios {
-  with_tool(() => {
+  with_tool(story_file, event_file, () => {
     result = run_command("story - --linger 5s", input: event_file + log_line(:c, 0, `"show"`))
     expect result.exit_code == 1
     expect result.stdout == run_command("story log --linger 5s").stdout
@@ -174,7 +168,7 @@ test "a damaged visit is still left out with --linger, and isn't counted as cut 
 
 test "a reader can linger past the latest time that a log may give" with scenarios {
   log = log_line(:a, 10_000_000_000_000, `"open", "layout": "phone", "height": 800`)
-  with_tool(() => {
+  with_tool(story_file, event_file, () => {
     output = run_command("story - --linger 10m --visit a", input: log).stdout
     expect output.cut_text("TIMELINE\n").1 == """
           at     for  activity  on screen
@@ -197,8 +191,7 @@ const short_opening = `"open", "layout": "short", "height": 800`
 
 test "a block's figures in the text are of the visits that had it, or zero" with scenarios {
   log = event_file + log_line(:c, 0, short_opening) + log_line(:c, 1000, `"hide"`)
-  with_tool(() => {
-    scenarios.write_file("story", with_short_layout())
+  with_tool(with_short_layout(), event_file, () => {
     expect run_command("story log").stdout == overview
     expect run_command("story -", input: log).stdout.contains("""
       intro  text         13.0s       6.5s   50%      50%      0%            ##########----------
@@ -219,16 +212,14 @@ test "a block's figures in the text are of the visits that had it, or zero" with
 }
 
 test "an absent block's id can't send controls to the terminal" with scenarios {
-  with_tool(() => {
-    scenarios.write_file("story", with_short_layout().replace("intro", `in\u001bro`))
+  with_tool(with_short_layout().replace("intro", `in\u001bro`), event_file, () => {
     output = run_command("story -", input: log_line(:c, 0, short_opening)).stdout
     expect output.contains("ro: absent from") and not output.has(27)
   })
 }
 
 test "only a block that some layout lacks has an absent count in JSON" with scenarios {
-  with_tool(() => {
-    scenarios.write_file("story", with_short_layout())
+  with_tool(with_short_layout(), event_file, () => {
     printed = json.parse(run_command("story log --json").stdout)
     expect printed.at("blocks").items().map(block => block.at("absent").json())
       == ["0", "0", "null"]
@@ -243,18 +234,13 @@ test "shifts of an absent block aren't damage, but count toward the limit" with 
     log.add(log_line(:c, at, `"shift", "block": "chart", "height": 5`))
   }
 
-  with_tool(() => {
-    scenarios.write_file("story", with_short_layout())
+  with_tool(with_short_layout(), event_file, () => {
     expect run_command("story -", input: log).exit_code == exit_code
   })
 }
 
-fn refused(message: Str) -> CommandResult {
-  CommandResult { exit_code: 2, stderr: "scrollstory: {message}\n" }
-}
-
 test "input that can't be used gives no report" with scenarios {
-  with_tool(() => {
+  with_tool(story_file, event_file, () => {
     expect run_command("x log") == refused("x: no such file or folder")
     expect run_command("story x") == refused("x: no such file or folder")
     expect run_command("story -", input: event_file + "\{}") == refused("-:11: visit is needed")
@@ -264,7 +250,7 @@ test "input that can't be used gives no report" with scenarios {
 }
 
 test "one visit can be followed from start to end" with scenarios {
-  with_tool(() => {
+  with_tool(story_file, event_file, () => {
     output = run_command("story log --visit a").stdout
     expect output.starts_with("Floods: 1 visit\n")
     expect output.cut_text("TIMELINE\n").1 == """
@@ -283,7 +269,7 @@ test "one visit can be followed from start to end" with scenarios {
 }
 
 test "--json prints the overview's figures, and a visit's timeline" with scenarios {
-  with_tool(() => {
+  with_tool(story_file, event_file, () => {
     expect run_command("story log --json").stdout.words().list().join("")
       == """
         \{"title":"Floods","visits":2,"left_out":0,
@@ -304,7 +290,7 @@ test "--json prints the overview's figures, and a visit's timeline" with scenari
 test "the order of the log's lines doesn't change the report" (seed: u64) with scenarios {
   var lines = event_file.lines(), rng = random.new(seed)
   rng.shuffle(edit lines)
-  with_tool(() => {
+  with_tool(story_file, event_file, () => {
     expect run_command("story -", input: lines.join("\n")) == CommandResult { stdout: overview }
   })
 }
@@ -316,7 +302,7 @@ test "a damaged byte in either file never crashes the tool" (
 ) with scenarios {
   var damaged = copy (if is_in_story { story_file } else { event_file }).bytes
   damaged[Int(position) % damaged.size] = byte
-  with_tool(() => {
+  with_tool(story_file, event_file, () => {
     scenarios.write_file(if is_in_story { "story" } else { "log" }, damaged)
     result = run_command("story log")
     expect result.exit_code <= 2
@@ -326,7 +312,7 @@ test "a damaged byte in either file never crashes the tool" (
 }
 
 test "a reader that goes away ends the tool with 141" with scenarios {
-  with_tool(() => {
+  with_tool(story_file, event_file, () => {
     process = start_command("story log")
     process.close_output()
     expect process.wait_for_exit(1m) == 141
@@ -404,7 +390,7 @@ fn printed_totals(log: Str) -> Map<Text, Int> {
 }
 
 test "a mixed log's totals are the sums of each reader's alone" (steps: List<Step>) with scenarios {
-  with_tool(() => {
+  with_tool(story_file, event_file, () => {
     var sums = Map<Text, Int>()
     for reader in Reader.all {
       for name, number in printed_totals(log_of(steps, [reader])) {
@@ -417,7 +403,7 @@ test "a mixed log's totals are the sums of each reader's alone" (steps: List<Ste
 }
 
 test "both reports print the attention that a stopwatch allows" (steps: List<Step>) with scenarios {
-  with_tool(() => {
+  with_tool(story_file, event_file, () => {
     log = log_of(steps, Reader.all)
     totals = printed_totals(log)
     expect totals.all((_, number) => number >= 0)

@@ -1,17 +1,16 @@
 // Whole reports from the real main.
 import server/scenarios { CommandResult, run_command }
-import ./main
+import ./helpers/samples { river_json }
+import ./helpers/tool { refused, with_tool }
 
 fn expect_result(story: Str, log: Str, expected: CommandResult, options: Str = "") {
-  scenarios.run(main.main, autostart: false, files: [("story", story)], () => {
-    expect run_command("story - {options}", input: log) == expected
-  })
+  with_tool(story, log, () => { expect run_command("story log {options}") == expected })
 }
 
 // Spaces and line breaks don't count.
 fn expect_json(story: Str, log: Str, expected: Str, options: Str = "") {
-  scenarios.run(main.main, autostart: false, files: [("story", story)], () => {
-    result = run_command("story - --json {options}", input: log)
+  with_tool(story, log, () => {
+    result = run_command("story log --json {options}")
     expect result.exit_code == 0
     expect result.stdout.words().list().join("") == expected.words().list().join("")
   })
@@ -328,10 +327,9 @@ test "the text counts the visits that a block was absent from" with scenarios {
 
 test "an aside can't be beside a block that its layout lacks" with scenarios {
   story = with_rail.replace(`{"top": 800, "height": 800, "left": 0, "width": 700}`, "null")
-  expect_result(story, phone_and_wide, CommandResult {
-    exit_code: 2,
-    stderr: "scrollstory: story: layouts.wide.rail.beside must be a block of this layout that isn't an aside\n",
-  })
+  refusal =
+    refused("story: layouts.wide.rail.beside must be a block of this layout that isn't an aside")
+  expect_result(story, phone_and_wide, refusal)
 }
 
 const two_screens = """
@@ -528,18 +526,13 @@ test "lingering after a last scroll up makes a trip, and is in the timeline" wit
 }
 
 test "a reader can't linger for over ten minutes" with scenarios {
-  message = "scrollstory: --linger: must be from 1s to 10m (see --help)\n"
-  refusal = CommandResult { exit_code: 2, stderr: message }
+  refusal = refused("--linger: must be from 1s to 10m (see --help)")
   expect_result(two_screens, one_lost_hide, refusal, options: "--linger 11m")
 }
 
-const river_story: [u8] = embed "../examples/story.json"
-
-fn river() -> Text { river_story.utf8() else panic("the example is text") }
-
 test "regaining a screen that an earlier shift left isn't a trip, but going beyond it is"
     with scenarios {
-  story = river()
+  story = river_json()
   log = """
     \{"visit": "a", "at": 0, "type": "open", "layout": "phone", "height": 800, "y": 2900}
     \{"visit": "a", "at": 20000, "type": "shift", "block": "breach-photo", "height": 450}
@@ -600,7 +593,7 @@ fn with_words(story: Str, graphic: Str, words: Int) -> Text {
 
 test "cards over a wordy pinned map are read, and the map needs time for its own words"
     with scenarios {
-  story = with_words(river(), "flood-map", 150)
+  story = with_words(river_json(), "flood-map", 150)
   log = """
     \{"visit": "a", "at": 0, "type": "open", "layout": "phone", "height": 800, "y": 3240}
     \{"visit": "a", "at": 30000, "type": "scroll", "y": 3750}
@@ -652,7 +645,7 @@ test "cards over a wordy pinned map are read, and the map needs time for its own
 
 test "a pinned aside counts as 20 words at most, but an unpinned graphic keeps its own"
     with scenarios {
-  story = with_words(with_words(river(), "flood-map", 150), "rain-chart", 150)
+  story = with_words(with_words(river_json(), "flood-map", 150), "rain-chart", 150)
   log = """
     \{"visit": "a", "at": 0, "type": "open", "layout": "desktop", "height": 800, "y": 2120}
     \{"visit": "a", "at": 20000, "type": "hide"}
@@ -700,7 +693,7 @@ test "a pinned aside counts as 20 words at most, but an unpinned graphic keeps i
 
 test "going back for a card that was overshot isn't a trip, but for one that was read it is"
     with scenarios {
-  story = river()
+  story = river_json()
   log = """
     \{"visit": "a", "at": 0, "type": "open", "layout": "phone", "height": 800, "y": 3240}
     \{"visit": "a", "at": 10000, "type": "scroll", "y": 4450}
@@ -755,7 +748,7 @@ test "going back for a card that was overshot isn't a trip, but for one that was
 
 test "going back for an overshot card with fewer words than the map isn't a trip, in either layout"
     with scenarios {
-  story = river().replace(`"words": 30`, `"words": 10`)
+  story = river_json().replace(`"words": 30`, `"words": 10`)
   log = """
     \{"visit": "a", "at": 0, "type": "open", "layout": "phone", "height": 800, "y": 3240}
     \{"visit": "a", "at": 10000, "type": "scroll", "y": 4450}
@@ -808,7 +801,7 @@ test "going back for an overshot card with fewer words than the map isn't a trip
 }
 
 test "a paragraph was only read before if half of it was in view" with scenarios {
-  story = river()
+  story = river_json()
   log = """
     \{"visit": "a", "at": 0, "type": "open", "layout": "phone", "height": 800, "y": 1571}
     \{"visit": "a", "at": 30000, "type": "scroll", "y": 5910}

@@ -44,9 +44,11 @@ pub const story_json = """
 pub fn floods() -> Story { story.parse(story_json) }
 
 // The example that README.md runs.
-pub const river_story: [u8] = embed "../../examples/story.json"
+const river_file: [u8] = embed "../../examples/story.json"
 
-pub fn river() -> Story { story.parse(river_story) }
+pub fn river_json() -> Text { river_file.utf8() else panic("the example is text") }
+
+pub fn river() -> Story { story.parse(river_file) }
 
 // Layout "a" has an ad of 1,000 rows after p2 and another at the end. Layout "b" has neither.
 pub fn with_ads() -> Story {

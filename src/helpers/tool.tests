@@ -1,0 +1,12 @@
+// Runs the real main on a simulated machine.
+import server/scenarios { CommandResult }
+import ../main
+
+// Runs the scene where the files "story" and "log" have this text.
+pub fn with_tool(story: Str, log: Str, scene: fn()) {
+  scenarios.run(main.main, autostart: false, files: [("story", story), ("log", log)], scene)
+}
+
+pub fn refused(message: Str) -> CommandResult {
+  CommandResult { exit_code: 2, stderr: "scrollstory: {message}\n" }
+}
