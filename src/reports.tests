@@ -1,20 +1,8 @@
 // Whole reports from the real main.
-import server/scenarios { CommandResult, run_command }
+import server/scenarios { CommandResult }
+import ./helpers/figures { Report, Row, Scene, Sender, Times, expect_report }
 import ./helpers/samples { river_json }
-import ./helpers/tool { refused, with_tool }
-
-fn expect_result(story: Str, log: Str, expected: CommandResult, options: Str = "") {
-  with_tool(story, log, () => { expect run_command("story log {options}") == expected })
-}
-
-// Spaces and line breaks don't count.
-fn expect_json(story: Str, log: Str, expected: Str, options: Str = "") {
-  with_tool(story, log, () => {
-    result = run_command("story log --json {options}")
-    expect result.exit_code == 0
-    expect result.stdout.words().list().join("") == expected.words().list().join("")
-  })
-}
+import ./helpers/tool { expect_result, refused }
 
 test "a map that's pinned beside the text is read, and makes nothing jumped" with scenarios {
   story = """
@@ -43,25 +31,18 @@ test "a map that's pinned beside the text is read, and makes nothing jumped" wit
     \{"visit": "b", "at": 12000, "type": "scroll", "y": 800}
     \{"visit": "b", "at": 32000, "type": "hide"}
     """
-  expect_json(story, log, """
-    \{"title":"T","visits":2,"left_out":0,
-    "activity_ms":\{"reading":119000,"skimming":0,"looking_back":0,
-      "off_story":0,"idle":0,"hidden":0},
-    "blocks":[
-    \{"id":"intro","kind":"text","words":40,"attention_ms":24000,
-      "read":2,"skimmed":0,"jumped":0,"unreached":0,"trips_to":0},
-    \{"id":"s1","kind":"text","words":60,"attention_ms":30000,
-      "read":2,"skimmed":0,"jumped":0,"unreached":0,"trips_to":0},
-    \{"id":"s2","kind":"text","words":60,"attention_ms":15000,
-      "read":1,"skimmed":0,"jumped":0,"unreached":1,"trips_to":0},
-    \{"id":"s3","kind":"text","words":60,"attention_ms":15000,
-      "read":1,"skimmed":0,"jumped":0,"unreached":1,"trips_to":0},
-    \{"id":"map","kind":"graphic","words":20,"attention_ms":20000,
-      "read":2,"skimmed":0,"jumped":0,"unreached":0,"trips_to":0},
-    \{"id":"end","kind":"text","words":60,"attention_ms":15000,
-      "read":1,"skimmed":0,"jumped":0,"unreached":1,"trips_to":0}],
-    "senders":[]}
-    """)
+  expect_report(story, log, Report {
+    visits: 2,
+    activity_ms: Times { reading: 119_000 },
+    blocks: [
+      Row { id: "intro", ms: 24_000, read: 2 },
+      Row { id: "s1", ms: 30_000, read: 2 },
+      Row { id: "s2", ms: 15_000, read: 1, unreached: 1 },
+      Row { id: "s3", ms: 15_000, read: 1, unreached: 1 },
+      Row { id: "map", ms: 20_000, read: 2 },
+      Row { id: "end", ms: 15_000, read: 1, unreached: 1 },
+    ],
+  })
 }
 
 test "cards cover only the area that they overlap" with scenarios {
@@ -79,19 +60,15 @@ test "cards cover only the area that they overlap" with scenarios {
     \{"visit": "a", "at": 0, "type": "open", "layout": "wide", "height": 800, "y": 0}
     \{"visit": "a", "at": 20000, "type": "hide"}
     """
-  expect_json(story, log, """
-    \{"title":"T","visits":1,"left_out":0,
-    "activity_ms":\{"reading":20000,"skimming":0,"looking_back":0,
-      "off_story":0,"idle":0,"hidden":0},
-    "blocks":[
-    \{"id":"map","kind":"graphic","words":20,"attention_ms":6500,
-      "read":1,"skimmed":0,"jumped":0,"unreached":0,"trips_to":0},
-    \{"id":"c1","kind":"text","words":20,"attention_ms":7500,
-      "read":1,"skimmed":0,"jumped":0,"unreached":0,"trips_to":0},
-    \{"id":"c2","kind":"text","words":12,"attention_ms":6000,
-      "read":1,"skimmed":0,"jumped":0,"unreached":0,"trips_to":0}],
-    "senders":[]}
-    """)
+  expect_report(story, log, Report {
+    visits: 1,
+    activity_ms: Times { reading: 20_000 },
+    blocks: [
+      Row { id: "map", ms: 6500, read: 1 },
+      Row { id: "c1", ms: 7500, read: 1 },
+      Row { id: "c2", ms: 6000, read: 1 },
+    ],
+  })
 }
 
 test "an aside moves with its block, and moves nothing itself" with scenarios {
@@ -117,25 +94,18 @@ test "an aside moves with its block, and moves nothing itself" with scenarios {
     \{"visit": "a", "at": 36000, "type": "scroll", "y": 400}
     \{"visit": "a", "at": 43000, "type": "hide"}
     """
-  expect_json(story, log, """
-    \{"title":"T","visits":1,"left_out":0,
-    "activity_ms":\{"reading":43000,"skimming":0,"looking_back":0,
-      "off_story":0,"idle":0,"hidden":0},
-    "blocks":[
-    \{"id":"p1","kind":"text","words":50,"attention_ms":0,
-      "read":0,"skimmed":0,"jumped":1,"unreached":0,"trips_to":0},
-    \{"id":"ad","kind":"other","words":5,"attention_ms":0,
-      "read":0,"skimmed":0,"jumped":1,"unreached":0,"trips_to":0},
-    \{"id":"p2","kind":"text","words":50,"attention_ms":25000,
-      "read":1,"skimmed":0,"jumped":0,"unreached":0,"trips_to":0},
-    \{"id":"photo","kind":"graphic","words":20,"attention_ms":8000,
-      "read":1,"skimmed":0,"jumped":0,"unreached":0,"trips_to":0},
-    \{"id":"p3","kind":"text","words":50,"attention_ms":10000,
-      "read":1,"skimmed":0,"jumped":0,"unreached":0,"trips_to":0},
-    \{"id":"p4","kind":"text","words":50,"attention_ms":0,
-      "read":0,"skimmed":0,"jumped":0,"unreached":1,"trips_to":0}],
-    "senders":[]}
-    """)
+  expect_report(story, log, Report {
+    visits: 1,
+    activity_ms: Times { reading: 43_000 },
+    blocks: [
+      Row { id: "p1", jumped: 1 },
+      Row { id: "ad", jumped: 1 },
+      Row { id: "p2", ms: 25_000, read: 1 },
+      Row { id: "photo", ms: 8000, read: 1 },
+      Row { id: "p3", ms: 10_000, read: 1 },
+      Row { id: "p4", unreached: 1 },
+    ],
+  })
 }
 
 test "a map that came along isn't a trip's target, and a note isn't its origin" with scenarios {
@@ -166,27 +136,29 @@ test "a map that came along isn't a trip's target, and a note isn't its origin" 
     \{"visit": "b", "at": 26000, "type": "scroll", "y": 2400}
     \{"visit": "b", "at": 34000, "type": "hide"}
     """
-  expect_json(story, log, """
-    \{"title":"T","visits":2,"left_out":0,
-    "activity_ms":\{"reading":96000,"skimming":0,"looking_back":10000,
-      "off_story":0,"idle":0,"hidden":0},
-    "blocks":[
-    \{"id":"map","kind":"graphic","words":20,"attention_ms":19500,
-      "read":1,"skimmed":1,"jumped":0,"unreached":0,"trips_to":1},
-    \{"id":"s1","kind":"text","words":60,"attention_ms":18000,
-      "read":1,"skimmed":0,"jumped":1,"unreached":0,"trips_to":1},
-    \{"id":"s2","kind":"text","words":60,"attention_ms":19500,
-      "read":1,"skimmed":1,"jumped":0,"unreached":0,"trips_to":0},
-    \{"id":"s3","kind":"text","words":60,"attention_ms":21000,
-      "read":1,"skimmed":0,"jumped":1,"unreached":0,"trips_to":0},
-    \{"id":"note","kind":"text","words":20,"attention_ms":7000,
-      "read":1,"skimmed":0,"jumped":0,"unreached":1,"trips_to":0},
-    \{"id":"end","kind":"text","words":60,"attention_ms":21000,
-      "read":1,"skimmed":0,"jumped":0,"unreached":1,"trips_to":0}],
-    "senders":[
-    \{"paragraph":"s3","readers":1,"trips":1,"returned":1,"ms":4000,"targets":\{"s1":1}},
-    \{"paragraph":"end","readers":1,"trips":1,"returned":1,"ms":6000,"targets":\{"map":1}}]}
-    """)
+  expect_report(story, log, Report {
+    visits: 2,
+    activity_ms: Times { reading: 96_000, looking_back: 10_000 },
+    blocks: [
+      Row { id: "map", ms: 19_500, read: 1, skimmed: 1, trips_to: 1 },
+      Row { id: "s1", ms: 18_000, read: 1, jumped: 1, trips_to: 1 },
+      Row { id: "s2", ms: 19_500, read: 1, skimmed: 1 },
+      Row { id: "s3", ms: 21_000, read: 1, jumped: 1 },
+      Row { id: "note", ms: 7000, read: 1, unreached: 1 },
+      Row { id: "end", ms: 21_000, read: 1, unreached: 1 },
+    ],
+    senders: [
+      Sender { paragraph: "s3", readers: 1, trips: 1, returned: 1, ms: 4000, targets: [("s1", 1)] },
+      Sender {
+        paragraph: "end",
+        readers: 1,
+        trips: 1,
+        returned: 1,
+        ms: 6000,
+        targets: [("map", 1)],
+      },
+    ],
+  })
 }
 
 test "regaining a place in a layout with other asides and absent blocks isn't a trip"
@@ -222,27 +194,19 @@ test "regaining a place in a layout with other asides and absent blocks isn't a 
     \{"visit": "a", "at": 25000, "type": "scroll", "y": 1600}
     \{"visit": "a", "at": 45000, "type": "hide"}
     """
-  expect_json(story, log, """
-    \{"title":"T","visits":1,"left_out":0,
-    "activity_ms":\{"reading":45000,"skimming":0,"looking_back":0,
-      "off_story":0,"idle":0,"hidden":0},
-    "blocks":[
-    \{"id":"intro","kind":"text","words":40,"attention_ms":0,
-      "read":0,"skimmed":0,"jumped":1,"unreached":0,"trips_to":0},
-    \{"id":"banner","kind":"other","words":5,"attention_ms":0,
-      "read":0,"skimmed":0,"jumped":1,"unreached":0,"absent":0,"trips_to":0},
-    \{"id":"s1","kind":"text","words":60,"attention_ms":0,
-      "read":0,"skimmed":0,"jumped":1,"unreached":0,"trips_to":0},
-    \{"id":"s2","kind":"text","words":60,"attention_ms":35000,
-      "read":1,"skimmed":0,"jumped":0,"unreached":0,"trips_to":0},
-    \{"id":"s3","kind":"text","words":60,"attention_ms":3750,
-      "read":0,"skimmed":1,"jumped":0,"unreached":0,"trips_to":0},
-    \{"id":"map","kind":"graphic","words":20,"attention_ms":6250,
-      "read":1,"skimmed":0,"jumped":0,"unreached":0,"trips_to":0},
-    \{"id":"end","kind":"text","words":60,"attention_ms":0,
-      "read":0,"skimmed":0,"jumped":0,"unreached":1,"trips_to":0}],
-    "senders":[]}
-    """)
+  expect_report(story, log, Report {
+    visits: 1,
+    activity_ms: Times { reading: 45_000 },
+    blocks: [
+      Row { id: "intro", jumped: 1 },
+      Row { id: "banner", jumped: 1, absent: 0 },
+      Row { id: "s1", jumped: 1 },
+      Row { id: "s2", ms: 35_000, read: 1 },
+      Row { id: "s3", ms: 3750, skimmed: 1 },
+      Row { id: "map", ms: 6250, read: 1 },
+      Row { id: "end", unreached: 1 },
+    ],
+  })
 }
 
 const with_rail = """
@@ -281,21 +245,16 @@ test "JSON counts the visits that a block was absent from" with scenarios {
     \{"visit": "c", "at": 10000, "type": "resize", "height": 800, "layout": "wide"}
     \{"visit": "c", "at": 20000, "type": "hide"}
     """
-  expect_json(with_rail, log, """
-    \{"title":"T","visits":3,"left_out":0,
-    "activity_ms":\{"reading":140000,"skimming":0,"looking_back":0,
-      "off_story":0,"idle":0,"hidden":0},
-    "blocks":[
-    \{"id":"p1","kind":"text","words":60,"attention_ms":60000,
-      "read":3,"skimmed":0,"jumped":0,"unreached":0,"trips_to":0},
-    \{"id":"p2","kind":"text","words":60,"attention_ms":35000,
-      "read":2,"skimmed":0,"jumped":0,"unreached":1,"trips_to":0},
-    \{"id":"rail","kind":"other","words":20,"attention_ms":5000,
-      "read":1,"skimmed":0,"jumped":0,"unreached":1,"absent":1,"trips_to":0},
-    \{"id":"p3","kind":"text","words":60,"attention_ms":40000,
-      "read":2,"skimmed":0,"jumped":0,"unreached":1,"trips_to":0}],
-    "senders":[]}
-    """)
+  expect_report(with_rail, log, Report {
+    visits: 3,
+    activity_ms: Times { reading: 140_000 },
+    blocks: [
+      Row { id: "p1", ms: 60_000, read: 3 },
+      Row { id: "p2", ms: 35_000, read: 2, unreached: 1 },
+      Row { id: "rail", ms: 5000, read: 1, unreached: 1, absent: 1 },
+      Row { id: "p3", ms: 40_000, read: 2, unreached: 1 },
+    ],
+  })
 }
 
 test "the text counts the visits that a block was absent from" with scenarios {
@@ -351,34 +310,28 @@ const one_lost_hide = """
   """
 
 test "with --linger, a reader whose hide was lost reads the last paragraph" with scenarios {
-  report = """
-    \{"title":"T","visits":2,"left_out":0,"cut_off":1,
-    "activity_ms":\{"reading":64000,"skimming":0,"looking_back":0,
-      "off_story":0,"idle":0,"hidden":0},
-    "blocks":[
-    \{"id":"p1","kind":"text","words":60,"attention_ms":40000,
-      "read":2,"skimmed":0,"jumped":0,"unreached":0,"trips_to":0},
-    \{"id":"p2","kind":"text","words":60,"attention_ms":24000,
-      "read":2,"skimmed":0,"jumped":0,"unreached":0,"trips_to":0}],
-    "senders":[]}
-    """
-  expect_json(two_screens, one_lost_hide, report, options: "--linger 10s")
+  report = Report {
+    visits: 2,
+    cut_off: 1,
+    activity_ms: Times { reading: 64_000 },
+    blocks: [Row { id: "p1", ms: 40_000, read: 2 }, Row { id: "p2", ms: 24_000, read: 2 }],
+  }
+
+  expect_report(two_screens, one_lost_hide, report, options: "--linger 10s")
 }
 
 test "without --linger, a reader whose hide was lost never reaches the last paragraph"
     with scenarios {
-  report = """
-    \{"title":"T","visits":2,"left_out":0,
-    "activity_ms":\{"reading":54000,"skimming":0,"looking_back":0,
-      "off_story":0,"idle":0,"hidden":0},
-    "blocks":[
-    \{"id":"p1","kind":"text","words":60,"attention_ms":40000,
-      "read":2,"skimmed":0,"jumped":0,"unreached":0,"trips_to":0},
-    \{"id":"p2","kind":"text","words":60,"attention_ms":14000,
-      "read":1,"skimmed":0,"jumped":0,"unreached":1,"trips_to":0}],
-    "senders":[]}
-    """
-  expect_json(two_screens, one_lost_hide, report)
+  report = Report {
+    visits: 2,
+    activity_ms: Times { reading: 54_000 },
+    blocks: [
+      Row { id: "p1", ms: 40_000, read: 2 },
+      Row { id: "p2", ms: 14_000, read: 1, unreached: 1 },
+    ],
+  }
+
+  expect_report(two_screens, one_lost_hide, report)
 }
 
 test "the text's second line counts the visits that were cut off" with scenarios {
@@ -427,20 +380,18 @@ test "a visit lingers on the screen that its opening or its last shift left" wit
     \{"visit": "b", "at": 0, "type": "open", "layout": "phone", "height": 800, "y": 0}
     \{"visit": "b", "at": 4000, "type": "shift", "block": "photo", "height": 400}
     """
-  report = """
-    \{"title":"T","visits":2,"left_out":0,"cut_off":2,
-    "activity_ms":\{"reading":36000,"skimming":0,"looking_back":0,
-      "off_story":0,"idle":0,"hidden":0},
-    "blocks":[
-    \{"id":"p1","kind":"text","words":60,"attention_ms":22000,
-      "read":2,"skimmed":0,"jumped":0,"unreached":0,"trips_to":0},
-    \{"id":"photo","kind":"graphic","words":20,"attention_ms":4000,
-      "read":1,"skimmed":0,"jumped":1,"unreached":0,"trips_to":0},
-    \{"id":"p2","kind":"text","words":60,"attention_ms":10000,
-      "read":1,"skimmed":1,"jumped":0,"unreached":0,"trips_to":0}],
-    "senders":[]}
-    """
-  expect_json(story, log, report, options: "--linger 16s")
+  report = Report {
+    visits: 2,
+    cut_off: 2,
+    activity_ms: Times { reading: 36_000 },
+    blocks: [
+      Row { id: "p1", ms: 22_000, read: 2 },
+      Row { id: "photo", ms: 4000, read: 1, jumped: 1 },
+      Row { id: "p2", ms: 10_000, read: 1, skimmed: 1 },
+    ],
+  }
+
+  expect_report(story, log, report, options: "--linger 16s")
 }
 
 test "whether a visit is cut off goes by time, and not by the log's order" with scenarios {
@@ -452,18 +403,17 @@ test "whether a visit is cut off goes by time, and not by the log's order" with 
     \{"visit": "b", "at": 35000, "type": "hide"}
     \{"visit": "b", "at": 20000, "type": "scroll", "y": 800}
     """
-  report = """
-    \{"title":"T","visits":2,"left_out":0,"cut_off":1,
-    "activity_ms":\{"reading":55000,"skimming":0,"looking_back":0,
-      "off_story":0,"idle":0,"hidden":20000},
-    "blocks":[
-    \{"id":"p1","kind":"text","words":60,"attention_ms":40000,
-      "read":2,"skimmed":0,"jumped":0,"unreached":0,"trips_to":0},
-    \{"id":"p2","kind":"text","words":60,"attention_ms":15000,
-      "read":1,"skimmed":0,"jumped":0,"unreached":1,"trips_to":0}],
-    "senders":[]}
-    """
-  expect_json(two_screens, log, report, options: "--linger 10s")
+  report = Report {
+    visits: 2,
+    cut_off: 1,
+    activity_ms: Times { reading: 55_000, hidden: 20_000 },
+    blocks: [
+      Row { id: "p1", ms: 40_000, read: 2 },
+      Row { id: "p2", ms: 15_000, read: 1, unreached: 1 },
+    ],
+  }
+
+  expect_report(two_screens, log, report, options: "--linger 10s")
 }
 
 test "a reader can go idle while they linger" with scenarios {
@@ -472,18 +422,14 @@ test "a reader can go idle while they linger" with scenarios {
     \{"visit": "a", "at": 20000, "type": "scroll", "y": 800}
     \{"visit": "a", "at": 40000, "type": "resize", "height": 800}
     """
-  report = """
-    \{"title":"T","visits":1,"left_out":0,"cut_off":1,
-    "activity_ms":\{"reading":45000,"skimming":0,"looking_back":0,
-      "off_story":0,"idle":5000,"hidden":0},
-    "blocks":[
-    \{"id":"p1","kind":"text","words":60,"attention_ms":20000,
-      "read":1,"skimmed":0,"jumped":0,"unreached":0,"trips_to":0},
-    \{"id":"p2","kind":"text","words":60,"attention_ms":25000,
-      "read":1,"skimmed":0,"jumped":0,"unreached":0,"trips_to":0}],
-    "senders":[]}
-    """
-  expect_json(two_screens, log, report, options: "--linger 10s --idle 25s")
+  report = Report {
+    visits: 1,
+    cut_off: 1,
+    activity_ms: Times { reading: 45_000, idle: 5000 },
+    blocks: [Row { id: "p1", ms: 20_000, read: 1 }, Row { id: "p2", ms: 25_000, read: 1 }],
+  }
+
+  expect_report(two_screens, log, report, options: "--linger 10s --idle 25s")
 }
 
 test "lingering after a last scroll up makes a trip, and is in the timeline" with scenarios {
@@ -503,26 +449,27 @@ test "lingering after a last scroll up makes a trip, and is in the timeline" wit
     \{"visit": "a", "at": 25000, "type": "scroll", "y": 1600}
     \{"visit": "a", "at": 45000, "type": "scroll", "y": 0}
     """
-  report = """
-    \{"title":"T","visits":1,"left_out":0,"cut_off":1,
-    "activity_ms":\{"reading":45000,"skimming":0,"looking_back":10000,
-      "off_story":0,"idle":0,"hidden":0},
-    "blocks":[
-    \{"id":"chart","kind":"graphic","words":20,"attention_ms":15000,
-      "read":1,"skimmed":0,"jumped":0,"unreached":0,"trips_to":1},
-    \{"id":"p1","kind":"text","words":60,"attention_ms":20000,
-      "read":1,"skimmed":0,"jumped":0,"unreached":0,"trips_to":0},
-    \{"id":"p2","kind":"text","words":60,"attention_ms":20000,
-      "read":1,"skimmed":0,"jumped":0,"unreached":0,"trips_to":0}],
-    "senders":[\{"paragraph":"p2","readers":1,"trips":1,"returned":0,"ms":10000,
-      "targets":\{"chart":1}}],
-    "timeline":[
-    \{"at_ms":0,"ms":5000,"activity":"reading","blocks":["chart"]},
-    \{"at_ms":5000,"ms":20000,"activity":"reading","blocks":["p1"]},
-    \{"at_ms":25000,"ms":20000,"activity":"reading","blocks":["p2"]},
-    \{"at_ms":45000,"ms":10000,"activity":"looking_back","blocks":["chart"]}]}
-    """
-  expect_json(story, log, report, options: "--linger 10s --visit a")
+  report = Report {
+    visits: 1,
+    cut_off: 1,
+    activity_ms: Times { reading: 45_000, looking_back: 10_000 },
+    blocks: [
+      Row { id: "chart", ms: 15_000, read: 1, trips_to: 1 },
+      Row { id: "p1", ms: 20_000, read: 1 },
+      Row { id: "p2", ms: 20_000, read: 1 },
+    ],
+    senders: [
+      Sender { paragraph: "p2", readers: 1, trips: 1, ms: 10_000, targets: [("chart", 1)] },
+    ],
+    timeline: [
+      Scene { at_ms: 0, ms: 5000, activity: "reading", blocks: ["chart"] },
+      Scene { at_ms: 5000, ms: 20_000, activity: "reading", blocks: ["p1"] },
+      Scene { at_ms: 25_000, ms: 20_000, activity: "reading", blocks: ["p2"] },
+      Scene { at_ms: 45_000, ms: 10_000, activity: "looking_back", blocks: ["chart"] },
+    ],
+  }
+
+  expect_report(story, log, report, options: "--linger 10s --visit a")
 }
 
 test "a reader can't linger for over ten minutes" with scenarios {
@@ -546,44 +493,28 @@ test "regaining a screen that an earlier shift left isn't a trip, but going beyo
     \{"visit": "b", "at": 53000, "type": "scroll", "y": 3050}
     \{"visit": "b", "at": 70000, "type": "hide"}
     """
-  expect_json(story, log, """
-    \{"title":"The Night the River Rose","visits":2,"left_out":0,
-    "activity_ms":\{"reading":132000,"skimming":0,"looking_back":8000,
-      "off_story":0,"idle":0,"hidden":0},
-    "blocks":[
-    \{"id":"headline","kind":"text","words":25,"attention_ms":0,
-      "read":0,"skimmed":0,"jumped":2,"unreached":0,"trips_to":0},
-    \{"id":"lede","kind":"text","words":70,"attention_ms":0,
-      "read":0,"skimmed":0,"jumped":2,"unreached":0,"trips_to":0},
-    \{"id":"river","kind":"text","words":60,"attention_ms":0,
-      "read":0,"skimmed":0,"jumped":2,"unreached":0,"trips_to":0},
-    \{"id":"rain-chart","kind":"graphic","words":20,"attention_ms":2527,
-      "read":1,"skimmed":0,"jumped":1,"unreached":0,"trips_to":1},
-    \{"id":"records","kind":"text","words":65,"attention_ms":5473,
-      "read":0,"skimmed":1,"jumped":1,"unreached":0,"trips_to":0},
-    \{"id":"ad","kind":"other","words":5,"attention_ms":0,
-      "read":0,"skimmed":0,"jumped":2,"unreached":0,"trips_to":0},
-    \{"id":"levees","kind":"text","words":80,"attention_ms":0,
-      "read":0,"skimmed":0,"jumped":2,"unreached":0,"trips_to":0},
-    \{"id":"breach-photo","kind":"graphic","words":20,"attention_ms":18201,
-      "read":2,"skimmed":0,"jumped":0,"unreached":0,"trips_to":0},
-    \{"id":"that-night","kind":"text","words":55,"attention_ms":103173,
-      "read":2,"skimmed":0,"jumped":0,"unreached":0,"trips_to":0},
-    \{"id":"flood-map","kind":"graphic","words":20,"attention_ms":10626,
-      "read":0,"skimmed":2,"jumped":0,"unreached":0,"trips_to":0},
-    \{"id":"map-monday","kind":"text","words":30,"attention_ms":0,
-      "read":0,"skimmed":0,"jumped":0,"unreached":2,"trips_to":0},
-    \{"id":"map-tuesday","kind":"text","words":35,"attention_ms":0,
-      "read":0,"skimmed":0,"jumped":0,"unreached":2,"trips_to":0},
-    \{"id":"compared","kind":"text","words":70,"attention_ms":0,
-      "read":0,"skimmed":0,"jumped":0,"unreached":2,"trips_to":0},
-    \{"id":"costs","kind":"text","words":60,"attention_ms":0,
-      "read":0,"skimmed":0,"jumped":0,"unreached":2,"trips_to":0},
-    \{"id":"ending","kind":"text","words":50,"attention_ms":0,
-      "read":0,"skimmed":0,"jumped":0,"unreached":2,"trips_to":0}],
-    "senders":[\{"paragraph":"that-night","readers":1,"trips":1,"returned":1,"ms":8000,
-      "targets":\{"rain-chart":1}}]}
-    """)
+  expect_report(story, log, Report {
+    visits: 2,
+    activity_ms: Times { reading: 132_000, looking_back: 8000 },
+    blocks: [
+      Row { id: "rain-chart", ms: 2527, read: 1, jumped: 1, trips_to: 1 },
+      Row { id: "records", ms: 5473, skimmed: 1, jumped: 1 },
+      Row { id: "breach-photo", ms: 18_201, read: 2 },
+      Row { id: "that-night", ms: 103_173, read: 2 },
+      Row { id: "flood-map", ms: 10_626, skimmed: 2 },
+    ],
+    furthest: ["flood-map", "flood-map"],
+    senders: [
+      Sender {
+        paragraph: "that-night",
+        readers: 1,
+        trips: 1,
+        returned: 1,
+        ms: 8000,
+        targets: [("rain-chart", 1)],
+      },
+    ],
+  })
 }
 
 fn with_words(story: Str, graphic: Str, words: Int) -> Text {
@@ -604,43 +535,16 @@ test "cards over a wordy pinned map are read, and the map needs time for its own
     \{"visit": "b", "at": 15000, "type": "scroll", "y": 4450}
     \{"visit": "b", "at": 27000, "type": "hide"}
     """
-  expect_json(story, log, """
-    \{"title":"The Night the River Rose","visits":2,"left_out":0,
-    "activity_ms":\{"reading":81000,"skimming":0,"looking_back":0,
-      "off_story":0,"idle":0,"hidden":0},
-    "blocks":[
-    \{"id":"headline","kind":"text","words":25,"attention_ms":0,
-      "read":0,"skimmed":0,"jumped":2,"unreached":0,"trips_to":0},
-    \{"id":"lede","kind":"text","words":70,"attention_ms":0,
-      "read":0,"skimmed":0,"jumped":2,"unreached":0,"trips_to":0},
-    \{"id":"river","kind":"text","words":60,"attention_ms":0,
-      "read":0,"skimmed":0,"jumped":2,"unreached":0,"trips_to":0},
-    \{"id":"rain-chart","kind":"graphic","words":20,"attention_ms":0,
-      "read":0,"skimmed":0,"jumped":2,"unreached":0,"trips_to":0},
-    \{"id":"records","kind":"text","words":65,"attention_ms":0,
-      "read":0,"skimmed":0,"jumped":2,"unreached":0,"trips_to":0},
-    \{"id":"ad","kind":"other","words":5,"attention_ms":0,
-      "read":0,"skimmed":0,"jumped":2,"unreached":0,"trips_to":0},
-    \{"id":"levees","kind":"text","words":80,"attention_ms":0,
-      "read":0,"skimmed":0,"jumped":2,"unreached":0,"trips_to":0},
-    \{"id":"breach-photo","kind":"graphic","words":20,"attention_ms":0,
-      "read":0,"skimmed":0,"jumped":2,"unreached":0,"trips_to":0},
-    \{"id":"that-night","kind":"text","words":55,"attention_ms":0,
-      "read":0,"skimmed":0,"jumped":2,"unreached":0,"trips_to":0},
-    \{"id":"flood-map","kind":"graphic","words":150,"attention_ms":48292,
-      "read":1,"skimmed":1,"jumped":0,"unreached":0,"trips_to":0},
-    \{"id":"map-monday","kind":"text","words":30,"attention_ms":15824,
-      "read":2,"skimmed":0,"jumped":0,"unreached":0,"trips_to":0},
-    \{"id":"map-tuesday","kind":"text","words":35,"attention_ms":16884,
-      "read":2,"skimmed":0,"jumped":0,"unreached":0,"trips_to":0},
-    \{"id":"compared","kind":"text","words":70,"attention_ms":0,
-      "read":0,"skimmed":0,"jumped":0,"unreached":2,"trips_to":0},
-    \{"id":"costs","kind":"text","words":60,"attention_ms":0,
-      "read":0,"skimmed":0,"jumped":0,"unreached":2,"trips_to":0},
-    \{"id":"ending","kind":"text","words":50,"attention_ms":0,
-      "read":0,"skimmed":0,"jumped":0,"unreached":2,"trips_to":0}],
-    "senders":[]}
-    """)
+  expect_report(story, log, Report {
+    visits: 2,
+    activity_ms: Times { reading: 81_000 },
+    blocks: [
+      Row { id: "flood-map", ms: 48_292, read: 1, skimmed: 1 },
+      Row { id: "map-monday", ms: 15_824, read: 2 },
+      Row { id: "map-tuesday", ms: 16_884, read: 2 },
+    ],
+    furthest: ["map-tuesday", "map-tuesday"],
+  })
 }
 
 test "a pinned aside counts as 20 words at most, but an unpinned graphic keeps its own"
@@ -652,43 +556,17 @@ test "a pinned aside counts as 20 words at most, but an unpinned graphic keeps i
     \{"visit": "b", "at": 0, "type": "open", "layout": "phone", "height": 800, "y": 1230}
     \{"visit": "b", "at": 35500, "type": "hide"}
     """
-  expect_json(story, log, """
-    \{"title":"The Night the River Rose","visits":2,"left_out":0,
-    "activity_ms":\{"reading":55500,"skimming":0,"looking_back":0,
-      "off_story":0,"idle":0,"hidden":0},
-    "blocks":[
-    \{"id":"headline","kind":"text","words":25,"attention_ms":0,
-      "read":0,"skimmed":0,"jumped":2,"unreached":0,"trips_to":0},
-    \{"id":"lede","kind":"text","words":70,"attention_ms":0,
-      "read":0,"skimmed":0,"jumped":2,"unreached":0,"trips_to":0},
-    \{"id":"river","kind":"text","words":60,"attention_ms":0,
-      "read":0,"skimmed":0,"jumped":2,"unreached":0,"trips_to":0},
-    \{"id":"rain-chart","kind":"graphic","words":150,"attention_ms":22500,
-      "read":1,"skimmed":0,"jumped":1,"unreached":0,"trips_to":0},
-    \{"id":"records","kind":"text","words":65,"attention_ms":13000,
-      "read":1,"skimmed":0,"jumped":1,"unreached":0,"trips_to":0},
-    \{"id":"ad","kind":"other","words":5,"attention_ms":0,
-      "read":0,"skimmed":0,"jumped":1,"unreached":1,"trips_to":0},
-    \{"id":"levees","kind":"text","words":80,"attention_ms":0,
-      "read":0,"skimmed":0,"jumped":1,"unreached":1,"trips_to":0},
-    \{"id":"breach-photo","kind":"graphic","words":20,"attention_ms":0,
-      "read":0,"skimmed":0,"jumped":1,"unreached":1,"trips_to":0},
-    \{"id":"that-night","kind":"text","words":55,"attention_ms":0,
-      "read":0,"skimmed":0,"jumped":1,"unreached":1,"trips_to":0},
-    \{"id":"flood-map","kind":"graphic","words":150,"attention_ms":8000,
-      "read":0,"skimmed":1,"jumped":0,"unreached":1,"trips_to":0},
-    \{"id":"map-monday","kind":"text","words":30,"attention_ms":12000,
-      "read":1,"skimmed":0,"jumped":0,"unreached":1,"trips_to":0},
-    \{"id":"map-tuesday","kind":"text","words":35,"attention_ms":0,
-      "read":0,"skimmed":0,"jumped":0,"unreached":2,"trips_to":0},
-    \{"id":"compared","kind":"text","words":70,"attention_ms":0,
-      "read":0,"skimmed":0,"jumped":0,"unreached":2,"trips_to":0},
-    \{"id":"costs","kind":"text","words":60,"attention_ms":0,
-      "read":0,"skimmed":0,"jumped":0,"unreached":2,"trips_to":0},
-    \{"id":"ending","kind":"text","words":50,"attention_ms":0,
-      "read":0,"skimmed":0,"jumped":0,"unreached":2,"trips_to":0}],
-    "senders":[]}
-    """)
+  expect_report(story, log, Report {
+    visits: 2,
+    activity_ms: Times { reading: 55_500 },
+    blocks: [
+      Row { id: "rain-chart", ms: 22_500, read: 1, jumped: 1 },
+      Row { id: "records", ms: 13_000, read: 1, jumped: 1 },
+      Row { id: "flood-map", ms: 8000, skimmed: 1, unreached: 1 },
+      Row { id: "map-monday", ms: 12_000, read: 1, unreached: 1 },
+    ],
+    furthest: ["map-monday", "records"],
+  })
 }
 
 test "going back for a card that was overshot isn't a trip, but for one that was read it is"
@@ -706,44 +584,26 @@ test "going back for a card that was overshot isn't a trip, but for one that was
     \{"visit": "b", "at": 32000, "type": "scroll", "y": 4450}
     \{"visit": "b", "at": 44000, "type": "hide"}
     """
-  expect_json(story, log, """
-    \{"title":"The Night the River Rose","visits":2,"left_out":0,
-    "activity_ms":\{"reading":76000,"skimming":0,"looking_back":8000,
-      "off_story":0,"idle":0,"hidden":0},
-    "blocks":[
-    \{"id":"headline","kind":"text","words":25,"attention_ms":0,
-      "read":0,"skimmed":0,"jumped":2,"unreached":0,"trips_to":0},
-    \{"id":"lede","kind":"text","words":70,"attention_ms":0,
-      "read":0,"skimmed":0,"jumped":2,"unreached":0,"trips_to":0},
-    \{"id":"river","kind":"text","words":60,"attention_ms":0,
-      "read":0,"skimmed":0,"jumped":2,"unreached":0,"trips_to":0},
-    \{"id":"rain-chart","kind":"graphic","words":20,"attention_ms":0,
-      "read":0,"skimmed":0,"jumped":2,"unreached":0,"trips_to":0},
-    \{"id":"records","kind":"text","words":65,"attention_ms":0,
-      "read":0,"skimmed":0,"jumped":2,"unreached":0,"trips_to":0},
-    \{"id":"ad","kind":"other","words":5,"attention_ms":0,
-      "read":0,"skimmed":0,"jumped":2,"unreached":0,"trips_to":0},
-    \{"id":"levees","kind":"text","words":80,"attention_ms":0,
-      "read":0,"skimmed":0,"jumped":2,"unreached":0,"trips_to":0},
-    \{"id":"breach-photo","kind":"graphic","words":20,"attention_ms":0,
-      "read":0,"skimmed":0,"jumped":2,"unreached":0,"trips_to":0},
-    \{"id":"that-night","kind":"text","words":55,"attention_ms":0,
-      "read":0,"skimmed":0,"jumped":2,"unreached":0,"trips_to":0},
-    \{"id":"flood-map","kind":"graphic","words":20,"attention_ms":33420,
-      "read":2,"skimmed":0,"jumped":0,"unreached":0,"trips_to":1},
-    \{"id":"map-monday","kind":"text","words":30,"attention_ms":22089,
-      "read":2,"skimmed":0,"jumped":0,"unreached":0,"trips_to":0},
-    \{"id":"map-tuesday","kind":"text","words":35,"attention_ms":28491,
-      "read":2,"skimmed":0,"jumped":0,"unreached":0,"trips_to":0},
-    \{"id":"compared","kind":"text","words":70,"attention_ms":0,
-      "read":0,"skimmed":0,"jumped":0,"unreached":2,"trips_to":0},
-    \{"id":"costs","kind":"text","words":60,"attention_ms":0,
-      "read":0,"skimmed":0,"jumped":0,"unreached":2,"trips_to":0},
-    \{"id":"ending","kind":"text","words":50,"attention_ms":0,
-      "read":0,"skimmed":0,"jumped":0,"unreached":2,"trips_to":0}],
-    "senders":[\{"paragraph":"map-tuesday","readers":1,"trips":1,"returned":1,"ms":8000,
-      "targets":\{"flood-map":1}}]}
-    """)
+  expect_report(story, log, Report {
+    visits: 2,
+    activity_ms: Times { reading: 76_000, looking_back: 8000 },
+    blocks: [
+      Row { id: "flood-map", ms: 33_420, read: 2, trips_to: 1 },
+      Row { id: "map-monday", ms: 22_089, read: 2 },
+      Row { id: "map-tuesday", ms: 28_491, read: 2 },
+    ],
+    furthest: ["map-tuesday", "map-tuesday"],
+    senders: [
+      Sender {
+        paragraph: "map-tuesday",
+        readers: 1,
+        trips: 1,
+        returned: 1,
+        ms: 8000,
+        targets: [("flood-map", 1)],
+      },
+    ],
+  })
 }
 
 test "going back for an overshot card with fewer words than the map isn't a trip, in either layout"
@@ -761,43 +621,19 @@ test "going back for an overshot card with fewer words than the map isn't a trip
     \{"visit": "b", "at": 35000, "type": "scroll", "y": 3000}
     \{"visit": "b", "at": 50000, "type": "hide"}
     """
-  expect_json(story, log, """
-    \{"title":"The Night the River Rose","visits":2,"left_out":0,
-    "activity_ms":\{"reading":90000,"skimming":0,"looking_back":0,
-      "off_story":0,"idle":0,"hidden":0},
-    "blocks":[
-    \{"id":"headline","kind":"text","words":25,"attention_ms":0,
-      "read":0,"skimmed":0,"jumped":2,"unreached":0,"trips_to":0},
-    \{"id":"lede","kind":"text","words":70,"attention_ms":0,
-      "read":0,"skimmed":0,"jumped":2,"unreached":0,"trips_to":0},
-    \{"id":"river","kind":"text","words":60,"attention_ms":0,
-      "read":0,"skimmed":0,"jumped":2,"unreached":0,"trips_to":0},
-    \{"id":"rain-chart","kind":"graphic","words":20,"attention_ms":0,
-      "read":0,"skimmed":0,"jumped":2,"unreached":0,"trips_to":0},
-    \{"id":"records","kind":"text","words":65,"attention_ms":0,
-      "read":0,"skimmed":0,"jumped":2,"unreached":0,"trips_to":0},
-    \{"id":"ad","kind":"other","words":5,"attention_ms":555,
-      "read":1,"skimmed":0,"jumped":1,"unreached":0,"trips_to":0},
-    \{"id":"levees","kind":"text","words":80,"attention_ms":11355,
-      "read":1,"skimmed":0,"jumped":1,"unreached":0,"trips_to":0},
-    \{"id":"breach-photo","kind":"graphic","words":20,"attention_ms":0,
-      "read":0,"skimmed":0,"jumped":2,"unreached":0,"trips_to":0},
-    \{"id":"that-night","kind":"text","words":55,"attention_ms":7806,
-      "read":1,"skimmed":0,"jumped":1,"unreached":0,"trips_to":0},
-    \{"id":"flood-map","kind":"graphic","words":20,"attention_ms":38231,
-      "read":2,"skimmed":0,"jumped":0,"unreached":0,"trips_to":0},
-    \{"id":"map-monday","kind":"text","words":10,"attention_ms":9628,
-      "read":2,"skimmed":0,"jumped":0,"unreached":0,"trips_to":0},
-    \{"id":"map-tuesday","kind":"text","words":35,"attention_ms":22425,
-      "read":2,"skimmed":0,"jumped":0,"unreached":0,"trips_to":0},
-    \{"id":"compared","kind":"text","words":70,"attention_ms":0,
-      "read":0,"skimmed":0,"jumped":0,"unreached":2,"trips_to":0},
-    \{"id":"costs","kind":"text","words":60,"attention_ms":0,
-      "read":0,"skimmed":0,"jumped":0,"unreached":2,"trips_to":0},
-    \{"id":"ending","kind":"text","words":50,"attention_ms":0,
-      "read":0,"skimmed":0,"jumped":0,"unreached":2,"trips_to":0}],
-    "senders":[]}
-    """)
+  expect_report(story, log, Report {
+    visits: 2,
+    activity_ms: Times { reading: 90_000 },
+    blocks: [
+      Row { id: "ad", ms: 555, read: 1, jumped: 1 },
+      Row { id: "levees", ms: 11_355, read: 1, jumped: 1 },
+      Row { id: "that-night", ms: 7806, read: 1, jumped: 1 },
+      Row { id: "flood-map", ms: 38_231, read: 2 },
+      Row { id: "map-monday", ms: 9628, read: 2 },
+      Row { id: "map-tuesday", ms: 22_425, read: 2 },
+    ],
+    furthest: ["map-tuesday", "map-tuesday"],
+  })
 }
 
 test "a paragraph was only read before if half of it was in view" with scenarios {
@@ -816,44 +652,24 @@ test "a paragraph was only read before if half of it was in view" with scenarios
     \{"visit": "c", "at": 33000, "type": "scroll", "y": 2370}
     \{"visit": "c", "at": 63000, "type": "hide"}
     """
-  expect_json(story, log, """
-    \{"title":"The Night the River Rose","visits":3,"left_out":0,
-    "activity_ms":\{"reading":150000,"skimming":9000,"looking_back":30000,
-      "off_story":0,"idle":0,"hidden":0},
-    "blocks":[
-    \{"id":"headline","kind":"text","words":25,"attention_ms":0,
-      "read":0,"skimmed":0,"jumped":3,"unreached":0,"trips_to":0},
-    \{"id":"lede","kind":"text","words":70,"attention_ms":0,
-      "read":0,"skimmed":0,"jumped":3,"unreached":0,"trips_to":0},
-    \{"id":"river","kind":"text","words":60,"attention_ms":0,
-      "read":0,"skimmed":0,"jumped":3,"unreached":0,"trips_to":0},
-    \{"id":"rain-chart","kind":"graphic","words":20,"attention_ms":784,
-      "read":0,"skimmed":1,"jumped":2,"unreached":0,"trips_to":0},
-    \{"id":"records","kind":"text","words":65,"attention_ms":54063,
-      "read":1,"skimmed":2,"jumped":0,"unreached":0,"trips_to":0},
-    \{"id":"ad","kind":"other","words":5,"attention_ms":5756,
-      "read":3,"skimmed":0,"jumped":0,"unreached":0,"trips_to":0},
-    \{"id":"levees","kind":"text","words":80,"attention_ms":86238,
-      "read":3,"skimmed":0,"jumped":0,"unreached":0,"trips_to":1},
-    \{"id":"breach-photo","kind":"graphic","words":20,"attention_ms":0,
-      "read":0,"skimmed":0,"jumped":3,"unreached":0,"trips_to":0},
-    \{"id":"that-night","kind":"text","words":55,"attention_ms":33159,
-      "read":3,"skimmed":0,"jumped":0,"unreached":0,"trips_to":0},
-    \{"id":"flood-map","kind":"graphic","words":20,"attention_ms":0,
-      "read":0,"skimmed":0,"jumped":3,"unreached":0,"trips_to":0},
-    \{"id":"map-monday","kind":"text","words":30,"attention_ms":0,
-      "read":0,"skimmed":0,"jumped":3,"unreached":0,"trips_to":0},
-    \{"id":"map-tuesday","kind":"text","words":35,"attention_ms":0,
-      "read":0,"skimmed":0,"jumped":3,"unreached":0,"trips_to":0},
-    \{"id":"compared","kind":"text","words":70,"attention_ms":1185,
-      "read":0,"skimmed":3,"jumped":0,"unreached":0,"trips_to":0},
-    \{"id":"costs","kind":"text","words":60,"attention_ms":4263,
-      "read":0,"skimmed":3,"jumped":0,"unreached":0,"trips_to":0},
-    \{"id":"ending","kind":"text","words":50,"attention_ms":3552,
-      "read":0,"skimmed":3,"jumped":0,"unreached":0,"trips_to":0}],
-    "senders":[\{"paragraph":"costs","readers":1,"trips":1,"returned":0,"ms":30000,
-      "targets":\{"levees":1}}]}
-    """)
+  expect_report(story, log, Report {
+    visits: 3,
+    activity_ms: Times { reading: 150_000, skimming: 9000, looking_back: 30_000 },
+    blocks: [
+      Row { id: "rain-chart", ms: 784, skimmed: 1, jumped: 2 },
+      Row { id: "records", ms: 54_063, read: 1, skimmed: 2 },
+      Row { id: "ad", ms: 5756, read: 3 },
+      Row { id: "levees", ms: 86_238, read: 3, trips_to: 1 },
+      Row { id: "that-night", ms: 33_159, read: 3 },
+      Row { id: "compared", ms: 1185, skimmed: 3 },
+      Row { id: "costs", ms: 4263, skimmed: 3 },
+      Row { id: "ending", ms: 3552, skimmed: 3 },
+    ],
+    furthest: ["ending", "ending", "ending"],
+    senders: [
+      Sender { paragraph: "costs", readers: 1, trips: 1, ms: 30_000, targets: [("levees", 1)] },
+    ],
+  })
 }
 
 test "regaining a place in the last block isn't a trip, but going beyond it is" with scenarios {
@@ -877,16 +693,15 @@ test "regaining a place in the last block isn't a trip, but going beyond it is" 
     \{"visit": "b", "at": 48000, "type": "scroll", "y": 1400}
     \{"visit": "b", "at": 70000, "type": "hide"}
     """
-  expect_json(story, log, """
-    \{"title":"T","visits":2,"left_out":0,
-    "activity_ms":\{"reading":129000,"skimming":0,"looking_back":5000,
-      "off_story":6000,"idle":0,"hidden":0},
-    "blocks":[
-    \{"id":"p1","kind":"text","words":60,"attention_ms":30000,
-      "read":2,"skimmed":0,"jumped":0,"unreached":0,"trips_to":0},
-    \{"id":"p2","kind":"text","words":600,"attention_ms":104000,
-      "read":0,"skimmed":2,"jumped":0,"unreached":0,"trips_to":1}],
-    "senders":[\{"paragraph":"p2","readers":1,"trips":1,"returned":1,"ms":5000,
-      "targets":\{"p2":1}}]}
-    """)
+  expect_report(story, log, Report {
+    visits: 2,
+    activity_ms: Times { reading: 129_000, looking_back: 5000, off_story: 6000 },
+    blocks: [
+      Row { id: "p1", ms: 30_000, read: 2 },
+      Row { id: "p2", ms: 104_000, skimmed: 2, trips_to: 1 },
+    ],
+    senders: [
+      Sender { paragraph: "p2", readers: 1, trips: 1, returned: 1, ms: 5000, targets: [("p2", 1)] },
+    ],
+  })
 }
