@@ -43,6 +43,47 @@ test "regaining a screen that an earlier shift left isn't a trip, but going beyo
   })
 }
 
+test "a screen can only be regained after a whole second there, and until the reader stays elsewhere"
+    with scenarios {
+  // Visit a stays for 1,000 ms and b for 999. Visit c scrolls on, and stays there for a second.
+  log = """
+    \{"visit": "a", "at": 0, "type": "open", "layout": "phone", "height": 800, "y": 2900}
+    \{"visit": "a", "at": 20000, "type": "shift", "block": "breach-photo", "height": 450}
+    \{"visit": "a", "at": 21000, "type": "shift", "block": "ad", "height": 0}
+    \{"visit": "a", "at": 51000, "type": "scroll", "y": 2600}
+    \{"visit": "a", "at": 60000, "type": "hide"}
+    \{"visit": "b", "at": 0, "type": "open", "layout": "phone", "height": 800, "y": 2900}
+    \{"visit": "b", "at": 20000, "type": "shift", "block": "breach-photo", "height": 450}
+    \{"visit": "b", "at": 20999, "type": "shift", "block": "ad", "height": 0}
+    \{"visit": "b", "at": 51000, "type": "scroll", "y": 2600}
+    \{"visit": "b", "at": 60000, "type": "hide"}
+    \{"visit": "c", "at": 0, "type": "open", "layout": "phone", "height": 800, "y": 2900}
+    \{"visit": "c", "at": 20000, "type": "shift", "block": "breach-photo", "height": 450}
+    \{"visit": "c", "at": 40000, "type": "scroll", "y": 3350}
+    \{"visit": "c", "at": 41000, "type": "scroll", "y": 2900}
+    \{"visit": "c", "at": 50000, "type": "hide"}
+    """
+  expect_report(river_json(), log, Report {
+    visits: 3,
+    activity_ms: Times { reading: 151_000, skimming: 1000, looking_back: 18_000 },
+    blocks: [
+      Row { id: "breach-photo", ms: 17_075, read: 3, trips_to: 2 },
+      Row { id: "that-night", ms: 135_109, read: 3 },
+      Row { id: "flood-map", ms: 17_816, skimmed: 3 },
+    ],
+    furthest: ["flood-map", "flood-map", "flood-map"],
+    senders: [
+      Sender {
+        paragraph: "that-night",
+        readers: 2,
+        trips: 2,
+        ms: 18_000,
+        targets: [("breach-photo", 2)],
+      },
+    ],
+  })
+}
+
 test "regaining a place in a layout with other asides and absent blocks isn't a trip"
     with scenarios {
   story = """
@@ -121,6 +162,47 @@ test "regaining a place in the last block isn't a trip, but going beyond it is" 
     ],
     senders: [
       Sender { paragraph: "p2", readers: 1, trips: 1, returned: 1, ms: 5000, targets: [("p2", 1)] },
+    ],
+  })
+}
+
+test "a shift can end a trip as coming back, and following the text afterward isn't another"
+    with scenarios {
+  story = """
+    \{"title": "T", "blocks": [
+      \{"id": "p1", "kind": "text", "words": 60},
+      \{"id": "ad", "kind": "other"},
+      \{"id": "p2", "kind": "text", "words": 60},
+      \{"id": "p3", "kind": "text", "words": 60},
+      \{"id": "p4", "kind": "text", "words": 60}],
+    "layouts": \{"phone": \{
+      "p1": \{"top": 0, "height": 800},
+      "ad": \{"top": 800, "height": 600},
+      "p2": \{"top": 1400, "height": 800},
+      "p3": \{"top": 2200, "height": 800},
+      "p4": \{"top": 3000, "height": 800}}}}
+    """
+  log = """
+    \{"visit": "a", "at": 0, "type": "open", "layout": "phone", "height": 800, "y": 2200}
+    \{"visit": "a", "at": 20000, "type": "scroll", "y": 3000}
+    \{"visit": "a", "at": 40000, "type": "scroll", "y": 2400}
+    \{"visit": "a", "at": 44000, "type": "shift", "block": "ad", "height": 0}
+    \{"visit": "a", "at": 45500, "type": "scroll", "y": 2150}
+    \{"visit": "a", "at": 47500, "type": "scroll", "y": 1800}
+    \{"visit": "a", "at": 57500, "type": "hide"}
+    """
+  expect_report(story, log, Report {
+    visits: 1,
+    activity_ms: Times { reading: 52_000, looking_back: 5500 },
+    blocks: [
+      Row { id: "p1", jumped: 1 },
+      Row { id: "ad", jumped: 1 },
+      Row { id: "p2", jumped: 1 },
+      Row { id: "p3", ms: 31_125, read: 1, trips_to: 1 },
+      Row { id: "p4", ms: 26_375, read: 1 },
+    ],
+    senders: [
+      Sender { paragraph: "p4", readers: 1, trips: 1, returned: 1, ms: 5500, targets: [("p3", 1)] },
     ],
   })
 }

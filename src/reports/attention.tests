@@ -158,3 +158,26 @@ test "a pinned aside counts as 20 words at most, but an unpinned graphic keeps i
     furthest: ["map-monday", "records"],
   })
 }
+
+test "a map pinned below its card shares the time, once a tab that opened hidden is shown"
+    with scenarios {
+  story = """
+    \{"title": "T", "blocks": [
+      \{"id": "map", "kind": "graphic"},
+      \{"id": "card", "kind": "text", "words": 30}],
+    "layouts": \{"phone": \{
+      "map": \{"top": 0, "height": 400, "pin": \{"until": 3000, "offset": 400}},
+      "card": \{"top": 1000, "height": 200}}}}
+    """
+  log = """
+    \{"visit": "a", "at": 0, "type": "open", "layout": "phone", "height": 800, "y": 0, "hidden": true}
+    \{"visit": "a", "at": 500, "type": "scroll", "y": 1000}
+    \{"visit": "a", "at": 5000, "type": "show"}
+    \{"visit": "a", "at": 15000, "type": "hide"}
+    """
+  expect_report(story, log, Report {
+    visits: 1,
+    activity_ms: Times { reading: 10_000, hidden: 5000 },
+    blocks: [Row { id: "map", ms: 4000, read: 1 }, Row { id: "card", ms: 6000, read: 1 }],
+  })
+}

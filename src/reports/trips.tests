@@ -1,7 +1,62 @@
 // Whole reports, on what trips are put down to and on going back for new text.
-import server/scenarios
+import server/scenarios { CommandResult }
 import ../helpers/figures { Report, Row, Sender, Times, expect_report }
 import ../helpers/samples { river_json }
+import ../helpers/tool { expect_result }
+
+test "the text lists each paragraph's targets, and puts a trip with no paragraph down to (none)"
+    with scenarios {
+  story = """
+    \{"title": "T", "blocks": [
+      \{"id": "intro", "kind": "text", "words": 60},
+      \{"id": "chart", "kind": "graphic"},
+      \{"id": "why", "kind": "text", "words": 60},
+      \{"id": "map", "kind": "graphic"}],
+    "layouts": \{"phone": \{
+      "intro": \{"top": 0, "height": 800},
+      "chart": \{"top": 800, "height": 800},
+      "why": \{"top": 1600, "height": 800},
+      "map": \{"top": 2400, "height": 800}}}}
+    """
+  log = """
+    \{"visit": "a", "at": 0, "type": "open", "layout": "phone", "height": 800, "y": 1600}
+    \{"visit": "a", "at": 20000, "type": "scroll", "y": 800}
+    \{"visit": "a", "at": 24000, "type": "scroll", "y": 1600}
+    \{"visit": "a", "at": 34000, "type": "scroll", "y": 800}
+    \{"visit": "a", "at": 36000, "type": "scroll", "y": 1600}
+    \{"visit": "a", "at": 46000, "type": "scroll", "y": 0}
+    \{"visit": "a", "at": 47200, "type": "hide"}
+    \{"visit": "b", "at": 0, "type": "open", "layout": "phone", "height": 800, "y": 2400}
+    \{"visit": "b", "at": 10000, "type": "scroll", "y": 800}
+    \{"visit": "b", "at": 12800, "type": "hide"}
+    """
+  report = """
+    T: 2 visits
+
+    WHERE THE TIME WENT
+    activity       total  per visit  of visible time
+    reading        50.0s      25.0s              83%
+    skimming        0.0s       0.0s               0%
+    looking back   10.0s       5.0s              17%
+    off the story   0.0s       0.0s               0%
+    idle            0.0s       0.0s               0%
+    hidden          0.0s       0.0s
+
+    ATTENTION BY BLOCK
+    block  kind     attention  per visit  read  skimmed  jumped  trips to  # read  - skimmed
+    intro  text          1.2s       0.6s    0%      50%     50%         1  ----------
+    chart  graphic       8.8s       4.4s  100%       0%      0%         3  ####################
+    why    text         40.0s      20.0s   50%       0%     50%            ##########
+    map    graphic      10.0s       5.0s   50%       0%      0%            ##########
+
+    PARAGRAPHS THAT SEND READERS BACK
+    paragraph  readers  of visits  trips  came back  per trip  went to
+    why              1        50%      3          2      2.4s  chart (2), intro (1)
+    (none)           1        50%      1          0      2.8s  chart (1)
+
+    """
+  expect_result(story, log, CommandResult { stdout: report })
+}
 
 test "a map that came along isn't a trip's target, and a note isn't its origin" with scenarios {
   story = """
@@ -120,6 +175,43 @@ test "going back for an overshot card with fewer words than the map isn't a trip
       Row { id: "map-tuesday", ms: 22_425, read: 2 },
     ],
     furthest: ["map-tuesday", "map-tuesday"],
+  })
+}
+
+test "a pinned map adds no time to a first reading, but counts in telling reading from skimming"
+    with scenarios {
+  // Visit a gives the overshot card just the 2,625 ms that it needs, and b a millisecond less.
+  log = """
+    \{"visit": "a", "at": 0, "type": "open", "layout": "phone", "height": 800, "y": 3240}
+    \{"visit": "a", "at": 10000, "type": "scroll", "y": 4450}
+    \{"visit": "a", "at": 11500, "type": "scroll", "y": 3750}
+    \{"visit": "a", "at": 14125, "type": "scroll", "y": 4450}
+    \{"visit": "a", "at": 34125, "type": "hide"}
+    \{"visit": "b", "at": 0, "type": "open", "layout": "phone", "height": 800, "y": 3240}
+    \{"visit": "b", "at": 10000, "type": "scroll", "y": 4450}
+    \{"visit": "b", "at": 11500, "type": "scroll", "y": 3750}
+    \{"visit": "b", "at": 14124, "type": "scroll", "y": 4450}
+    \{"visit": "b", "at": 34124, "type": "hide"}
+    """
+  expect_report(river_json(), log, Report {
+    visits: 2,
+    activity_ms: Times { reading: 63_000, skimming: 2625, looking_back: 2624 },
+    blocks: [
+      Row { id: "flood-map", ms: 34_538, read: 2, trips_to: 1 },
+      Row { id: "map-monday", ms: 3461, skimmed: 2 },
+      Row { id: "map-tuesday", ms: 30_250, read: 2 },
+    ],
+    furthest: ["map-tuesday", "map-tuesday"],
+    senders: [
+      Sender {
+        paragraph: "map-tuesday",
+        readers: 1,
+        trips: 1,
+        returned: 1,
+        ms: 2624,
+        targets: [("flood-map", 1)],
+      },
+    ],
   })
 }
 
