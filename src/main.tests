@@ -61,14 +61,21 @@ test "the overview, from a file or standard input" with scenarios {
 }
 
 const river_events: [u8] = embed "../examples/events.jsonl"
+const readme: [u8] = embed "../README.md"
 
 test "the README's example prints what it says" with scenarios {
-  with_tool(river_json(), river_events.utf8_lossy(), () => {
-    expect run_command("story log").stdout.cut_text("READERS BACK\n").1 == """
-      paragraph  readers  of visits  trips  came back  per trip  went to
-      compared         2        40%      2          2      6.6s  rain-chart (2)
+  (_, some(rest)) = readme.cut_bytes("It prints this report:\n\n") else panic("it has an example")
+  var shown = ""
+  for line in rest.utf8_lossy().lines() {
+    if line.is_empty() or line.starts_with("    ") {
+      shown.add("{line.trim_prefix("    ")}\n")
+    } else {
+      break
+    }
+  }
 
-      """
+  with_tool(river_json(), river_events.utf8_lossy(), () => {
+    expect run_command("story log") == CommandResult { stdout: "{shown.trim_end()}\n" }
   })
 }
 
