@@ -13,6 +13,10 @@ fn next_in_flow(page: Page, block: Size) -> read Slot? {
   page.slots[block + 1..].first_where(slot => slot.role is :flow)
 }
 
+fn ends_the_story(page: Page, block: Size) -> Bool {
+  page.slots[block].role is :flow and next_in_flow(page, block) is none
+}
+
 // Returns the rows from this block's top to the next one's, or to its own bottom if it has no next.
 // Each page has its own next block, or one that only the other has would stretch this one's text.
 fn room_of(page: Page, block: Size) -> Strip {
@@ -56,10 +60,14 @@ pub fn same_place(before: Page, y: Int, after: Page) -> Int {
 
 // Finds the place in `after` for a `y` that's below this block, which is the last in `before`.
 fn same_place_below(before: Page, block: Size, y: Int, after: Page) -> Int {
+  require block < before.slots.size == after.slots.size
+    and y >= before.slots[block].top + before.slots[block].height
+  claim if ends_the_story(after, block) { result == facts.place_below(before, block, y, after) }
+
   // If the block no longer ends the story, the rows below it have no match. So `y` counts as the
   // block's last row, which keeps the place near its end and short of whatever now follows it. A
   // strip doesn't include its bottom, so that one ends at `y + 1`.
-  if after.slots[block].role is :aside(_) or next_in_flow(after, block) is not none {
+  if not ends_the_story(after, block) {
     stretched = Strip { top: before.slots[block].top, bottom: y + 1 }
     return as_far_through(y, stretched, room_of(after, block))
   }
