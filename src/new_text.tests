@@ -23,6 +23,11 @@ test "a trip ends where the reader takes up new text" {
   ]) == "p8>p1, 3000"
 }
 
+test "only the first graphic that a trip reaches keeps it going among new text" {
+  expect trips_of(floods(), 5900, [(20_000, :scroll(700)), (2000, :scroll(3900)), (20_000, :hide)])
+    == "p8>chart, 2000"
+}
+
 type CardWords = Int where 1 <= it <= 80
 type MapWords = Int where 1 <= it <= 200
 type CardRows = Int where 1 <= it <= 400

@@ -60,6 +60,17 @@ test "small steps back add up to a trip" {
     == "p4>p3, 2000"
 }
 
+test "a step back of under a quarter of a screen doesn't move the reader's place" {
+  // Each flick to 2000 ends a stop, so that the pause after it is a new one.
+  expect trips_of(floods(), 1700, [
+    (20_000, :scroll(2000)),
+    (100, :scroll(1550)),
+    (2000, :scroll(2000)),
+    (100, :scroll(1400)),
+    (2000, :hide),
+  ]) == "p4>p3, 2000"
+}
+
 test "coming back from below the story isn't a trip" {
   expect trips_of(floods(), 5800, [(20_000, :scroll(9000)), (5000, :scroll(5800)), (5000, :hide)])
     == "no trips"
